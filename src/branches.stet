@@ -1,0 +1,4 @@
+// A branch of the restaurant group.
+import ./names { Name }
+
+pub data Branch { name: Name }
