@@ -13,11 +13,13 @@ import server/members
 import server/saved_state
 import ./routes/accounts
 import ./routes/branches
+import ./routes/staff
 import ./state { admin_role, database }
 
 fn add_routes(edit router: http.Router<Text>) {
   accounts.add_routes(edit router)
   branches.add_routes(edit router)
+  staff.add_routes(edit router)
   router.health("/healthz", () => true)
 }
 
@@ -29,7 +31,11 @@ pub fn main() {
   system.private_file_modes()  // so that this machine's other users can't read what it saves
   host = settings.host("HOST") else "127.0.0.1"
   port = settings.port("PORT") else 8080
-  http_config = http.Config { max_body: 65_536, staff_role: admin_role, logged_params: ["branch"] }
+  http_config = http.Config {
+    max_body: 65_536,
+    staff_role: admin_role,
+    logged_params: ["branch", "member"],
+  }
 
   // Check the settings first, since opening the data may upgrade it, and that can't be undone.
   http_config.validate(host)

@@ -1,16 +1,20 @@
 // Tests of the whole server. These find each route by themselves.
+import json
 import server/access_test { Customer }
 import server/request_search
 import server/scenarios
-import ./scenes { log_in, with_server }
+import ./scenes { hire, log_in, save, with_server }
 
 with scenarios
 
 // Everyone works for the one group, so the two "customers" are just two of its branches.
 fn set_up_branch(name: Str) -> Customer {
   admin = log_in("admin")
-  expect admin.put("/branches/{name}", `{"name":"A branch"}`).status() == 204
-  Customer { people: [admin] }
+  save(admin, "/branches/{name}", `{"name":"A branch"}`)
+  chef = hire(admin, "{name}-chef", `{"is_chef":true}`)
+  buyer = hire(admin, "{name}-buyer", `{"is_buyer":true}`)
+  manager = hire(admin, "{name}-manager", json.object().put("manages", [name]).finish())
+  Customer { people: [admin, chef, buyer, manager] }
 }
 
 test "no sequence of requests breaks a rule or panics" (seed: request_search.Seed) {

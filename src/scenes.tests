@@ -13,3 +13,14 @@ pub fn log_in(name: Str) -> TestClient { enter("/login", name) }
 fn enter(path: Str, name: Str) -> TestClient {
   as_user(name).with_login(anonymous().post(path, "name={name}&password={name}+password", :form))
 }
+
+pub fn save(client: TestClient, path: Str, body: Str) {
+  expect client.put(path, body).status() == 204
+}
+
+// Signs someone up, and gives them duties.
+pub fn hire(admin: TestClient, name: Str, duties: Str) -> TestClient {
+  joined = anonymous().post("/join", "name={name}&password={name}+password", :form)
+  save(admin, "/staff/{joined.text_at("id")}", duties)
+  as_user(name).with_login(joined)
+}

@@ -1,23 +1,39 @@
 // The stored data, and the rules that every change to it has to pass.
 import server/saved_state { Tx }
 import server/store
+import ./access { Duties }
 import ./branches { Branch }
 
 pub const admin_role = 1
 
-pub type State { pub branches: store.Table<Text, Branch> = store.Table() }
+pub type State {
+  pub staff: store.Table<Text, Duties> = store.Table(),  // by member
+  pub branches: store.Table<Text, Branch> = store.Table(),
+}
+
 pub State is store.Tables
 
 pub const database = saved_state.Database<State>.new()
+
+// The library calls this, as that member, once their account is gone. Their work is the group's.
+pub fn State.remove_member(edit self, edit tx: Tx, _member_id: Str) { @staff.remove(tx.user_id) }
 
 pub State is saved_state.Stored {
   keeps_members = true
 
   fn rules(before: State, after: State, edit tx: Tx) {
     // A new table won't compile until it's listed here.
-    State { branches } = after
+    State { staff, branches } = after
 
     is_admin = tx.role >= admin_role
+    tx.guard_rule(
+      "only an admin gives duties",
+      staff.all_changes(
+        before.staff,
+        (id, _, now) => is_admin or (id == tx.user_id and now is none),
+      ),
+    )
+
     tx.guard_rule(
       "only an admin opens or renames a branch",
       branches.all_changes(before.branches, (_, _, _) => is_admin),

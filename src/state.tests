@@ -1,8 +1,17 @@
 // These break each rule in `State.rules` on purpose. The routes never do, so nothing else would
 // notice if a rule were weakened.
 
+fn group() -> State {
+  var state = State {}
+  state.staff.put("chef", Duties { is_chef: true })
+  state.staff.put("buyer", Duties { is_buyer: true })
+  state.staff.put("manager", Duties { manages: ["soho"] })
+  for id in ["soho", "leeds"] { state.branches.put(id, Branch { name: id }) }
+  state
+}
+
 fn is_allowed(user_id: Str, make_edit: fn(edit State)) -> Bool {
-  before = State {}
+  before = group()
   role = if user_id == "admin" { admin_role } else { 0 }
   var after = copy before, tx = saved_state.fake_tx(user_id, Moment.epoch(), role)
   make_edit(edit after)
@@ -20,6 +29,22 @@ test "only an admin opens a branch" {
 }
 
 test "there can be 100 branches" {
-  expect is_allowed("admin", state => open_branches(edit state, 100))
-  expect not is_allowed("admin", state => open_branches(edit state, 101))
+  expect is_allowed("admin", state => open_branches(edit state, 98))
+  expect not is_allowed("admin", state => open_branches(edit state, 99))
+}
+
+test "only an admin gives duties, though anyone may leave" {
+  expect is_allowed("admin", state => state.staff.put("ann", Duties { is_chef: true }))
+  expect not is_allowed("chef", state => state.staff.put("chef", Duties { is_buyer: true }))
+  expect not is_allowed("chef", state => state.staff.remove("buyer"))
+  expect is_allowed("chef", state => state.staff.remove("chef"))
+}
+
+test "each duty allows its own actions" {
+  actions: List<access.Action> = [:look, :cook, :buy, :manage("soho"), :manage("leeds")]
+  state = group()
+  expect actions.filter(action => access.may(state, "chef", action)) == [:look, :cook]
+  expect actions.filter(action => access.may(state, "buyer", action)) == [:look, :buy]
+  expect actions.filter(action => access.may(state, "manager", action)) == [:look, :manage("soho")]
+  expect not actions.any(action => access.may(state, "stranger", action))
 }

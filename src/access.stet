@@ -1,0 +1,29 @@
+// Who may do what. Handlers call `permit`, and `State.rules` asks `may` again about what was saved.
+import error
+import ./names { Id }
+import ./state { State }
+
+// What an admin has made someone responsible for. Anyone can sign up, and starts with none of it.
+pub data Duties { is_chef: Bool = false, is_buyer: Bool = false, manages: List<Id> = [] }
+
+pub fn Duties.is_empty(self) -> Bool { not @is_chef and not @is_buyer and @manages.is_empty() }
+
+pub type Action = look | cook | buy | manage(Text)
+
+pub fn may(state: State, user_id: Str, action: Action) -> Bool {
+  claim if result { state.staff.row(user_id) is not none }
+
+  duties = state.staff.get(user_id) else return false
+  match action {
+    :look => not duties.is_empty()
+    :cook => duties.is_chef
+    :buy => duties.is_buyer
+    :manage(branch) => duties.manages.has(branch)
+  }
+}
+
+pub fn permit(state: State, user_id: Str, action: Action) {
+  if not may(state, user_id, action) {
+    fail error.forbidden("That isn't one of your duties.", code: "not_allowed")
+  }
+}
