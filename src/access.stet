@@ -18,7 +18,7 @@ pub fn may(state: State, user_id: Str, action: Action) -> Bool {
     :look => not duties.is_empty()
     :cook => duties.is_chef
     :buy => duties.is_buyer
-    :manage(branch) => duties.manages.has(branch)
+    :manage(branch) => duties.manages.any(id => id == branch)
   }
 }
 
