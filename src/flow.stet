@@ -1,0 +1,161 @@
+// How allergens spread through a kitchen. Its ingredients, recipes and fryers are numbered nodes.
+import ./labels { Allergen, Label, Risk }
+
+// Whatever is in `from` gets into `into`. Through a fryer's oil, only traces of it do.
+pub data Link { from: Size, into: Size, is_by_oil: Bool = false }
+
+fn Link.carries(self, label: Label) -> Label {
+  if @is_by_oil { label.as_traces() } else { label }
+}
+
+spec fn level(label: Label, allergen: Allergen) -> Int { label.risk(allergen).level }
+
+spec fn all_within(links: [Link], node_count: Int) -> Bool {
+  every link in links { link.from < node_count and link.into < node_count }
+}
+
+// The weakest warning that's enough for the far end of the link.
+spec fn Link.level_owed(self, labels: [Label], allergen: Allergen) -> Int {
+  require @from < labels.size
+
+  at_start = level(labels[@from], allergen)
+  if @is_by_oil { min(at_start, Risk.may_contain.level) } else { at_start }
+}
+
+// Each label warns of the node's own allergens, and of all that a link brings to it.
+spec fn are_safe(labels: [Label], own: [Label], links: [Link], allergen: Allergen) -> Bool {
+  labels.size == own.size
+    and all_within(links, labels.size)
+    and every node in 0..own.size { level(labels[node], allergen) >= level(own[node], allergen) }
+    and every link in links {
+      level(labels[link.into], allergen) >= link.level_owed(labels, allergen)
+    }
+}
+
+// No labels that are safe have a weaker warning anywhere, so these invent nothing.
+spec fn are_mildest(labels: [Label], own: [Label], links: [Link]) -> Bool {
+  every other: [Label], allergen: Allergen {
+    if are_safe(other, own, links, allergen) {
+      labels.size == other.size and every node in 0..other.size {
+        level(labels[node], allergen) <= level(other[node], allergen)
+      }
+    }
+  }
+}
+
+// Returns each node's label, given what each has of its own. The links may be in any order, and
+// fryers make loops of them. It takes the fewest passes if those into a node come before those out.
+pub fn spread(own: [Label], links: [Link]) -> List<Label> {
+  require links.all(link => link.from < own.size and link.into < own.size)
+  claim result.size == own.size
+  claim every allergen: Allergen { are_safe(result, own, links, allergen) }
+  claim are_mildest(result, own, links)
+
+  var labels = copy own
+  loop {
+    invariant labels.size == own.size and are_mildest(labels, own, links)
+    invariant every allergen: Allergen {
+      every node in 0..own.size { level(labels[node], allergen) >= level(own[node], allergen) }
+    }
+
+    if not follow_each(edit labels, links) { return labels }
+  }
+}
+
+// Returns whether any label changed.
+fn follow_each(edit labels: [Label], links: [Link]) -> Bool {
+  proved require all_within(links, labels.size)
+  claim every allergen: Allergen {
+    every node in 0..labels.size {
+      level(labels[node], allergen) >= level((old labels)[node], allergen)
+    }
+  }
+
+  claim every own: [Label] {
+    if are_mildest(old labels, own, links) { are_mildest(labels, own, links) }
+  }
+
+  claim if not result {
+    every allergen: Allergen {
+      every link in links {
+        level(labels[link.into], allergen) >= link.level_owed(labels, allergen)
+      }
+    }
+  }
+
+  var has_changed = false
+  for at, link in links {
+    invariant every allergen: Allergen {
+      every node in 0..labels.size {
+        level(labels[node], allergen) >= level((old labels)[node], allergen)
+      }
+    }
+
+    invariant every own: [Label] {
+      if are_mildest(old labels, own, links) { are_mildest(labels, own, links) }
+    }
+
+    invariant if not has_changed {
+      every allergen: Allergen {
+        every done in links[..at] {
+          level(labels[done.into], allergen) >= done.level_owed(labels, allergen)
+        }
+      }
+    }
+
+    mixed = labels[link.into].mixed_with(link.carries(labels[link.from]))
+    if mixed != labels[link.into] {
+      labels[link.into] = mixed
+      has_changed = true
+    }
+  }
+
+  has_changed
+}
+
+// A chain of links from `source` to `dish`. With none, they're the same node.
+spec fn leads(path: [Link], links: [Link], source: Int, dish: Int) -> Bool {
+  last = path.last() else return source == dish
+  links.has(last) and last.into == dish and leads(path[..path.size - 1], links, source, last.from)
+}
+
+// However long the way from a source to a dish, the dish isn't called free of an allergen unless
+// the source is known to be. Nor is "contains" ever softened, unless a fryer comes between them.
+pub proof fn nothing_is_hidden(
+  own: [Label],
+  links: [Link],
+  path: [Link],
+  source: Size,
+  dish: Size,
+  allergen: Allergen,
+) {
+  require all_within(links, own.size), source < own.size, dish < own.size
+  require leads(path, links, source, dish)
+  claim if spread(own, links)[dish].risk(allergen) is :free { own[source].risk(allergen) is :free }
+  claim if own[source].risk(allergen) is :contains and path.all(link => not link.is_by_oil) {
+    spread(own, links)[dish].risk(allergen) is :contains
+  }
+
+  warnings_travel(spread(own, links), own, links, path, source, dish, allergen)
+}
+
+proof fn warnings_travel(
+  labels: [Label],
+  own: [Label],
+  links: [Link],
+  path: [Link],
+  source: Size,
+  dish: Size,
+  allergen: Allergen,
+) {
+  require are_safe(labels, own, links, allergen), source < own.size, dish < own.size
+  require leads(path, links, source, dish)
+  claim level(labels[dish], allergen) >= min(level(own[source], allergen), Risk.may_contain.level)
+  claim if path.all(link => not link.is_by_oil) {
+    level(labels[dish], allergen) >= level(own[source], allergen)
+  }
+
+  if path.last() is some(last) {
+    warnings_travel(labels, own, links, path[..path.size - 1], source, last.from, allergen)
+  }
+}
