@@ -13,6 +13,7 @@ import server/members
 import server/saved_state
 import ./routes/accounts
 import ./routes/branches
+import ./routes/products
 import ./routes/staff
 import ./state { admin_role, database }
 
@@ -20,6 +21,7 @@ fn add_routes(edit router: http.Router<Text>) {
   accounts.add_routes(edit router)
   branches.add_routes(edit router)
   staff.add_routes(edit router)
+  products.add_routes(edit router)
   router.health("/healthz", () => true)
 }
 
@@ -34,7 +36,7 @@ pub fn main() {
   http_config = http.Config {
     max_body: 65_536,
     staff_role: admin_role,
-    logged_params: ["branch", "member"],
+    logged_params: ["branch", "member", "product"],
   }
 
   // Check the settings first, since opening the data may upgrade it, and that can't be undone.

@@ -3,17 +3,19 @@ import json
 import server/access_test { Customer }
 import server/request_search
 import server/scenarios
-import ./scenes { hire, log_in, save, with_server }
+import ./scenes { Group, hire, log_in, must_put, with_server }
 
 with scenarios
 
 // Everyone works for the one group, so the two "customers" are just two of its branches.
 fn set_up_branch(name: Str) -> Customer {
   admin = log_in("admin")
-  save(admin, "/branches/{name}", `{"name":"A branch"}`)
+  must_put(admin, "/branches/{name}", `{"name":"A branch"}`)
   chef = hire(admin, "{name}-chef", `{"is_chef":true}`)
   buyer = hire(admin, "{name}-buyer", `{"is_buyer":true}`)
   manager = hire(admin, "{name}-manager", json.object().put("manages", [name]).finish())
+  group = Group { admin, chef, buyer, manager }
+  group.record("flour", `{"contains":["gluten"],"may_contain":["soya"]}`)
   Customer { people: [admin, chef, buyer, manager] }
 }
 

@@ -14,13 +14,37 @@ fn enter(path: Str, name: Str) -> TestClient {
   as_user(name).with_login(anonymous().post(path, "name={name}&password={name}+password", :form))
 }
 
-pub fn save(client: TestClient, path: Str, body: Str) {
+pub fn must_put(client: TestClient, path: Str, body: Str) {
   expect client.put(path, body).status() == 204
 }
 
 // Signs someone up, and gives them duties.
 pub fn hire(admin: TestClient, name: Str, duties: Str) -> TestClient {
   joined = anonymous().post("/join", "name={name}&password={name}+password", :form)
-  save(admin, "/staff/{joined.text_at("id")}", duties)
+  must_put(admin, "/staff/{joined.text_at("id")}", duties)
   as_user(name).with_login(joined)
+}
+
+// A group with two branches, soho and leeds. The manager runs both.
+pub data Group { admin: TestClient, chef: TestClient, buyer: TestClient, manager: TestClient }
+
+pub fn open_group() -> Group {
+  admin = log_in("admin")
+  must_put(admin, "/branches/soho", `{"name":"Soho"}`)
+  must_put(admin, "/branches/leeds", `{"name":"Leeds"}`)
+  Group {
+    admin,
+    chef: hire(admin, "chef", `{"is_chef":true}`),
+    buyer: hire(admin, "buyer", `{"is_buyer":true}`),
+    manager: hire(admin, "manager", `{"manages":["soho","leeds"]}`),
+  }
+}
+
+// Records a product. `allergens` is its supplier's list in JSON, or `null`.
+pub fn Group.record(self, product: Str, allergens: Str) {
+  must_put(
+    @buyer,
+    "/products/{product}",
+    `{"name":"A product","supplier":"Acme","allergens":` + allergens + `}`,
+  )
 }

@@ -3,12 +3,14 @@ import server/saved_state { Tx }
 import server/store
 import ./access { Duties }
 import ./branches { Branch }
+import ./products { Product }
 
 pub const admin_role = 1
 
 pub type State {
   pub staff: store.Table<Text, Duties> = store.Table(),  // by member
   pub branches: store.Table<Text, Branch> = store.Table(),
+  pub products: store.Table<Text, Product> = store.Table(),
 }
 
 pub State is store.Tables
@@ -22,23 +24,38 @@ pub State is saved_state.Stored {
   keeps_members = true
 
   fn rules(before: State, after: State, edit tx: Tx) {
-    // A new table won't compile until it's listed here.
-    State { staff, branches } = after
-
-    is_admin = tx.role >= admin_role
-    tx.guard_rule(
-      "only an admin gives duties",
-      staff.all_changes(
-        before.staff,
-        (id, _, now) => is_admin or (id == tx.user_id and now is none),
-      ),
-    )
-
-    tx.guard_rule(
-      "only an admin opens or renames a branch",
-      branches.all_changes(before.branches, (_, _, _) => is_admin),
-    )
-
-    tx.guard_rule("branch quota", branches.size() <= 100, message: "There can be 100 branches.")
+    guard_duties(before, after, edit tx)
+    guard_quotas(after, edit tx)
   }
+}
+
+fn guard_duties(before: State, after: State, edit tx: Tx) {
+  // A new table won't compile until it's listed here.
+  State { staff, branches, products } = after
+
+  is_admin = tx.role >= admin_role
+  tx.guard_rule(
+    "only an admin gives duties",
+    staff.all_changes(before.staff, (id, _, now) => is_admin or (id == tx.user_id and now is none)),
+  )
+
+  tx.guard_rule(
+    "only an admin opens or renames a branch",
+    branches.all_changes(before.branches, (_, _, _) => is_admin),
+  )
+
+  is_buyer = access.may(before, tx.user_id, :buy)
+  tx.guard_rule(
+    "only a buyer changes what is bought",
+    products.all_changes(before.products, (_, _, _) => is_buyer),
+  )
+}
+
+fn guard_quotas(after: State, edit tx: Tx) {
+  tx.guard_rule("branches", after.branches.size() <= 100, message: "The limit is 100 branches.")
+  tx.guard_rule(
+    "products",
+    after.products.size() <= 20_000,
+    message: "The limit is 20,000 products.",
+  )
 }

@@ -1,5 +1,6 @@
 // These break each rule in `State.rules` on purpose. The routes never do, so nothing else would
 // notice if a rule were weakened.
+import ./labels
 
 fn group() -> State {
   var state = State {}
@@ -47,4 +48,17 @@ test "each duty allows its own actions" {
   expect actions.filter(action => access.may(state, "buyer", action)) == [:look, :buy]
   expect actions.filter(action => access.may(state, "manager", action)) == [:look, :manage("soho")]
   expect not actions.any(action => access.may(state, "stranger", action))
+}
+
+const salt = Product { name: "Salt", supplier: "Acme", label: labels.Label.empty() }
+
+test "only a buyer changes what is bought" {
+  user = each("buyer", "chef", "manager", "admin")
+  expect is_allowed(user, state => state.products.put("salt", salt)) == (user == "buyer")
+}
+
+test "there can be 20,000 products" {
+  count = each(20_000, 20_001)
+  expect is_allowed("buyer", state => for i in 0..count { state.products.put("{i}", salt) })
+    == (count == 20_000)
 }

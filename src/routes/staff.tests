@@ -1,12 +1,12 @@
 import server/scenarios
-import /src/scenes { hire, log_in, save, with_server }
+import /src/scenes { hire, log_in, must_put, with_server }
 
 with scenarios
 
 test "an admin gives duties and takes them away, and nobody else can" {
   with_server(() => {
     admin = log_in("admin")
-    save(admin, "/branches/soho", `{"name":"Soho"}`)
+    must_put(admin, "/branches/soho", `{"name":"Soho"}`)
     ann = hire(admin, "ann", `{"is_chef":true,"manages":["soho"]}`)
     listed = admin.get("/staff")
     id = listed.text_at("staff.0.id")
@@ -17,7 +17,7 @@ test "an admin gives duties and takes them away, and nobody else can" {
     expect admin.put("/staff/{id}", `{"manages":["leeds"]}`).status() == 400
     expect admin.put("/staff/nobody", `{"is_buyer":true}`).status() == 404
 
-    save(admin, "/staff/{id}", `{}`)
+    must_put(admin, "/staff/{id}", `{}`)
     expect admin.get("/staff").int_at("staff.size") == 0
   })
 }
