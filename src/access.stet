@@ -27,3 +27,9 @@ pub fn permit(state: State, user_id: Str, action: Action) {
     fail error.forbidden("That isn't one of your duties.", code: "not_allowed")
   }
 }
+
+// The same, for a route about one branch, which has to exist.
+pub fn permit_at(state: State, user_id: Str, action: Action, branch: Str) {
+  permit(state, user_id, action)
+  if not state.branches.has(branch) { fail error.not_found() }
+}

@@ -13,6 +13,7 @@ import server/members
 import server/saved_state
 import ./routes/accounts
 import ./routes/branches
+import ./routes/buying
 import ./routes/products
 import ./routes/staff
 import ./state { admin_role, database }
@@ -22,6 +23,7 @@ fn add_routes(edit router: http.Router<Text>) {
   branches.add_routes(edit router)
   staff.add_routes(edit router)
   products.add_routes(edit router)
+  buying.add_routes(edit router)
   router.health("/healthz", () => true)
 }
 
@@ -36,7 +38,7 @@ pub fn main() {
   http_config = http.Config {
     max_body: 65_536,
     staff_role: admin_role,
-    logged_params: ["branch", "member", "product"],
+    logged_params: ["branch", "member", "product", "ingredient"],
   }
 
   // Check the settings first, since opening the data may upgrade it, and that can't be undone.

@@ -15,7 +15,10 @@ fn set_up_branch(name: Str) -> Customer {
   buyer = hire(admin, "{name}-buyer", `{"is_buyer":true}`)
   manager = hire(admin, "{name}-manager", json.object().put("manages", [name]).finish())
   group = Group { admin, chef, buyer, manager }
-  group.record("flour", `{"contains":["gluten"],"may_contain":["soya"]}`)
+  group.stock("flour", `{"contains":["gluten"],"may_contain":["soya"]}`)
+  group.stock("oil", `{"contains":[]}`)
+  group.record("spare", `null`)
+  group.substitute(name, "salt", "oil")
   Customer { people: [admin, chef, buyer, manager] }
 }
 

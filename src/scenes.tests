@@ -1,4 +1,5 @@
 // Helpers for tests that run the real server on a simulated network, disk and clock.
+import json
 import server/scenarios { TestClient, anonymous, as_user }
 import ./main
 
@@ -47,4 +48,15 @@ pub fn Group.record(self, product: Str, allergens: Str) {
     "/products/{product}",
     `{"name":"A product","supplier":"Acme","allergens":` + allergens + `}`,
   )
+}
+
+// Records a product, and makes it the usual one for the ingredient of the same name.
+pub fn Group.stock(self, ingredient: Str, allergens: Str) {
+  @record(ingredient, allergens)
+  must_put(@buyer, "/ingredients/{ingredient}", json.object().put("product", ingredient).finish())
+}
+
+pub fn Group.substitute(self, branch: Str, ingredient: Str, product: Str) {
+  body = json.object().put("product", product).finish()
+  must_put(@buyer, "/branches/{branch}/substitutions/{ingredient}", body)
 }

@@ -11,6 +11,8 @@ pub type State {
   pub staff: store.Table<Text, Duties> = store.Table(),  // by member
   pub branches: store.Table<Text, Branch> = store.Table(),
   pub products: store.Table<Text, Product> = store.Table(),
+  pub usual_products: store.Table<Text, Text> = store.Table(),         // by ingredient
+  pub substitutions: store.Table<(Text, Text), Text> = store.Table(),  // by branch and ingredient
 }
 
 pub State is store.Tables
@@ -25,13 +27,14 @@ pub State is saved_state.Stored {
 
   fn rules(before: State, after: State, edit tx: Tx) {
     guard_duties(before, after, edit tx)
-    guard_quotas(after, edit tx)
+    guard_references(before, after, edit tx)
+    guard_quotas(before, after, edit tx)
   }
 }
 
 fn guard_duties(before: State, after: State, edit tx: Tx) {
   // A new table won't compile until it's listed here.
-  State { staff, branches, products } = after
+  State { staff, branches, products, usual_products, substitutions } = after
 
   is_admin = tx.role >= admin_role
   tx.guard_rule(
@@ -47,15 +50,51 @@ fn guard_duties(before: State, after: State, edit tx: Tx) {
   is_buyer = access.may(before, tx.user_id, :buy)
   tx.guard_rule(
     "only a buyer changes what is bought",
-    products.all_changes(before.products, (_, _, _) => is_buyer),
+    products.all_changes(before.products, (_, _, _) => is_buyer)
+      and usual_products.all_changes(before.usual_products, (_, _, _) => is_buyer)
+      and substitutions.all_changes(before.substitutions, (_, _, _) => is_buyer),
   )
 }
 
-fn guard_quotas(after: State, edit tx: Tx) {
+fn guard_references(before: State, after: State, edit tx: Tx) {
+  State { products, usual_products, substitutions, .. } = after
+
+  tx.guard_rule(
+    "only a recorded product is bought",
+    usual_products.all_new_values(before.usual_products, id => id, id => products.has(id))
+      and substitutions.all_new_values(before.substitutions, id => id, id => products.has(id)),
+  )
+
+  tx.guard_rule(
+    "a product that's bought isn't deleted",
+    products.all_changes(before.products, (id, _, now) => now is not none or not after.buys(id)),
+    message: "That product is still bought for an ingredient.",
+  )
+}
+
+fn State.buys(self, product: Str) -> Bool {
+  @usual_products.all().any(row => row.value() == product)
+    or @substitutions.all().any(row => row.value() == product)
+}
+
+fn guard_quotas(before: State, after: State, edit tx: Tx) {
   tx.guard_rule("branches", after.branches.size() <= 100, message: "The limit is 100 branches.")
   tx.guard_rule(
     "products",
     after.products.size() <= 20_000,
     message: "The limit is 20,000 products.",
+  )
+  tx.guard_rule(
+    "ingredients",
+    after.usual_products.size() <= 10_000,
+    message: "The limit is 10,000 ingredients.",
+  )
+  tx.guard_rule(
+    "substitutions",
+    after.substitutions.all_changes(
+      before.substitutions,
+      ((branch, _), _, _) => after.substitutions.count_under(branch) <= 500,
+    ),
+    message: "The limit is 500 substitutions at a branch.",
   )
 }

@@ -8,6 +8,7 @@ fn group() -> State {
   state.staff.put("buyer", Duties { is_buyer: true })
   state.staff.put("manager", Duties { manages: ["soho"] })
   for id in ["soho", "leeds"] { state.branches.put(id, Branch { name: id }) }
+  state.products.put("salt", salt)
   state
 }
 
@@ -54,11 +55,30 @@ const salt = Product { name: "Salt", supplier: "Acme", label: labels.Label.empty
 
 test "only a buyer changes what is bought" {
   user = each("buyer", "chef", "manager", "admin")
-  expect is_allowed(user, state => state.products.put("salt", salt)) == (user == "buyer")
+  expect is_allowed(user, state => state.products.put("sea-salt", salt)) == (user == "buyer")
+  expect is_allowed(user, state => state.usual_products.put("salt", "salt")) == (user == "buyer")
+  expect is_allowed(user, state => state.substitutions.put(("soho", "salt"), "salt"))
+    == (user == "buyer")
 }
 
 test "there can be 20,000 products" {
   count = each(20_000, 20_001)
-  expect is_allowed("buyer", state => for i in 0..count { state.products.put("{i}", salt) })
+  expect is_allowed("buyer", state => for i in 1..count { state.products.put("{i}", salt) })
     == (count == 20_000)
+}
+
+test "only a recorded product is bought" {
+  expect not is_allowed("buyer", state => state.usual_products.put("salt", "msg"))
+  expect not is_allowed("buyer", state => state.substitutions.put(("soho", "salt"), "msg"))
+}
+
+test "there can be 10,000 ingredients, and 500 substitutions at a branch" {
+  extra = each(0, 1)
+  expect (extra == 0) == is_allowed("buyer", state => {
+    for i in 0..10_000 + extra { state.usual_products.put("{i}", "salt") }
+  })
+
+  expect (extra == 0) == is_allowed("buyer", state => {
+    for i in 0..500 + extra { state.substitutions.put(("soho", "{i}"), "salt") }
+  })
 }

@@ -1,4 +1,5 @@
 // Buyers record suppliers' products and their allergen lists.
+import error
 import json { Json }
 import server/http { Request, Response, SignedIn }
 import server/verbs { Verbs }
@@ -12,6 +13,7 @@ import ./pages { Paging }
 pub fn add_routes(edit router: http.Router<Text>) {
   router.read("GET /products", list)
   router.write("PUT /products/:product", save)
+  router.write("DELETE /products/:product", delete)
 }
 
 data Listed is Json { id: Text, name: Text, supplier: Text, label: LabelView }
@@ -50,6 +52,16 @@ fn save(caller: SignedIn<Text>, request: Request, product: Id, body: NewProduct)
       label: body.label(),
     })
 
+    http.empty(204)
+  })
+}
+
+// `State.rules` refuses this while the product is bought.
+fn delete(caller: SignedIn<Text>, request: Request, product: Id) -> Response {
+  database.write(request, caller, (state, tx) => {
+    access.permit(state, tx.user_id, :buy)
+    _ = error.found(state.products.get(product))
+    state.products.remove(product)
     http.empty(204)
   })
 }
