@@ -1,6 +1,7 @@
 // Publishes restaurant menus whose allergen labels are derived from their recipes.
 //
 // NOTES.md lists what must never happen. This is what stops it:
+// - A recipe that contains itself: `State.rules`.
 // - A change by someone whose job it isn't: `State.rules`, whichever route tries.
 
 import cores
@@ -15,6 +16,7 @@ import ./routes/accounts
 import ./routes/branches
 import ./routes/buying
 import ./routes/products
+import ./routes/recipes
 import ./routes/staff
 import ./state { admin_role, database }
 
@@ -24,6 +26,7 @@ fn add_routes(edit router: http.Router<Text>) {
   staff.add_routes(edit router)
   products.add_routes(edit router)
   buying.add_routes(edit router)
+  recipes.add_routes(edit router)
   router.health("/healthz", () => true)
 }
 
@@ -38,7 +41,7 @@ pub fn main() {
   http_config = http.Config {
     max_body: 65_536,
     staff_role: admin_role,
-    logged_params: ["branch", "member", "product", "ingredient"],
+    logged_params: ["branch", "member", "product", "ingredient", "recipe"],
   }
 
   // Check the settings first, since opening the data may upgrade it, and that can't be undone.

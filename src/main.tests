@@ -3,7 +3,7 @@ import json
 import server/access_test { Customer }
 import server/request_search
 import server/scenarios
-import ./scenes { Group, hire, log_in, must_put, with_server }
+import ./scenes { Group, hire, log_in, must_put, recipe_of, swap_of, with_server }
 
 with scenarios
 
@@ -19,6 +19,11 @@ fn set_up_branch(name: Str) -> Customer {
   group.stock("oil", `{"contains":[]}`)
   group.record("spare", `null`)
   group.substitute(name, "salt", "oil")
+  group.draft("batter", recipe_of("flour salt"))
+  group.draft("fritter", recipe_of("@batter corn", is_fried: true, swaps: [
+    swap_of("bare", "@batter", "salt"),
+  ]))
+  group.draft("spare", recipe_of("salt"))
   Customer { people: [admin, chef, buyer, manager] }
 }
 

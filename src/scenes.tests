@@ -2,6 +2,8 @@
 import json
 import server/scenarios { TestClient, anonymous, as_user }
 import ./main
+import ./names { Id }
+import ./recipes { Part, Recipe, Swap }
 
 pub fn with_server(scene: fn()) {
   scenarios.run(main.main, settings: ["ADMIN_NAME=admin", "ADMIN_PASSWORD=admin password"], scene)
@@ -60,3 +62,26 @@ pub fn Group.substitute(self, branch: Str, ingredient: Str, product: Str) {
   body = json.object().put("product", product).finish()
   must_put(@buyer, "/branches/{branch}/substitutions/{ingredient}", body)
 }
+
+// Reads parts such as "flour @batter", where an @ marks a recipe.
+fn parts_of(words: Str) -> List<Part> {
+  words.words().map(word => if word.strip_prefix("@") is some(id) {
+    Part.recipe(Id(id))
+  } else {
+    Part.ingredient(Id(word))
+  })
+}
+
+pub fn swap_of(id: Str, remove: Str, add: Str) -> (Id, Swap) {
+  (Id(id), Swap { name: "A swap", remove: parts_of(remove), add: parts_of(add) })
+}
+
+pub fn recipe_of(parts: Str, is_fried: Bool = false, swaps: [(Id, Swap)] = []) -> Recipe {
+  Recipe { name: "A recipe", parts: parts_of(parts), is_fried, swaps: Map.of_pairs(swaps) }
+}
+
+pub fn Group.try_draft(self, id: Str, recipe: Recipe) -> Int {
+  @chef.put("/recipes/{id}", json.encode(recipe)).status()
+}
+
+pub fn Group.draft(self, id: Str, recipe: Recipe) { expect @try_draft(id, recipe) == 204 }

@@ -4,6 +4,7 @@ import server/store
 import ./access { Duties }
 import ./branches { Branch }
 import ./products { Product }
+import ./recipes { Recipes, contains_itself }
 
 pub const admin_role = 1
 
@@ -13,6 +14,7 @@ pub type State {
   pub products: store.Table<Text, Product> = store.Table(),
   pub usual_products: store.Table<Text, Text> = store.Table(),         // by ingredient
   pub substitutions: store.Table<(Text, Text), Text> = store.Table(),  // by branch and ingredient
+  pub recipes: Recipes = store.Table(),
 }
 
 pub State is store.Tables
@@ -34,7 +36,7 @@ pub State is saved_state.Stored {
 
 fn guard_duties(before: State, after: State, edit tx: Tx) {
   // A new table won't compile until it's listed here.
-  State { staff, branches, products, usual_products, substitutions } = after
+  State { staff, branches, products, usual_products, substitutions, recipes } = after
 
   is_admin = tx.role >= admin_role
   tx.guard_rule(
@@ -54,10 +56,16 @@ fn guard_duties(before: State, after: State, edit tx: Tx) {
       and usual_products.all_changes(before.usual_products, (_, _, _) => is_buyer)
       and substitutions.all_changes(before.substitutions, (_, _, _) => is_buyer),
   )
+
+  is_chef = access.may(before, tx.user_id, :cook)
+  tx.guard_rule(
+    "only a chef changes recipes",
+    recipes.all_changes(before.recipes, (_, _, _) => is_chef),
+  )
 }
 
 fn guard_references(before: State, after: State, edit tx: Tx) {
-  State { products, usual_products, substitutions, .. } = after
+  State { products, usual_products, substitutions, recipes, .. } = after
 
   tx.guard_rule(
     "only a recorded product is bought",
@@ -70,6 +78,28 @@ fn guard_references(before: State, after: State, edit tx: Tx) {
     products.all_changes(before.products, (id, _, now) => now is not none or not after.buys(id)),
     message: "That product is still bought for an ingredient.",
   )
+
+  tx.guard_rule(
+    "a recipe's inner recipes exist",
+    recipes.all_new_values(
+      before.recipes,
+      recipe => recipe.inner_recipes(),
+      ids => ids.all(id => recipes.has(id)),
+    ),
+  )
+
+  tx.guard_rule(
+    "a recipe that's in use isn't deleted",
+    recipes.all_changes(before.recipes, (id, _, now) => now is not none or not after.cooks(id)),
+    message: "That recipe is still in use.",
+  )
+
+  // Any new loop passes through a recipe that has changed.
+  tx.guard_rule(
+    "no recipe contains itself",
+    recipes.all_changes(before.recipes, (id, _, _) => not contains_itself(recipes, id)),
+    message: "That recipe would contain itself.",
+  )
 }
 
 fn State.buys(self, product: Str) -> Bool {
@@ -77,7 +107,12 @@ fn State.buys(self, product: Str) -> Bool {
     or @substitutions.all().any(row => row.value() == product)
 }
 
+fn State.cooks(self, recipe: Str) -> Bool {
+  @recipes.all().any(row => row.value().inner_recipes().has(recipe))
+}
+
 fn guard_quotas(before: State, after: State, edit tx: Tx) {
+  tx.guard_rule("recipes", after.recipes.size() <= 2_000, message: "The limit is 2,000 recipes.")
   tx.guard_rule("branches", after.branches.size() <= 100, message: "The limit is 100 branches.")
   tx.guard_rule(
     "products",

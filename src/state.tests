@@ -1,6 +1,7 @@
 // These break each rule in `State.rules` on purpose. The routes never do, so nothing else would
 // notice if a rule were weakened.
 import ./labels
+import ./scenes { recipe_of }
 
 fn group() -> State {
   var state = State {}
@@ -80,5 +81,22 @@ test "there can be 10,000 ingredients, and 500 substitutions at a branch" {
 
   expect (extra == 0) == is_allowed("buyer", state => {
     for i in 0..500 + extra { state.substitutions.put(("soho", "{i}"), "salt") }
+  })
+}
+
+test "only a chef changes recipes" {
+  user = each("buyer", "chef", "manager", "admin")
+  expect is_allowed(user, state => state.recipes.put("brine", recipe_of("salt")))
+    == (user == "chef")
+}
+
+test "a recipe's inner recipes exist" {
+  expect not is_allowed("chef", state => state.recipes.put("pickle", recipe_of("@brine")))
+}
+
+test "there can be 2,000 recipes" {
+  extra = each(0, 1)
+  expect (extra == 0) == is_allowed("chef", state => {
+    for i in 0..2_000 + extra { state.recipes.put("{i}", recipe_of("salt")) }
   })
 }
