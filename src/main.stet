@@ -15,6 +15,7 @@ import server/saved_state
 import ./routes/accounts
 import ./routes/branches
 import ./routes/buying
+import ./routes/labelling
 import ./routes/products
 import ./routes/recipes
 import ./routes/staff
@@ -27,6 +28,7 @@ fn add_routes(edit router: http.Router<Text>) {
   products.add_routes(edit router)
   buying.add_routes(edit router)
   recipes.add_routes(edit router)
+  labelling.add_routes(edit router)
   router.health("/healthz", () => true)
 }
 

@@ -1,6 +1,7 @@
 // Helpers for tests that run the real server on a simulated network, disk and clock.
 import json
 import server/scenarios { TestClient, anonymous, as_user }
+import ./labels { LabelView }
 import ./main
 import ./names { Id }
 import ./recipes { Part, Recipe, Swap }
@@ -85,3 +86,28 @@ pub fn Group.try_draft(self, id: Str, recipe: Recipe) -> Int {
 }
 
 pub fn Group.draft(self, id: Str, recipe: Recipe) { expect @try_draft(id, recipe) == 204 }
+
+// A burger with eggs two sauces down, gluten in its bun and milk in its cheese.
+pub fn Group.add_burger(self) {
+  for plain in ["beef", "oil", "garlic", "rice-bun"] { @stock(plain, `{"contains":[]}`) }
+  @stock("egg", `{"contains":["eggs"]}`)
+  @stock("bun", `{"contains":["gluten"]}`)
+  @stock("cheese", `{"contains":["milk"]}`)
+  @draft("mayo", recipe_of("egg oil"))
+  @draft("aioli", recipe_of("@mayo garlic"))
+  swaps = [swap_of("no-sauce", "@aioli", ""), swap_of("rice-bun", "bun", "rice-bun")]
+  @draft("burger", recipe_of("bun beef cheese @aioli", swaps: swaps))
+}
+
+// Shortens a label's JSON. "eggs ~soya ?" contains eggs, may contain soya, and is otherwise
+// unknown.
+pub fn summary(label_json: Str) -> Text {
+  view = json.decode<LabelView>(label_json)
+  expect view.contains.size + view.may_contain.size + view.unknown.size + view.free_of.size == 14
+  expect view.unknown.is_empty() or view.free_of.is_empty()
+
+  var words = view.contains.map(allergen => "{allergen.name}")
+    + view.may_contain.map(allergen => "~{allergen.name}")
+  if not view.unknown.is_empty() { words.push("?") }
+  words.join(" ")
+}

@@ -1,0 +1,102 @@
+// Turns the stored recipes and purchases into nodes and links, and derives a branch's labels.
+//
+// This also runs on a change that `State.rules` is about to refuse. So it has to cope with a recipe
+// that contains itself, and it takes anything that's missing as unknown.
+import ./flow { Link }
+import ./labels { Label }
+import ./recipes { Part }
+import ./state { State }
+
+// Every recipe has a `frying` node, which holds what it picks up from a branch's fryers.
+pub type Node = ingredient(Text) | recipe(Text) | frying(Text)
+
+// A recipe's nodes. `swaps` has all that goes into the dish when each swap is made.
+type Dish { node: Size, frying: Size, swaps: Map<Text, List<Size>> }
+
+// What all branches share, so that it's worked out once for a change that affects them all.
+pub type Cookbook {
+  nodes: Set<Node> = Set(),  // A node's number is its position.
+  own: List<Label> = [],     // with the usual products, and no fryers
+  links: List<Link> = [],    // Inner recipes come first.
+  dishes: Map<Text, Dish> = Map(),
+}
+
+pub fn Cookbook.new(state: State) -> Cookbook {
+  var book = Cookbook {}
+  for id in state.recipes.all().keys() { _ = book.add_recipe(state, id) }
+  book
+}
+
+fn Cookbook.find(self, node: Node) -> Size? { Size(try @nodes.position(node)) }
+
+fn Cookbook.add_node(edit self, take node: Node, own: Label) -> Size {
+  @nodes.put(node)
+  @own.push(own)
+  @own.size - 1
+}
+
+fn Cookbook.add_ingredient(edit self, state: State, id: Str) -> Size {
+  @find(:ingredient(id))
+    else @add_node(:ingredient(id), product_label(state, state.usual_products.get(id)))
+}
+
+fn Cookbook.add_part(edit self, state: State, part: Part) -> Size {
+  match part {
+    :ingredient(id) => @add_ingredient(state, id)
+    :recipe(id) => @add_recipe(state, id)
+  }
+}
+
+fn Cookbook.add_recipe(edit self, state: State, id: Str) -> Size {
+  if @find(:recipe(id)) is some(known) { return known }
+  recipe = state.recipes.get(id) else return @add_node(:recipe(id), Label.unknown())
+
+  node = @add_node(:recipe(id), Label.empty())
+  frying = @add_node(:frying(id), if recipe.is_fried { Label.unknown() } else { Label.empty() })
+  for input in @add_inputs(state, recipe.parts, frying) {
+    @links.push(Link { from: input, into: node })
+  }
+
+  var swaps = Map<Text, List<Size>>()
+  for swap_id, swap in recipe.swaps {
+    swaps[swap_id] = @add_inputs(state, recipe.parts_with(swap), frying)
+  }
+
+  @dishes[id] = Dish { node, frying, swaps }
+  node
+}
+
+fn Cookbook.add_inputs(edit self, state: State, parts: [Part], frying: Size) -> List<Size> {
+  var inputs: List<Size> = [frying]
+  for part in parts { inputs.push(@add_part(state, part)) }
+  inputs
+}
+
+fn product_label(state: State, product: Text?) -> Label {
+  id = product else return Label.unknown()
+  state.products.read(id, found => found.label) else Label.unknown()
+}
+
+// One branch, as it buys and cooks now.
+pub type Kitchen { book: read Cookbook, labels: List<Label> }
+
+pub fn Kitchen.new(book: Cookbook, state: State, branch: Str) -> Kitchen {
+  var own = copy book.own
+  for row in state.substitutions.all().under(branch) {
+    if book.find(:ingredient(row.key().1)) is some(node) {
+      own[node] = product_label(state, row.value())
+    }
+  }
+
+  Kitchen { book, labels: flow.spread(own, book.links) }
+}
+
+// Returns the label of a recipe that's served as it's written, or with one swap. It's none if
+// there's no such recipe or swap.
+pub fn Kitchen.label_of(self, recipe: Str, swap: Str? = none) -> Label? {
+  dish = try @book.dishes.get(recipe)
+  swap_id = swap else return @labels[dish.node]
+  var label = Label.empty()
+  for input in try dish.swaps.get(swap_id) { label = label.mixed_with(@labels[input]) }
+  label
+}

@@ -1,0 +1,52 @@
+import server/scenarios
+import /src/scenes { Group, open_group, recipe_of, summary, swap_of, with_server }
+
+with scenarios
+
+fn label(group: Group, branch: Str, recipe: Str, swap: Str = "") -> Text {
+  summary(group.chef.get("/branches/{branch}/recipes/{recipe}/label?swap={swap}").body)
+}
+
+test "a label follows sauces into sauces, with each branch's own products" {
+  with_server(() => {
+    group = open_group()
+    group.add_burger()
+    group.record("peanut-oil", `{"contains":["peanuts"],"may_contain":["soya"]}`)
+    group.substitute("soho", "oil", "peanut-oil")
+
+    expect label(group, "leeds", "burger") == "eggs gluten milk"
+    expect label(group, "soho", "burger") == "eggs gluten milk peanuts ~soya"
+    expect label(group, "soho", "burger", swap: "no-sauce") == "gluten milk"
+    expect label(group, "leeds", "burger", swap: "rice-bun") == "eggs milk"
+
+    for path in [
+      "york/recipes/burger/label", "soho/recipes/pie/label", "soho/recipes/burger/label?swap=odd",
+    ] {
+      expect group.chef.get("/branches/{path}").status() == 404
+    }
+  })
+}
+
+test "a swap doesn't remove an allergen that another part has too" {
+  with_server(() => {
+    group = open_group()
+    group.add_burger()
+    group.stock("beef", `{"contains":["gluten"]}`)
+    expect label(group, "soho", "burger", swap: "rice-bun") == "eggs gluten milk"
+  })
+}
+
+test "a dish is unknown if a product has no list, an ingredient no product, or a fried part no fryer" {
+  with_server(() => {
+    group = open_group()
+    group.add_burger()
+    group.stock("stock-cube", `null`)
+    group.draft("chips", recipe_of("beef", is_fried: true))
+    for doubtful in ["stock-cube", "misspelled", "@chips"] {
+      group.draft("gravy", recipe_of("{doubtful} egg"))
+      group.draft("pie", recipe_of("@gravy beef", swaps: [swap_of("dry", "@gravy", "")]))
+      expect label(group, "soho", "pie") == "eggs ?"
+      expect label(group, "soho", "pie", swap: "dry") == ""
+    }
+  })
+}
