@@ -2,16 +2,20 @@
 //
 // This also runs on a change that `State.rules` is about to refuse. So it has to cope with a recipe
 // that contains itself, and it takes anything that's missing as unknown.
+import ./branches { Fryer }
 import ./flow { Link }
 import ./labels { Label }
 import ./recipes { Part }
 import ./state { State }
 
 // Every recipe has a `frying` node, which holds what it picks up from a branch's fryers.
-pub type Node = ingredient(Text) | recipe(Text) | frying(Text)
+pub type Node = ingredient(Text) | recipe(Text) | frying(Text) | swap(Text, Text)
 
-// A recipe's nodes. `swaps` has all that goes into the dish when each swap is made.
-type Dish { node: Size, frying: Size, swaps: Map<Text, List<Size>> }
+// A recipe's nodes.
+type Dish { node: Size, frying: Size, swaps: Map<Text, SwapNodes> }
+
+// `node` stands for what a swap adds, and `inputs` is all that's in the dish once it's made.
+type SwapNodes { node: Size, added: List<Size>, inputs: List<Size> }
 
 // What all branches share, so that it's worked out once for a change that affects them all.
 pub type Cookbook {
@@ -24,6 +28,7 @@ pub type Cookbook {
 pub fn Cookbook.new(state: State) -> Cookbook {
   var book = Cookbook {}
   for id in state.recipes.all().keys() { _ = book.add_recipe(state, id) }
+  for row in state.fryers.all() { _ = book.add_ingredient(state, row.value().oil) }
   book
 }
 
@@ -53,23 +58,24 @@ fn Cookbook.add_recipe(edit self, state: State, id: Str) -> Size {
 
   node = @add_node(:recipe(id), Label.empty())
   frying = @add_node(:frying(id), if recipe.is_fried { Label.unknown() } else { Label.empty() })
-  for input in @add_inputs(state, recipe.parts, frying) {
-    @links.push(Link { from: input, into: node })
-  }
+  parts = @add_parts(state, recipe.parts)
+  for input in parts + [frying] { @links.push(Link { from: input, into: node }) }
 
-  var swaps = Map<Text, List<Size>>()
+  var swaps = Map<Text, SwapNodes>()
   for swap_id, swap in recipe.swaps {
-    swaps[swap_id] = @add_inputs(state, recipe.parts_with(swap), frying)
+    (removed, added) = (@add_parts(state, swap.remove), @add_parts(state, swap.add))
+    inputs = parts.filter(part => not removed.has(part)) + added + [frying]
+    swaps[swap_id] = SwapNodes { node: @add_node(:swap(id, swap_id), Label.empty()), added, inputs }
   }
 
   @dishes[id] = Dish { node, frying, swaps }
   node
 }
 
-fn Cookbook.add_inputs(edit self, state: State, parts: [Part], frying: Size) -> List<Size> {
-  var inputs: List<Size> = [frying]
-  for part in parts { inputs.push(@add_part(state, part)) }
-  inputs
+fn Cookbook.add_parts(edit self, state: State, parts: [Part]) -> List<Size> {
+  var nodes = List<Size>()
+  for part in parts { nodes.push(@add_part(state, part)) }
+  nodes
 }
 
 fn product_label(state: State, product: Text?) -> Label {
@@ -88,7 +94,33 @@ pub fn Kitchen.new(book: Cookbook, state: State, branch: Str) -> Kitchen {
     }
   }
 
-  Kitchen { book, labels: flow.spread(own, book.links) }
+  var links = copy book.links
+  for row in state.fryers.all().under(branch) { book.add_fryer(row.value(), edit own, edit links) }
+  Kitchen { book, labels: flow.spread(own, links) }
+}
+
+// Whatever a fryer is used for leaves traces in it, whether or not that's on the menu, and with any
+// of its swaps. Each food takes up those traces, and the oil itself.
+fn Cookbook.add_fryer(self, fryer: Fryer, edit own: List<Label>, edit links: List<Link>) {
+  oil = @find(:ingredient(fryer.oil)) else panic("every fryer's oil is in the cookbook")
+  node = own.size
+  own.push(Label.empty())
+
+  for id in fryer.recipes {
+    dish = @dishes.get(id) else {
+      own[node] = Label.unknown()
+      continue
+    }
+
+    own[dish.frying] = Label.empty()
+    links.push(Link { from: oil, into: dish.frying })
+    links.push(Link { from: node, into: dish.frying, is_by_oil: true })
+    links.push(Link { from: dish.node, into: node })
+    for _, swap in dish.swaps {
+      for part in swap.added { links.push(Link { from: part, into: swap.node }) }
+      links.push(Link { from: swap.node, into: node })
+    }
+  }
 }
 
 // Returns the label of a recipe that's served as it's written, or with one swap. It's none if
@@ -97,6 +129,6 @@ pub fn Kitchen.label_of(self, recipe: Str, swap: Str? = none) -> Label? {
   dish = try @book.dishes.get(recipe)
   swap_id = swap else return @labels[dish.node]
   var label = Label.empty()
-  for input in try dish.swaps.get(swap_id) { label = label.mixed_with(@labels[input]) }
+  for input in (try dish.swaps.get(swap_id)).inputs { label = label.mixed_with(@labels[input]) }
   label
 }

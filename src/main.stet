@@ -15,6 +15,7 @@ import server/saved_state
 import ./routes/accounts
 import ./routes/branches
 import ./routes/buying
+import ./routes/fryers
 import ./routes/labelling
 import ./routes/products
 import ./routes/recipes
@@ -29,6 +30,7 @@ fn add_routes(edit router: http.Router<Text>) {
   buying.add_routes(edit router)
   recipes.add_routes(edit router)
   labelling.add_routes(edit router)
+  fryers.add_routes(edit router)
   router.health("/healthz", () => true)
 }
 
@@ -43,7 +45,7 @@ pub fn main() {
   http_config = http.Config {
     max_body: 65_536,
     staff_role: admin_role,
-    logged_params: ["branch", "member", "product", "ingredient", "recipe"],
+    logged_params: ["branch", "member", "product", "ingredient", "recipe", "fryer"],
   }
 
   // Check the settings first, since opening the data may upgrade it, and that can't be undone.

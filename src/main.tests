@@ -24,6 +24,7 @@ fn set_up_branch(name: Str) -> Customer {
     swap_of("bare", "@batter", "salt"),
   ]))
   group.draft("spare", recipe_of("salt"))
+  group.fry(name, "main", ["fritter"])
   Customer { people: [admin, chef, buyer, manager] }
 }
 

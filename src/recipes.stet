@@ -22,15 +22,14 @@ pub data Recipe is Json {
 
 pub type Recipes = store.Table<Text, Recipe>
 
-pub fn Recipe.parts_with(self, swap: Swap) -> List<Part> {
-  @parts.filter(part => not swap.remove.has(part)) + swap.add
-}
-
 // What's wrong with one of this recipe's swaps, if anything.
 pub fn Recipe.fault_in(self, swap: Swap) -> Literal? {
   if swap.remove.is_empty() and swap.add.is_empty() { return "has to remove or add something" }
   if not swap.remove.all(part => @parts.has(part)) { return "removes something that isn't a part" }
-  if @parts_with(swap).is_empty() { return "leaves nothing to serve" }
+  if swap.add.is_empty() and @parts.all(part => swap.remove.has(part)) {
+    return "leaves nothing to serve"
+  }
+
   none
 }
 

@@ -111,3 +111,19 @@ pub fn summary(label_json: Str) -> Text {
   if not view.unknown.is_empty() { words.push("?") }
   words.join(" ")
 }
+
+// Chips and battered fish, which aren't in any fryer yet.
+pub fn Group.add_fried_food(self) {
+  for plain in ["potato", "oil", "rice-flour"] { @stock(plain, `{"contains":[]}`) }
+  @stock("cod", `{"contains":["fish"]}`)
+  @stock("flour", `{"contains":["gluten"]}`)
+  @draft("chips", recipe_of("potato", is_fried: true))
+  @draft("fish", recipe_of("cod flour", is_fried: true, swaps: [
+    swap_of("rice", "flour", "rice-flour"),
+  ]))
+}
+
+pub fn Group.fry(self, branch: Str, fryer: Str, recipes: [Text], oil: Str = "oil") {
+  body = json.object().put("oil", oil).put("recipes", recipes).finish()
+  must_put(@manager, "/branches/{branch}/fryers/{fryer}", body)
+}

@@ -2,7 +2,7 @@
 import server/saved_state { Tx }
 import server/store
 import ./access { Duties }
-import ./branches { Branch }
+import ./branches { Branch, Fryer }
 import ./products { Product }
 import ./recipes { Recipes, contains_itself }
 
@@ -15,6 +15,7 @@ pub type State {
   pub usual_products: store.Table<Text, Text> = store.Table(),         // by ingredient
   pub substitutions: store.Table<(Text, Text), Text> = store.Table(),  // by branch and ingredient
   pub recipes: Recipes = store.Table(),
+  pub fryers: store.Table<(Text, Text), Fryer> = store.Table(),  // by branch and id
 }
 
 pub State is store.Tables
@@ -36,7 +37,7 @@ pub State is saved_state.Stored {
 
 fn guard_duties(before: State, after: State, edit tx: Tx) {
   // A new table won't compile until it's listed here.
-  State { staff, branches, products, usual_products, substitutions, recipes } = after
+  State { staff, branches, products, usual_products, substitutions, recipes, fryers } = after
 
   is_admin = tx.role >= admin_role
   tx.guard_rule(
@@ -62,10 +63,18 @@ fn guard_duties(before: State, after: State, edit tx: Tx) {
     "only a chef changes recipes",
     recipes.all_changes(before.recipes, (_, _, _) => is_chef),
   )
+
+  tx.guard_rule(
+    "only a branch's manager changes its fryers",
+    fryers.all_changes(
+      before.fryers,
+      ((branch, _), _, _) => access.may(before, tx.user_id, :manage(branch)),
+    ),
+  )
 }
 
 fn guard_references(before: State, after: State, edit tx: Tx) {
-  State { products, usual_products, substitutions, recipes, .. } = after
+  State { products, usual_products, substitutions, recipes, fryers, .. } = after
 
   tx.guard_rule(
     "only a recorded product is bought",
@@ -84,6 +93,15 @@ fn guard_references(before: State, after: State, edit tx: Tx) {
     recipes.all_new_values(
       before.recipes,
       recipe => recipe.inner_recipes(),
+      ids => ids.all(id => recipes.has(id)),
+    ),
+  )
+
+  tx.guard_rule(
+    "a fryer's recipes exist",
+    fryers.all_new_values(
+      before.fryers,
+      fryer => fryer.recipes,
       ids => ids.all(id => recipes.has(id)),
     ),
   )
@@ -109,6 +127,7 @@ fn State.buys(self, product: Str) -> Bool {
 
 fn State.cooks(self, recipe: Str) -> Bool {
   @recipes.all().any(row => row.value().inner_recipes().has(recipe))
+    or @fryers.all().any(row => row.value().recipes.any(id => id == recipe))
 }
 
 fn guard_quotas(before: State, after: State, edit tx: Tx) {
@@ -131,5 +150,13 @@ fn guard_quotas(before: State, after: State, edit tx: Tx) {
       ((branch, _), _, _) => after.substitutions.count_under(branch) <= 500,
     ),
     message: "The limit is 500 substitutions at a branch.",
+  )
+  tx.guard_rule(
+    "fryers",
+    after.fryers.all_changes(
+      before.fryers,
+      ((branch, _), _, _) => after.fryers.count_under(branch) <= 10,
+    ),
+    message: "The limit is 10 fryers at a branch.",
   )
 }

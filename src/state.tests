@@ -100,3 +100,23 @@ test "there can be 2,000 recipes" {
     for i in 0..2_000 + extra { state.recipes.put("{i}", recipe_of("salt")) }
   })
 }
+
+const empty_fryer = Fryer { oil: "oil", recipes: [] }
+
+test "only a branch's manager changes its fryers" {
+  (user, branch) = (each("buyer", "chef", "manager", "admin"), each("soho", "leeds"))
+  expect is_allowed(user, state => state.fryers.put((branch, "main"), empty_fryer))
+    == (user == "manager" and branch == "soho")
+}
+
+test "a fryer's recipes exist" {
+  fryer = Fryer { oil: "oil", recipes: ["chips"] }
+  expect not is_allowed("manager", state => state.fryers.put(("soho", "main"), fryer))
+}
+
+test "there can be 10 fryers at a branch" {
+  extra = each(0, 1)
+  expect (extra == 0) == is_allowed("manager", state => {
+    for i in 0..10 + extra { state.fryers.put(("soho", "{i}"), empty_fryer) }
+  })
+}

@@ -50,3 +50,50 @@ test "a dish is unknown if a product has no list, an ingredient no product, or a
     }
   })
 }
+
+test "foods that share a fryer may contain each other's allergens, at that branch only" {
+  with_server(() => {
+    group = open_group()
+    group.add_fried_food()
+    group.draft("side", recipe_of("@chips", swaps: [swap_of("boiled", "@chips", "potato")]))
+    group.fry("soho", "main", ["chips", "fish"])
+    group.fry("leeds", "left", ["chips"])
+    group.fry("leeds", "right", ["fish"])
+
+    expect label(group, "soho", "side") == "~fish ~gluten"
+    expect label(group, "soho", "side", swap: "boiled") == ""
+    expect label(group, "leeds", "side") == ""
+
+    // Even without its flour, the fish goes in the oil that the usual batter does.
+    expect label(group, "leeds", "fish", swap: "rice") == "fish ~gluten"
+  })
+}
+
+test "a fryer passes on its oil, what swaps put in it, and what's unknown" {
+  with_server(() => {
+    group = open_group()
+    group.add_fried_food()
+    group.stock("peanut-oil", `{"contains":["peanuts"]}`)
+    group.stock("rice-flour", `{"contains":["soya"]}`)
+    group.fry("soho", "main", ["chips", "fish"], oil: "peanut-oil")
+    expect label(group, "soho", "chips") == "peanuts ~fish ~gluten ~soya"
+
+    group.stock("cod", `null`)
+    expect label(group, "soho", "chips") == "peanuts ~gluten ~soya ?"
+
+    group.fry("leeds", "main", ["chips"], oil: "unbought")
+    expect label(group, "leeds", "chips") == "?"
+  })
+}
+
+test "traces travel from fryer to fryer, in food that's fried twice" {
+  with_server(() => {
+    group = open_group()
+    group.add_fried_food()
+    group.draft("hash", recipe_of("@chips", is_fried: true))
+    group.draft("crisps", recipe_of("potato"))  // The fryer counts, though the chef didn't say so.
+    group.fry("soho", "a", ["crisps", "hash"])
+    group.fry("soho", "b", ["chips", "fish"])
+    expect label(group, "soho", "crisps") == "~fish ~gluten"
+  })
+}
