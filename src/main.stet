@@ -18,6 +18,7 @@ import ./routes/buying
 import ./routes/fryers
 import ./routes/labelling
 import ./routes/products
+import ./routes/publishing
 import ./routes/recipes
 import ./routes/staff
 import ./state { admin_role, database }
@@ -31,6 +32,7 @@ fn add_routes(edit router: http.Router<Text>) {
   recipes.add_routes(edit router)
   labelling.add_routes(edit router)
   fryers.add_routes(edit router)
+  publishing.add_routes(edit router)
   router.health("/healthz", () => true)
 }
 

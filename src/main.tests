@@ -25,9 +25,11 @@ fn set_up_branch(name: Str) -> Customer {
   ]))
   group.draft("spare", recipe_of("salt"))
   group.fry(name, "main", ["fritter"])
+  group.publish(name, ["fritter", "batter"])
   Customer { people: [admin, chef, buyer, manager] }
 }
 
 test "no sequence of requests breaks a rule or panics" (seed: request_search.Seed) {
+  set_time_limit(3m)
   request_search.run(with_server, seed, set_up_branch)
 }

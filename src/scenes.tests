@@ -127,3 +127,14 @@ pub fn Group.fry(self, branch: Str, fryer: Str, recipes: [Text], oil: Str = "oil
   body = json.object().put("oil", oil).put("recipes", recipes).finish()
   must_put(@manager, "/branches/{branch}/fryers/{fryer}", body)
 }
+
+// Publishes these recipes, with all of their swaps.
+pub fn Group.publish(self, branch: Str, recipes: [Text]) {
+  must_put(@manager, "/branches/{branch}/publication", menu_of(recipes))
+}
+
+data Choice is json.Json { recipe: Text }
+
+pub fn menu_of(recipes: [Text]) -> Text {
+  json.object().put("dishes", recipes.map(recipe => Choice { recipe })).finish()
+}

@@ -3,6 +3,7 @@ import server/saved_state { Tx }
 import server/store
 import ./access { Duties }
 import ./branches { Branch, Fryer }
+import ./menus { Menu }
 import ./products { Product }
 import ./recipes { Recipes, contains_itself }
 
@@ -16,6 +17,7 @@ pub type State {
   pub substitutions: store.Table<(Text, Text), Text> = store.Table(),  // by branch and ingredient
   pub recipes: Recipes = store.Table(),
   pub fryers: store.Table<(Text, Text), Fryer> = store.Table(),  // by branch and id
+  pub menus: store.Table<Text, Menu> = store.Table(),            // by branch
 }
 
 pub State is store.Tables
@@ -37,7 +39,7 @@ pub State is saved_state.Stored {
 
 fn guard_duties(before: State, after: State, edit tx: Tx) {
   // A new table won't compile until it's listed here.
-  State { staff, branches, products, usual_products, substitutions, recipes, fryers } = after
+  State { staff, branches, products, usual_products, substitutions, recipes, fryers, menus } = after
 
   is_admin = tx.role >= admin_role
   tx.guard_rule(
@@ -69,6 +71,14 @@ fn guard_duties(before: State, after: State, edit tx: Tx) {
     fryers.all_changes(
       before.fryers,
       ((branch, _), _, _) => access.may(before, tx.user_id, :manage(branch)),
+    ),
+  )
+
+  tx.guard_rule(
+    "only a branch's manager publishes its menu",
+    menus.all_changes(
+      before.menus,
+      (branch, _, _) => access.may(before, tx.user_id, :manage(branch)),
     ),
   )
 }
@@ -128,6 +138,7 @@ fn State.buys(self, product: Str) -> Bool {
 fn State.cooks(self, recipe: Str) -> Bool {
   @recipes.all().any(row => row.value().inner_recipes().has(recipe))
     or @fryers.all().any(row => row.value().recipes.any(id => id == recipe))
+    or @menus.all().any(row => row.value().dishes.any(dish => dish.usual.id == recipe))
 }
 
 fn guard_quotas(before: State, after: State, edit tx: Tx) {

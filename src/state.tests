@@ -120,3 +120,10 @@ test "there can be 10 fryers at a branch" {
     for i in 0..10 + extra { state.fryers.put(("soho", "{i}"), empty_fryer) }
   })
 }
+
+test "only a branch's manager publishes its menu" {
+  (user, branch) = (each("buyer", "chef", "manager", "admin"), each("soho", "leeds"))
+  menu = Menu { edition: 1, published_at: Moment.epoch(), dishes: [] }
+  expect is_allowed(user, state => state.menus.put(branch, menu))
+    == (user == "manager" and branch == "soho")
+}

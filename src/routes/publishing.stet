@@ -1,0 +1,76 @@
+// Managers publish their branch's menu.
+import error
+import format
+import json { Json }
+import server/http { Request, Response, SignedIn }
+import server/verbs { Verbs }
+import /src/access
+import /src/kitchens { Cookbook, Kitchen }
+import /src/labels { LabelView }
+import /src/menus { Dish, Menu, Offer }
+import /src/names { Id }
+import /src/state { database, State }
+
+pub fn add_routes(edit router: http.Router<Text>) {
+  router.read("GET /branches/:branch/publication", show)
+  router.with(http.Options { max_body: 512 << 10 }, group => {
+    group.write("PUT /branches/:branch/publication", publish)
+  })
+}
+
+// Without `swaps`, the dish is offered with all of its recipe's.
+data Choice is Json { recipe: Id, swaps: List<Id>? }
+
+type Choices = List<Choice> where it.size <= 300, "can have 300 dishes"
+data NewMenu is Json { dishes: Choices }
+
+fn publish(caller: SignedIn<Text>, request: Request, branch: Id, body: NewMenu) -> Response {
+  database.write(request, caller, (state, tx) => {
+    access.permit_at(state, tx.user_id, :manage(branch), branch)
+    recipes = Set.of(body.dishes.map(choice => choice.recipe))
+    error.check(recipes.size == body.dishes.size, "A recipe is listed twice.")
+
+    book = Cookbook(state)
+    kitchen = Kitchen(book, state, branch)
+    dishes = body.dishes.map(choice => labelled(choice, state, kitchen))
+    edition = (state.menus.read(branch, menu => menu.edition) else 0) + 1
+    state.menus.put(branch, Menu { edition, published_at: tx.now, dishes })
+    http.empty(204)
+  })
+}
+
+fn labelled(choice: Choice, state: State, kitchen: Kitchen) -> Dish {
+  id = choice.recipe
+  recipe = error.check_field(id, state.recipes.get(id), "isn't a recipe")
+  label = kitchen.label_of(id) else panic("every recipe has a label")
+
+  var swaps = List<Offer>()
+  for swap_id in Set.of(choice.swaps else recipe.swaps.keys()) {
+    swap = error.check_field("{id}.{swap_id}", recipe.swaps.get(swap_id), "isn't a swap")
+    swapped = kitchen.label_of(id, swap_id) else panic("every swap has a label")
+    swaps.push(Offer { id: swap_id, name: swap.name, label: swapped })
+  }
+
+  Dish { usual: Offer { id, name: recipe.name, label }, swaps }
+}
+
+data OfferView is Json { id: Text, name: Text, label: LabelView }
+data DishView is Json { usual: format.Flat<OfferView>, swaps: List<OfferView> }
+data Publication is Json { edition: Int, published_at: Moment, dishes: List<DishView> }
+
+fn show(caller: SignedIn<Text>, request: Request, branch: Id) -> Publication {
+  database.read(request, state => {
+    access.permit_at(state, caller.id, :look, branch)
+    menu = error.found(state.menus.get(branch))
+    dishes = menu.dishes.map(dish => DishView {
+      usual: format.Flat(view(dish.usual)),
+      swaps: dish.swaps.map(view),
+    })
+
+    Publication { edition: menu.edition, published_at: menu.published_at, dishes }
+  })
+}
+
+fn view(offer: Offer) -> OfferView {
+  OfferView { id: offer.id, name: offer.name, label: offer.label.view() }
+}
