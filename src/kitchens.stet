@@ -52,6 +52,7 @@ fn Cookbook.add_part(edit self, state: State, part: Part) -> Size {
   }
 }
 
+// allow(may-not-terminate): a recipe is numbered before its parts are, so it's only entered once.
 fn Cookbook.add_recipe(edit self, state: State, id: Str) -> Size {
   if @find(:recipe(id)) is some(known) { return known }
   recipe = state.recipes.get(id) else return @add_node(:recipe(id), Label.unknown())

@@ -1,6 +1,9 @@
 // Publishes restaurant menus whose allergen labels are derived from their recipes.
 //
 // NOTES.md lists what must never happen. This is what stops it:
+// - A label that hides an allergen: the claims in labels.stet and flow.stet.
+// - A label that stays up once it's false: pulls.stet, which is part of every change.
+// - A pulled dish that comes back by itself: `State.rules`.
 // - A recipe that contains itself: `State.rules`.
 // - A change by someone whose job it isn't: `State.rules`, whichever route tries.
 

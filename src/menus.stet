@@ -2,10 +2,38 @@
 import ./labels { Label }
 import ./names { Id, Name }
 
-// A dish as it's written, or with one swap. `id` is the recipe's or the swap's.
-pub data Offer { id: Id, name: Name, label: Label }
+// Why an offer left the menu. `actual` is the label that it had by then, or none for a swap that
+// its recipe no longer had.
+pub data Pull { at: Moment, actual: Label? }
 
+// A dish as it's written, or with one swap. `id` is the recipe's or the swap's.
+pub data Offer { id: Id, name: Name, label: Label, pull: Pull? = none }
+
+pub fn Offer.is_live(self) -> Bool { @pull is none }
+
+// A dish's swaps leave the menu with it.
 pub data Dish { usual: Offer, swaps: List<Offer> }
 
 // `edition` counts the times that the branch's menu has been published.
 pub data Menu { edition: Int, published_at: Moment, dishes: List<Dish> }
+
+// Whether this is `earlier`, apart from any offers that have been pulled since.
+pub fn Menu.is_same_but_for_pulls(self, earlier: Menu) -> Bool {
+  @edition == earlier.edition
+    and @published_at == earlier.published_at
+    and @dishes.size == earlier.dishes.size
+    and every i in 0..@dishes.size { @dishes[i].is_same_but_for_pulls(earlier.dishes[i]) }
+}
+
+fn Dish.is_same_but_for_pulls(self, earlier: Dish) -> Bool {
+  @usual.is_same_but_for_pull(earlier.usual)
+    and @swaps.size == earlier.swaps.size
+    and every i in 0..@swaps.size { @swaps[i].is_same_but_for_pull(earlier.swaps[i]) }
+}
+
+pub fn Offer.is_same_but_for_pull(self, earlier: Offer) -> Bool {
+  @id == earlier.id
+    and @name == earlier.name
+    and @label == earlier.label
+    and (earlier.is_live() or @pull == earlier.pull)
+}

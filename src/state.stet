@@ -5,6 +5,7 @@ import ./access { Duties }
 import ./branches { Branch, Fryer }
 import ./menus { Menu }
 import ./products { Product }
+import ./pulls
 import ./recipes { Recipes, contains_itself }
 
 pub const admin_role = 1
@@ -29,6 +30,10 @@ pub fn State.remove_member(edit self, edit tx: Tx, _member_id: Str) { @staff.rem
 
 pub State is saved_state.Stored {
   keeps_members = true
+
+  fn add_to_change(before: State, edit after: State, edit tx: Tx) {
+    pulls.pull_false_labels(before, edit after, tx.now)
+  }
 
   fn rules(before: State, after: State, edit tx: Tx) {
     guard_duties(before, after, edit tx)
@@ -75,11 +80,15 @@ fn guard_duties(before: State, after: State, edit tx: Tx) {
   )
 
   tx.guard_rule(
-    "only a branch's manager publishes its menu",
-    menus.all_changes(
-      before.menus,
-      (branch, _, _) => access.may(before, tx.user_id, :manage(branch)),
-    ),
+    "a menu only loses offers, until its branch's manager publishes another edition",
+    menus.all_changes(before.menus, (branch, was, now) => {
+      menu = now else return false
+      if was is some(earlier) and menu.edition == earlier.edition {
+        return menu.is_same_but_for_pulls(earlier)
+      }
+
+      access.may(before, tx.user_id, :manage(branch))
+    }),
   )
 }
 

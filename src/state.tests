@@ -1,7 +1,8 @@
 // These break each rule in `State.rules` on purpose. The routes never do, so nothing else would
 // notice if a rule were weakened.
 import ./labels
-import ./scenes { recipe_of }
+import ./menus { Dish, Offer, Pull }
+import ./scenes { recipe_of, swap_of }
 
 fn group() -> State {
   var state = State {}
@@ -10,6 +11,8 @@ fn group() -> State {
   state.staff.put("manager", Duties { manages: ["soho"] })
   for id in ["soho", "leeds"] { state.branches.put(id, Branch { name: id }) }
   state.products.put("salt", salt)
+  state.recipes.put("salad", recipe_of("leaves", swaps: [swap_of("soup", "", "stock")]))
+  state.menus.put("soho", menu_with(salad, pulled_soup))
   state
 }
 
@@ -97,7 +100,7 @@ test "a recipe's inner recipes exist" {
 test "there can be 2,000 recipes" {
   extra = each(0, 1)
   expect (extra == 0) == is_allowed("chef", state => {
-    for i in 0..2_000 + extra { state.recipes.put("{i}", recipe_of("salt")) }
+    for i in 1..2_000 + extra { state.recipes.put("{i}", recipe_of("salt")) }
   })
 }
 
@@ -123,7 +126,30 @@ test "there can be 10 fryers at a branch" {
 
 test "only a branch's manager publishes its menu" {
   (user, branch) = (each("buyer", "chef", "manager", "admin"), each("soho", "leeds"))
-  menu = Menu { edition: 1, published_at: Moment.epoch(), dishes: [] }
+  menu = Menu { edition: 2, published_at: Moment.epoch(), dishes: [] }
   expect is_allowed(user, state => state.menus.put(branch, menu))
     == (user == "manager" and branch == "soho")
+}
+
+const pull = Pull { at: Moment.epoch(), actual: none }
+const salad = Offer { id: "salad", name: "Salad", label: labels.Label.unknown() }
+const pulled_soup = Offer { ..salad, id: "soup", pull }
+
+fn menu_with(usual: Offer, swap: Offer) -> Menu {
+  Menu { edition: 1, published_at: Moment.epoch(), dishes: [Dish { usual, swaps: [swap] }] }
+}
+
+test "within an edition, an offer can be pulled, but not restored or relabelled" {
+  user = each("buyer", "manager")
+  expect is_allowed(
+    user,
+    state => state.menus.put("soho", menu_with(Offer { ..salad, pull }, pulled_soup)),
+  )
+
+  restored = menu_with(salad, Offer { ..pulled_soup, pull: none })
+  expect not is_allowed(user, state => state.menus.put("soho", restored))
+
+  relabelled = menu_with(Offer { ..salad, label: labels.Label.empty() }, pulled_soup)
+  expect not is_allowed(user, state => state.menus.put("soho", relabelled))
+  expect not is_allowed(user, state => state.menus.remove("soho"))
 }

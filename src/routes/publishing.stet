@@ -1,4 +1,4 @@
-// Managers publish their branch's menu.
+// Managers publish their branch's menu, and staff see what has been pulled from it since.
 import error
 import format
 import json { Json }
@@ -54,7 +54,8 @@ fn labelled(choice: Choice, state: State, kitchen: Kitchen) -> Dish {
   Dish { usual: Offer { id, name: recipe.name, label }, swaps }
 }
 
-data OfferView is Json { id: Text, name: Text, label: LabelView }
+data PullView is Json { at: Moment, actual: LabelView? }
+data OfferView is Json { id: Text, name: Text, label: LabelView, pulled: PullView? }
 data DishView is Json { usual: format.Flat<OfferView>, swaps: List<OfferView> }
 data Publication is Json { edition: Int, published_at: Moment, dishes: List<DishView> }
 
@@ -72,5 +73,7 @@ fn show(caller: SignedIn<Text>, request: Request, branch: Id) -> Publication {
 }
 
 fn view(offer: Offer) -> OfferView {
-  OfferView { id: offer.id, name: offer.name, label: offer.label.view() }
+  pulled =
+    offer.pull.map(pull => PullView { at: pull.at, actual: pull.actual.map(label => label.view()) })
+  OfferView { id: offer.id, name: offer.name, label: offer.label.view(), pulled }
 }
