@@ -4,6 +4,7 @@
 // - A label that hides an allergen: the claims in labels.stet and flow.stet.
 // - A label that stays up once it's false: pulls.stet, which is part of every change.
 // - A pulled dish that comes back by itself: `State.rules`.
+// - A diner who is shown a pulled dish, or one that fails their filter: the claims in diners.stet.
 // - A recipe that contains itself: `State.rules`.
 // - A change by someone whose job it isn't: `State.rules`, whichever route tries.
 
@@ -18,6 +19,7 @@ import server/saved_state
 import ./routes/accounts
 import ./routes/branches
 import ./routes/buying
+import ./routes/dining
 import ./routes/fryers
 import ./routes/labelling
 import ./routes/products
@@ -36,6 +38,7 @@ fn add_routes(edit router: http.Router<Text>) {
   labelling.add_routes(edit router)
   fryers.add_routes(edit router)
   publishing.add_routes(edit router)
+  dining.add_routes(edit router)
   router.health("/healthz", () => true)
 }
 
