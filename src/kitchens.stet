@@ -9,10 +9,10 @@ import ./recipes { Part }
 import ./state { State }
 
 // Every recipe has a `frying` node, which holds what it picks up from a branch's fryers.
-pub type Node = ingredient(Text) | recipe(Text) | frying(Text) | swap(Text, Text)
+pub type Node = ingredient(Text) | recipe(Text) | frying(Text) | swap(Text, Text) | fryer(Text)
 
-// A recipe's nodes.
-type Dish { node: Size, frying: Size, swaps: Map<Text, SwapNodes> }
+// A recipe's nodes. `inputs` is all that goes straight into it.
+type Dish { node: Size, frying: Size, inputs: List<Size>, swaps: Map<Text, SwapNodes> }
 
 // `node` stands for what a swap adds, and `inputs` is all that's in the dish once it's made.
 type SwapNodes { node: Size, added: List<Size>, inputs: List<Size> }
@@ -60,7 +60,8 @@ fn Cookbook.add_recipe(edit self, state: State, id: Str) -> Size {
   node = @add_node(:recipe(id), Label.empty())
   frying = @add_node(:frying(id), if recipe.is_fried { Label.unknown() } else { Label.empty() })
   parts = @add_parts(state, recipe.parts)
-  for input in parts + [frying] { @links.push(Link { from: input, into: node }) }
+  usual_inputs = parts + [frying]
+  for input in usual_inputs { @links.push(Link { from: input, into: node }) }
 
   var swaps = Map<Text, SwapNodes>()
   for swap_id, swap in recipe.swaps {
@@ -69,7 +70,7 @@ fn Cookbook.add_recipe(edit self, state: State, id: Str) -> Size {
     swaps[swap_id] = SwapNodes { node: @add_node(:swap(id, swap_id), Label.empty()), added, inputs }
   }
 
-  @dishes[id] = Dish { node, frying, swaps }
+  @dishes[id] = Dish { node, frying, inputs: usual_inputs, swaps }
   node
 }
 
@@ -85,7 +86,13 @@ fn product_label(state: State, product: Text?) -> Label {
 }
 
 // One branch, as it buys and cooks now.
-pub type Kitchen { book: read Cookbook, labels: List<Label> }
+pub type Kitchen {
+  book: read Cookbook,
+  fryers: List<Text>,  // Their nodes come after the cookbook's.
+  pub readonly own: List<Label>,
+  pub readonly links: List<Link>,
+  labels: List<Label>,
+}
 
 pub fn Kitchen.new(book: Cookbook, state: State, branch: Str) -> Kitchen {
   var own = copy book.own
@@ -95,9 +102,14 @@ pub fn Kitchen.new(book: Cookbook, state: State, branch: Str) -> Kitchen {
     }
   }
 
-  var links = copy book.links
-  for row in state.fryers.all().under(branch) { book.add_fryer(row.value(), edit own, edit links) }
-  Kitchen { book, labels: flow.spread(own, links) }
+  var links = copy book.links, fryers = List<Text>()
+  for row in state.fryers.all().under(branch) {
+    fryers.push(row.key().1)
+    book.add_fryer(row.value(), edit own, edit links)
+  }
+
+  labels = flow.spread(own, links)
+  Kitchen { book, fryers, own, links, labels }
 }
 
 // Whatever a fryer is used for leaves traces in it, whether or not that's on the menu, and with any
@@ -124,12 +136,21 @@ fn Cookbook.add_fryer(self, fryer: Fryer, edit own: List<Label>, edit links: Lis
   }
 }
 
-// Returns the label of a recipe that's served as it's written, or with one swap. It's none if
-// there's no such recipe or swap.
-pub fn Kitchen.label_of(self, recipe: Str, swap: Str? = none) -> Label? {
+pub fn Kitchen.node_at(self, number: Size) -> Node {
+  shared = @book.nodes
+  if number < shared.size { shared.key_at(number) } else { :fryer(@fryers[number - shared.size]) }
+}
+
+// Returns what goes straight into a recipe that's served as it's written, or with one swap. It's
+// none if there's no such recipe or swap.
+pub fn Kitchen.inputs_of(self, recipe: Str, swap: Str?) -> [Size]? {
   dish = try @book.dishes.get(recipe)
-  swap_id = swap else return @labels[dish.node]
+  swap_id = swap else return dish.inputs
+  (try dish.swaps.get(swap_id)).inputs
+}
+
+pub fn Kitchen.label_of(self, recipe: Str, swap: Str? = none) -> Label? {
   var label = Label.empty()
-  for input in (try dish.swaps.get(swap_id)).inputs { label = label.mixed_with(@labels[input]) }
+  for input in try @inputs_of(recipe, swap) { label = label.mixed_with(@labels[input]) }
   label
 }

@@ -97,3 +97,78 @@ test "traces travel from fryer to fryer, in food that's fried twice" {
     expect label(group, "soho", "crisps") == "~fish ~gluten"
   })
 }
+
+// Each source at soho, as its cause, its path and what it adds to the label.
+fn sources(group: Group, recipe: Str, query: Str = "") -> List<Text> {
+  found =
+    json.decode<TraceView>(group.chef.get("/branches/soho/recipes/{recipe}/trace?{query}").body)
+  found.sources.map(
+    source => "{source.cause.name} {source.path.join(" ")} = {summary(json.encode(source.label))}"
+  )
+}
+
+test "a label is traced through sauces to the product that the branch buys" {
+  with_server(() => {
+    group = open_group()
+    group.add_burger()
+    group.record("egg-oil", `{"contains":["eggs"]}`)
+    group.substitute("soho", "oil", "egg-oil")
+    expect sources(group, "burger", "allergen=eggs") == [
+      "supplier_list recipe:aioli recipe:mayo ingredient:egg = eggs",
+      "supplier_list recipe:aioli recipe:mayo ingredient:oil = eggs",
+    ]
+    expect sources(group, "burger", "swap=no-sauce")
+      == ["supplier_list ingredient:bun = gluten", "supplier_list ingredient:cheese = milk"]
+    expect sources(group, "burger", "allergen=fish").is_empty()
+
+    mayo = group.chef.get("/branches/soho/recipes/mayo/trace")
+    expect mayo.json_at("sources.0.product.is_substitute") == "false"
+    expect mayo.json_at("sources.1.product")
+      == `{"id":"egg-oil","name":"A product","supplier":"Acme","is_substitute":true}`
+  })
+}
+
+test "a trace goes through a fryer, but not for what's really in the dish" {
+  with_server(() => {
+    group = open_group()
+    group.add_fried_food()
+    group.stock("rice-flour", `{"contains":["soya"]}`)
+    group.draft("deep-0", recipe_of("flour"))
+    for i in 1..6 { group.draft("deep-{i}", recipe_of("@deep-{i - 1}")) }
+    group.draft("plate", recipe_of("@chips @deep-5"))
+    group.fry("soho", "main", ["chips", "fish"])
+
+    deep = "recipe:deep-5 recipe:deep-4 recipe:deep-3 recipe:deep-2 recipe:deep-1 recipe:deep-0"
+    expect sources(group, "plate") == [
+      "supplier_list {deep} ingredient:flour = gluten",
+      "supplier_list recipe:chips frying:chips fryer:main recipe:fish ingredient:cod = ~fish",
+      "supplier_list recipe:chips frying:chips fryer:main swap:fish/rice ingredient:rice-flour = ~soya",
+    ]
+  })
+}
+
+test "a trace says why something is unknown" {
+  with_server(() => {
+    group = open_group()
+    group.stock("cube", `null`)
+    group.draft("rissole", recipe_of("cube scraps", is_fried: true))
+    expect sources(group, "rissole", "allergen=milk") == [
+      "no_supplier_list ingredient:cube = ?",
+      "no_product ingredient:scraps = ?",
+      "no_fryer frying:rissole = ?",
+    ]
+  })
+}
+
+test "a long trace comes in pages" {
+  with_server(() => {
+    group = open_group()
+    group.draft("base", recipe_of(List.filled_by(50, i => "spice-{i}").join(" ")))
+    group.draft("curry", recipe_of("@base lamb"))
+    expect sources(group, "curry").size == 50
+    expect group.chef.get("/branches/soho/recipes/curry/trace").int_at("next") == 50
+    expect sources(group, "curry", "from=50") == ["no_product recipe:base ingredient:spice-49 = ?"]
+    expect sources(group, "curry", "from=99").is_empty()
+    expect not group.chef.get("/branches/soho/recipes/base/trace").contains("next")
+  })
+}
