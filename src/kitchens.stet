@@ -92,6 +92,7 @@ pub type Kitchen {
   pub readonly own: List<Label>,
   pub readonly links: List<Link>,
   labels: List<Label>,
+  lacks_fryer: List<Bool>,  // by the cookbook's nodes
 }
 
 pub fn Kitchen.new(book: Cookbook, state: State, branch: Str) -> Kitchen {
@@ -109,7 +110,19 @@ pub fn Kitchen.new(book: Cookbook, state: State, branch: Str) -> Kitchen {
   }
 
   labels = flow.spread(own, links)
-  Kitchen { book, fryers, own, links, labels }
+  lacks_fryer = book.lacking_fryers(own)
+  Kitchen { book, fryers, own, links, labels, lacks_fryer }
+}
+
+// Marks each recipe that has something in it to fry, which none of the branch's fryers lists.
+fn Cookbook.lacking_fryers(self, own: [Label]) -> List<Bool> {
+  var lacks = List.filled(@nodes.size, false)
+  for _, dish in @dishes { lacks[dish.frying] = own[dish.frying] != Label.empty() }
+  for link in @links {
+    if lacks[link.from] { lacks[link.into] = true }
+  }
+
+  lacks
 }
 
 // Whatever a fryer is used for leaves traces in it, whether or not that's on the menu, and with any
@@ -153,4 +166,11 @@ pub fn Kitchen.label_of(self, recipe: Str, swap: Str? = none) -> Label? {
   var label = Label.empty()
   for input in try @inputs_of(recipe, swap) { label = label.mixed_with(@labels[input]) }
   label
+}
+
+// The same, but also none if the branch has no fryer for it. It would be fried in one of them all
+// the same, so calling it unknown isn't enough: the other foods in that oil would be mislabelled.
+pub fn Kitchen.label_to_serve(self, recipe: Str, swap: Str? = none) -> Label? {
+  if (try @inputs_of(recipe, swap)).any(input => @lacks_fryer[input]) { return none }
+  @label_of(recipe, swap)
 }

@@ -2,8 +2,8 @@
 import ./labels { Label }
 import ./names { Id, Name }
 
-// Why an offer left the menu. `actual` is the label that it had by then, or none for a swap that
-// its recipe no longer had.
+// Why an offer left the menu. `actual` is the label that it had by then, or none if it couldn't be
+// made, for want of a fryer or because the chef had dropped the swap.
 pub data Pull { at: Moment, actual: Label? }
 
 // A dish as it's written, or with one swap. `id` is the recipe's or the swap's.

@@ -32,7 +32,7 @@ fn may_affect(before: State, after: State, branch: Str) -> Bool {
   not is_untouched
 }
 
-// The food exists, and the label's warning about each allergen is as strong as it should be.
+// The food can be served, and the label's warning about each allergen is as strong as it should be.
 spec fn is_true(label: Label, actual: Label?) -> Bool {
   actual is some(real)
     and every allergen: Allergen { label.risk(allergen).level >= real.risk(allergen).level }
@@ -45,10 +45,10 @@ spec fn is_rechecked(checked: Offer, offer: Offer, actual: Label?) -> Bool {
 }
 
 spec fn is_dish_rechecked(checked: Dish, dish: Dish, kitchen: Kitchen) -> Bool {
-  is_rechecked(checked.usual, dish.usual, kitchen.label_of(dish.usual.id))
+  is_rechecked(checked.usual, dish.usual, kitchen.label_to_serve(dish.usual.id))
     and checked.swaps.size == dish.swaps.size
     and every i, swap in dish.swaps {
-      is_rechecked(checked.swaps[i], swap, kitchen.label_of(dish.usual.id, swap.id))
+      is_rechecked(checked.swaps[i], swap, kitchen.label_to_serve(dish.usual.id, swap.id))
     }
 }
 
@@ -64,8 +64,8 @@ fn recheck_dish(dish: Dish, kitchen: Kitchen, now: Moment) -> Dish {
 
   recipe = dish.usual.id
   Dish {
-    usual: recheck(dish.usual, kitchen.label_of(recipe), now),
-    swaps: dish.swaps.map(swap => recheck(swap, kitchen.label_of(recipe, swap.id), now)),
+    usual: recheck(dish.usual, kitchen.label_to_serve(recipe), now),
+    swaps: dish.swaps.map(swap => recheck(swap, kitchen.label_to_serve(recipe, swap.id), now)),
   }
 }
 

@@ -132,3 +132,13 @@ test "a change that's refused pulls nothing" {
     expect pulled(group, "soho").is_empty()
   })
 }
+
+test "a dish that loses its fryer is pulled, even if its label was unknown already" {
+  with_server(() => {
+    group = open_with_menus()
+    group.record("potato", `null`)
+    group.publish("soho", ["chips"])
+    group.fry("soho", "main", [])
+    expect pulled(group, "soho") == ["chips"]
+  })
+}

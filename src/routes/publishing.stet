@@ -42,16 +42,20 @@ fn publish(caller: SignedIn<Text>, request: Request, branch: Id, body: NewMenu) 
 fn labelled(choice: Choice, state: State, kitchen: Kitchen) -> Dish {
   id = choice.recipe
   recipe = error.check_field(id, state.recipes.get(id), "isn't a recipe")
-  label = kitchen.label_of(id) else panic("every recipe has a label")
+  label = kitchen.label_to_serve(id) else fail no_fryer(id)
 
   var swaps = List<Offer>()
   for swap_id in Set.of(choice.swaps else recipe.swaps.keys()) {
     swap = error.check_field("{id}.{swap_id}", recipe.swaps.get(swap_id), "isn't a swap")
-    swapped = kitchen.label_of(id, swap_id) else panic("every swap has a label")
+    swapped = kitchen.label_to_serve(id, swap_id) else fail no_fryer("{id}.{swap_id}")
     swaps.push(Offer { id: swap_id, name: swap.name, label: swapped })
   }
 
   Dish { usual: Offer { id, name: recipe.name, label }, swaps }
+}
+
+fn no_fryer(offer: Str) -> error.Error {
+  error.with_field(error.conflict("needs a fryer at this branch", code: "no_fryer"), offer)
 }
 
 data PullView is Json { at: Moment, actual: LabelView? }

@@ -1,5 +1,5 @@
 import server/scenarios
-import /src/scenes { hire, must_put, open_group, summary, with_server }
+import /src/scenes { hire, menu_of, must_put, open_group, recipe_of, summary, swap_of, with_server }
 
 with scenarios
 
@@ -47,5 +47,19 @@ test "a recipe can't be deleted while a menu has it" {
     expect group.chef.delete("/recipes/burger").status() == 409
     group.publish("soho", [])
     expect group.chef.delete("/recipes/burger").status() == 204
+  })
+}
+
+test "nothing fried is published until the branch has a fryer for it" {
+  with_server(() => {
+    group = open_group()
+    group.add_fried_food()
+    group.draft("supper", recipe_of("@chips", swaps: [swap_of("with-fish", "", "@fish")]))
+    expect group.manager.put(soho, menu_of(["supper"])).text_at("field") == "supper"
+
+    group.fry("soho", "main", ["chips"])
+    refused = group.manager.put(soho, menu_of(["supper"]))
+    expect refused.status() == 409 and refused.text_at("field") == "supper.with-fish"
+    must_put(group.manager, soho, `{"dishes":[{"recipe":"supper","swaps":[]}]}`)
   })
 }
