@@ -1,9 +1,12 @@
-// Tests of the whole server. These find each route by themselves.
+// Tests of the whole server. The first two find each route by themselves.
 import json
+import tasks
 import server/access_test { Customer }
 import server/request_search
-import server/scenarios
-import ./scenes { Group, hire, log_in, must_put, recipe_of, swap_of, with_server }
+import server/scenarios { anonymous }
+import ./scenes {
+  Group, hire, log_in, must_put, open_group, recipe_of, sign_up, swap_of, with_server,
+}
 
 with scenarios
 
@@ -26,10 +29,78 @@ fn set_up_branch(name: Str) -> Customer {
   group.draft("spare", recipe_of("salt"))
   group.fry(name, "main", ["fritter"])
   group.publish(name, ["fritter", "batter"])
-  Customer { people: [admin, chef, buyer, manager] }
+
+  dismissed = hire(admin, "{name}-former", `{"is_chef":true,"is_buyer":true}`)
+  staff = admin.get("/staff")
+  must_put(admin, "/staff/{staff.text_at("staff.{staff.int_at("staff.size") - 1}.id")}", `{}`)
+
+  staff_routes = "/* except /me /logout /login /join /healthz /branches /branches/:branch/menu"
+  writes_except = "PUT DELETE /* except /me"
+  Customer {
+    people: [admin, chef, buyer, manager],
+    refused: [
+      (sign_up("{name}-stranger"), staff_routes),
+      (dismissed, staff_routes),
+      (chef, "{writes_except} /recipes/*"),
+      (buyer, "{writes_except} /products/* /ingredients/* /branches/:branch/substitutions/*"),
+      (manager, "{writes_except} /branches/:branch/fryers/* /branches/:branch/publication"),
+    ],
+  }
 }
 
 test "no sequence of requests breaks a rule or panics" (seed: request_search.Seed) {
   set_time_limit(3m)
   request_search.run(with_server, seed, set_up_branch)
+}
+
+test "each route refuses those whose duty it isn't" {
+  set_time_limit(5m)
+
+  // Diners choose from the list of branches, so it's for anyone.
+  access_test.run(with_server, set_up_branch, [:shared("/*"), :shared_reply("GET /branches")])
+}
+
+fn open_with_mayo() -> Group {
+  group = open_group()
+  group.stock("oil", `{"contains":[]}`)
+  group.record("peanut-oil", `{"contains":["peanuts"]}`)
+  group.draft("mayo", recipe_of("oil"))
+  group.publish("soho", ["mayo"])
+  group
+}
+
+fn offers_mayo_without_peanuts() -> Bool {
+  anonymous().get("/branches/soho/menu?free_of=peanuts").int_at("dishes.size") == 1
+}
+
+test "whatever fails, a substitution and its pull are saved together, and kept once acknowledged" {
+  with_server(() => {
+    group = open_with_mayo()
+    reply = simulate(
+      () => group.buyer.put("/branches/soho/substitutions/oil", `{"product":"peanut-oil"}`)
+    )
+
+    is_saved = group.buyer.get("/branches/soho/substitutions").int_at("ingredients.size") == 1
+    if reply.end is :status(204) { expect is_saved }
+    expect offers_mayo_without_peanuts() == not is_saved
+  })
+}
+
+test "a menu that's published during a substitution doesn't keep the old label" {
+  with_server(() => {
+    group = open_with_mayo()
+    _ = simulate(only: [], () => tasks.map_index(3, i => {
+      if i == 0 {
+        group.substitute("soho", "oil", "peanut-oil")
+        expect not offers_mayo_without_peanuts()
+      } else {
+        group.publish("soho", ["mayo"])
+      }
+
+      i
+    }))
+
+    expect not offers_mayo_without_peanuts()
+    expect group.manager.get("/branches/soho/publication").int_at("edition") == 3
+  })
 }
