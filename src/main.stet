@@ -28,17 +28,25 @@ import ./routes/recipes
 import ./routes/staff
 import ./state { admin_role, database }
 
+// One supplier's change can pull every dish at every branch, and refusing it for its size would
+// leave false labels up. These have room for that with every quota full (slow/every_branch.sh).
+const room_to_pull = http.Options { cpu: 20s, memory: 1 << 30 }
+const max_change_bytes = 256 << 20
+
 fn add_routes(edit router: http.Router<Text>) {
   accounts.add_routes(edit router)
   branches.add_routes(edit router)
   staff.add_routes(edit router)
-  products.add_routes(edit router)
-  buying.add_routes(edit router)
-  recipes.add_routes(edit router)
   labelling.add_routes(edit router)
-  fryers.add_routes(edit router)
-  publishing.add_routes(edit router)
   dining.add_routes(edit router)
+  router.with(room_to_pull, group => {
+    products.add_routes(edit group)
+    buying.add_routes(edit group)
+    recipes.add_routes(edit group)
+    fryers.add_routes(edit group)
+    publishing.add_routes(edit group)
+  })
+
   router.health("/healthz", () => true)
 }
 
@@ -58,7 +66,7 @@ pub fn main() {
 
   // Check the settings first, since opening the data may upgrade it, and that can't be undone.
   http_config.validate(host)
-  with saved_state.Store = database.open() {
+  with saved_state.Store = database.open(saved_state.Options { max_change_bytes }) {
     members.add_admin_from_env("ADMIN_NAME", "ADMIN_PASSWORD", database, role: admin_role)
     cores.each(config.core_count(port), _ => {
       http.serve(

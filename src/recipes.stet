@@ -35,7 +35,12 @@ pub fn Recipe.fault_in(self, swap: Swap) -> Literal? {
 
 // The recipes that go directly into this one, as it's written or with any swap.
 pub fn Recipe.inner_recipes(self) -> List<Text> {
-  parts = @parts + @swaps.values().flat_map(swap => swap.add)
+  var found = recipes_in(@parts)
+  for _, swap in @swaps { found.append(recipes_in(swap.add)) }
+  found
+}
+
+fn recipes_in(parts: [Part]) -> List<Text> {
   parts.filter_map(part => if part is :recipe(id) { some(Text(id)) } else { none })
 }
 

@@ -1,0 +1,153 @@
+#!/usr/bin/env python3
+"""Fills the built server to its quotas, times its costliest requests, and then kills it.
+
+It opens only three branches, unless BRANCHES says otherwise.
+"""
+import http.client
+import json
+import os
+import subprocess
+import threading
+import time
+from concurrent.futures import ThreadPoolExecutor
+
+BRANCHES = int(os.environ.get("BRANCHES", 3))
+PRODUCTS, INGREDIENTS, RECIPES = 20_000, 10_000, 2_000
+SUBSTITUTIONS, FRYERS, FRIED, DISHES = 500, 10, 100, 300
+PARTS, SWAPS, SWAPPED = 50, 10, 10
+
+local = threading.local()
+token = ""
+
+
+def start():
+    settings = {"ADMIN_NAME": "admin", "ADMIN_PASSWORD": "a long password", "DATA": "data"}
+    server = subprocess.Popen(
+        [os.environ["PROGRAM"]],
+        env=os.environ | settings,
+        stdout=subprocess.PIPE,
+        stderr=open("server.log", "a"),
+    )
+    assert server.stdout.readline(), "the server didn't start"
+    local.connection = None
+    return server
+
+
+def call(method, path, body=None, status=None):
+    if not getattr(local, "connection", None):
+        local.connection = http.client.HTTPConnection("127.0.0.1", int(os.environ["PORT"]), 60)
+    headers = {"content-type": "application/json"}
+    if token:
+        headers["authorization"] = f"Bearer {token}"
+    local.connection.request(method, path, body and json.dumps(body).encode(), headers)
+    reply = local.connection.getresponse()
+    text = reply.read()
+    assert reply.status == status if status else reply.status < 300, (path, reply.status, text[:200])
+    return json.loads(text) if text else None
+
+
+def timed(what, *request):
+    began = time.monotonic()
+    reply = call(*request)
+    print(f"{what}: {time.monotonic() - began:.3f} s", flush=True)
+    return reply
+
+
+def put_all(what, requests, clients=16):
+    began = time.monotonic()
+    with ThreadPoolExecutor(clients) as pool:
+        count = len(list(pool.map(lambda request: call("PUT", *request), requests)))
+    print(f"{count} {what}: {time.monotonic() - began:.1f} s", flush=True)
+
+
+def long_id(kind, number):
+    return f"{kind}-{number}".rjust(64, "x")
+
+
+def ingredient(number):
+    return {"ingredient": long_id("i", number % INGREDIENTS)}
+
+
+def recipe(number):
+    """Each recipe has the one before, so the last is 2,000 deep. Only the first has ingredient 0."""
+    parts = [ingredient(1 + (number * PARTS + i) % (INGREDIENTS - 1)) for i in range(PARTS - 1)]
+    parts.append({"recipe": recipe_id(number - 1)} if number else ingredient(0))
+    swaps = {
+        long_id("s", s): {
+            "name": "s" * 200,
+            "remove": parts[s : s + SWAPPED],
+            "add": [ingredient(1 + (number + s * 97 + i) % (INGREDIENTS - 1)) for i in range(SWAPPED)],
+        }
+        for s in range(SWAPS)
+    }
+    return {"name": "r" * 200, "parts": parts, "is_fried": False, "swaps": swaps}
+
+
+def recipe_id(number):
+    """Outer recipes sort first, which makes the server go down the whole chain at once."""
+    return long_id("r", f"{RECIPES - 1 - number:04}")
+
+
+def product(*allergens):
+    return {"name": "p" * 200, "supplier": "s" * 200, "allergens": {"contains": allergens}}
+
+
+def fill():
+    global token
+    admin = call("POST", "/login", {"name": "admin", "password": "a long password"})
+    token = admin["token"]
+    branches = [f"b{b}" for b in range(BRANCHES)]
+    put_all("branches", [(f"/branches/{b}", {"name": b}) for b in branches])
+    call("PUT", f"/staff/{admin['id']}", {"is_chef": True, "is_buyer": True, "manages": branches})
+
+    put_all("products", [(f"/products/p{p}", product(*["milk"][: p % 2])) for p in range(PRODUCTS)])
+    put_all("ingredients", [(f"/ingredients/{long_id('i', i)}", {"product": f"p{i}"}) for i in range(INGREDIENTS)])
+    put_all("recipes", [(f"/recipes/{recipe_id(r)}", recipe(r)) for r in range(RECIPES)], clients=1)
+    put_all("substitutions", [
+        (f"/branches/{b}/substitutions/{long_id('i', 1 + i)}", {"product": f"p{INGREDIENTS + i}"})
+        for b in branches for i in range(SUBSTITUTIONS)
+    ])
+
+    # Neighbouring fryers share a recipe, so traces have to cross all ten.
+    put_all("fryers", [
+        (f"/branches/{b}/fryers/f{f}", {
+            "oil": long_id("i", 2),
+            "recipes": [recipe_id(RECIPES - 1 - f * (FRIED - 1) - i) for i in range(FRIED)],
+        })
+        for b in branches for f in range(FRYERS)
+    ])
+    menu = {"dishes": [{"recipe": recipe_id(RECIPES - 1 - d * 6)} for d in range(DISHES)]}
+    put_all("menus", [(f"/branches/{b}/publication", menu) for b in branches], clients=1)
+
+
+def dish_count(branch):
+    return len(call("GET", f"/branches/{branch}/menu")["dishes"])
+
+
+server = start()
+try:
+    fill()
+    top = f"/branches/b0/recipes/{recipe_id(RECIPES - 1)}"
+    assert len(timed("menu", "GET", "/branches/b0/menu?free_of=eggs")["dishes"]) == DISHES
+    assert timed("label", "GET", f"{top}/label")["contains"] == ["milk"]
+    timed("publication", "GET", "/branches/b0/publication")
+    timed("trace", "GET", f"{top}/trace?from=4900")
+    timed("a recipe's edit", "PUT", f"/recipes/{recipe_id(RECIPES - 1)}", recipe(RECIPES - 1) | {"name": "New"})
+    timed("a loop", "PUT", f"/recipes/{recipe_id(0)}", recipe(RECIPES - 1), 409)
+    timed("deleting a product", "DELETE", f"/products/p{PRODUCTS - 1}")
+
+    call("PUT", "/products/eggs", product("eggs"))
+    timed("a substitution", "PUT", f"/branches/b0/substitutions/{long_id('i', 1)}", {"product": "eggs"})
+    assert (dish_count("b0"), dish_count("b1")) == (0, DISHES)
+    timed("a supplier's change that pulls every dish", "PUT", "/products/p0", product("peanuts"))
+    source = call("GET", f"{top}/trace?allergen=peanuts")["sources"][0]
+    assert len(source["path"]) == RECIPES
+
+    server.kill()
+    server.wait()
+    server = start()
+    assert all(dish_count(f"b{b}") == 0 for b in range(BRANCHES)), "a pull was lost"
+    server.terminate()
+    assert server.wait(30) == 0
+finally:
+    server.kill()
