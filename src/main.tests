@@ -20,15 +20,20 @@ fn set_up_branch(name: Str) -> Customer {
   group = Group { admin, chef, buyer, manager }
   group.stock("flour", `{"contains":["gluten"],"may_contain":["soya"]}`)
   group.stock("oil", `{"contains":[]}`)
-  group.record("spare", `null`)
+  for unused in ["{name}-old", "{name}-spare"] { group.record(unused, `null`) }
+  expect buyer.delete("/products/{name}-old").status() == 204
   group.substitute(name, "salt", "oil")
   group.draft("batter", recipe_of("flour salt"))
   group.draft("fritter", recipe_of("@batter corn", is_fried: true, swaps: [
     swap_of("bare", "@batter", "salt"),
   ]))
-  group.draft("spare", recipe_of("salt"))
+  swaps = [swap_of("thick", "salt", "@batter"), swap_of("thin", "@batter", "oil")]
+  group.draft("spare", recipe_of("salt @batter", swaps: swaps))
   group.fry(name, "main", ["fritter"])
   group.publish(name, ["fritter", "batter"])
+  for view in ["label", "trace"] {
+    expect chef.get("/branches/{name}/recipes/fritter/{view}?swap=bare").status() == 200
+  }
 
   dismissed = hire(admin, "{name}-former", `{"is_chef":true,"is_buyer":true}`)
   staff = admin.get("/staff")
