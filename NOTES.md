@@ -25,3 +25,24 @@ SPEC.md leaves these open. Each has the answer that the program gives today.
 7. A change that was acknowledged is never lost, and nor are the pulls that it caused.
 
 ## Other rules
+- Warnings rise from free to unknown, to may contain, to contains. Any rise in any allergen pulls a
+  dish, whether it came from a substitution, a supplier's list, a recipe or a fryer.
+- A pulled dish takes its swaps with it. A swap that the chef drops from a recipe is pulled.
+- A live menu keeps the names and labels that it was published with. A trace explains today's label.
+- Only a dish's own swaps are offered, and not those of the recipes inside it.
+- A recipe also counts as containing whatever its swaps add, so a loop through a swap is refused.
+- A swap has to change something, remove only the recipe's own parts, and leave something to serve.
+- A fryer holds traces of every recipe that it lists and of what their swaps add, on the menu or not.
+  A recipe that it lists counts as fried there even if `is_fried` is false.
+- A dish or a swap with a fried part that no fryer at the branch lists can't be published (409), and
+  is pulled if it's live. Its label is unknown.
+- A branch's menu is 404 until it's first published. Publishing no dishes empties it.
+- A menu request with an unknown allergen or parameter gets 400, so a typo can't turn a filter off.
+- A product or a recipe can't be deleted while anything names it (409). A branch can't be deleted.
+- Anyone can sign up, and can then do no more than a diner. The admin too needs duties to work on
+  menus. Chefs and buyers work for the whole group, and all staff can read every branch.
+- If two people save the same thing, the later one wins.
+- Quotas (409): 100 branches, 20,000 products, 10,000 usual products, 2,000 recipes, and at each
+  branch 500 substitutions and 10 fryers.
+- Sizes (400): a name has 200 bytes, a recipe 50 parts and 10 swaps, a fryer 100 recipes and a menu
+  300 dishes. A swap removes up to 10 parts and adds up to 10.
