@@ -40,7 +40,7 @@ spec fn is_true(label: Label, actual: Label?) -> Bool {
 
 // The offer is live exactly if it was before and its label is still true. Nothing else has changed.
 spec fn is_rechecked(checked: Offer, offer: Offer, actual: Label?) -> Bool {
-  checked.is_live() == (offer.is_live() and is_true(offer.label, actual))
+  (checked.pull is none) == (offer.pull is none and is_true(offer.label, actual))
     and checked.is_same_but_for_pull(offer)
 }
 
@@ -74,7 +74,7 @@ fn recheck(offer: Offer, actual: Label?, now: Moment) -> Offer {
 
   // The harm: a diner is told that it's free of something that it has, or might have.
   claim every allergen: Allergen {
-    if result.is_live() and result.label.risk(allergen) is :free {
+    if result.pull is none and result.label.risk(allergen) is :free {
       actual is some(real) and real.risk(allergen) is :free
     }
   }
