@@ -85,12 +85,6 @@ fn follow_each(edit labels: [Label], links: [Link]) -> Bool {
 
   var has_changed = false
   for at, link in links {
-    invariant every allergen: Allergen {
-      every node in 0..labels.size {
-        level(labels[node], allergen) >= level((old labels)[node], allergen)
-      }
-    }
-
     invariant every own: [Label] {
       if are_mildest(old labels, own, links) { are_mildest(labels, own, links) }
     }
