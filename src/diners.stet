@@ -28,34 +28,61 @@ spec fn says_free(label: LabelView, avoided: [Allergen]) -> Bool {
   every allergen in avoided { label.free_of.has(allergen) }
 }
 
-// The offer is live, and what's shown is its own label.
-spec fn is_shown_as(offer: Offer, id: Str, label: LabelView) -> Bool {
-  offer.pull is none and id == offer.id and every allergen: Allergen {
-    label.free_of.has(allergen) == (offer.label.risk(allergen) is :free)
+spec fn is_suitable(offer: Offer, avoided: [Allergen]) -> Bool {
+  offer.pull is none and every allergen in avoided { offer.label.risk(allergen) is :free }
+}
+
+// The offer is live, and what's shown is its own name and its whole label.
+spec fn is_shown_as(offer: Offer, id: Str, name: Str, label: LabelView) -> Bool {
+  offer.pull is none and id == offer.id and name == offer.name and label.shows(offer.label)
+}
+
+// `usual` is the label of the dish as it's written.
+spec fn says_what_changes(shown: SwapView, swapped: Label, usual: Label) -> Bool {
+  every allergen: Allergen {
+    shown.removes.has(allergen)
+        == (swapped.risk(allergen) is :free and usual.risk(allergen) is not :free)
+      and shown.adds.has(allergen) == (swapped.risk(allergen).level > usual.risk(allergen).level)
   }
 }
 
-// The dish is live, and so is each swap that's shown, which is also free of what's avoided.
+spec fn is_swap_view_of(shown: SwapView, swap: Offer, usual: Label) -> Bool {
+  is_shown_as(swap, shown.id, shown.name, shown.label)
+    and says_what_changes(shown, swap.label, usual)
+}
+
+// The dish is live, and is shown with just those of its swaps that suit the diner.
 spec fn is_view_of(shown: DishView, dish: Dish, avoided: [Allergen]) -> Bool {
-  is_shown_as(dish.usual, shown.id, shown.label) and every swap in shown.swaps {
-    says_free(swap.label, avoided)
-      and any offer in dish.swaps { is_shown_as(offer, swap.id, swap.label) }
-  }
+  is_shown_as(dish.usual, shown.id, shown.name, shown.label)
+    and every swap in shown.swaps {
+      says_free(swap.label, avoided)
+        and any offer in dish.swaps { is_swap_view_of(swap, offer, dish.usual.label) }
+    }
+    and every offer in dish.swaps {
+      if is_suitable(offer, avoided) {
+        any swap in shown.swaps { is_swap_view_of(swap, offer, dish.usual.label) }
+      }
+    }
 }
 
 pub fn show_menu(menu: Menu, avoided: [Allergen]) -> MenuView {
+  claim result.free_of == avoided
   claim every shown in result.dishes {
     says_free(shown.label, avoided) and any dish in menu.dishes { is_view_of(shown, dish, avoided) }
   }
 
   claim every shown in result.only_with_swap {
-    not shown.swaps.is_empty() and any dish in menu.dishes { is_view_of(shown, dish, avoided) }
+    not says_free(shown.label, avoided)
+      and not shown.swaps.is_empty()
+      and any dish in menu.dishes { is_view_of(shown, dish, avoided) }
   }
 
-  // Nothing that the diner could eat as it's written is left out.
+  // Nothing that the diner could eat is left out, either as it's written or with a swap.
   claim every dish in menu.dishes {
-    if suits(dish.usual, avoided) {
-      any shown in result.dishes { shown.id == dish.usual.id }
+    if is_suitable(dish.usual, avoided) {
+      any shown in result.dishes { is_view_of(shown, dish, avoided) }
+    } else if dish.usual.pull is none and any swap in dish.swaps { is_suitable(swap, avoided) } {
+      any shown in result.only_with_swap { is_view_of(shown, dish, avoided) }
     }
   }
 
@@ -76,8 +103,7 @@ pub fn show_menu(menu: Menu, avoided: [Allergen]) -> MenuView {
 }
 
 fn suits(offer: Offer, avoided: [Allergen]) -> Bool {
-  claim result
-    == (offer.pull is none and every allergen in avoided { offer.label.risk(allergen) is :free })
+  claim result == is_suitable(offer, avoided)
 
   offer.is_live() and avoided.all(allergen => offer.label.risk(allergen) is :free)
 }
@@ -85,7 +111,7 @@ fn suits(offer: Offer, avoided: [Allergen]) -> Bool {
 fn show_dish(dish: Dish, avoided: [Allergen]) -> DishView {
   proved require dish.usual.is_live()
   claim is_view_of(result, dish, avoided)
-  claim result.swaps.is_empty() == not dish.swaps.any(swap => suits(swap, avoided))
+  claim result.swaps.is_empty() == not any swap in dish.swaps { is_suitable(swap, avoided) }
 
   Offer { id, name, label, .. } = dish.usual
   swaps = dish.swaps.filter(swap => suits(swap, avoided)).map(swap => show_swap(swap, label))
@@ -93,10 +119,8 @@ fn show_dish(dish: Dish, avoided: [Allergen]) -> DishView {
 }
 
 fn show_swap(swap: Offer, usual: Label) -> SwapView {
-  claim every allergen: Allergen {
-    result.removes.has(allergen)
-      == (result.label.free_of.has(allergen) and usual.risk(allergen) is not :free)
-  }
+  claim result.id == swap.id and result.name == swap.name and result.label.shows(swap.label)
+  claim says_what_changes(result, swap.label, usual)
 
   Offer { id, name, label, .. } = swap
   removes = Allergen.all.filter(

@@ -130,11 +130,17 @@ pub data LabelView is Json {
   free_of: List<Allergen>,
 }
 
-pub fn Label.view(self) -> LabelView {
-  claim every allergen: Allergen { result.free_of.has(allergen) == (@risk(allergen) is :free) }
-  claim every allergen: Allergen {
-    result.contains.has(allergen) == (@risk(allergen) is :contains)
+pub spec fn LabelView.shows(self, label: Label) -> Bool {
+  every allergen: Allergen {
+    @contains.has(allergen) == (label.risk(allergen) is :contains)
+      and @may_contain.has(allergen) == (label.risk(allergen) is :may_contain)
+      and @unknown.has(allergen) == (label.risk(allergen) is :unknown)
+      and @free_of.has(allergen) == (label.risk(allergen) is :free)
   }
+}
+
+pub fn Label.view(self) -> LabelView {
+  claim result.shows(self)
 
   LabelView {
     contains: @allergens_at(:contains),
