@@ -1,5 +1,6 @@
 // Recipes, which are made of ingredients and other recipes. Any of them can be served as a dish.
-import graph
+part proofs/recipes
+
 import json { Json }
 import server/store
 import ./names { Id, Name }
@@ -33,23 +34,105 @@ pub fn Recipe.fault_in(self, swap: Swap) -> Literal? {
   none
 }
 
-// The recipes that go directly into this one, as it's written or with any swap.
+spec fn lists_recipe(parts: [Part], id: Str) -> Bool {
+  any part in parts { part is :recipe(listed) and listed == id }
+}
+
+// That recipe goes directly into this one, as it's written or with any swap.
+spec fn Recipe.calls_for(self, id: Str) -> Bool {
+  lists_recipe(@parts, id) or any _, swap in @swaps { lists_recipe(swap.add, id) }
+}
+
 pub fn Recipe.inner_recipes(self) -> List<Text> {
+  claim every id: Text { result.has(id) == @calls_for(id) }
+
   var found = recipes_in(@parts)
   for _, swap in @swaps { found.append(recipes_in(swap.add)) }
   found
 }
 
 fn recipes_in(parts: [Part]) -> List<Text> {
+  claim every id: Text { result.has(id) == lists_recipe(parts, id) }
+
   parts.filter_map(part => if part is :recipe(id) { some(Text(id)) } else { none })
 }
 
-pub fn contains_itself(recipes: Recipes, id: Str) -> Bool {
-  graph.first_reachable(inside(recipes, id), found => found == id, found => inside(recipes, found))
-    is not none
+spec fn goes_into(recipes: Recipes, inner: Str, outer: Str) -> Bool {
+  recipes.row(outer) is some(recipe) and recipe.calls_for(inner)
+}
+
+// `inner` is in `outer`, with at most this many recipes between them.
+spec fn is_within(recipes: Recipes, inner: Str, outer: Str, between: Int) -> Bool {
+  decreases between
+
+  goes_into(recipes, inner, outer)
+    or (between > 0 and any middle: Text {
+      goes_into(recipes, inner, middle) and is_within(recipes, middle, outer, between - 1)
+    })
+}
+
+// A spec's Int has no upper limit.
+spec data Depth { between: Int }
+
+spec fn is_inside(recipes: Recipes, inner: Str, outer: Str) -> Bool {
+  any depth: Depth { is_within(recipes, inner, outer, depth.between) }
+}
+
+pub spec fn has_no_loops(recipes: Recipes) -> Bool {
+  every id: Text { not is_inside(recipes, id, id) }
+}
+
+// Any new loop passes through a recipe that has changed, so only those are searched.
+pub fn adds_no_loop(before: Recipes, after: Recipes) -> Bool {
+  claim if after.has_same_origin(before) and has_no_loops(before) { result == has_no_loops(after) }
+
+  proof loops_are_old_or_changed(before, after)
+  for id in changed_ids(before, after) {
+    if contains_itself(after, id) { return false }
+  }
+
+  true
+}
+
+fn changed_ids(before: Recipes, after: Recipes) -> Set<Text> {
+  claim if after.has_same_origin(before) {
+    every id: Text { result.has(id) or after.row(id) == before.row(id) }
+  }
+
+  var ids = Set<Text>()
+  _ = after.all_changes(before, (id, _, _) => {
+    ids.add(id)
+    true
+  })
+
+  // A proof can't follow a closure that `all_changes` lets edit something, but it can this one.
+  if not after.all_changes(before, (id, _, _) => ids.has(id)) { panic("every change was listed") }
+  ids
+}
+
+fn contains_itself(recipes: Recipes, id: Str) -> Bool {
+  claim result == is_inside(recipes, id, id)
+
+  var found = Set.of(inside(recipes, id)), opened: Size = 0
+  proof parts_are_inside(recipes, id, id)
+  while opened < found.size {
+    invariant every inner in found { is_inside(recipes, inner, id) }
+    invariant has_parts_of(found, recipes, id)
+    invariant opened <= found.size
+    invariant every at in 0..opened { has_parts_of(found, recipes, found.key_at(at)) }
+
+    proof parts_are_inside(recipes, found.key_at(opened), id)
+    found.extend(inside(recipes, found.key_at(opened)))
+    opened += 1
+  }
+
+  proof search_is_complete(found, recipes, id)
+  found.has(id)
 }
 
 // A recipe that's missing leads nowhere. It's another rule that refuses one.
 fn inside(recipes: Recipes, id: Str) -> List<Text> {
+  claim every inner: Text { result.has(inner) == goes_into(recipes, inner, id) }
+
   recipes.read(id, recipe => recipe.inner_recipes()) else []
 }

@@ -6,7 +6,7 @@ import ./branches { Branch, Fryer }
 import ./menus { Menu }
 import ./products { Product }
 import ./pulls
-import ./recipes { Recipes, contains_itself }
+import ./recipes { Recipes, adds_no_loop, has_no_loops }
 
 pub const admin_role = 1
 
@@ -38,9 +38,24 @@ pub State is saved_state.Stored {
   fn rules(before: State, after: State, edit tx: Tx) {
     guard_duties(before, after, edit tx)
     guard_references(before, after, edit tx)
+
+    is_loop_free = adds_no_loop(before.recipes, after.recipes)
+    tx.guard_rule(
+      "no recipe contains itself",
+      is_loop_free,
+      message: "That recipe would contain itself.",
+    )
+
     guard_quotas(before, after, edit tx)
+
+    if not tx.skips_proof {
+      // That guard refuses just the changes that would leave a loop anywhere.
+      proved require if has_no_loops(before.recipes) { is_loop_free == has_no_loops(after.recipes) }
+    }
   }
 }
+
+pub proof fn new_state_is_sound() { claim has_no_loops(State {}.recipes) }
 
 fn guard_duties(before: State, after: State, edit tx: Tx) {
   // A new table won't compile until it's listed here.
@@ -129,13 +144,6 @@ fn guard_references(before: State, after: State, edit tx: Tx) {
     "a recipe that's in use isn't deleted",
     recipes.all_changes(before.recipes, (id, _, now) => now is not none or not after.cooks(id)),
     message: "That recipe is still in use.",
-  )
-
-  // Any new loop passes through a recipe that has changed.
-  tx.guard_rule(
-    "no recipe contains itself",
-    recipes.all_changes(before.recipes, (id, _, _) => not contains_itself(recipes, id)),
-    message: "That recipe would contain itself.",
   )
 }
 

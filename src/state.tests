@@ -97,6 +97,15 @@ test "a recipe's inner recipes exist" {
   expect not is_allowed("chef", state => state.recipes.put("pickle", recipe_of("@brine")))
 }
 
+test "a change to several recipes can nest them, but not in a loop" {
+  last_part = each("salt", "@gravy")
+  expect (last_part == "salt") == is_allowed("chef", state => {
+    state.recipes.put("gravy", recipe_of("@jus @stock"))
+    state.recipes.put("jus", recipe_of("wine", swaps: [swap_of("rich", "", "@stock")]))
+    state.recipes.put("stock", recipe_of(last_part))
+  })
+}
+
 test "there can be 2,000 recipes" {
   extra = each(0, 1)
   expect (extra == 0) == is_allowed("chef", state => {
