@@ -3,11 +3,12 @@
 import json
 import random { Rng }
 import server/scenarios { anonymous, kill, start }
-import ./scenes { Group, menu_of, open_group, recipe_of, swap_of, with_server }
+import ./scenes { Group, open_group, recipe_of, swap_of, with_server }
 
 const branches: List<Text> = ["soho", "leeds"]
 const ingredients: List<Text> = ["a", "b", "c", "d", "e"]  // These name products too.
 const recipes: List<Text> = ["@p", "@q", "@r", "@s", "@t"]
+const swap_ids: List<Text> = ["x", "y", "z"]
 const risks: List<Text> = ["free_of", "unknown", "may_contain", "contains"]
 
 // No supplier lists lupin here, so it stands for the other nine too.
@@ -16,10 +17,17 @@ const allergens: List<Text> = ["eggs", "fish", "milk", "soya", "lupin"]
 // A position in `risks` for each of `allergens`.
 type Levels = List<Int>
 
-// Each recipe has one swap, which replaces its first part with `instead`.
-data Written { parts: List<Text>, instead: Text, is_fried: Bool }
+data Change { remove: List<Text>, add: List<Text> }
+data Written { parts: List<Text>, swaps: Map<Text, Change>, is_fried: Bool }
 data Vat { oil: Text, foods: List<Text> }
-data Served { recipe: Text, is_swapped: Bool, levels: Levels, is_live: Bool = true }
+
+// A recipe with one of its swaps, or as it's written if `swap` is "".
+data Order { recipe: Text, swap: Text = "" }
+
+// `actual` is the label that it had when it was pulled, if it could still be made.
+data Served { order: Order, levels: Levels, is_live: Bool = true, actual: Levels? = none }
+
+fn Written.mentions(self) -> List<Text> { @parts + @swaps.values().flat_map(swap => swap.add) }
 
 type Model {
   products: Map<Text, Levels> = Map(),
@@ -40,17 +48,25 @@ fn Model.unpack(self, parts: [Text]) -> Set<Text> {
 }
 
 fn Model.leads_to(self, recipe: Written, goal: Str) -> Bool {
-  (recipe.parts + [recipe.instead]).any(part => {
+  recipe.mentions().any(part => {
     part == goal or (@recipes.get(part) is some(inner) and @leads_to(inner, goal))
   })
 }
 
-fn Model.contents(self, recipe: Str, is_swapped: Bool) -> Set<Text> {
-  Written { parts, instead, .. } = @recipes[recipe]
-  var found =
-    @unpack(if is_swapped { parts.filter(part => part != parts[0]) + [instead] } else { parts })
-  found.add(recipe)
+fn Model.parts_of(self, order: Order) -> List<Text> {
+  Written { parts, swaps, .. } = @recipes[order.recipe]
+  swap = swaps.get(order.swap) else return parts
+  parts.filter(part => not swap.remove.has(part)) + swap.add
+}
+
+fn Model.contents(self, order: Order) -> Set<Text> {
+  var found = @unpack(@parts_of(order))
+  found.add(order.recipe)
   found
+}
+
+fn Model.orders_for(self, recipe: Str) -> List<Order> {
+  [Order { recipe }] + @recipes[recipe].swaps.keys().map(swap => Order { recipe, swap })
 }
 
 fn Model.vats_for(self, branch: Str, foods: Set<Text>) -> List<Vat> {
@@ -65,49 +81,68 @@ fn Model.lacks_fryer(self, branch: Str, food: Str) -> Bool {
   @recipes.get(food)?.is_fried == true and @vats_for(branch, Set.of([Text(food)])).is_empty()
 }
 
-fn Model.own_level(self, branch: Str, food: Str, allergen: Int) -> Int {
-  if @recipes.has(food) {
-    return if @lacks_fryer(branch, food) { 1 } else { 0 }
-  }
-
-  product = (@bought.get((branch, food)) else @bought.get(("", food))) else return 1
-  @products[product][allergen]
+fn Model.product_for(self, branch: Str, ingredient: Str) -> Text? {
+  @bought.get((branch, ingredient)) else @bought.get(("", ingredient))
 }
 
-fn Model.levels(self, branch: Str, recipe: Str, is_swapped: Bool) -> Levels {
-  var eaten = @contents(recipe, is_swapped)
+fn all_at(level: Int) -> Levels { List.filled(allergens.size, level) }
+
+fn Model.own_levels(self, branch: Str, food: Str) -> Levels {
+  if @recipes.has(food) {
+    return all_at(if @lacks_fryer(branch, food) { 1 } else { 0 })
+  }
+
+  @products[@product_for(branch, food) else return all_at(1)]
+}
+
+// Each food that adds to the label, and what it adds.
+fn Model.sources(self, branch: Str, order: Order) -> Map<Text, Levels> {
+  var eaten = @contents(order)
   for vat in @vats_for(branch, eaten) { eaten.add(vat.oil) }
 
   var touched = copy eaten
   for _ in 0..@vats.size {
     for vat in @vats_for(branch, touched) {
       touched.add(vat.oil)
-      for food in vat.foods {
-        touched.add_all(@contents(food, false).union(@contents(food, true)))
+      for fried in vat.foods.flat_map(food => @orders_for(food)) {
+        touched.add_all(@contents(fried))
       }
     }
   }
 
-  List.filled_by(allergens.size, allergen => {
-    found = touched.map(
-      food => min(@own_level(branch, food, allergen), if eaten.has(food) { 3 } else { 2 })
-    )
-    found.max() else 0
-  })
+  var found = Map<Text, Levels>()
+  for food in touched {
+    levels = @own_levels(branch, food).map(level => min(level, if eaten.has(food) { 3 } else { 2 }))
+    if levels != all_at(0) { found[food] = levels }
+  }
+
+  found
 }
 
-fn Model.can_serve(self, branch: Str, recipe: Str, is_swapped: Bool) -> Bool {
-  not @contents(recipe, is_swapped).any(food => @lacks_fryer(branch, food))
+fn Model.levels(self, branch: Str, order: Order) -> Levels {
+  sources = @sources(branch, order).values()
+  List.filled_by(allergens.size, allergen => sources.map(levels => levels[allergen]).max() else 0)
+}
+
+fn Model.can_serve(self, branch: Str, order: Order) -> Bool {
+  @orders_for(order.recipe).has(order)
+    and not @contents(order).any(food => @lacks_fryer(branch, food))
 }
 
 fn Model.pull(edit self) {
   for branch in @menus.keys() {
     var menu = @menus[branch]
     for edit served in menu {
-      now = @levels(branch, served.recipe, served.is_swapped)
-      has_gained = any i in 0..now.size { now[i] > served.levels[i] }
-      if has_gained or not @can_serve(branch, served.recipe, served.is_swapped) {
+      if not served.is_live { continue }
+      if not @can_serve(branch, served.order) {
         served.is_live = false
+        continue
+      }
+
+      now = @levels(branch, served.order)
+      if any i in 0..now.size { now[i] > served.levels[i] } {
+        served.is_live = false
+        served.actual = now
       }
     }
 
@@ -123,7 +158,7 @@ fn id_of(recipe: Str) -> Text { recipe.trim_prefix("@") }
 
 fn Model.record(edit self, group: Group, edit rng: Rng, product: Str) {
   if rng.below(10) == 0 {
-    @products[product] = List.filled(allergens.size, 1)
+    @products[product] = all_at(1)
     return group.record(product, `null`)
   }
 
@@ -143,6 +178,16 @@ fn Model.record(edit self, group: Group, edit rng: Rng, product: Str) {
   @products[product] = levels
 }
 
+fn deletion_status(exists: Bool, is_in_use: Bool) -> Int {
+  if not exists { 404 } else if is_in_use { 409 } else { 204 }
+}
+
+fn Model.delete_product(edit self, group: Group, product: Str) {
+  status = group.buyer.delete("/products/{product}").status()
+  expect status == deletion_status(@products.has(product), @bought.values().has(product))
+  if status == 204 { _ = @products.swap_remove(product) }
+}
+
 fn Model.buy(edit self, group: Group, edit rng: Rng, branch: Str, ingredient: Str) {
   path = if branch == "" {
     "/ingredients/{ingredient}"
@@ -157,45 +202,84 @@ fn Model.buy(edit self, group: Group, edit rng: Rng, branch: Str, ingredient: St
   }
 
   product = pick(edit rng, ingredients)
-  expect group.buyer.put(path, json.object().put("product", product).finish()).status() == 204
-  @bought[(branch, ingredient)] = product
+  status = group.buyer.put(path, json.object().put("product", product).finish()).status()
+  expect status == if @products.has(product) { 204 } else { 400 }
+  if status == 204 { @bought[(branch, ingredient)] = product }
 }
 
+// Half of the time only the swaps change, so that a dish often outlasts one of them.
 fn Model.draft(edit self, group: Group, edit rng: Rng, name: Str) {
   choices = ingredients + @recipes.keys()
-  parts = List.filled_by(1 + rng.below(2), _ => pick(edit rng, choices))
-  written = Written { parts, instead: pick(edit rng, choices), is_fried: rng.below(8) == 0 }
-  swaps = [swap_of("other", parts[0], written.instead)]
-  status = group.try_draft(id_of(name), recipe_of(parts.join(" "), written.is_fried, swaps))
+  var written = if @recipes.get(name) is some(known) and rng.below(2) == 0 {
+    known
+  } else {
+    parts = List.filled_by(1 + rng.below(3), _ => pick(edit rng, choices))
+    Written { parts, swaps: Map(), is_fried: rng.below(8) == 0 }
+  }
+
+  for id in swap_ids {
+    match rng.below(4) {
+      0 => _ = written.swaps.swap_remove(id)
+      1 => {}
+      else => written.swaps[id] = pick_change(edit rng, written.parts, choices)
+    }
+  }
+
+  swaps = written.swaps.map((id, swap) => swap_of(id, swap.remove.join(" "), swap.add.join(" ")))
+  recipe = recipe_of(written.parts.join(" "), written.is_fried, swaps)
+  status = group.try_draft(id_of(name), recipe)
   expect status == if @leads_to(written, name) { 409 } else { 204 }
   if status == 204 { @recipes[name] = written }
 }
 
+// It may only add or only remove, but it does something, and leaves something to serve.
+fn pick_change(edit rng: Rng, parts: [Text], choices: [Text]) -> Change {
+  remove = parts.filter(_ => rng.below(2) == 0)
+  least = if remove.is_empty() or parts.all(part => remove.has(part)) { 1 } else { 0 }
+  Change { remove, add: List.filled_by(least + rng.below(2), _ => pick(edit rng, choices)) }
+}
+
+fn Model.delete_recipe(edit self, group: Group, name: Str) {
+  is_in_use = @recipes.any((_, recipe) => recipe.mentions().has(name))
+    or @vats.any((_, vat) => vat.foods.has(name))
+    or @menus.any((_, menu) => menu.any(served => served.order.recipe == name))
+  status = group.chef.delete("/recipes/{id_of(name)}").status()
+  expect status == deletion_status(@recipes.has(name), is_in_use)
+  if status == 204 { _ = @recipes.swap_remove(name) }
+}
+
 fn Model.fry(edit self, group: Group, edit rng: Rng, branch: Str) {
   id = pick(edit rng, ["left", "right"])
-  vat = Vat { oil: pick(edit rng, ingredients), foods: some_of(edit rng, recipes) }
+  if @vats.has((branch, id)) and rng.below(3) == 0 {
+    expect group.manager.delete("/branches/{branch}/fryers/{id}").status() == 204
+    _ = @vats.swap_remove((branch, id))
+    return
+  }
+
+  vat = Vat { oil: pick(edit rng, ingredients), foods: some_of(edit rng, @recipes.keys()) }
   group.fry(branch, id, vat.foods.map(id_of), vat.oil)
   @vats[(branch, id)] = vat
 }
 
+data Choice is json.Json { recipe: Text, swaps: List<Text>? }
+
 fn Model.publish(edit self, group: Group, edit rng: Rng, branch: Str) {
-  chosen = recipes.filter(_ => rng.below(3) != 0)
-  var menu = List<Served>()
-  for recipe in chosen {
-    for is_swapped in [false, true] {
-      menu.push(Served { recipe, is_swapped, levels: @levels(branch, recipe, is_swapped) })
-    }
+  var choices = List<Choice>(), orders = List<Order>()
+  for recipe, written in @recipes {
+    if rng.below(3) == 0 { continue }
+    swaps = if rng.below(2) == 0 { none } else { some(some_of(edit rng, written.swaps.keys())) }
+    choices.push(Choice { recipe: id_of(recipe), swaps })
+    orders.append(
+      @orders_for(recipe).filter(order => order.swap == "" or swaps?.has(order.swap) != false)
+    )
   }
 
-  status = group.manager.put("/branches/{branch}/publication", menu_of(chosen.map(id_of))).status()
-  expect status
-    == if menu.all(served => @can_serve(branch, served.recipe, served.is_swapped)) {
-      204
-    } else {
-      409
-    }
-
-  if status == 204 { @menus[branch] = menu }
+  body = json.object().put("dishes", choices).finish()
+  status = group.manager.put("/branches/{branch}/publication", body).status()
+  expect status == if orders.all(order => @can_serve(branch, order)) { 204 } else { 409 }
+  if status == 204 {
+    @menus[branch] = orders.map(order => Served { order, levels: @levels(branch, order) })
+  }
 }
 
 fn levels_in(label: json.Node) -> Levels {
@@ -204,49 +288,169 @@ fn levels_in(label: json.Node) -> Levels {
   )
 }
 
+fn named_in(list: json.Node) -> List<Bool> { allergens.map(name => list.json().contains(name)) }
+
+// Staff see every offer that was published, and the label that each pulled one had by then.
+fn Model.check_publication(self, group: Group, branch: Str) {
+  menu = @menus.get(branch) else return
+  reply = json.parse(group.manager.get("/branches/{branch}/publication").body)
+  var found = List<Served>()
+  for dish in reply.at("dishes").items() {
+    recipe = "@{dish.at("id").text()}"
+    found.push(served_in(dish, Order { recipe }))
+    for swap in dish.at("swaps").items() {
+      found.push(served_in(swap, Order { recipe, swap: swap.at("id").text() }))
+    }
+  }
+
+  expect found == menu
+}
+
+fn served_in(offer: json.Node, order: Order) -> Served {
+  pulled = offer.at("pulled")
+  Served {
+    order,
+    levels: levels_in(offer.at("label")),
+    is_live: pulled.at("at").opt_text() is none,
+    actual: if pulled.json().contains("actual") { levels_in(pulled.at("actual")) } else { none },
+  }
+}
+
+// What a diner is told of an offer. Only a swap has `removes` and `adds`.
+data Shown { list: Text, served: Served, removes: List<Bool> = [], adds: List<Bool> = [] }
+
+fn Served.suits(self, avoided: [Text]) -> Bool {
+  @is_live and every i, name in allergens { @levels[i] == 0 or not avoided.has(name) }
+}
+
+fn expected_in(list: Str, menu: [Served], avoided: [Text]) -> List<Shown> {
+  var expected = List<Shown>()
+  for dish in menu.filter(served => served.order.swap == "" and served.is_live) {
+    swaps = menu.filter(
+      swap => swap.order.recipe == dish.order.recipe and swap != dish and swap.suits(avoided)
+    )
+    if dish.suits(avoided) != (list == "dishes") { continue }
+    if swaps.is_empty() and not dish.suits(avoided) { continue }
+
+    expected.push(Shown { list, served: dish })
+    for swap in swaps {
+      expected.push(Shown {
+        list,
+        served: swap,
+        removes: List.filled_by(allergens.size, i => swap.levels[i] == 0 and dish.levels[i] > 0),
+        adds: List.filled_by(allergens.size, i => swap.levels[i] > dish.levels[i]),
+      })
+    }
+  }
+
+  expected
+}
+
 // The menu has just the live offers that suit the filter, each with its published label.
 fn Model.check_menu(self, branch: Str, avoided: [Text]) {
   menu = @menus.get(branch) else return
   query = avoided.map(name => "free_of={name}").join("&")
   reply = json.parse(anonymous().get("/branches/{branch}/menu?{query}").body)
-  var shown = Set<Served>()
   for list in ["dishes", "only_with_swap"] {
+    var shown = List<Shown>()
     for dish in reply.at(list).items() {
       recipe = "@{dish.at("id").text()}"
-      if list == "dishes" {
-        shown.add(Served { recipe, is_swapped: false, levels: levels_in(dish.at("label")) })
-      }
-
+      shown.push(Shown { list, served: served_in(dish, Order { recipe }) })
       for swap in dish.at("swaps").items() {
-        shown.add(Served { recipe, is_swapped: true, levels: levels_in(swap.at("label")) })
+        shown.push(Shown {
+          list,
+          served: served_in(swap, Order { recipe, swap: swap.at("id").text() }),
+          removes: named_in(swap.at("removes")),
+          adds: named_in(swap.at("adds")),
+        })
       }
     }
-  }
 
-  expect shown == Set.of(menu.filter(served => {
-    menu.all(
-      other => other.is_live
-        or other.recipe != served.recipe
-        or (other.is_swapped and not served.is_swapped)
-    ) and every i, name in allergens { served.levels[i] == 0 or not avoided.has(name) }
-  }))
+    expect shown == expected_in(list, menu, avoided)
+  }
 }
 
-// The label is right, and its sources add up to it.
-fn Model.check_trace(self, group: Group, branch: Str, recipe: Str, is_swapped: Bool) {
-  expected = @levels(branch, recipe, is_swapped)
-  (path, query) =
-    ("/branches/{branch}/recipes/{id_of(recipe)}", if is_swapped { "?swap=other" } else { "" })
-  label = json.parse(group.chef.get("{path}/label{query}").body)
-  expect levels_in(label.root()) == expected
+fn step_for(food: Str) -> Text {
+  if food.starts_with("@") { "recipe:{id_of(food)}" } else { "ingredient:{food}" }
+}
 
-  trace_reply = json.parse(group.chef.get("{path}/trace{query}").body)
-  var total = List.filled(allergens.size, 0)
-  for source in trace_reply.at("sources").items() {
-    for i, level in levels_in(source.at("label")) { total[i] = max(total[i], level) }
+fn Model.first_steps(self, order: Order) -> List<Text> {
+  @parts_of(order).map(step_for) + ["frying:{id_of(order.recipe)}"]
+}
+
+// What may follow this step in a trace's path.
+fn Model.steps_after(self, branch: Str, step: Str) -> List<Text> {
+  (kind, rest) = step.cut(':')
+  id = rest else panic("a step has a kind")
+  match kind {
+    "recipe" => @first_steps(Order { recipe: "@{id}" })
+    "frying" => @vats.keys()
+      .filter(key => key.0 == branch and @vats[key].foods.has("@{id}"))
+      .flat_map(key => ["fryer:{key.1}", "ingredient:{@vats[key].oil}"])
+    "fryer" => @vats[(branch, id)].foods.flat_map(food => @orders_for(food)).map(order => {
+      if order.swap == "" {
+        step_for(order.recipe)
+      } else {
+        "swap:{id_of(order.recipe)}/{order.swap}"
+      }
+    })
+    "swap" => {
+      (recipe, swap) = id.cut('/')
+      @recipes["@{recipe}"].swaps[swap else ""].add.map(step_for)
+    }
+    else => []
+  }
+}
+
+// Returns the food that the source's path ends at, which every step has to lead to.
+fn Model.check_path(self, branch: Str, order: Order, source: json.Node) -> Text {
+  var allowed = @first_steps(order), last = ""
+  for step in source.at("path").items() {
+    last = step.text()
+    expect allowed.has(last)
+    allowed = @steps_after(branch, last)
   }
 
-  expect total == expected
+  // Only traces come through a fryer.
+  if source.at("path").json().contains("fryer:") { expect not levels_in(source.at("label")).has(3) }
+  last.replace("ingredient:", "").replace("frying:", "@")
+}
+
+fn Model.check_cause(self, branch: Str, food: Str, source: json.Node) {
+  product = @product_for(branch, food)
+  expect source.at("product").at("id").opt_text() == product
+  expect source.at("product").at("is_substitute").opt_bool()
+    == product.map(_ => @bought.has((branch, food)))
+  expect source.at("cause").text()
+    == if @recipes.has(food) {
+      "no_fryer"
+    } else if product is none {
+      "no_product"
+    } else if @own_levels(branch, food) == all_at(1) {
+      "no_supplier_list"
+    } else {
+      "supplier_list"
+    }
+}
+
+// The label is right, and its trace has each source once, with its product and a real path to it.
+fn Model.check_trace(self, group: Group, branch: Str, order: Order, allergen: Int?) {
+  path = "/branches/{branch}/recipes/{id_of(order.recipe)}"
+  label = json.parse(group.chef.get("{path}/label?swap={order.swap}").body)
+  expect levels_in(label.root()) == @levels(branch, order)
+
+  query = "swap={order.swap}&allergen={allergen.map(i => allergens[i]) else ""}"
+  reply = json.parse(group.chef.get("{path}/trace?{query}").body)
+  var found = Map<Text, Levels>()
+  for source in reply.at("sources").items() {
+    food = @check_path(branch, order, source)
+    @check_cause(branch, food, source)
+    expect found.put(food, levels_in(source.at("label"))) is none
+  }
+
+  var expected = @sources(branch, order)
+  if allergen is some(i) { expected.retain((_, levels) => levels[i] > 0) }
+  expect found == expected
 }
 
 test "the server agrees with a plain model" with scenarios {
@@ -258,16 +462,18 @@ test "the server agrees with a plain model" with scenarios {
     for name in ingredients { model.buy(group, edit rng, "", name) }
     for name in recipes { model.draft(group, edit rng, name) }
 
-    for _ in 0..80 {
+    for _ in 0..100 {
       branch = pick(edit rng, branches)
       (ingredient, recipe) = (pick(edit rng, ingredients), pick(edit rng, recipes))
-      match rng.below(20) {
+      match rng.below(25) {
         0..=2 => model.record(group, edit rng, ingredient)
         3..=4 => model.buy(group, edit rng, "", ingredient)
         5..=7 => model.buy(group, edit rng, branch, ingredient)
-        8..=10 => model.draft(group, edit rng, recipe)
-        11..=13 => model.fry(group, edit rng, branch)
-        14..=18 => model.publish(group, edit rng, branch)
+        8..=11 => model.draft(group, edit rng, recipe)
+        12..=14 => model.fry(group, edit rng, branch)
+        15..=19 => model.publish(group, edit rng, branch)
+        20..=21 => model.delete_product(group, ingredient)
+        22..=23 => model.delete_recipe(group, recipe)
         else => {
           kill()
           start([])
@@ -275,9 +481,18 @@ test "the server agrees with a plain model" with scenarios {
       }
 
       model.pull()
-      for checked in branches { model.check_menu(checked, []) }
+      for checked in branches {
+        model.check_publication(group, checked)
+        model.check_menu(checked, [])
+      }
+
       model.check_menu(branch, some_of(edit rng, allergens))
-      model.check_trace(group, branch, recipe, rng.below(2) == 0)
+      if model.recipes.has(recipe) {
+        orders = model.orders_for(recipe)
+        order = orders[rng.below(orders.size)]
+        model.check_trace(group, branch, order, none)
+        model.check_trace(group, branch, order, rng.below(allergens.size))
+      }
     }
   })
 }
