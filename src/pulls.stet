@@ -1,5 +1,6 @@
 // Takes dishes and swaps off a menu when their labels have become false.
-import ./kitchens { Cookbook, Kitchen }
+import ./cookbooks { Cookbook }
+import ./kitchens { Kitchen }
 import ./labels { Allergen, Label }
 import ./menus { Dish, Menu, Offer, Pull }
 import ./state { State }
@@ -9,13 +10,20 @@ pub fn pull_false_labels(before: State, edit after: State, now: Moment) {
   branches = after.menus.all().keys().filter(branch => may_affect(before, after, branch))
   if branches.is_empty() { return }
 
-  book = Cookbook(after)
+  for (branch, menu) in take rechecked_menus(after, branches, now) { after.menus.put(branch, menu) }
+}
+
+// Returns the menus of these branches that have something to pull, once it's pulled.
+fn rechecked_menus(state: State, branches: [Text], now: Moment) -> List<(Text, Menu)> {
+  book = Cookbook(state)
+  var changed = List<(Text, Menu)>()
   for branch in branches {
-    kitchen = Kitchen(book, after, branch)
-    menu = after.menus.get(branch) else panic("the branch was listed for its menu")
-    checked = recheck_menu(menu, kitchen, now)
-    if checked != menu { after.menus.put(branch, checked) }
+    menu = state.menus.get(branch) else panic("the branch was listed for its menu")
+    checked = recheck_menu(menu, Kitchen(book, branch), now)
+    if checked != menu { changed.push((branch, checked)) }
   }
+
+  changed
 }
 
 fn may_affect(before: State, after: State, branch: Str) -> Bool {

@@ -1,6 +1,7 @@
 // Finds where a label's warnings come from, by following the links that derived it backward.
 import graph { Graph }
-import ./kitchens { Kitchen, Node }
+import ./cookbooks { Node }
+import ./kitchens { Kitchen }
 import ./labels { Label }
 
 // Something that adds to a dish's label. `label` is what reaches the dish from it.

@@ -5,7 +5,8 @@ import json { Json }
 import server/http { Request, SignedIn }
 import server/verbs { Verbs }
 import /src/access
-import /src/kitchens { Cookbook, Kitchen, Node }
+import /src/cookbooks { Cookbook, Node }
+import /src/kitchens { Kitchen }
 import /src/labels { Allergen, LabelView }
 import /src/names { Id }
 import /src/state { database, State }
@@ -28,7 +29,7 @@ fn show_label(
   database.read(request, state => {
     access.permit_at(state, caller.id, :look, branch)
     book = Cookbook(state)
-    error.found(Kitchen(book, state, branch).label_of(recipe, served.swap)).view()
+    error.found(Kitchen(book, branch).label_of(recipe, served.swap)).view()
   })
 }
 
@@ -54,7 +55,7 @@ fn show_trace(
   database.read(request, state => {
     access.permit_at(state, caller.id, :look, branch)
     book = Cookbook(state)
-    kitchen = Kitchen(book, state, branch)
+    kitchen = Kitchen(book, branch)
     found = Trace(kitchen, error.found(kitchen.inputs_of(recipe, question.swap)))
 
     var sources = found.sources()

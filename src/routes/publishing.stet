@@ -5,7 +5,8 @@ import json { Json }
 import server/http { Request, Response, SignedIn }
 import server/verbs { Verbs }
 import /src/access
-import /src/kitchens { Cookbook, Kitchen }
+import /src/cookbooks { Cookbook }
+import /src/kitchens { Kitchen }
 import /src/labels { LabelView }
 import /src/menus { Dish, Menu, Offer }
 import /src/names { Id }
@@ -31,7 +32,7 @@ fn publish(caller: SignedIn<Text>, request: Request, branch: Id, body: NewMenu) 
     error.check(recipes.size == body.dishes.size, "A recipe is listed twice.")
 
     book = Cookbook(state)
-    kitchen = Kitchen(book, state, branch)
+    kitchen = Kitchen(book, branch)
     dishes = body.dishes.map(choice => labelled(choice, state, kitchen))
     edition = (state.menus.read(branch, menu => menu.edition) else 0) + 1
     state.menus.put(branch, Menu { edition, published_at: tx.now, dishes })
