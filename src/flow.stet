@@ -8,14 +8,14 @@ fn Link.carries(self, label: Label) -> Label {
   if @is_by_oil { label.as_traces() } else { label }
 }
 
-spec fn level(label: Label, allergen: Allergen) -> Int { label.risk(allergen).level }
+pub spec fn level(label: Label, allergen: Allergen) -> Int { label.risk(allergen).level }
 
-spec fn all_within(links: [Link], node_count: Int) -> Bool {
+pub spec fn all_within(links: [Link], node_count: Int) -> Bool {
   every link in links { link.from < node_count and link.into < node_count }
 }
 
 // The weakest warning that's enough for the far end of the link.
-spec fn Link.level_owed(self, labels: [Label], allergen: Allergen) -> Int {
+pub spec fn Link.level_owed(self, labels: [Label], allergen: Allergen) -> Int {
   require @from < labels.size
 
   at_start = level(labels[@from], allergen)
@@ -23,7 +23,7 @@ spec fn Link.level_owed(self, labels: [Label], allergen: Allergen) -> Int {
 }
 
 // Each label warns of the node's own allergens, and of all that a link brings to it.
-spec fn are_safe(labels: [Label], own: [Label], links: [Link], allergen: Allergen) -> Bool {
+pub spec fn are_safe(labels: [Label], own: [Label], links: [Link], allergen: Allergen) -> Bool {
   labels.size == own.size
     and all_within(links, labels.size)
     and every node in 0..own.size { level(labels[node], allergen) >= level(own[node], allergen) }
@@ -33,7 +33,7 @@ spec fn are_safe(labels: [Label], own: [Label], links: [Link], allergen: Allerge
 }
 
 // No labels that are safe have a weaker warning anywhere, so these invent nothing.
-spec fn are_mildest(labels: [Label], own: [Label], links: [Link]) -> Bool {
+pub spec fn are_mildest(labels: [Label], own: [Label], links: [Link]) -> Bool {
   every other: [Label], allergen: Allergen {
     if are_safe(other, own, links, allergen) {
       labels.size == other.size and every node in 0..other.size {

@@ -1,37 +1,185 @@
 // Adds a branch's substitutions and fryers to the cookbook, and derives its labels.
+part proofs/kitchens
+
 import ./branches { Fryer }
-import ./cookbooks { Cookbook, Node, product_label }
+import ./cookbooks { Cookbook, Dish, Node, SwapNodes, add_links, product_label }
 import ./flow { Link }
-import ./labels { Label }
+import ./labels { Allergen, Label, Risk }
+import ./state { State }
+import ./truth
+
+type Fryers = Map<Text, Fryer>
 
 // One branch, as it buys and cooks now.
 pub type Kitchen {
-  book: read Cookbook,
-  fryers: List<Text>,  // Their nodes come after the cookbook's.
+  pub readonly book: read Cookbook,
+  pub readonly branch: Str,
+  fryers: Fryers,  // Their nodes come after the cookbook's.
   pub readonly own: List<Label>,
   pub readonly links: List<Link>,
   labels: List<Label>,
   lacks_fryer: List<Bool>,  // by the cookbook's nodes
 }
+  claim are_own_labels(@own, @book, @branch, @fryers)
+  claim are_all_links(@links, @book, @branch, @fryers)
 
 pub fn Kitchen.new(book: Cookbook, branch: Str) -> Kitchen {
-  state = book.state
+  claim identical(result.book.state, book.state) and result.branch == branch
+
+  fryers = fryers_at(book.state, branch)
+  own = own_labels(book, branch, fryers)
+  links = all_links(book, fryers)
+  proof links_are_real(links, book, branch, fryers)
+  proof no_link_is_missing(links, book, branch, fryers)
+  labels = flow.spread(own, links)
+  lacks_fryer = lacking_fryers(book, own)
+  Kitchen { book, branch, fryers, own, links, labels, lacks_fryer }
+}
+
+fn fryers_at(state: State, branch: Str) -> Fryers {
+  claim are_fryers_at(result, state, branch)
+
+  var fryers = Fryers()
+  for row in state.fryers.all().under(branch) {
+    invariant every id: Text {
+      fryers.get(id)
+        == if _rest.rows_left().has((branch, id)) { none } else { state.fryers.row((branch, id)) }
+    }
+
+    fryers[row.key().1] = row.value()
+  }
+
+  fryers
+}
+
+fn own_labels(book: Cookbook, branch: Str, fryers: Fryers) -> List<Label> {
+  proved require are_fryers_at(fryers, book.state, branch)
+  claim are_own_labels(result, book, branch, fryers)
+
+  var own = as_bought(book, branch)
+  spec bought = own
+  for _, fryer in fryers {
+    invariant own.size == bought.size
+    invariant every number in 0..own.size {
+      own[number]
+        == if any id, done in fryers { not _rest.has(id) and is_fried_in(number, book, done) } {
+          Label.empty()
+        } else {
+          bought[number]
+        }
+    }
+
+    clear_doubts(book, fryer, edit own)
+  }
+
+  of_fryers = List.filled_by(fryers.size, at => fryer_label(book, fryers.value_at(at)))
+  proof joining_own_labels(bought, own, of_fryers, book, branch, fryers)
+  own + of_fryers
+}
+
+// The cookbook's own labels, with the branch's substitutions.
+fn as_bought(book: Cookbook, branch: Str) -> List<Label> {
+  claim are_as_bought(result, book, branch)
+
   var own = copy book.own
-  for row in state.substitutions.all().under(branch) {
+  for row in book.state.substitutions.all().under(branch) {
+    invariant own.size == book.nodes.size
+    invariant every number in 0..own.size {
+      if book.nodes.key_at(number) is :ingredient(id) and not _rest.rows_left().has((branch, id)) {
+        every allergen: Allergen {
+          own[number].risk(allergen)
+            == truth.own_risk(book.state, branch, book.nodes.key_at(number), allergen)
+        }
+      } else {
+        own[number] == book.own[number]
+      }
+    }
+
     if book.find(:ingredient(row.key().1)) is some(node) {
-      own[node] = product_label(state, row.value())
+      own[node] = product_label(book.state, row.value())
     }
   }
 
-  var links = copy book.links, fryers = List<Text>()
-  for row in state.fryers.all().under(branch) {
-    fryers.push(row.key().1)
-    add_fryer(book, row.value(), edit own, edit links)
+  own
+}
+
+// Frying is unknown until a fryer lists the recipe.
+fn clear_doubts(book: Cookbook, fryer: Fryer, edit own: [Label]) {
+  proved require own.size == book.nodes.size
+  claim every number in 0..own.size {
+    own[number] == if is_fried_in(number, book, fryer) { Label.empty() } else { (old own)[number] }
   }
 
-  labels = flow.spread(own, links)
-  lacks_fryer = lacking_fryers(book, own)
-  Kitchen { book, fryers, own, links, labels, lacks_fryer }
+  for id in fryer.recipes {
+    if book.dishes.get(id) is some(dish) { own[dish.frying] = Label.empty() }
+  }
+}
+
+fn fryer_label(book: Cookbook, fryer: Fryer) -> Label {
+  claim is_fryer_label(result, book, fryer)
+
+  if fryer.recipes.all(id => book.dishes.has(id)) { Label.empty() } else { Label.unknown() }
+}
+
+fn all_links(book: Cookbook, fryers: Fryers) -> List<Link> {
+  claim are_built_links(result, book, fryers)
+
+  var links = copy book.links
+  for at in 0..fryers.size {
+    invariant every done in 0..at { oil_of(fryers.value_at(done), book) is not none }
+    invariant every link: Link {
+      links.has(link)
+        == (book.links.has(link) or any done in 0..at {
+          is_fryer_link(link, book, fryers.value_at(done), book.nodes.size + done)
+        })
+    }
+
+    link_fryer(book, fryers.value_at(at), book.nodes.size + at, edit links)
+  }
+
+  links
+}
+
+// Whatever a fryer is used for leaves traces in it, whether or not that's on the menu, and with any
+// of its swaps. Each food takes up those traces, and the oil itself.
+fn link_fryer(book: Cookbook, fryer: Fryer, node: Size, edit links: List<Link>) {
+  claim oil_of(fryer, book) is not none
+  claim every link: Link {
+    links.has(link) == ((old links).has(link) or is_fryer_link(link, book, fryer, node))
+  }
+
+  oil = book.find(:ingredient(fryer.oil)) else panic("every fryer's oil is in the cookbook")
+  for at, id in fryer.recipes {
+    invariant every link: Link {
+      links.has(link)
+        == ((old links).has(link) or any done in fryer.recipes[..at] {
+          book.dishes.get(done) is some(dish) and is_frying_link(link, dish, oil, node)
+        })
+    }
+
+    if book.dishes.get(id) is some(dish) { link_frying(dish, oil, node, edit links) }
+  }
+}
+
+fn link_frying(dish: Dish, oil: Size, fryer: Size, edit links: List<Link>) {
+  claim every link: Link {
+    links.has(link) == ((old links).has(link) or is_frying_link(link, dish, oil, fryer))
+  }
+
+  links.push(Link { from: oil, into: dish.frying })
+  links.push(Link { from: fryer, into: dish.frying, is_by_oil: true })
+  links.push(Link { from: dish.node, into: fryer })
+  spec before = links
+  for _, swap in dish.swaps {
+    invariant every link: Link {
+      links.has(link)
+        == (before.has(link)
+          or any id, done in dish.swaps { not _rest.has(id) and is_swap_link(link, done, fryer) })
+    }
+
+    add_links(edit links, swap.added, swap.node)
+    links.push(Link { from: swap.node, into: fryer })
+  }
 }
 
 // Marks each recipe that has something in it to fry, which none of the branch's fryers lists.
@@ -45,33 +193,13 @@ fn lacking_fryers(book: Cookbook, own: [Label]) -> List<Bool> {
   lacks
 }
 
-// Whatever a fryer is used for leaves traces in it, whether or not that's on the menu, and with any
-// of its swaps. Each food takes up those traces, and the oil itself.
-fn add_fryer(book: Cookbook, fryer: Fryer, edit own: List<Label>, edit links: List<Link>) {
-  oil = book.find(:ingredient(fryer.oil)) else panic("every fryer's oil is in the cookbook")
-  node = own.size
-  own.push(Label.empty())
-
-  for id in fryer.recipes {
-    dish = book.dishes.get(id) else {
-      own[node] = Label.unknown()
-      continue
-    }
-
-    own[dish.frying] = Label.empty()
-    links.push(Link { from: oil, into: dish.frying })
-    links.push(Link { from: node, into: dish.frying, is_by_oil: true })
-    links.push(Link { from: dish.node, into: node })
-    for _, swap in dish.swaps {
-      for part in swap.added { links.push(Link { from: part, into: swap.node }) }
-      links.push(Link { from: swap.node, into: node })
-    }
-  }
-}
-
 pub fn Kitchen.node_at(self, number: Size) -> Node {
   shared = @book.nodes
-  if number < shared.size { shared.key_at(number) } else { :fryer(@fryers[number - shared.size]) }
+  if number < shared.size {
+    shared.key_at(number)
+  } else {
+    :fryer(@fryers.key_at(number - shared.size))
+  }
 }
 
 // Returns what goes straight into a recipe that's served as it's written, or with one swap. It's

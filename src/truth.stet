@@ -1,7 +1,8 @@
 // What a dish's label should be, said in terms of the stored rows. None of this runs, and it calls
 // none of the code that derives labels. The claims in kitchens.stet and pulls.stet are about it.
+import ./branches { Fryer }
 import ./cookbooks { Node }
-import ./labels { Allergen, Risk }
+import ./labels { Allergen, Label, Risk }
 import ./recipes { Part, Recipe, Swap }
 import ./state { State }
 
@@ -31,4 +32,108 @@ pub spec fn is_in_usual(node: Node, id: Str, recipe: Recipe) -> Bool {
 // The same, once a swap is made.
 pub spec fn is_in_swapped(node: Node, id: Str, recipe: Recipe, swap: Swap) -> Bool {
   (is_in_usual(node, id, recipe) and not is_among(node, swap.remove)) or is_among(node, swap.add)
+}
+
+pub spec fn lists(fryer: Fryer, id: Str) -> Bool {
+  any listed in fryer.recipes { listed == id }
+}
+
+pub spec fn fries(state: State, branch: Str, fryer_id: Str, recipe: Str) -> Bool {
+  state.fryers.row((branch, fryer_id)) is some(fryer)
+    and lists(fryer, recipe)
+    and state.recipes.row(recipe) is not none
+}
+
+pub spec fn has_fryer(state: State, branch: Str, recipe: Str) -> Bool {
+  any fryer_id: Text { fries(state, branch, fryer_id, recipe) }
+}
+
+pub spec fn needs_fryer(state: State, branch: Str, id: Str) -> Bool {
+  state.recipes.row(id) is some(recipe) and recipe.is_fried and not has_fryer(state, branch, id)
+}
+
+// What a node has of its own at a branch, before anything goes into it.
+pub spec fn own_risk(state: State, branch: Str, node: Node, allergen: Allergen) -> Risk {
+  match node {
+    :ingredient(id) => {
+      bought = state.substitutions.row((branch, id)) else state.usual_products.row(id)
+      product_risk(state, bought, allergen)
+    }
+    :recipe(id) => unknown_if(state.recipes.row(id) is none)
+    :frying(id) => unknown_if(needs_fryer(state, branch, id))
+    :swap(_, _) => :free
+    :fryer(id) => unknown_if(
+      state.fryers.row((branch, id)) is some(fryer)
+        and any listed in fryer.recipes { state.recipes.row(listed) is none }
+    )
+  }
+}
+
+pub spec fn unknown_if(is_in_doubt: Bool) -> Risk {
+  if is_in_doubt { :unknown } else { :free }
+}
+
+// Whether `from` goes straight into `into` at a branch.
+pub spec fn goes_into(state: State, branch: Str, from: Node, into: Node) -> Bool {
+  match into {
+    :ingredient(_) => false
+    :recipe(id) => state.recipes.row(id) is some(recipe) and is_in_usual(from, id, recipe)
+
+    // What's fried takes up the oil, and what else has been in the fryer.
+    :frying(id) => match from {
+      :fryer(fryer_id) => fries(state, branch, fryer_id, id)
+      :ingredient(oil) => any fryer_id: Text {
+        fries(state, branch, fryer_id, id)
+          and state.fryers.row((branch, fryer_id)) is some(fryer)
+          and fryer.oil == oil
+      }
+      else => false
+    }
+
+    // A fryer gets each recipe that it lists, and whatever their swaps add.
+    :fryer(fryer_id) => match from {
+      :recipe(id) => fries(state, branch, fryer_id, id)
+      :swap(id, swap_id) =>
+        fries(state, branch, fryer_id, id) and stored_swap(state, id, swap_id) is not none
+      else => false
+    }
+
+    :swap(id, swap_id) => has_fryer(state, branch, id)
+      and stored_swap(state, id, swap_id) is some(swap)
+      and is_among(from, swap.add)
+  }
+}
+
+pub spec fn stored_swap(state: State, id: Str, swap_id: Str) -> Swap? {
+  recipe = state.recipes.row(id) else return none
+  recipe.swaps.get(swap_id)
+}
+
+// The node has this risk or a stronger one, of its own or from something up to `steps` away. Only
+// traces come out of a fryer.
+pub spec fn gets_within(
+  state: State,
+  branch: Str,
+  node: Node,
+  allergen: Allergen,
+  risk: Risk,
+  steps: Int,
+) -> Bool {
+  decreases steps
+
+  own_risk(state, branch, node, allergen).level >= risk.level
+    or (steps > 0 and any from: Node {
+      goes_into(state, branch, from, node)
+        and not (from is :fryer(_) and risk is :contains)
+        and gets_within(state, branch, from, allergen, risk, steps - 1)
+    })
+}
+
+// A spec's Int has no upper limit.
+pub spec data Depth { steps: Int }
+
+pub spec fn gets(state: State, branch: Str, node: Node, allergen: Allergen, risk: Risk) -> Bool {
+  any depth: Depth {
+    gets_within(state, branch, node, allergen, risk, depth.steps)
+  }
 }
