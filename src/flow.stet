@@ -107,6 +107,40 @@ fn follow_each(edit labels: [Label], links: [Link]) -> Bool {
   has_changed
 }
 
+// If a risk starts only at `reached` nodes, and no link carries it out of them, no other has it.
+pub proof fn risk_stays_within(
+  reached: [Bool],
+  labels: [Label],
+  own: [Label],
+  links: [Link],
+  allergen: Allergen,
+  risk: Risk,
+) {
+  require reached.size == own.size, labels.size == own.size, own.size <= 1 << 48
+  require all_within(links, own.size), are_mildest(labels, own, links)
+  require every node in 0..own.size {
+    if level(own[node], allergen) >= risk.level { reached[node] }
+  }
+
+  require every link in links {
+    if reached[link.from] and not (link.is_by_oil and risk is :contains) { reached[link.into] }
+  }
+
+  claim every node in 0..own.size {
+    if level(labels[node], allergen) >= risk.level { reached[node] }
+  }
+
+  spec worst = Label.declared([allergen], [])
+  spec milder = match risk {
+    :contains => Label.declared([], [allergen])
+    :may_contain => Label.unknown()
+    :unknown | :free => Label.empty()
+  }
+
+  spec other = reached.map(is_reached => if is_reached { worst } else { milder })
+  prove are_safe(other, own, links, allergen)
+}
+
 // A chain of links from `source` to `dish`. With none, they're the same node.
 spec fn leads(path: [Link], links: [Link], source: Int, dish: Int) -> Bool {
   last = path.last() else return source == dish

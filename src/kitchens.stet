@@ -1,5 +1,5 @@
 // Adds a branch's substitutions and fryers to the cookbook, and derives its labels.
-part proofs/kitchens
+part proofs/kitchens, proofs/derived_labels
 
 import ./branches { Fryer }
 import ./cookbooks { Cookbook, Dish, Node, SwapNodes, add_links, product_label }
@@ -22,6 +22,7 @@ pub type Kitchen {
 }
   claim are_own_labels(@own, @book, @branch, @fryers)
   claim are_all_links(@links, @book, @branch, @fryers)
+  claim are_exact(@labels, @book, @branch, @fryers)
 
 pub fn Kitchen.new(book: Cookbook, branch: Str) -> Kitchen {
   claim identical(result.book.state, book.state) and result.branch == branch
@@ -32,6 +33,7 @@ pub fn Kitchen.new(book: Cookbook, branch: Str) -> Kitchen {
   proof links_are_real(links, book, branch, fryers)
   proof no_link_is_missing(links, book, branch, fryers)
   labels = flow.spread(own, links)
+  proof labels_are_exact(labels, own, links, book, branch, fryers)
   lacks_fryer = lacking_fryers(book, own)
   Kitchen { book, branch, fryers, own, links, labels, lacks_fryer }
 }
@@ -205,14 +207,35 @@ pub fn Kitchen.node_at(self, number: Size) -> Node {
 // Returns what goes straight into a recipe that's served as it's written, or with one swap. It's
 // none if there's no such recipe or swap.
 pub fn Kitchen.inputs_of(self, recipe: Str, swap: Str?) -> [Size]? {
+  claim (result is not none) == truth.is_written(@book.state, recipe, swap)
+  claim if result is some(inputs) { are_inputs(inputs, @book, recipe, swap) }
+
   dish = try @book.dishes.get(recipe)
   swap_id = swap else return dish.inputs
   (try dish.swaps.get(swap_id)).inputs
 }
 
 pub fn Kitchen.label_of(self, recipe: Str, swap: Str? = none) -> Label? {
+  claim (result is not none) == truth.is_written(@book.state, recipe, swap)
+  claim if result is some(label) { truth.is_exact(label, @book.state, @branch, recipe, swap) }
+
+  inputs = try @inputs_of(recipe, swap)
+  label = mixture(@labels, inputs)
+  proof mixture_is_exact(label, inputs, self, recipe, swap)
+  label
+}
+
+fn mixture(labels: [Label], inputs: [Size]) -> Label {
+  proved require every input in inputs { input < labels.size }
+  claim is_mixture(result, labels, inputs)
+
   var label = Label.empty()
-  for input in try @inputs_of(recipe, swap) { label = label.mixed_with(@labels[input]) }
+  for at, input in inputs {
+    invariant is_mixture(label, labels, inputs[..at])
+
+    label = label.mixed_with(labels[input])
+  }
+
   label
 }
 

@@ -137,3 +137,41 @@ pub spec fn gets(state: State, branch: Str, node: Node, allergen: Allergen, risk
     gets_within(state, branch, node, allergen, risk, depth.steps)
   }
 }
+
+// From here on, an offer is the recipe `id` as it's written, or with the swap `swap_id`.
+pub spec fn is_written(state: State, id: Str, swap_id: Str?) -> Bool {
+  if swap_id is some(chosen) {
+    stored_swap(state, id, chosen) is not none
+  } else {
+    state.recipes.row(id) is not none
+  }
+}
+
+pub spec fn is_served_in(state: State, node: Node, id: Str, swap_id: Str?) -> Bool {
+  recipe = state.recipes.row(id) else return false
+  chosen = swap_id else return is_in_usual(node, id, recipe)
+  recipe.swaps.get(chosen) is some(swap) and is_in_swapped(node, id, recipe, swap)
+}
+
+// Something in the offer, or in oil that it shares, has this risk or a stronger one.
+pub spec fn carries(
+  state: State,
+  branch: Str,
+  id: Str,
+  swap_id: Str?,
+  allergen: Allergen,
+  risk: Risk,
+) -> Bool {
+  any node: Node {
+    is_served_in(state, node, id, swap_id) and gets(state, branch, node, allergen, risk)
+  }
+}
+
+// The label gives each warning that the offer calls for, and no other.
+pub spec fn is_exact(label: Label, state: State, branch: Str, id: Str, swap_id: Str?) -> Bool {
+  every allergen: Allergen, risk: Risk {
+    risk is :free
+      or (label.risk(allergen).level >= risk.level)
+        == carries(state, branch, id, swap_id, allergen, risk)
+  }
+}
