@@ -1,5 +1,5 @@
 // Adds a branch's substitutions and fryers to the cookbook, and derives its labels.
-part proofs/kitchens, proofs/derived_labels
+part proofs/kitchens, proofs/derived_labels, proofs/missing_fryers
 
 import ./branches { Fryer }
 import ./cookbooks { Cookbook, Dish, Node, SwapNodes, add_links, product_label }
@@ -23,6 +23,7 @@ pub type Kitchen {
   claim are_own_labels(@own, @book, @branch, @fryers)
   claim are_all_links(@links, @book, @branch, @fryers)
   claim are_exact(@labels, @book, @branch, @fryers)
+  claim marks_missing_fryers(@lacks_fryer, @book, @branch)
 
 pub fn Kitchen.new(book: Cookbook, branch: Str) -> Kitchen {
   claim identical(result.book.state, book.state) and result.branch == branch
@@ -35,6 +36,7 @@ pub fn Kitchen.new(book: Cookbook, branch: Str) -> Kitchen {
   labels = flow.spread(own, links)
   proof labels_are_exact(labels, own, links, book, branch, fryers)
   lacks_fryer = lacking_fryers(book, own)
+  proof marks_are_exact(lacks_fryer, own, book, branch, fryers)
   Kitchen { book, branch, fryers, own, links, labels, lacks_fryer }
 }
 
@@ -186,13 +188,38 @@ fn link_frying(dish: Dish, oil: Size, fryer: Size, edit links: List<Link>) {
 
 // Marks each recipe that has something in it to fry, which none of the branch's fryers lists.
 fn lacking_fryers(book: Cookbook, own: [Label]) -> List<Bool> {
+  proved require own.size >= book.nodes.size
+  claim is_closed(result, book, own) and is_least(result, book, own)
+
   var lacks = List.filled(book.nodes.size, false)
-  for _, dish in book.dishes { lacks[dish.frying] = own[dish.frying] != Label.empty() }
-  for link in book.links {
-    if lacks[link.from] { lacks[link.into] = true }
+  for _, dish in book.dishes {
+    invariant lacks.size == book.nodes.size and is_least(lacks, book, own)
+    invariant every id, done in book.dishes {
+      _rest.has(id) or lacks[done.frying] or not has_warning(own[done.frying])
+    }
+
+    if not Label.empty().covers(own[dish.frying]) { lacks[dish.frying] = true }
   }
 
-  lacks
+  // One pass marks them all unless a recipe contains itself, and the next finds nothing to do.
+  loop {
+    invariant marks_doubts(lacks, book, own) and is_least(lacks, book, own)
+
+    var has_changed = false
+    for at, link in book.links {
+      invariant marks_doubts(lacks, book, own) and is_least(lacks, book, own)
+      invariant has_changed or every done in book.links[..at] {
+        if lacks[done.from] { lacks[done.into] }
+      }
+
+      if lacks[link.from] and not lacks[link.into] {
+        lacks[link.into] = true
+        has_changed = true
+      }
+    }
+
+    if not has_changed { return lacks }
+  }
 }
 
 pub fn Kitchen.node_at(self, number: Size) -> Node {
@@ -242,6 +269,14 @@ fn mixture(labels: [Label], inputs: [Size]) -> Label {
 // The same, but also none if the branch has no fryer for it. It would be fried in one of them all
 // the same, so calling it unknown isn't enough: the other foods in that oil would be mislabelled.
 pub fn Kitchen.label_to_serve(self, recipe: Str, swap: Str? = none) -> Label? {
-  if (try @inputs_of(recipe, swap)).any(input => @lacks_fryer[input]) { return none }
+  claim (result is not none) == truth.can_be_made(@book.state, @branch, recipe, swap)
+  claim if result is some(label) { truth.is_exact(label, @book.state, @branch, recipe, swap) }
+
+  inputs = try @inputs_of(recipe, swap)
+  prove every input in inputs {
+    truth.is_served_in(@book.state, @book.nodes.key_at(input), recipe, swap)
+  }
+
+  if inputs.any(input => @lacks_fryer[input]) { return none }
   @label_of(recipe, swap)
 }

@@ -175,3 +175,26 @@ pub spec fn is_exact(label: Label, state: State, branch: Str, id: Str, swap_id: 
         == carries(state, branch, id, swap_id, allergen, risk)
   }
 }
+
+// The node is a frying that no fryer lists, or a recipe that has one up to `steps` down.
+pub spec fn lacks_fryer_within(state: State, branch: Str, node: Node, steps: Int) -> Bool {
+  decreases steps
+
+  match node {
+    :frying(id) => needs_fryer(state, branch, id)
+    :recipe(_) => steps > 0 and any from: Node {
+      goes_into(state, branch, from, node) and lacks_fryer_within(state, branch, from, steps - 1)
+    }
+    else => false
+  }
+}
+
+pub spec fn lacks_fryer(state: State, branch: Str, node: Node) -> Bool {
+  any depth: Depth { lacks_fryer_within(state, branch, node, depth.steps) }
+}
+
+pub spec fn can_be_made(state: State, branch: Str, id: Str, swap_id: Str?) -> Bool {
+  is_written(state, id, swap_id) and every node: Node {
+    if is_served_in(state, node, id, swap_id) { not lacks_fryer(state, branch, node) }
+  }
+}
