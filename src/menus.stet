@@ -31,7 +31,7 @@ fn Dish.is_same_but_for_pulls(self, earlier: Dish) -> Bool {
     and every i in 0..@swaps.size { @swaps[i].is_same_but_for_pull(earlier.swaps[i]) }
 }
 
-pub fn Offer.is_same_but_for_pull(self, earlier: Offer) -> Bool {
+fn Offer.is_same_but_for_pull(self, earlier: Offer) -> Bool {
   @id == earlier.id
     and @name == earlier.name
     and @label == earlier.label

@@ -1,32 +1,156 @@
 // Takes dishes and swaps off a menu when their labels have become false.
-import ./cookbooks { Cookbook }
+part proofs/pulls
+
+import server/store
+import ./cookbooks { Cookbook, Node }
 import ./kitchens { Kitchen }
-import ./labels { Allergen, Label }
+import ./labels { Allergen, Label, Risk }
 import ./menus { Dish, Menu, Offer, Pull }
 import ./state { State }
+import ./truth
 
 // This is part of every change, whichever route made it, so no diner can look in between.
 pub fn pull_false_labels(before: State, edit after: State, now: Moment) {
-  branches = after.menus.all().keys().filter(branch => may_affect(before, after, branch))
-  if branches.is_empty() { return }
-
-  for (branch, menu) in take rechecked_menus(after, branches, now) { after.menus.put(branch, menu) }
-}
-
-// Returns the menus of these branches that have something to pull, once it's pulled.
-fn rechecked_menus(state: State, branches: [Text], now: Moment) -> List<(Text, Menu)> {
-  book = Cookbook(state)
-  var changed = List<(Text, Menu)>()
-  for branch in branches {
-    menu = state.menus.get(branch) else panic("the branch was listed for its menu")
-    checked = recheck_menu(menu, Kitchen(book, branch), now)
-    if checked != menu { changed.push((branch, checked)) }
+  claim identical(after, State { ..old after, menus: after.menus })
+  claim after.menus.has_same_origin((old after).menus)
+  claim if is_one_change(before, old after) and truth.menus_are_true(before) {
+    truth.menus_are_true(after)
   }
 
-  changed
+  // Nothing else happens to any menu, so no true label is pulled, at this branch or another.
+  claim every branch: Text {
+    is_kept_or_rechecked(after.menus.row(branch), old after, branch)
+  }
+
+  spec changed = after
+  replace_menus(edit after.menus, rechecked_menus(before, after, now))
+  prove every branch: Text {
+    if after.menus.row(branch) is some(menu) and truth.is_menu_true(menu, changed, branch) {
+      truth.is_menu_true(menu, after, branch)
+    }
+  } by {
+    if after.menus.row(branch) is some(saved) and truth.is_menu_true(saved, changed, branch) {
+      menu_stays_true(saved, changed, after, branch)
+    }
+  }
+}
+
+fn replace_menus(edit menus: store.Table<Text, Menu>, take new: Map<Text, Menu>) {
+  claim menus.has_same_origin(old menus)
+  claim every branch: Text {
+    identical(menus.row(branch), (old new).get(branch) else (old menus).row(branch))
+  }
+
+  spec all = new
+  spec was = menus
+  while new.size > 0 {
+    invariant menus.has_same_origin(was)
+    invariant every branch: Text {
+      if new.has(branch) {
+        identical(new.get(branch), all.get(branch))
+      } else {
+        identical(menus.row(branch), all.get(branch) else was.row(branch))
+      }
+    }
+
+    branch: Text = new.key_at(0)
+    menus.put(branch, new.swap_remove(branch) else panic("it's the map's first key"))
+  }
+}
+
+// The store only knows what differs between two states of the same change.
+spec fn is_one_change(before: State, after: State) -> Bool {
+  after.products.has_same_origin(before.products)
+    and after.usual_products.has_same_origin(before.usual_products)
+    and after.recipes.has_same_origin(before.recipes)
+    and after.substitutions.has_same_origin(before.substitutions)
+    and after.fryers.has_same_origin(before.fryers)
+    and after.menus.has_same_origin(before.menus)
+}
+
+spec fn is_kept_or_rechecked(saved: Menu?, state: State, branch: Str) -> Bool {
+  saved == state.menus.row(branch)
+    or (saved is some(checked)
+      and state.menus.row(branch) is some(menu)
+      and is_menu_rechecked(checked, menu, state, branch))
+}
+
+// Returns each menu that has something to pull, once that's pulled.
+fn rechecked_menus(before: State, after: State, now: Moment) -> Map<Text, Menu> {
+  claim every branch, checked in result {
+    after.menus.row(branch) is some(menu)
+      and is_menu_rechecked(checked, menu, after, branch)
+      and truth.is_menu_true(checked, after, branch)
+  }
+
+  claim if is_one_change(before, after) and truth.menus_are_true(before) {
+    every branch: Text {
+      if after.menus.row(branch) is some(menu) {
+        result.has(branch) or truth.is_menu_true(menu, after, branch)
+      }
+    }
+  }
+
+  var pulled = Map<Text, Menu>()
+  branches = affected_branches(before, after)
+  if branches.is_empty() { return pulled }
+
+  book = Cookbook(after)
+  for done, branch in branches {
+    invariant every other, checked in pulled {
+      after.menus.row(other) is some(menu)
+        and is_menu_rechecked(checked, menu, after, other)
+        and truth.is_menu_true(checked, after, other)
+    }
+
+    invariant every other in branches[..done] {
+      if after.menus.row(other) is some(menu) {
+        pulled.has(other) or truth.is_menu_true(menu, after, other)
+      }
+    }
+
+    menu = after.menus.get(branch) else panic("the branch was listed for its menu")
+    checked = recheck_menu(menu, Kitchen(book, branch), now)
+    if checked != menu { pulled[branch] = checked }
+  }
+
+  pulled
+}
+
+fn affected_branches(before: State, after: State) -> List<Text> {
+  claim if is_one_change(before, after) and truth.menus_are_true(before) {
+    every branch: Text {
+      if after.menus.row(branch) is some(menu) {
+        result.has(branch) or truth.is_menu_true(menu, after, branch)
+      }
+    }
+  }
+
+  branches = after.menus.all().keys().filter(branch => may_affect(before, after, branch))
+  prove every branch: Text {
+    if is_one_change(before, after)
+        and truth.menus_are_true(before)
+        and after.menus.row(branch) is some(menu)
+        and not branches.has(branch) {
+      truth.is_menu_true(menu, after, branch)
+    }
+  } by {
+    if is_one_change(before, after)
+        and truth.menus_are_true(before)
+        and before.menus.row(branch) is some(saved)
+        and cooks_alike(before, after, branch) {
+      menu_stays_true(saved, before, after, branch)
+    }
+  }
+
+  branches
 }
 
 fn may_affect(before: State, after: State, branch: Str) -> Bool {
+  claim if is_one_change(before, after) and not result {
+    cooks_alike(before, after, branch) and after.menus.row(branch) == before.menus.row(branch)
+  }
+
   // A new table won't compile until it's listed here.
   State { products, usual_products, recipes, substitutions, fryers, menus, staff: _, branches: _ } =
     after
@@ -40,53 +164,66 @@ fn may_affect(before: State, after: State, branch: Str) -> Bool {
   not is_untouched
 }
 
-// The food can be served, and the label's warning about each allergen is as strong as it should be.
-spec fn is_true(label: Label, actual: Label?) -> Bool {
-  actual is some(real)
-    and every allergen: Allergen { label.risk(allergen).level >= real.risk(allergen).level }
-}
-
 // The offer is live exactly if it was before and its label is still true. Nothing else has changed.
-spec fn is_rechecked(checked: Offer, offer: Offer, actual: Label?) -> Bool {
-  (checked.pull is none) == (offer.pull is none and is_true(offer.label, actual))
-    and checked.is_same_but_for_pull(offer)
+spec fn is_rechecked(checked: Offer, offer: Offer, is_true: Bool) -> Bool {
+  (checked.pull is none) == (offer.pull is none and is_true)
+    and (offer.pull is none or checked.pull == offer.pull)
+    and checked == Offer { ..offer, pull: checked.pull }
 }
 
-spec fn is_dish_rechecked(checked: Dish, dish: Dish, kitchen: Kitchen) -> Bool {
-  is_rechecked(checked.usual, dish.usual, kitchen.label_to_serve(dish.usual.id))
+spec fn is_dish_rechecked(checked: Dish, dish: Dish, state: State, branch: Str) -> Bool {
+  is_rechecked(
+    checked.usual,
+    dish.usual,
+    truth.is_true(dish.usual.label, state, branch, dish.usual.id, none),
+  )
     and checked.swaps.size == dish.swaps.size
     and every i, swap in dish.swaps {
-      is_rechecked(checked.swaps[i], swap, kitchen.label_to_serve(dish.usual.id, swap.id))
+      is_rechecked(
+        checked.swaps[i],
+        swap,
+        truth.is_true(swap.label, state, branch, dish.usual.id, swap.id),
+      )
     }
 }
 
+spec fn is_menu_rechecked(checked: Menu, menu: Menu, state: State, branch: Str) -> Bool {
+  checked.edition == menu.edition
+    and checked.published_at == menu.published_at
+    and checked.dishes.size == menu.dishes.size
+    and every i, dish in menu.dishes { is_dish_rechecked(checked.dishes[i], dish, state, branch) }
+}
+
 fn recheck_menu(menu: Menu, kitchen: Kitchen, now: Moment) -> Menu {
-  claim result.dishes.size == menu.dishes.size
-  claim every i, dish in menu.dishes { is_dish_rechecked(result.dishes[i], dish, kitchen) }
+  claim is_menu_rechecked(result, menu, kitchen.book.state, kitchen.branch)
+  claim truth.is_menu_true(result, kitchen.book.state, kitchen.branch)
 
   Menu { ..menu, dishes: menu.dishes.map(dish => recheck_dish(dish, kitchen, now)) }
 }
 
 fn recheck_dish(dish: Dish, kitchen: Kitchen, now: Moment) -> Dish {
-  claim is_dish_rechecked(result, dish, kitchen)
+  claim is_dish_rechecked(result, dish, kitchen.book.state, kitchen.branch)
+  claim truth.is_dish_true(result, kitchen.book.state, kitchen.branch)
 
   recipe = dish.usual.id
   Dish {
-    usual: recheck(dish.usual, kitchen.label_to_serve(recipe), now),
-    swaps: dish.swaps.map(swap => recheck(swap, kitchen.label_to_serve(recipe, swap.id), now)),
+    usual: recheck(dish.usual, kitchen, recipe, none, now),
+    swaps: dish.swaps.map(swap => recheck(swap, kitchen, recipe, swap.id, now)),
   }
 }
 
-fn recheck(offer: Offer, actual: Label?, now: Moment) -> Offer {
-  claim is_rechecked(result, offer, actual)
+fn recheck(offer: Offer, kitchen: Kitchen, recipe: Str, swap: Str?, now: Moment) -> Offer {
+  spec state = kitchen.book.state
+  claim is_rechecked(result, offer, truth.is_true(offer.label, state, kitchen.branch, recipe, swap))
 
   // The harm: a diner is told that it's free of something that it has, or might have.
   claim every allergen: Allergen {
     if result.pull is none and result.label.risk(allergen) is :free {
-      actual is some(real) and real.risk(allergen) is :free
+      not truth.carries(state, kitchen.branch, recipe, swap, allergen, :unknown)
     }
   }
 
+  actual = kitchen.label_to_serve(recipe, swap)
   is_false = not (actual is some(real) and offer.label.covers(real))
   if offer.is_live() and is_false {
     Offer { ..offer, pull: Pull { at: now, actual } }

@@ -7,6 +7,7 @@ import ./menus { Menu }
 import ./products { Product }
 import ./pulls
 import ./recipes { Recipes, adds_no_loop, has_no_loops }
+import ./truth { menus_are_true }
 
 pub const admin_role = 1
 
@@ -49,13 +50,17 @@ pub State is saved_state.Stored {
     guard_quotas(before, after, edit tx)
 
     if not tx.skips_proof {
+      proved require if menus_are_true(before) { menus_are_true(after) }
+
       // That guard refuses just the changes that would leave a loop anywhere.
       proved require if has_no_loops(before.recipes) { is_loop_free == has_no_loops(after.recipes) }
     }
   }
 }
 
-pub proof fn new_state_is_sound() { claim has_no_loops(State {}.recipes) }
+pub proof fn new_state_is_sound() {
+  claim menus_are_true(State {}) and has_no_loops(State {}.recipes)
+}
 
 fn guard_duties(before: State, after: State, edit tx: Tx) {
   // A new table won't compile until it's listed here.

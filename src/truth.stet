@@ -3,6 +3,7 @@
 import ./branches { Fryer }
 import ./cookbooks { Node }
 import ./labels { Allergen, Label, Risk }
+import ./menus { Dish, Menu }
 import ./recipes { Part, Recipe, Swap }
 import ./state { State }
 
@@ -196,5 +197,32 @@ pub spec fn lacks_fryer(state: State, branch: Str, node: Node) -> Bool {
 pub spec fn can_be_made(state: State, branch: Str, id: Str, swap_id: Str?) -> Bool {
   is_written(state, id, swap_id) and every node: Node {
     if is_served_in(state, node, id, swap_id) { not lacks_fryer(state, branch, node) }
+  }
+}
+
+// The offer can be made, and the label gives each warning that it calls for, or a stronger one.
+pub spec fn is_true(label: Label, state: State, branch: Str, id: Str, swap_id: Str?) -> Bool {
+  can_be_made(state, branch, id, swap_id) and every allergen: Allergen, risk: Risk {
+    if carries(state, branch, id, swap_id, allergen, risk) {
+      label.risk(allergen).level >= risk.level
+    }
+  }
+}
+
+pub spec fn is_dish_true(dish: Dish, state: State, branch: Str) -> Bool {
+  (dish.usual.pull is not none or is_true(dish.usual.label, state, branch, dish.usual.id, none))
+    and every swap in dish.swaps {
+      swap.pull is not none or is_true(swap.label, state, branch, dish.usual.id, swap.id)
+    }
+}
+
+pub spec fn is_menu_true(menu: Menu, state: State, branch: Str) -> Bool {
+  every dish in menu.dishes { is_dish_true(dish, state, branch) }
+}
+
+// At every branch, each dish and swap that hasn't been pulled has a true label.
+pub spec fn menus_are_true(state: State) -> Bool {
+  every branch: Text {
+    if state.menus.row(branch) is some(menu) { is_menu_true(menu, state, branch) }
   }
 }
