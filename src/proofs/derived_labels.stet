@@ -106,7 +106,7 @@ proof fn none_is_invented(
   prove every number in 0..own.size {
     if own[number].risk(allergen).level >= risk.level { reached[number] }
   } by {
-    gets_at(book.state, branch, named(number, book, fryers), allergen, risk, truth.Depth {
+    truth.gets_at(book.state, branch, named(number, book, fryers), allergen, risk, truth.Depth {
       steps: 0,
     })
   }
@@ -114,7 +114,7 @@ proof fn none_is_invented(
   prove every link in links {
     if reached[link.from] and not (link.is_by_oil and risk is :contains) { reached[link.into] }
   } by {
-    passes_on(
+    truth.passes_on(
       book.state,
       branch,
       named(link.from, book, fryers),
@@ -125,39 +125,6 @@ proof fn none_is_invented(
   }
 
   flow.risk_stays_within(reached, labels, own, links, allergen, risk)
-}
-
-proof fn gets_at(
-  state: State,
-  branch: Str,
-  node: Node,
-  allergen: Allergen,
-  risk: Risk,
-  depth: truth.Depth,
-) {
-  require truth.gets_within(state, branch, node, allergen, risk, depth.steps)
-  claim truth.gets(state, branch, node, allergen, risk)
-}
-
-proof fn passes_on(
-  state: State,
-  branch: Str,
-  from: Node,
-  into: Node,
-  allergen: Allergen,
-  risk: Risk,
-) {
-  require truth.goes_into(state, branch, from, into), not (from is :fryer(_) and risk is :contains)
-  require truth.gets(state, branch, from, allergen, risk)
-  claim truth.gets(state, branch, into, allergen, risk)
-
-  prove every depth: truth.Depth {
-    if truth.gets_within(state, branch, from, allergen, risk, depth.steps) {
-      truth.gets(state, branch, into, allergen, risk)
-    }
-  } by {
-    gets_at(state, branch, into, allergen, risk, truth.Depth { steps: max(depth.steps, 0) + 1 })
-  }
 }
 
 spec fn are_inputs(inputs: [Size], book: Cookbook, recipe: Str, swap: Str?) -> Bool {

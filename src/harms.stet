@@ -1,0 +1,119 @@
+// What must never happen to a diner, said without the nodes and links of truth.stet. These would
+// fail if its definitions left out a way for an allergen to reach a plate.
+part proofs/harms
+
+import ./cookbooks { Node }
+import ./diners
+import ./labels { Allergen, Label }
+import ./menus { Menu }
+import ./recipes { Part }
+import ./state { State }
+import ./truth
+
+// The part is known to be free of the allergen, and so is all that's in it or shares its oil, as
+// far as `depth` recipes away.
+spec fn is_safe(part: Part, state: State, branch: Str, allergen: Allergen, depth: Int) -> Bool {
+  decreases (depth, 0)
+
+  match part {
+    :ingredient(id) => is_known_free(id, state, branch, allergen)
+    :recipe(id) => state.recipes.row(id) is some(recipe)
+      and (depth <= 0
+        or (is_safely_fried(id, state, branch, allergen, depth - 1)
+          and every inner in recipe.parts { is_safe(inner, state, branch, allergen, depth - 1) }))
+  }
+}
+
+// The branch buys a product for it, and that supplier's list rules the allergen out.
+spec fn is_known_free(ingredient: Str, state: State, branch: Str, allergen: Allergen) -> Bool {
+  bought = state.substitutions.row((branch, ingredient)) else state.usual_products.row(ingredient)
+  bought is some(id)
+    and state.products.row(id) is some(product)
+    and product.label.risk(allergen) is :free
+}
+
+// Any fryer that the recipe goes in has safe oil, and only fries safe food, with or without a swap.
+spec fn is_safely_fried(
+  id: Str,
+  state: State,
+  branch: Str,
+  allergen: Allergen,
+  depth: Int,
+) -> Bool {
+  decreases (depth, 1)
+
+  every fryer_id: Text {
+    if state.fryers.row((branch, fryer_id)) is some(fryer)
+        and any listed in fryer.recipes { listed == id } {
+      is_known_free(fryer.oil, state, branch, allergen) and every other in fryer.recipes {
+        is_safe(:recipe(other), state, branch, allergen, depth)
+          and state.recipes.row(other) is some(recipe)
+          and every _, swap in recipe.swaps {
+            every part in swap.add { is_safe(part, state, branch, allergen, depth) }
+          }
+      }
+    }
+  }
+}
+
+// The same for a whole plate, which is the recipe `id` as it's written or with one swap.
+spec fn is_safe_to_eat(
+  id: Str,
+  swap_id: Str?,
+  state: State,
+  branch: Str,
+  allergen: Allergen,
+  depth: Int,
+) -> Bool {
+  recipe = state.recipes.row(id) else return false
+  if not is_safely_fried(id, state, branch, allergen, depth) { return false }
+  chosen = swap_id
+    else return every part in recipe.parts { is_safe(part, state, branch, allergen, depth) }
+  swap = recipe.swaps.get(chosen) else return false
+  (every part in recipe.parts {
+    swap.remove.has(part) or is_safe(part, state, branch, allergen, depth)
+  }) and every part in swap.add { is_safe(part, state, branch, allergen, depth) }
+}
+
+// A diner is never told that a dish or a swap is free of something that's in it or in its oil, or
+// that might be, however deep the recipes go. `State.rules` proves the first `require`.
+pub proof fn free_means_free(
+  state: State,
+  branch: Str,
+  menu: Menu,
+  avoided: [Allergen],
+  allergen: Allergen,
+  depth: Int,
+) {
+  require truth.menus_are_true(state), state.menus.row(branch) == menu
+  claim every dish in diners.show_menu(menu, avoided).dishes
+      + diners.show_menu(menu, avoided).only_with_swap {
+    (if dish.label.free_of.has(allergen) {
+      is_safe_to_eat(dish.id, none, state, branch, allergen, depth)
+    })
+      and every swap in dish.swaps {
+        if swap.label.free_of.has(allergen) {
+          is_safe_to_eat(dish.id, swap.id, state, branch, allergen, depth)
+        }
+      }
+  }
+
+  prove truth.is_menu_true(menu, state, branch)
+  prove every dish in menu.dishes {
+    if dish.usual.pull is none and dish.usual.label.risk(allergen) is :free {
+      is_safe_to_eat(dish.usual.id, none, state, branch, allergen, depth)
+    }
+  } by {
+    true_label_is_safe(dish.usual.label, dish.usual.id, none, state, branch, allergen, depth)
+  }
+
+  prove every dish in menu.dishes {
+    every swap in dish.swaps {
+      if swap.pull is none and swap.label.risk(allergen) is :free {
+        is_safe_to_eat(dish.usual.id, swap.id, state, branch, allergen, depth)
+      }
+    }
+  } by {
+    true_label_is_safe(swap.label, dish.usual.id, swap.id, state, branch, allergen, depth)
+  }
+}
