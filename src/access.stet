@@ -11,7 +11,14 @@ pub fn Duties.is_empty(self) -> Bool { not @is_chef and not @is_buyer and @manag
 pub type Action = look | cook | buy | manage(Text)
 
 pub fn may(state: State, user_id: Str, action: Action) -> Bool {
-  claim if result { state.staff.row(user_id) is not none }
+  // The handlers and the rules both call this, so only this claim would notice a slip in it.
+  claim result
+    == (state.staff.row(user_id) is some(given) and match action {
+      :look => given.is_chef or given.is_buyer or given.manages.size > 0
+      :cook => given.is_chef
+      :buy => given.is_buyer
+      :manage(branch) => any id in given.manages { id == branch }
+    })
 
   duties = state.staff.get(user_id) else return false
   match action {

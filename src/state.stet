@@ -37,7 +37,7 @@ pub State is saved_state.Stored {
   }
 
   fn rules(before: State, after: State, edit tx: Tx) {
-    guard_duties(before, after, edit tx)
+    keep_duties(before, after, edit tx)
     guard_references(before, after, edit tx)
 
     is_loop_free = adds_no_loop(before.recipes, after.recipes)
@@ -62,44 +62,49 @@ pub proof fn new_state_is_sound() {
   claim menus_are_true(State {}) and has_no_loops(State {}.recipes)
 }
 
-fn guard_duties(before: State, after: State, edit tx: Tx) {
+inline fn keep_duties(before: State, after: State, edit tx: Tx) {
   // A new table won't compile until it's listed here.
   State { staff, branches, products, usual_products, substitutions, recipes, fryers, menus } = after
 
   is_admin = tx.role >= admin_role
-  tx.guard_rule(
+  kept_staff = tx.keeps_rule(
     "only an admin gives duties",
     staff.all_changes(before.staff, (id, _, now) => is_admin or (id == tx.user_id and now is none)),
   )
+  proved require kept_staff
 
-  tx.guard_rule(
+  kept_branches = tx.keeps_rule(
     "only an admin opens or renames a branch",
     branches.all_changes(before.branches, (_, _, _) => is_admin),
   )
+  proved require kept_branches
 
   is_buyer = access.may(before, tx.user_id, :buy)
-  tx.guard_rule(
+  kept_buying = tx.keeps_rule(
     "only a buyer changes what is bought",
     products.all_changes(before.products, (_, _, _) => is_buyer)
       and usual_products.all_changes(before.usual_products, (_, _, _) => is_buyer)
       and substitutions.all_changes(before.substitutions, (_, _, _) => is_buyer),
   )
+  proved require kept_buying
 
   is_chef = access.may(before, tx.user_id, :cook)
-  tx.guard_rule(
+  kept_recipes = tx.keeps_rule(
     "only a chef changes recipes",
     recipes.all_changes(before.recipes, (_, _, _) => is_chef),
   )
+  proved require kept_recipes
 
-  tx.guard_rule(
+  kept_fryers = tx.keeps_rule(
     "only a branch's manager changes its fryers",
     fryers.all_changes(
       before.fryers,
       ((branch, _), _, _) => access.may(before, tx.user_id, :manage(branch)),
     ),
   )
+  proved require kept_fryers
 
-  tx.guard_rule(
+  kept_menus = tx.keeps_rule(
     "a menu only loses offers, until its branch's manager publishes another edition",
     menus.all_changes(before.menus, (branch, was, now) => {
       menu = now else return false
@@ -110,6 +115,7 @@ fn guard_duties(before: State, after: State, edit tx: Tx) {
       access.may(before, tx.user_id, :manage(branch))
     }),
   )
+  proved require kept_menus
 }
 
 fn guard_references(before: State, after: State, edit tx: Tx) {
