@@ -39,6 +39,15 @@ fn NewProduct.label(self) -> Label {
     every allergen: Allergen { result.risk(allergen) is :unknown }
   }
 
+  claim if @allergens is some(list) {
+    every allergen: Allergen {
+      (result.risk(allergen) is :contains) == list.contains.has(allergen)
+        and (result.risk(allergen) is :free)
+          == not (list.contains.has(allergen) or list.may_contain.has(allergen))
+        and result.risk(allergen) is not :unknown
+    }
+  }
+
   declared = @allergens else return Label.unknown()
   Label.declared(declared.contains, declared.may_contain)
 }

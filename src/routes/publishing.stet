@@ -11,6 +11,7 @@ import /src/labels { LabelView }
 import /src/menus { Dish, Menu, Offer }
 import /src/names { Id }
 import /src/state { database, State }
+import /src/truth
 
 pub fn add_routes(edit router: http.Router<Text>) {
   router.read("GET /branches/:branch/publication", show)
@@ -33,20 +34,67 @@ fn publish(caller: SignedIn<Text>, request: Request, branch: Id, body: NewMenu) 
 
     book = Cookbook(state)
     kitchen = Kitchen(book, branch)
-    dishes = body.dishes.map(choice => labelled(choice, state, kitchen))
+    dishes = body.dishes.map(choice => labelled(choice, kitchen))
     edition = (state.menus.read(branch, menu => menu.edition) else 0) + 1
     state.menus.put(branch, Menu { edition, published_at: tx.now, dishes })
     http.empty(204)
   })
 }
 
-fn labelled(choice: Choice, state: State, kitchen: Kitchen) -> Dish {
+spec fn Choice.offers(self, swap: Text, state: State) -> Bool {
+  if @swaps is some(chosen) {
+    any id in chosen { id == swap }
+  } else {
+    truth.is_written(state, @recipe, swap)
+  }
+}
+
+// The offer is live, and its label neither hides a warning nor invents one.
+spec fn is_fresh(offer: Offer, kitchen: Kitchen, recipe: Str, swap: Str?) -> Bool {
+  offer.pull is none
+    and truth.is_exact(offer.label, kitchen.book.state, kitchen.branch, recipe, swap)
+}
+
+fn labelled(choice: Choice, kitchen: Kitchen) -> Dish {
+  spec stored = kitchen.book.state
+  claim succeeds
+    == (truth.can_be_made(stored, kitchen.branch, choice.recipe, none) and every swap: Text {
+      if choice.offers(swap, stored) {
+        truth.can_be_made(stored, kitchen.branch, choice.recipe, swap)
+      }
+    })
+
+  claim if succeeds {
+    result.usual.id == choice.recipe
+      and is_fresh(result.usual, kitchen, choice.recipe, none)
+      and (every swap in result.swaps { is_fresh(swap, kitchen, choice.recipe, swap.id) })
+      and every id: Text {
+        choice.offers(id, stored) == any swap in result.swaps { swap.id == id }
+      }
+  }
+
+  state = kitchen.book.state
   id = choice.recipe
   recipe = error.check_field(id, state.recipes.get(id), "isn't a recipe")
   label = kitchen.label_to_serve(id) else fail no_fryer(id)
 
   var swaps = List<Offer>()
-  for swap_id in Set.of(choice.swaps else recipe.swaps.keys()) {
+  offered = Set.of(choice.swaps else recipe.swaps.keys())
+  prove every other: Text {
+    choice.offers(other, stored) == any chosen in offered { chosen == other }
+  }
+
+  for swap_id in offered {
+    invariant every done in swaps {
+      offered.has(done.id)
+        and is_fresh(done, kitchen, id, done.id)
+        and truth.can_be_made(stored, kitchen.branch, id, done.id)
+    }
+
+    invariant every chosen in offered {
+      _rest.has(chosen) or any done in swaps { done.id == chosen }
+    }
+
     swap = error.check_field("{id}.{swap_id}", recipe.swaps.get(swap_id), "isn't a swap")
     swapped = kitchen.label_to_serve(id, swap_id) else fail no_fryer("{id}.{swap_id}")
     swaps.push(Offer { id: swap_id, name: swap.name, label: swapped })
