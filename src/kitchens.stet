@@ -201,6 +201,8 @@ fn lacking_fryers(book: Cookbook, own: [Label]) -> List<Bool> {
     if not Label.empty().covers(own[dish.frying]) { lacks[dish.frying] = true }
   }
 
+  if not lacks.has(true) { return lacks }
+
   // One pass marks them all unless a recipe contains itself, and the next finds nothing to do.
   loop {
     invariant marks_doubts(lacks, book, own) and is_least(lacks, book, own)
