@@ -5,7 +5,7 @@ import server/access_test { Customer }
 import server/request_search
 import server/scenarios { anonymous }
 import ./scenes {
-  Group, hire, log_in, must_put, open_group, recipe_of, sign_up, swap_of, with_server,
+  Group, hire, log_in, menu_of, must_put, open_group, recipe_of, sign_up, swap_of, with_server,
 }
 
 with scenarios
@@ -107,5 +107,50 @@ test "a menu that's published during a substitution doesn't keep the old label" 
 
     expect not offers_mayo_without_peanuts()
     expect group.manager.get("/branches/soho/publication").int_at("edition") == 3
+  })
+}
+
+// As JSON. The types that would build these can't hold more than the limit.
+fn repeated(count: Int, item: fn(Int) -> Text) -> Text { List.filled_by(count, item).join(",") }
+
+fn salt(count: Int) -> Text { "[{repeated(count, _ => `{"ingredient":"salt"}`)}]" }
+
+fn recipe_json(
+  name: Int = 1,
+  parts: Int = 1,
+  swaps: Int = 1,
+  remove: Int = 0,
+  add: Int = 1,
+) -> Text {
+  swap = `{"name":"A swap","remove":` + salt(remove) + `,"add":` + salt(add) + `}`
+  `{"name":"`
+    + "n".repeat(name)
+    + `","is_fried":false,"parts":`
+    + salt(parts)
+    + `,"swaps":{`
+    + repeated(swaps, i => "\"s{i}\":{swap}")
+    + `}}`
+}
+
+test "each size is allowed up to its limit, and no further" {
+  extra = each(0, 1)
+  status = if extra == 0 { 204 } else { 400 }
+  with_server(() => {
+    group = open_group()
+    for body in [
+      recipe_json(name: 200 + extra),
+      recipe_json(parts: 50 + extra),
+      recipe_json(swaps: 10 + extra),
+      recipe_json(remove: 10 + extra),
+      recipe_json(add: 10 + extra),
+    ] {
+      expect group.chef.put("/recipes/brine", body).status() == status
+    }
+
+    ids = List.filled_by(300 + extra, i => "dish-{i}")
+    for id in ids { group.draft(id, recipe_of("salt")) }
+    fryer = json.object().put("oil", "oil").put("recipes", ids[..100 + extra]).finish()
+    expect group.manager.put("/branches/soho/fryers/main", fryer).status() == status
+    expect group.manager.put("/branches/soho/publication", menu_of(ids)).status() == status
   })
 }
