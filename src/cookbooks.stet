@@ -8,7 +8,7 @@ import ./flow { Link }
 import ./labels { Allergen, Label, Risk }
 import ./recipes { Part, Recipe, Swap }
 import ./state { State }
-import ./truth { is_among, is_in_swapped, is_in_usual, is_part, product_risk }
+import ./truth { is_among, is_in_swapped, is_in_usual, is_part, product_risk, unknown_if }
 
 // Every recipe has a `frying` node, which holds what it picks up from a branch's fryers.
 pub type Node = ingredient(Text) | recipe(Text) | frying(Text) | swap(Text, Text) | fryer(Text)
@@ -71,12 +71,8 @@ pub fn Cookbook.find(self, node: Node) -> Size? { Size(try @nodes.position(node)
 pub spec fn usual_risk(state: State, node: Node, allergen: Allergen) -> Risk {
   match node {
     :ingredient(id) => product_risk(state, state.usual_products.row(id), allergen)
-    :recipe(id) => if state.recipes.row(id) is none { :unknown } else { :free }
-    :frying(id) => if state.recipes.row(id) is some(recipe) and recipe.is_fried {
-      :unknown
-    } else {
-      :free
-    }
+    :recipe(id) => unknown_if(state.recipes.row(id) is none)
+    :frying(id) => unknown_if(state.recipes.row(id) is some(recipe) and recipe.is_fried)
     :swap(_, _) | :fryer(_) => :free
   }
 }
@@ -114,9 +110,6 @@ fn input_links(dishes: Map<Text, Dish>) -> List<Link> {
   var links = List<Link>()
   for _, dish in dishes {
     invariant every link in links { is_input_link(link, dishes) }
-    invariant every id, done in dishes {
-      _rest.has(id) or every from in done.inputs { links.has(Link { from, into: done.node }) }
-    }
 
     add_links(edit links, dish.inputs, dish.node)
   }
@@ -166,11 +159,7 @@ fn Numbering.add_recipe(edit self, state: State, id: Str) -> Size {
   frying = @add_node(state, :frying(id))
   var inputs = @add_parts(state, recipe.parts)
   spec with_parts = @nodes
-  spec parts = inputs
   inputs.push(frying)
-  prove are_usual_inputs(inputs, @nodes, id, recipe) by {
-    adding_frying(parts, frying, @nodes, id, recipe)
-  }
 
   swaps = @add_swaps(state, id, recipe, inputs)
   proof names_outlast_growth(inputs, with_parts, @nodes)
@@ -193,7 +182,6 @@ fn Numbering.add_swaps(
 
   var swaps = Map<Text, SwapNodes>()
   for swap_id, swap in recipe.swaps {
-    invariant @continues(old self, state)
     invariant are_usual_inputs(usual, @nodes, id, recipe)
     invariant every done, nodes in swaps { nodes.is_of(@nodes, id, recipe, done) }
     invariant every done, _ in recipe.swaps { _rest.has(done) or swaps.has(done) }
@@ -249,7 +237,6 @@ fn Numbering.add_parts(edit self, state: State, parts: [Part]) -> List<Size> {
 
   var numbers = List<Size>()
   for done, part in parts {
-    invariant @continues(old self, state)
     invariant numbers.size == done and every i in 0..done {
       numbers[i] < @nodes.size and is_part(@nodes.key_at(numbers[i]), parts[i])
     }
@@ -260,6 +247,5 @@ fn Numbering.add_parts(edit self, state: State, parts: [Part]) -> List<Size> {
     })
   }
 
-  proof listing_parts(numbers, @nodes, parts)
   numbers
 }

@@ -98,7 +98,6 @@ pub proof fn free_means_free(
       }
   }
 
-  prove truth.is_menu_true(menu, state, branch)
   prove every dish in menu.dishes {
     if dish.usual.pull is none and dish.usual.label.risk(allergen) is :free {
       is_safe_to_eat(dish.usual.id, none, state, branch, allergen, depth)

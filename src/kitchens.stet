@@ -63,7 +63,6 @@ fn own_labels(book: Cookbook, branch: Str, fryers: Fryers) -> List<Label> {
   var own = as_bought(book, branch)
   spec bought = own
   for _, fryer in fryers {
-    invariant own.size == bought.size
     invariant every number in 0..own.size {
       own[number]
         == if any id, done in fryers { not _rest.has(id) and is_fried_in(number, book, done) } {
@@ -130,14 +129,6 @@ fn all_links(book: Cookbook, fryers: Fryers) -> List<Link> {
 
   var links = copy book.links
   for at in 0..fryers.size {
-    invariant every done in 0..at { oil_of(fryers.value_at(done), book) is not none }
-    invariant every link: Link {
-      links.has(link)
-        == (book.links.has(link) or any done in 0..at {
-          is_fryer_link(link, book, fryers.value_at(done), book.nodes.size + done)
-        })
-    }
-
     link_fryer(book, fryers.value_at(at), book.nodes.size + at, edit links)
   }
 
@@ -173,14 +164,7 @@ fn link_frying(dish: Dish, oil: Size, fryer: Size, edit links: List<Link>) {
   links.push(Link { from: oil, into: dish.frying })
   links.push(Link { from: fryer, into: dish.frying, is_by_oil: true })
   links.push(Link { from: dish.node, into: fryer })
-  spec before = links
   for _, swap in dish.swaps {
-    invariant every link: Link {
-      links.has(link)
-        == (before.has(link)
-          or any id, done in dish.swaps { not _rest.has(id) and is_swap_link(link, done, fryer) })
-    }
-
     add_links(edit links, swap.added, swap.node)
     links.push(Link { from: swap.node, into: fryer })
   }
@@ -193,7 +177,6 @@ fn lacking_fryers(book: Cookbook, own: [Label]) -> List<Bool> {
 
   var lacks = List.filled(book.nodes.size, false)
   for _, dish in book.dishes {
-    invariant lacks.size == book.nodes.size and is_least(lacks, book, own)
     invariant every id, done in book.dishes {
       _rest.has(id) or lacks[done.frying] or not has_warning(own[done.frying])
     }
@@ -205,8 +188,6 @@ fn lacking_fryers(book: Cookbook, own: [Label]) -> List<Bool> {
 
   // One pass marks them all unless a recipe contains itself, and the next finds nothing to do.
   loop {
-    invariant marks_doubts(lacks, book, own) and is_least(lacks, book, own)
-
     var has_changed = false
     for at, link in book.links {
       invariant marks_doubts(lacks, book, own) and is_least(lacks, book, own)

@@ -97,12 +97,6 @@ fn rechecked_menus(before: State, after: State, now: Moment) -> Map<Text, Menu> 
 
   book = Cookbook(after)
   for done, branch in branches {
-    invariant every other, checked in pulled {
-      after.menus.row(other) is some(menu)
-        and is_menu_rechecked(checked, menu, after, other)
-        and truth.is_menu_true(checked, after, other)
-    }
-
     invariant every other in branches[..done] {
       if after.menus.row(other) is some(menu) {
         pulled.has(other) or truth.is_menu_true(menu, after, other)

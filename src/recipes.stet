@@ -105,7 +105,7 @@ fn changed_ids(before: Recipes, after: Recipes) -> Set<Text> {
     true
   })
 
-  // A proof can't follow a closure that `all_changes` lets edit something, but it can this one.
+  // A proof only follows `all_changes` if its closure is a simple test, so ask again with one.
   if not after.all_changes(before, (id, _, _) => ids.has(id)) { panic("every change was listed") }
   ids
 }

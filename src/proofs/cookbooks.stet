@@ -99,10 +99,7 @@ proof fn swaps_outlast_growth(
 ) {
   require grows(before, after)
   require every swap_id, swap in swaps { swap.is_of(before, id, recipe, swap_id) }
-  claim every swap_id, swap in swaps { swap.is_of(after, id, recipe, swap_id) } by {
-    names_outlast_growth(swap.added, before, after)
-    names_outlast_growth(swap.inputs, before, after)
-  }
+  claim every swap_id, swap in swaps { swap.is_of(after, id, recipe, swap_id) }
 }
 
 proof fn dishes_outlast_growth(
@@ -116,23 +113,7 @@ proof fn dishes_outlast_growth(
     state.recipes.row(id) is some(recipe) and dish.is_of(after, id, recipe)
   } by {
     if state.recipes.row(id) is some(stored) {
-      names_outlast_growth(dish.inputs, before, after)
       swaps_outlast_growth(dish.swaps, before, after, id, stored)
     }
   }
-}
-
-proof fn listing_parts(numbers: [Size], nodes: Set<Node>, parts: [Part]) {
-  require numbers.size == parts.size
-  require every i in 0..parts.size {
-    numbers[i] < nodes.size and is_part(nodes.key_at(numbers[i]), parts[i])
-  }
-
-  claim are_parts(numbers, nodes, parts)
-}
-
-proof fn adding_frying(parts: [Size], frying: Size, nodes: Set<Node>, id: Str, recipe: Recipe) {
-  require are_parts(parts, nodes, recipe.parts)
-  require frying < nodes.size and nodes.key_at(frying) is :frying(fried) and fried == id
-  claim are_usual_inputs(parts + [frying], nodes, id, recipe)
 }

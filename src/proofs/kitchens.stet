@@ -197,10 +197,6 @@ proof fn no_link_is_missing(links: [Link], book: Cookbook, branch: Str, fryers: 
     if named(into, book, fryers) is :recipe(id) {
       input_is_linked(links, book, fryers, from, into, id)
     } else {
-      prove any fryer_id: Text, id: Text {
-        is_by_frying(from, named(into, book, fryers), book.state, branch, fryer_id, id)
-      }
-
       prove every fryer_id: Text, id: Text {
         if is_by_frying(from, named(into, book, fryers), book.state, branch, fryer_id, id) {
           has_link(links, from, into, book, fryers)

@@ -61,33 +61,9 @@ proof fn label_stays_true(label: Label, a: State, b: State, branch: Str, id: Str
   }
 }
 
-proof fn same_fryers(a: State, b: State, branch: Str) {
-  require cooks_alike(a, b, branch)
-  claim every fryer: Text, id: Text {
-    truth.fries(a, branch, fryer, id) == truth.fries(b, branch, fryer, id)
-  }
-
-  claim every id: Text {
-    truth.has_fryer(a, branch, id) == truth.has_fryer(b, branch, id)
-  }
-
-  claim every id: Text {
-    truth.needs_fryer(a, branch, id) == truth.needs_fryer(b, branch, id)
-  }
-}
-
-proof fn same_link(a: State, b: State, branch: Str, from: Node, into: Node) {
-  require cooks_alike(a, b, branch), truth.goes_into(b, branch, from, into)
-  claim truth.goes_into(a, branch, from, into)
-
-  same_fryers(a, b, branch)
-}
-
 proof fn same_own_risk(a: State, b: State, branch: Str, node: Node, allergen: Allergen) {
   require cooks_alike(a, b, branch)
   claim truth.own_risk(a, branch, node, allergen) == truth.own_risk(b, branch, node, allergen)
-
-  same_fryers(a, b, branch)
 }
 
 proof fn same_risk(
@@ -112,7 +88,6 @@ proof fn same_risk(
           and truth.gets_within(a, branch, from, allergen, risk, steps - 1)
       }
     } by {
-      same_link(a, b, branch, from, node)
       same_risk(a, b, branch, from, allergen, risk, steps - 1)
     }
   }
@@ -123,7 +98,6 @@ proof fn same_lack(a: State, b: State, branch: Str, node: Node, steps: Int) {
   claim truth.lacks_fryer_within(a, branch, node, steps)
   decreases steps
 
-  same_fryers(a, b, branch)
   if steps > 0 {
     prove every from: Node {
       if truth.goes_into(b, branch, from, node)
@@ -132,7 +106,6 @@ proof fn same_lack(a: State, b: State, branch: Str, node: Node, steps: Int) {
           and truth.lacks_fryer_within(a, branch, from, steps - 1)
       }
     } by {
-      same_link(a, b, branch, from, node)
       same_lack(a, b, branch, from, steps - 1)
     }
   }

@@ -86,7 +86,6 @@ proof fn loop_is_old(before: Recipes, after: Recipes, inner: Str, id: Str, betwe
   claim is_within(before, inner, id, between)
   decreases between
 
-  is_inside_at(after, inner, id, Depth { between })
   inside_twice(after, id, inner, id)
   if between > 0 {
     prove every middle: Text {
@@ -94,9 +93,6 @@ proof fn loop_is_old(before: Recipes, after: Recipes, inner: Str, id: Str, betwe
         goes_into(before, inner, middle) and is_within(before, middle, id, between - 1)
       }
     } by {
-      is_inside_at(after, inner, middle, Depth { between: 0 })
-      is_inside_at(after, middle, id, Depth { between: between - 1 })
-      inside_twice(after, id, inner, middle)
       inside_twice(after, middle, id, middle)
       loop_is_old(before, after, middle, id, between - 1)
     }
