@@ -73,21 +73,42 @@ replaces, and answers 204. "Staff" is anyone with a duty.
 If a reply has `next`, send that as `?from=` for the rest. NOTES.md has the quotas and finer rules.
 
 ## How sure it is
-**Proved:**
-- Given the links between a kitchen's ingredients, recipes and fryers, a recipe is free of an
-  allergen only if everything that leads to it is known to be, at any depth. No warning is invented.
-- A recheck of a menu keeps a dish or a swap live exactly if it was live, can still be made, and has
-  a published label that warns at least as strongly as the label derived now.
-- A diner is shown no pulled dish or swap, and each `free_of` list is the published one. Under a
-  filter, every entry of `dishes` and every swap is free of all that was named, and no live dish that
-  suits as it's written is left out.
+src/truth.stet says what a label should be, in terms of the stored recipes, swaps, products,
+substitutions and fryers. A label is *true* if the food can be made at that branch, and the label
+warns at least as strongly as everything that reaches it, at any depth of recipes and fryers.
 
-**Checked on every change, before it's saved:** no recipe contains itself, each kind of data is
-changed only by those whose duty it is, and nothing pulled returns without a new edition of the menu.
+**Proved of the saved data, for every route:**
+- Every live dish and swap has a true label. The recheck that sees to this pulls nothing whose label
+  is true, and changes nothing else.
+- No recipe contains itself, even by a swap. A guard refuses such a change as it's made, and what's
+  proved is that its test fails exactly if there would be a loop.
+- Each kind of data is changed only by those whose duty it is, and nothing pulled returns without a
+  new edition of the menu. These are also checked on every change.
 
-**Only tested:** building those links from the stored recipes, purchases and fryers, and combining a
-dish's or a swap's parts into its label; that each change rechecks every menu that it affects;
-reading a diner's filter; and traces. Those are compared with a separate model, over random changes.
-Also tested are who may read what, pulls under crashes and races, and the built server with its
-quotas full. There, a change that pulls every dish at 100 branches took 1.3 s, and the server's
+**Proved of labels and menus:**
+- A label that's derived for a dish or a swap hides no warning and invents none. Labelling a dish
+  for a new menu fails only if it, or a swap that's offered with it, can't be made.
+- A diner is shown no pulled dish or swap. Each has its published name and all four lists of its
+  published label, and a swap's `removes` and `adds` are right.
+- Under a filter, every entry of `dishes` and every swap is free of all that was named. No live dish
+  or swap that suits is left out, and `only_with_swap` has just the dishes that need one.
+- If a diner is told that something is free of an allergen, then every ingredient in it, in its oil
+  and in whatever shares that oil has a product whose recorded list rules that allergen out.
+  src/harms.stet says this in its own terms, as a check on truth.stet.
+
+**Where the proofs stop:**
+- True labels and the absence of loops are proved to hold in a new store, and to be kept by every
+  change. Nothing checks them of the rows that the server finds when it starts.
+- They take the store's library at its word, and cover only changes that run to the end. One that
+  panics or runs out of time or memory is refused, and saves nothing.
+- They end at the values that handlers receive and return. Signing in, reading a request (including
+  a diner's filter), passing its values on, and writing the reply are only tested.
+
+**Checked on every change, and not proved:** the quotas, and that the products and recipes that
+other rows name exist, and aren't deleted.
+
+**Only tested:** traces, and the `actual` label that a pull records. Those, the diner's menu and the
+staff's are compared with a separate model, over random edits, deletions and restarts. Also tested
+are who may read what, the limits on sizes, pulls under crashes and races, and the built server with
+its quotas full. There, a change that pulls every dish at 100 branches took 1.3 s, and the server's
 memory peaked at about 600 MB.

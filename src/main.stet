@@ -1,11 +1,12 @@
 // Publishes restaurant menus whose allergen labels are derived from their recipes.
 //
 // NOTES.md lists what must never happen. This is what stops it:
-// - A label that hides an allergen: the claims in labels.stet and flow.stet.
-// - A label that stays up once it's false: pulls.stet, which is part of every change.
+// - A label that hides an allergen: the claims in kitchens.stet, which are about truth.stet.
+// - A label that stays up once it's false: pulls.stet, which is part of every change. `State.rules`
+//   proves that none is left, and harms.stet what that means for a diner.
 // - A pulled dish that comes back by itself: `State.rules`.
 // - A diner who is shown a pulled dish, or one that fails their filter: the claims in diners.stet.
-// - A recipe that contains itself: `State.rules`.
+// - A recipe that contains itself: `State.rules`, and the claims in recipes.stet.
 // - A change by someone whose job it isn't: `State.rules`, whichever route tries.
 
 import cores
