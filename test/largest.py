@@ -15,6 +15,7 @@ BRANCHES = int(os.environ.get("BRANCHES", 3))
 PRODUCTS, INGREDIENTS, RECIPES = 20_000, 10_000, 2_000
 SUBSTITUTIONS, FRYERS, FRIED, DISHES = 500, 10, 100, 300
 PARTS, SWAPS, SWAPPED = 50, 10, 10
+IMPORTED = 200
 
 local = threading.local()
 token = ""
@@ -120,6 +121,14 @@ def fill():
     put_all("menus", [(f"/branches/{b}/publication", menu) for b in branches], clients=1)
 
 
+def check_import(recheck_seconds):
+    """A catalogue that changes no dish mustn't keep a recall waiting for a recheck of each row."""
+    unbought = range(INGREDIENTS + SUBSTITUTIONS, INGREDIENTS + SUBSTITUTIONS + IMPORTED)
+    began = time.monotonic()
+    put_all("products that nobody buys", [(f"/products/p{p}", product("fish")) for p in unbought])
+    assert time.monotonic() - began < IMPORTED * recheck_seconds / 4, "each row rechecked the menus"
+
+
 def dish_count(branch):
     return len(call("GET", f"/branches/{branch}/menu")["dishes"])
 
@@ -132,7 +141,9 @@ try:
     assert timed("label", "GET", f"{top}/label")["contains"] == ["milk"]
     timed("publication", "GET", "/branches/b0/publication")
     timed("trace", "GET", f"{top}/trace?from=4900")
+    began = time.monotonic()
     timed("a recipe's edit", "PUT", f"/recipes/{recipe_id(RECIPES - 1)}", recipe(RECIPES - 1) | {"name": "New"})
+    check_import(recheck_seconds=time.monotonic() - began)
     timed("a loop", "PUT", f"/recipes/{recipe_id(0)}", recipe(RECIPES - 1), 409)
     timed("deleting a product", "DELETE", f"/products/p{PRODUCTS - 1}")
 
