@@ -1,11 +1,10 @@
 // Takes dishes and swaps off a menu when their labels have become false.
-part proofs/pulls
-
 import server/store
 import ./cookbooks { Cookbook, Node }
 import ./kitchens { Kitchen }
 import ./labels { Allergen, Label, Risk }
 import ./menus { Dish, Menu, Offer, Pull }
+import ./rechecks { affected_branches, is_one_change, menu_stays_true }
 import ./state { State }
 import ./truth
 
@@ -58,16 +57,6 @@ fn replace_menus(edit menus: store.Table<Text, Menu>, take new: Map<Text, Menu>)
   }
 }
 
-// The store only knows what differs between two states of the same change.
-spec fn is_one_change(before: State, after: State) -> Bool {
-  after.products.has_same_origin(before.products)
-    and after.usual_products.has_same_origin(before.usual_products)
-    and after.recipes.has_same_origin(before.recipes)
-    and after.substitutions.has_same_origin(before.substitutions)
-    and after.fryers.has_same_origin(before.fryers)
-    and after.menus.has_same_origin(before.menus)
-}
-
 spec fn is_kept_or_rechecked(saved: Menu?, state: State, branch: Str) -> Bool {
   saved == state.menus.row(branch)
     or (saved is some(checked)
@@ -109,53 +98,6 @@ fn rechecked_menus(before: State, after: State, now: Moment) -> Map<Text, Menu> 
   }
 
   pulled
-}
-
-fn affected_branches(before: State, after: State) -> List<Text> {
-  claim if is_one_change(before, after) and truth.menus_are_true(before) {
-    every branch: Text {
-      if after.menus.row(branch) is some(menu) {
-        result.has(branch) or truth.is_menu_true(menu, after, branch)
-      }
-    }
-  }
-
-  branches = after.menus.all().keys().filter(branch => may_affect(before, after, branch))
-  prove every branch: Text {
-    if is_one_change(before, after)
-        and truth.menus_are_true(before)
-        and after.menus.row(branch) is some(menu)
-        and not branches.has(branch) {
-      truth.is_menu_true(menu, after, branch)
-    }
-  } by {
-    if is_one_change(before, after)
-        and truth.menus_are_true(before)
-        and before.menus.row(branch) is some(saved)
-        and cooks_alike(before, after, branch) {
-      menu_stays_true(saved, before, after, branch)
-    }
-  }
-
-  branches
-}
-
-fn may_affect(before: State, after: State, branch: Str) -> Bool {
-  claim if is_one_change(before, after) and not result {
-    cooks_alike(before, after, branch) and after.menus.row(branch) == before.menus.row(branch)
-  }
-
-  // A new table won't compile until it's listed here.
-  State { products, usual_products, recipes, substitutions, fryers, menus, staff: _, branches: _ } =
-    after
-
-  is_untouched = products.all_changes(before.products, (_, _, _) => false)
-    and usual_products.all_changes(before.usual_products, (_, _, _) => false)
-    and recipes.all_changes(before.recipes, (_, _, _) => false)
-    and substitutions.all_changes(before.substitutions, ((changed, _), _, _) => changed != branch)
-    and fryers.all_changes(before.fryers, ((changed, _), _, _) => changed != branch)
-    and menus.all_changes(before.menus, (changed, _, _) => changed != branch)
-  not is_untouched
 }
 
 // The offer is live exactly if it was before and its label is still true. Nothing else has changed.

@@ -3,6 +3,7 @@ part proofs/recipes
 
 import json { Json }
 import server/store
+import ./changes { changed_keys }
 import ./names { Id, Name }
 
 // An ingredient needs no row of its own. Until a product is bought for it, it's unknown.
@@ -39,7 +40,7 @@ spec fn lists_recipe(parts: [Part], id: Str) -> Bool {
 }
 
 // That recipe goes directly into this one, as it's written or with any swap.
-spec fn Recipe.calls_for(self, id: Str) -> Bool {
+pub spec fn Recipe.calls_for(self, id: Str) -> Bool {
   lists_recipe(@parts, id) or any _, swap in @swaps { lists_recipe(swap.add, id) }
 }
 
@@ -55,6 +56,27 @@ fn recipes_in(parts: [Part]) -> List<Text> {
   claim every id: Text { result.has(id) == lists_recipe(parts, id) }
 
   parts.filter_map(part => if part is :recipe(id) { some(Text(id)) } else { none })
+}
+
+spec fn lists_ingredient(parts: [Part], id: Str) -> Bool {
+  any part in parts { part is :ingredient(listed) and listed == id }
+}
+
+// That ingredient goes directly into this recipe, as it's written or with any swap.
+pub spec fn Recipe.has_ingredient(self, id: Str) -> Bool {
+  lists_ingredient(@parts, id) or any _, swap in @swaps { lists_ingredient(swap.add, id) }
+}
+
+pub fn Recipe.has_any(self, ingredients: Set<Text>) -> Bool {
+  claim result == any id in ingredients { @has_ingredient(id) }
+
+  lists_any(@parts, ingredients) or @swaps.any((_, swap) => lists_any(swap.add, ingredients))
+}
+
+fn lists_any(parts: [Part], ingredients: Set<Text>) -> Bool {
+  claim result == any id in ingredients { lists_ingredient(parts, id) }
+
+  parts.any(part => part is :ingredient(id) and ingredients.has(id))
 }
 
 spec fn goes_into(recipes: Recipes, inner: Str, outer: Str) -> Bool {
@@ -87,27 +109,11 @@ pub fn adds_no_loop(before: Recipes, after: Recipes) -> Bool {
   claim if after.has_same_origin(before) and has_no_loops(before) { result == has_no_loops(after) }
 
   proof loops_are_old_or_changed(before, after)
-  for id in changed_ids(before, after) {
+  for id in changed_keys(before, after) {
     if contains_itself(after, id) { return false }
   }
 
   true
-}
-
-fn changed_ids(before: Recipes, after: Recipes) -> Set<Text> {
-  claim if after.has_same_origin(before) {
-    every id: Text { result.has(id) or after.row(id) == before.row(id) }
-  }
-
-  var ids = Set<Text>()
-  _ = after.all_changes(before, (id, _, _) => {
-    ids.add(id)
-    true
-  })
-
-  // A proof only follows `all_changes` if its closure is a simple test, so ask again with one.
-  if not after.all_changes(before, (id, _, _) => ids.has(id)) { panic("every change was listed") }
-  ids
 }
 
 fn contains_itself(recipes: Recipes, id: Str) -> Bool {

@@ -163,10 +163,49 @@ fn State.buys(self, product: Str) -> Bool {
     or @substitutions.all().any(row => row.value() == product)
 }
 
-fn State.cooks(self, recipe: Str) -> Bool {
-  @recipes.all().any(row => row.value().inner_recipes().has(recipe))
-    or @fryers.all().any(row => row.value().recipes.any(id => id == recipe))
-    or @menus.all().any(row => row.value().dishes.any(dish => dish.usual.id == recipe))
+// Another recipe, a fryer or a menu has this recipe.
+pub spec fn State.is_cooked(self, recipe: Str) -> Bool {
+  (any id: Text { @recipes.row(id) is some(outer) and outer.calls_for(recipe) })
+    or (any branch: Text, id: Text {
+      @fryers.row((branch, id)) is some(fryer) and truth.lists(fryer, recipe)
+    })
+    or any branch: Text {
+      @menus.row(branch) is some(menu) and any dish in menu.dishes { dish.usual.id == recipe }
+    }
+}
+
+pub fn State.cooks(self, recipe: Str) -> Bool {
+  claim result or not @is_cooked(recipe)
+
+  for row in @recipes.all() {
+    invariant every id: Text {
+      if @recipes.row(id) is some(outer) and outer.calls_for(recipe) { _rest.rows_left().has(id) }
+    }
+
+    if row.value().inner_recipes().has(recipe) { return true }
+  }
+
+  for row in @fryers.all() {
+    invariant every branch: Text, id: Text {
+      if @fryers.row((branch, id)) is some(fryer) and truth.lists(fryer, recipe) {
+        _rest.rows_left().has((branch, id))
+      }
+    }
+
+    if row.value().recipes.any(id => id == recipe) { return true }
+  }
+
+  for row in @menus.all() {
+    invariant every branch: Text {
+      if @menus.row(branch) is some(menu) and any dish in menu.dishes { dish.usual.id == recipe } {
+        _rest.rows_left().has(branch)
+      }
+    }
+
+    if row.value().dishes.any(dish => dish.usual.id == recipe) { return true }
+  }
+
+  false
 }
 
 fn guard_quotas(before: State, after: State, edit tx: Tx) {

@@ -1,0 +1,151 @@
+// Why a branch needs no recheck if nothing that's in use has changed for the worse.
+part of rechecks
+
+spec fn is_used(state: State, ingredient: Str) -> Bool {
+  (any id: Text {
+    state.recipes.row(id) is some(recipe) and recipe.has_ingredient(ingredient)
+  })
+    or any branch: Text, id: Text {
+      state.fryers.row((branch, id)) is some(fryer) and fryer.oil == ingredient
+    }
+}
+
+spec fn is_bought_no_worse(a: State, b: State, branch: Str, ingredient: Str) -> Bool {
+  every allergen: Allergen {
+    bought_risk(b, branch, ingredient, allergen).level
+      <= bought_risk(a, branch, ingredient, allergen).level
+  }
+}
+
+pub spec fn cooks_no_worse(a: State, b: State, branch: Str) -> Bool {
+  every id: Text {
+    (is_bought_no_worse(a, b, branch, id) or not is_used(b, id))
+      and (a.recipes.row(id) == b.recipes.row(id) or not b.is_cooked(id))
+      and a.fryers.row((branch, id)) == b.fryers.row((branch, id))
+  }
+}
+
+// The node's own row is as it was, or is an ingredient that has gained no warning.
+spec fn is_kept(a: State, b: State, branch: Str, node: Node) -> Bool {
+  match node {
+    :ingredient(id) => is_bought_no_worse(a, b, branch, id)
+    :recipe(id) | :frying(id) | :swap(id, _) => a.recipes.row(id) == b.recipes.row(id)
+    :fryer(_) => true
+  }
+}
+
+pub proof fn menu_stays_true(menu: Menu, a: State, b: State, branch: Str) {
+  require cooks_no_worse(a, b, branch), truth.is_menu_true(menu, a, branch)
+  require b.menus.row(branch) == menu
+  claim truth.is_menu_true(menu, b, branch)
+
+  prove every dish in menu.dishes { truth.is_dish_true(dish, b, branch) } by {
+    if dish.usual.pull is none {
+      label_stays_true(dish.usual.label, a, b, branch, dish.usual.id, none)
+    }
+
+    prove every swap in dish.swaps {
+      if swap.pull is none { truth.is_true(swap.label, b, branch, dish.usual.id, swap.id) }
+    } by {
+      label_stays_true(swap.label, a, b, branch, dish.usual.id, swap.id)
+    }
+  }
+}
+
+proof fn label_stays_true(label: Label, a: State, b: State, branch: Str, id: Str, swap: Str?) {
+  require cooks_no_worse(a, b, branch), truth.is_true(label, a, branch, id, swap)
+  require a.recipes.row(id) == b.recipes.row(id)
+  claim truth.is_true(label, b, branch, id, swap)
+
+  prove truth.is_written(b, id, swap)
+  prove every node: Node {
+    if truth.is_served_in(b, node, id, swap) {
+      truth.is_served_in(a, node, id, swap) and is_kept(a, b, branch, node)
+    }
+  }
+
+  prove every node: Node, depth: truth.Depth {
+    if is_kept(a, b, branch, node) and truth.lacks_fryer_within(b, branch, node, depth.steps) {
+      truth.lacks_fryer_within(a, branch, node, depth.steps)
+    }
+  } by {
+    same_lack(a, b, branch, node, depth.steps)
+  }
+
+  prove every node: Node, allergen: Allergen, risk: Risk, depth: truth.Depth {
+    if is_kept(a, b, branch, node)
+        and truth.gets_within(b, branch, node, allergen, risk, depth.steps) {
+      truth.gets_within(a, branch, node, allergen, risk, depth.steps)
+    }
+  } by {
+    no_new_risk(a, b, branch, node, allergen, risk, depth.steps)
+  }
+
+  prove truth.can_be_made(b, branch, id, swap)
+  prove every allergen: Allergen, risk: Risk {
+    if truth.carries(b, branch, id, swap, allergen, risk) {
+      truth.carries(a, branch, id, swap, allergen, risk)
+    }
+  }
+}
+
+proof fn no_new_own_risk(a: State, b: State, branch: Str, node: Node, allergen: Allergen) {
+  require cooks_no_worse(a, b, branch), is_kept(a, b, branch, node)
+  claim truth.own_risk(a, branch, node, allergen).level
+    >= truth.own_risk(b, branch, node, allergen).level
+}
+
+proof fn same_input(a: State, b: State, branch: Str, from: Node, into: Node) {
+  require cooks_no_worse(a, b, branch), is_kept(a, b, branch, into)
+  require truth.goes_into(b, branch, from, into)
+  claim truth.goes_into(a, branch, from, into) and is_kept(a, b, branch, from)
+}
+
+proof fn no_new_risk(
+  a: State,
+  b: State,
+  branch: Str,
+  node: Node,
+  allergen: Allergen,
+  risk: Risk,
+  steps: Int,
+) {
+  require cooks_no_worse(a, b, branch), is_kept(a, b, branch, node)
+  require truth.gets_within(b, branch, node, allergen, risk, steps)
+  claim truth.gets_within(a, branch, node, allergen, risk, steps)
+  decreases steps
+
+  no_new_own_risk(a, b, branch, node, allergen)
+  if steps > 0 {
+    prove every from: Node {
+      if truth.goes_into(b, branch, from, node)
+          and truth.gets_within(b, branch, from, allergen, risk, steps - 1) {
+        truth.goes_into(a, branch, from, node)
+          and truth.gets_within(a, branch, from, allergen, risk, steps - 1)
+      }
+    } by {
+      same_input(a, b, branch, from, node)
+      no_new_risk(a, b, branch, from, allergen, risk, steps - 1)
+    }
+  }
+}
+
+proof fn same_lack(a: State, b: State, branch: Str, node: Node, steps: Int) {
+  require cooks_no_worse(a, b, branch), is_kept(a, b, branch, node)
+  require truth.lacks_fryer_within(b, branch, node, steps)
+  claim truth.lacks_fryer_within(a, branch, node, steps)
+  decreases steps
+
+  if steps > 0 {
+    prove every from: Node {
+      if truth.goes_into(b, branch, from, node)
+          and truth.lacks_fryer_within(b, branch, from, steps - 1) {
+        truth.goes_into(a, branch, from, node)
+          and truth.lacks_fryer_within(a, branch, from, steps - 1)
+      }
+    } by {
+      same_input(a, b, branch, from, node)
+      same_lack(a, b, branch, from, steps - 1)
+    }
+  }
+}
