@@ -8,8 +8,9 @@ import ./rechecks { affected_branches, is_one_change, menu_stays_true }
 import ./state { State }
 import ./truth
 
-// This is part of every change, whichever route made it, so no diner can look in between.
-pub fn pull_false_labels(before: State, edit after: State, now: Moment) {
+// This is part of every change, whichever route made it, so no diner can look in between. Returns
+// whether it pulled anything.
+pub fn pull_false_labels(before: State, edit after: State, now: Moment) -> Bool {
   claim identical(after, State { ..old after, menus: after.menus })
   claim after.menus.has_same_origin((old after).menus)
   claim if is_one_change(before, old after) and truth.menus_are_true(before) {
@@ -22,7 +23,9 @@ pub fn pull_false_labels(before: State, edit after: State, now: Moment) {
   }
 
   spec changed = after
-  replace_menus(edit after.menus, rechecked_menus(before, after, now))
+  pulled = rechecked_menus(before, after, now)
+  has_pulled = not pulled.is_empty()
+  replace_menus(edit after.menus, pulled)
   prove every branch: Text {
     if after.menus.row(branch) is some(menu) and truth.is_menu_true(menu, changed, branch) {
       truth.is_menu_true(menu, after, branch)
@@ -32,6 +35,8 @@ pub fn pull_false_labels(before: State, edit after: State, now: Moment) {
       menu_stays_true(saved, changed, after, branch)
     }
   }
+
+  has_pulled
 }
 
 fn replace_menus(edit menus: store.Table<Text, Menu>, take new: Map<Text, Menu>) {

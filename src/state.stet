@@ -33,7 +33,8 @@ pub State is saved_state.Stored {
   keeps_members = true
 
   fn add_to_change(before: State, edit after: State, edit tx: Tx) {
-    pulls.pull_false_labels(before, edit after, tx.now)
+    // Refusing this change for want of room would leave false labels up.
+    if pulls.pull_false_labels(before, edit after, tx.now) { tx.allow_when_full() }
   }
 
   fn rules(before: State, after: State, edit tx: Tx) {
