@@ -172,3 +172,13 @@ test "a long trace comes in pages" {
     expect not group.chef.get("/branches/soho/recipes/base/trace").contains("next")
   })
 }
+
+test "a misspelled swap isn't answered with the usual dish's label" {
+  with_server(() => {
+    group = open_group()
+    group.add_burger()
+    group.draft("salad", recipe_of("garlic", swaps: [swap_of("cheesy", "", "cheese")]))
+    expect label(group, "soho", "salad", swap: "cheesy") == "milk"
+    expect group.chef.get("/branches/soho/recipes/salad/label?swaps=cheesy").status() == 400
+  })
+}
