@@ -154,3 +154,36 @@ test "each size is allowed up to its limit, and no further" {
     expect group.manager.put("/branches/soho/publication", menu_of(ids)).status() == status
   })
 }
+
+// With a letter dropped, doubled or in capitals, or with something added.
+fn misspellings(name: Str) -> List<Text> {
+  var found: List<Text> = ["{name}s", "{name}[]", "{name}%20", "_{name}"]
+  for at in 0..name.size {
+    (start, letter, end) = (name[..at], name[at..at + 1], name[at + 1..])
+    for slip in ["", letter.repeat(2), letter.upper_ascii()] { found.push("{start}{slip}{end}") }
+  }
+
+  found.filter(spelling => spelling != name)
+}
+
+test "no question about allergens is answered with part of it ignored" {
+  (route, query) = each(
+    ("menu", "free_of=milk&free_of=eggs"),
+    ("recipes/burger/label", "swap=no-sauce"),
+    ("recipes/burger/trace", "swap=no-sauce&allergen=milk&from=0"),
+  )
+  with_server(() => {
+    group = open_group()
+    group.add_burger()
+    group.publish("soho", ["burger"])
+    expect group.chef.get("/branches/soho/{route}?{query}").status() == 200
+
+    for pair in query.split('&') {
+      name = pair.cut('=').0
+      for spelling in misspellings(name) {
+        slipped = query.replace(pair, pair.replace("{name}=", "{spelling}="))
+        expect group.chef.get("/branches/soho/{route}?{slipped}").status() == 400
+      }
+    }
+  })
+}
