@@ -37,7 +37,8 @@ SPEC.md leaves these open. Each has the answer that the program gives today.
 - A dish or a swap with a fried part that no fryer at the branch lists can't be published (409), and
   is pulled if it's live. Its label is unknown.
 - A branch's menu is 404 until it's first published. Publishing no dishes empties it.
-- A menu request with an unknown allergen or parameter gets 400, so a typo can't turn a filter off.
+- A request for a menu, a label or a trace gets 400 if it has an unknown allergen or parameter, so a
+  typo can't turn a filter off or drop a swap.
 - A product or a recipe can't be deleted while anything names it (409). A branch can't be deleted.
 - Anyone can sign up, and can then do no more than a diner. The admin too needs duties to work on
   menus. Chefs and buyers work for the whole group, and all staff can read every branch.

@@ -6,6 +6,7 @@ import /src/diners
 import /src/labels { Allergen }
 import /src/names { Id }
 import /src/state { database }
+import ./queries { refuse_other_parameters }
 
 pub fn add_routes(edit router: http.Router<Text>) {
   router.read("GET /branches/:branch/menu", show)
@@ -14,7 +15,7 @@ pub fn add_routes(edit router: http.Router<Text>) {
 data Filter is http.Query { free_of: List<Allergen> = [] }
 
 fn show(_: Anyone, request: Request, branch: Id, filter: Filter) -> Response {
-  error.check(has_only_filter(request.target()), "The only parameter is free_of.")
+  refuse_other_parameters(request, ["free_of"])
   avoided = Allergen.all.filter(allergen => filter.free_of.has(allergen))
   shown = database.read(request, state => {
     error.found(state.menus.read(branch, menu => diners.show_menu(menu, avoided)))
@@ -22,11 +23,4 @@ fn show(_: Anyone, request: Request, branch: Id, filter: Filter) -> Response {
 
   // A cached copy would go on showing a dish after it was pulled.
   http.json_of(200, shown).header("cache-control", "no-store")
-}
-
-// The library ignores a parameter that it doesn't know, so a misspelled filter would let every dish
-// through.
-fn has_only_filter(target: Str) -> Bool {
-  query = target.cut('?').1 else return true
-  query.split('&').all(pair => pair.is_empty() or pair.starts_with("free_of="))
 }

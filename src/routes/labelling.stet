@@ -11,6 +11,7 @@ import /src/labels { Allergen, LabelView }
 import /src/names { Id }
 import /src/state { database, State }
 import /src/tracing { Source, Trace }
+import ./queries { refuse_other_parameters }
 
 pub fn add_routes(edit router: http.Router<Text>) {
   router.read("GET /branches/:branch/recipes/:recipe/label", show_label)
@@ -26,6 +27,7 @@ fn show_label(
   recipe: Id,
   served: Served,
 ) -> LabelView {
+  refuse_other_parameters(request, ["swap"])
   database.read(request, state => {
     access.permit_at(state, caller.id, :look, branch)
     book = Cookbook(state)
@@ -52,6 +54,7 @@ fn show_trace(
   recipe: Id,
   question: Question,
 ) -> TraceView {
+  refuse_other_parameters(request, ["swap", "allergen", "from"])
   database.read(request, state => {
     access.permit_at(state, caller.id, :look, branch)
     book = Cookbook(state)
