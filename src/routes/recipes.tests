@@ -53,7 +53,7 @@ test "a recipe needs parts that exist, and swaps that make sense" {
     expect group.chef.put("/recipes/air", `{"name":"Air","parts":[],"is_fried":false}`).status()
       == 400
     expect group.try_draft("toast", recipe_of("@jam")) == 400
-    for (remove, add) in [("", ""), ("jam", ""), ("bread", ""), ("", "@jam")] {
+    for (remove, add) in [("", ""), ("jam", ""), ("bread", ""), ("", "@jam"), ("bread", "bread")] {
       expect group.try_draft("toast", recipe_of("bread", swaps: [swap_of("odd", remove, add)]))
         == 400
     }
