@@ -26,6 +26,13 @@ pub type Recipes = store.Table<Text, Recipe>
 
 // What's wrong with one of this recipe's swaps, if anything.
 pub fn Recipe.fault_in(self, swap: Swap) -> Literal? {
+  claim (result is none)
+    == ((any part: Part { swap.remove.has(part) != swap.add.has(part) })
+      and (every part in swap.remove { @parts.has(part) })
+      and any part: Part {
+        swap.add.has(part) or (@parts.has(part) and not swap.remove.has(part))
+      })
+
   if swap.remove.is_empty() and swap.add.is_empty() { return "has to remove or add something" }
   if not swap.remove.all(part => @parts.has(part)) { return "removes something that isn't a part" }
   if swap.add.is_empty() and @parts.all(part => swap.remove.has(part)) {
