@@ -114,6 +114,7 @@ test "a menu that's published during a substitution doesn't keep the old label" 
 fn repeated(count: Int, item: fn(Int) -> Text) -> Text { List.filled_by(count, item).join(",") }
 
 fn salt(count: Int) -> Text { "[{repeated(count, _ => `{"ingredient":"salt"}`)}]" }
+fn dill(count: Int) -> Text { "[{repeated(count, _ => `{"ingredient":"dill"}`)}]" }
 
 fn recipe_json(
   name: Int = 1,
@@ -122,7 +123,7 @@ fn recipe_json(
   remove: Int = 0,
   add: Int = 1,
 ) -> Text {
-  swap = `{"name":"A swap","remove":` + salt(remove) + `,"add":` + salt(add) + `}`
+  swap = `{"name":"A swap","remove":` + salt(remove) + `,"add":` + dill(add) + `}`
   `{"name":"`
     + "n".repeat(name)
     + `","is_fried":false,"parts":`

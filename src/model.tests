@@ -27,6 +27,10 @@ data Order { recipe: Text, swap: Text = "" }
 // `actual` is the label that it had when it was pulled, if it could still be made.
 data Served { order: Order, levels: Levels, is_live: Bool = true, actual: Levels? = none }
 
+fn Change.is_idle(self) -> Bool {
+  @remove.all(part => @add.has(part)) and @add.all(part => @remove.has(part))
+}
+
 fn Written.mentions(self) -> List<Text> { @parts + @swaps.values().flat_map(swap => swap.add) }
 
 type Model {
@@ -228,11 +232,12 @@ fn Model.draft(edit self, group: Group, edit rng: Rng, name: Str) {
   swaps = written.swaps.map((id, swap) => swap_of(id, swap.remove.join(" "), swap.add.join(" ")))
   recipe = recipe_of(written.parts.join(" "), written.is_fried, swaps)
   status = group.try_draft(id_of(name), recipe)
-  expect status == if @leads_to(written, name) { 409 } else { 204 }
+  has_idle_swap = written.swaps.any((_, swap) => swap.is_idle())
+  expect status == if has_idle_swap { 400 } else if @leads_to(written, name) { 409 } else { 204 }
   if status == 204 { @recipes[name] = written }
 }
 
-// It may only add or only remove, but it does something, and leaves something to serve.
+// It may only add, only remove, or put back what it removes, but it leaves something to serve.
 fn pick_change(edit rng: Rng, parts: [Text], choices: [Text]) -> Change {
   remove = parts.filter(_ => rng.below(2) == 0)
   least = if remove.is_empty() or parts.all(part => remove.has(part)) { 1 } else { 0 }

@@ -33,7 +33,7 @@ pub fn Recipe.fault_in(self, swap: Swap) -> Literal? {
         swap.add.has(part) or (@parts.has(part) and not swap.remove.has(part))
       })
 
-  if swap.remove.is_empty() and swap.add.is_empty() { return "has to remove or add something" }
+  if Set.of(swap.remove) == Set.of(swap.add) { return "has to change something" }
   if not swap.remove.all(part => @parts.has(part)) { return "removes something that isn't a part" }
   if swap.add.is_empty() and @parts.all(part => swap.remove.has(part)) {
     return "leaves nothing to serve"
