@@ -77,7 +77,7 @@ def recipe(number):
         long_id("s", s): {
             "name": "s" * 200,
             "remove": parts[s : s + SWAPPED],
-            "add": [ingredient(1 + (number + s * 97 + i) % (INGREDIENTS - 1)) for i in range(SWAPPED)],
+            "add": [ingredient(1 + (number + s * 97 + 2 * i) % (INGREDIENTS - 1)) for i in range(SWAPPED)],
         }
         for s in range(SWAPS)
     }
