@@ -85,3 +85,14 @@ test "what's pulled is gone from the diner's menu, which no cache may keep" {
     expect anonymous().get("/branches/soho/menu").header("cache-control").contains("no-store")
   })
 }
+
+test "a double cheeseburger still has milk once a swap makes it a single" {
+  with_server(() => {
+    group = open_group()
+    group.add_burger()
+    swaps = [swap_of("single", "beef cheese", ""), swap_of("no-cheese", "cheese cheese", "")]
+    group.draft("double", recipe_of("bun beef cheese beef cheese", swaps: swaps))
+    group.publish("soho", ["double"])
+    expect listed(read_menu("free_of=milk").only_with_swap) == "double(no-cheese)"
+  })
+}
