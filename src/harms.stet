@@ -56,7 +56,10 @@ spec fn is_safely_fried(
   }
 }
 
-// The same for a whole plate, which is the recipe `id` as it's written or with one swap.
+spec fn helpings(parts: [Part], part: Part) -> Int { parts.count(listed => listed == part) }
+
+// The same for a whole plate, which is the recipe `id` as it's written or with one swap. A part
+// only stops counting if the swap takes every helping of it off the plate.
 spec fn is_safe_to_eat(
   id: Str,
   swap_id: Str?,
@@ -71,7 +74,8 @@ spec fn is_safe_to_eat(
     else return every part in recipe.parts { is_safe(part, state, branch, allergen, depth) }
   swap = recipe.swaps.get(chosen) else return false
   (every part in recipe.parts {
-    swap.remove.has(part) or is_safe(part, state, branch, allergen, depth)
+    helpings(swap.remove, part) >= helpings(recipe.parts, part)
+      or is_safe(part, state, branch, allergen, depth)
   }) and every part in swap.add { is_safe(part, state, branch, allergen, depth) }
 }
 

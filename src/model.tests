@@ -27,6 +27,16 @@ data Order { recipe: Text, swap: Text = "" }
 // `actual` is the label that it had when it was pulled, if it could still be made.
 data Served { order: Order, levels: Levels, is_live: Bool = true, actual: Levels? = none }
 
+// Takes parts off the plate one at a time, as a cook would.
+fn Change.made_to(self, parts: [Text]) -> List<Text> {
+  var plate = copy parts
+  for part in @remove {
+    if plate.find(part) is some(at) { _ = plate.remove(at) }
+  }
+
+  plate + @add
+}
+
 fn Change.is_idle(self) -> Bool {
   @remove.all(part => @add.has(part)) and @add.all(part => @remove.has(part))
 }
@@ -59,8 +69,7 @@ fn Model.leads_to(self, recipe: Written, goal: Str) -> Bool {
 
 fn Model.parts_of(self, order: Order) -> List<Text> {
   Written { parts, swaps, .. } = @recipes[order.recipe]
-  swap = swaps.get(order.swap) else return parts
-  parts.filter(part => not swap.remove.has(part)) + swap.add
+  swaps.get(order.swap)?.made_to(parts) else parts
 }
 
 fn Model.contents(self, order: Order) -> Set<Text> {
