@@ -31,6 +31,8 @@ SPEC.md leaves these open. Each has the answer that the program gives today.
 - A live menu keeps the names and labels that it was published with. A trace explains today's label.
 - Only a dish's own swaps are offered, and not those of the recipes inside it.
 - A recipe also counts as containing whatever its swaps add, so a loop through a swap is refused.
+- Each mention of a part is one helping. If a recipe lists cheese twice, a swap that removes it once
+  still has cheese.
 - A swap has to change something, remove only the recipe's own parts, and leave something to serve.
   Adding more of a part is a change, but putting back just what was removed isn't.
 - A fryer holds traces of every recipe that it lists and of what their swaps add, on the menu or not.

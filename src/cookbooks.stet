@@ -211,7 +211,7 @@ fn Numbering.add_swap(
   claim result.is_of(@nodes, id, recipe, swap_id)
 
   spec at_start = @nodes
-  removed = @add_parts(state, swap.remove)
+  removed = @add_parts(state, recipe.taken_out_by(swap))
   spec with_removed = @nodes
   added = @add_parts(state, swap.add)
   spec with_added = @nodes

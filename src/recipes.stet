@@ -10,7 +10,8 @@ import ./names { Id, Name }
 pub type Part = ingredient(Id) | recipe(Id)
 pub Part is Json
 
-// A change that a diner may ask for, when the recipe is served as a dish.
+// A change that a diner may ask for, when the recipe is served as a dish. Here and in a recipe,
+// each mention of a part is one helping of it.
 pub data Swap is Json { name: Name, remove: List<Part> = [], add: List<Part> = [] }
   where remove.size <= 10 and add.size <= 10, "can remove 10 parts and add 10"
 
@@ -23,6 +24,13 @@ pub data Recipe is Json {
 }
 
 pub type Recipes = store.Table<Text, Recipe>
+
+fn helpings(parts: [Part], part: Part) -> Int { parts.count(listed => listed == part) }
+
+// The parts that a swap removes every helping of.
+pub fn Recipe.taken_out_by(self, swap: Swap) -> List<Part> {
+  swap.remove.filter(part => helpings(swap.remove, part) >= helpings(@parts, part))
+}
 
 // What's wrong with one of this recipe's swaps, if anything.
 pub fn Recipe.fault_in(self, swap: Swap) -> Literal? {

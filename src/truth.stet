@@ -32,9 +32,18 @@ pub spec fn is_in_usual(node: Node, id: Str, recipe: Recipe) -> Bool {
   is_among(node, recipe.parts) or (node is :frying(fried) and fried == id)
 }
 
-// The same, once a swap is made.
+// The swap removes the node at least as many times as the recipe lists it.
+pub spec fn is_taken_out(node: Node, recipe: Recipe, swap: Swap) -> Bool {
+  any part in swap.remove {
+    is_part(node, part)
+      and swap.remove.count(other => other == part) >= recipe.parts.count(other => other == part)
+  }
+}
+
+// The node goes straight into the recipe once a swap is made.
 pub spec fn is_in_swapped(node: Node, id: Str, recipe: Recipe, swap: Swap) -> Bool {
-  (is_in_usual(node, id, recipe) and not is_among(node, swap.remove)) or is_among(node, swap.add)
+  (is_in_usual(node, id, recipe) and not is_taken_out(node, recipe, swap))
+    or is_among(node, swap.add)
 }
 
 pub spec fn lists(fryer: Fryer, id: Str) -> Bool {
