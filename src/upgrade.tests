@@ -1,0 +1,66 @@
+// Starts the server on rows that it didn't save itself, as it does after an upgrade.
+import server/rules
+import server/saved_state
+import server/scenarios { anonymous }
+import server/store
+import ./labels { Label }
+import ./main
+import ./menus { Dish, Menu, Offer }
+import ./products { Product }
+import ./recipes { Recipes }
+import ./scenes { recipe_of, swap_of }
+
+// Some of `State`'s tables, without its rules or its pulls.
+type OldState {
+  products: store.Table<Text, Product> = store.Table(),
+  usual_products: store.Table<Text, Text> = store.Table(),
+  recipes: Recipes = store.Table(),
+  menus: store.Table<Text, Menu> = store.Table(),
+}
+
+OldState is store.Tables
+
+OldState is saved_state.Stored {
+  fn rules(_before: OldState, _after: OldState, edit _tx: saved_state.Tx) {}
+}
+
+// Both burgers have a swap that removes one slice of cheese, and is labelled free of milk.
+fn OldState.serve_burgers(edit self) {
+  (plain, milky) = (Label.empty(), Label.declared([:milk], []))
+  for (id, label) in [("bun", plain), ("cheese", milky)] {
+    @products.put(id, Product { name: "A product", supplier: "Acme", label })
+    @usual_products.put(id, id)
+  }
+
+  swaps = [swap_of("less", "cheese", "")]
+  @recipes.put("single", recipe_of("bun cheese", swaps: swaps))
+  @recipes.put("double", recipe_of("bun cheese cheese", swaps: swaps))
+
+  less = Offer { id: "less", name: "Less cheese", label: plain }
+  dishes = [
+    Dish { usual: Offer { id: "double", name: "Double", label: milky }, swaps: [less] },
+    Dish { usual: Offer { id: "single", name: "Single", label: milky }, swaps: [less] },
+  ]
+  @menus.put("soho", Menu { edition: 1, published_at: Moment.epoch(), dishes })
+}
+
+fn save_old_rows() {
+  database = saved_state.Database<OldState>.new()
+  with saved_state.Store = database.open() {
+    database.change(rules.no_caller(), (state, _) => state.serve_burgers())
+  }
+}
+
+fn upgraded_main() -> u8 {
+  save_old_rows() catch _ { return 1 }
+  main.main()
+}
+
+test "a false label that an older release saved is pulled before a diner sees it" with scenarios {
+  scenarios.run(upgraded_main, () => {
+    without_milk = anonymous().get("/branches/soho/menu?free_of=milk")
+    expect without_milk.int_at("only_with_swap.size") == 1
+    expect without_milk.text_at("only_with_swap.0.id") == "single"
+    expect anonymous().get("/branches/soho/menu").int_at("dishes.size") == 2
+  })
+}
