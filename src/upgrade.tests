@@ -44,15 +44,33 @@ fn OldState.serve_burgers(edit self) {
   @menus.put("soho", Menu { edition: 1, published_at: Moment.epoch(), dishes })
 }
 
-fn save_old_rows() {
+// Each of these makes the single burger's label false.
+const faults: List<Text> = ["product", "unbought", "ingredient", "recipe", "fryer", "label"]
+
+fn OldState.falsify_single(edit self, fault: Str) {
+  match fault {
+    "product" => _ = @products.update("bun", bun => { bun.label = Label.declared([], [:sesame]) })
+    "unbought" => @usual_products.remove("bun")
+    "ingredient" => @recipes.put("single", recipe_of("bun cheese pickle"))
+    "recipe" => @recipes.remove("single")
+    "fryer" => _ = @recipes.update("single", single => { single.is_fried = true })
+    "label" => _ = @menus.update("soho", menu => { menu.dishes[1].usual.label = Label.empty() })
+    else => panic("it's one of the faults")
+  }
+}
+
+fn save_old_rows(fault: Str) {
   database = saved_state.Database<OldState>.new()
   with saved_state.Store = database.open() {
-    database.change(rules.no_caller(), (state, _) => state.serve_burgers())
+    database.change(rules.no_caller(), (state, _) => {
+      state.serve_burgers()
+      if fault != "" { state.falsify_single(fault) }
+    })
   }
 }
 
 fn upgraded_main() -> u8 {
-  save_old_rows() catch _ { return 1 }
+  save_old_rows(Env.get("FAULT") else "") catch _ { return 1 }
   main.main()
 }
 
@@ -62,5 +80,12 @@ test "a false label that an older release saved is pulled before a diner sees it
     expect without_milk.int_at("only_with_swap.size") == 1
     expect without_milk.text_at("only_with_swap.0.id") == "single"
     expect anonymous().get("/branches/soho/menu").int_at("dishes.size") == 2
+  })
+}
+
+test "a saved dish isn't shown, whatever makes its label false" with scenarios {
+  scenarios.run(upgraded_main, settings: ["FAULT={each(faults)}"], () => {
+    menu = anonymous().get("/branches/soho/menu")
+    expect menu.status() == 200 and not menu.contains("single")
   })
 }
