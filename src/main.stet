@@ -2,8 +2,8 @@
 //
 // NOTES.md lists what must never happen. This is what stops it:
 // - A label that hides an allergen: the claims in kitchens.stet, which are about truth.stet.
-// - A label that stays up once it's false: pulls.stet, which is part of every change. `State.rules`
-//   proves that none is left, and harms.stet what that means for a diner.
+// - A label that stays up once it's false: pulls.stet, which is part of every start and every
+//   change. `State.rules` proves that none is left, and harms.stet what that means for a diner.
 // - A pulled dish that comes back by itself: `State.rules`.
 // - A diner who is shown a pulled dish, or one that fails their filter: the claims in diners.stet.
 // - A recipe that contains itself: `State.rules`, and the claims in recipes.stet.
@@ -16,7 +16,9 @@ import server/auth
 import server/config
 import server/http
 import server/members
+import server/rules
 import server/saved_state
+import ./pulls
 import ./routes/accounts
 import ./routes/branches
 import ./routes/buying
@@ -55,6 +57,12 @@ fn sign_in(request: http.SignInRequest) -> auth.SignIn<Text> {
   members.identify_caller(request, database.members())
 }
 
+fn recheck_saved_menus() {
+  database.change(rules.no_caller(), (state, tx) => {
+    if pulls.pull_every_false_label(edit state, tx.now) { tx.allow_when_full() }
+  })
+}
+
 pub fn main() {
   system.private_file_modes()  // so that this machine's other users can't read what it saves
   host = settings.host("HOST") else "127.0.0.1"
@@ -68,6 +76,7 @@ pub fn main() {
   // Check the settings first, since opening the data may upgrade it, and that can't be undone.
   http_config.validate(host)
   with saved_state.Store = database.open(saved_state.Options { max_change_bytes }) {
+    recheck_saved_menus()
     members.add_admin_from_env("ADMIN_NAME", "ADMIN_PASSWORD", database, role: admin_role)
     cores.each(config.core_count(port), _ => {
       http.serve(

@@ -22,17 +22,56 @@ pub fn pull_false_labels(before: State, edit after: State, now: Moment) -> Bool 
     is_kept_or_rechecked(after.menus.row(branch), old after, branch)
   }
 
-  spec changed = after
-  pulled = rechecked_menus(before, after, now)
+  branches = affected_branches(before, after)
+  pull_at(branches, edit after, now)
+}
+
+// The same for rows that are found at the start, whose labels another release may have derived.
+pub fn pull_every_false_label(edit state: State, now: Moment) -> Bool {
+  claim identical(state, State { ..old state, menus: state.menus })
+  claim state.menus.has_same_origin((old state).menus)
+  claim truth.menus_are_true(state)
+  claim every branch: Text {
+    is_kept_or_rechecked(state.menus.row(branch), old state, branch)
+  }
+
+  claim every branch: Text {
+    if state.menus.row(branch) is some(menu) {
+      (old state).menus.row(branch) is some(earlier) and menu.is_same_but_for_pulls(earlier)
+    }
+  }
+
+  branches = state.menus.all().keys()
+  pull_at(branches, edit state, now)
+}
+
+spec fn is_true_elsewhere(state: State, branches: [Text]) -> Bool {
+  every branch: Text {
+    if state.menus.row(branch) is some(menu) {
+      branches.has(branch) or truth.is_menu_true(menu, state, branch)
+    }
+  }
+}
+
+fn pull_at(branches: [Text], edit state: State, now: Moment) -> Bool {
+  claim identical(state, State { ..old state, menus: state.menus })
+  claim state.menus.has_same_origin((old state).menus)
+  claim if is_true_elsewhere(old state, branches) { truth.menus_are_true(state) }
+  claim every branch: Text {
+    is_kept_or_rechecked(state.menus.row(branch), old state, branch)
+  }
+
+  spec unchecked = state
+  pulled = rechecked_menus(state, branches, now)
   has_pulled = not pulled.is_empty()
-  replace_menus(edit after.menus, pulled)
+  replace_menus(edit state.menus, pulled)
   prove every branch: Text {
-    if after.menus.row(branch) is some(menu) and truth.is_menu_true(menu, changed, branch) {
-      truth.is_menu_true(menu, after, branch)
+    if state.menus.row(branch) is some(menu) and truth.is_menu_true(menu, unchecked, branch) {
+      truth.is_menu_true(menu, state, branch)
     }
   } by {
-    if after.menus.row(branch) is some(saved) and truth.is_menu_true(saved, changed, branch) {
-      menu_stays_true(saved, changed, after, branch)
+    if state.menus.row(branch) is some(saved) and truth.is_menu_true(saved, unchecked, branch) {
+      menu_stays_true(saved, unchecked, state, branch)
     }
   }
 
@@ -70,34 +109,33 @@ spec fn is_kept_or_rechecked(saved: Menu?, state: State, branch: Str) -> Bool {
 }
 
 // Returns each menu that has something to pull, once that's pulled.
-fn rechecked_menus(before: State, after: State, now: Moment) -> Map<Text, Menu> {
+fn rechecked_menus(state: State, branches: [Text], now: Moment) -> Map<Text, Menu> {
   claim every branch, checked in result {
-    after.menus.row(branch) is some(menu)
-      and is_menu_rechecked(checked, menu, after, branch)
-      and truth.is_menu_true(checked, after, branch)
+    state.menus.row(branch) is some(menu)
+      and is_menu_rechecked(checked, menu, state, branch)
+      and truth.is_menu_true(checked, state, branch)
   }
 
-  claim if is_one_change(before, after) and truth.menus_are_true(before) {
+  claim if is_true_elsewhere(state, branches) {
     every branch: Text {
-      if after.menus.row(branch) is some(menu) {
-        result.has(branch) or truth.is_menu_true(menu, after, branch)
+      if state.menus.row(branch) is some(menu) {
+        result.has(branch) or truth.is_menu_true(menu, state, branch)
       }
     }
   }
 
   var pulled = Map<Text, Menu>()
-  branches = affected_branches(before, after)
   if branches.is_empty() { return pulled }
 
-  book = Cookbook(after)
+  book = Cookbook(state)
   for done, branch in branches {
     invariant every other in branches[..done] {
-      if after.menus.row(other) is some(menu) {
-        pulled.has(other) or truth.is_menu_true(menu, after, other)
+      if state.menus.row(other) is some(menu) {
+        pulled.has(other) or truth.is_menu_true(menu, state, other)
       }
     }
 
-    menu = after.menus.get(branch) else panic("the branch was listed for its menu")
+    menu = state.menus.get(branch) else panic("the branch was listed for its menu")
     checked = recheck_menu(menu, Kitchen(book, branch), now)
     if checked != menu { pulled[branch] = checked }
   }
