@@ -70,3 +70,16 @@ test "a recipe can be deleted only once no other has it" {
     for status in [204, 404] { expect group.chef.delete("/recipes/jam").status() == status }
   })
 }
+
+test "a swap may change just how much there is of a part" {
+  with_server(() => {
+    group = open_group()
+    for (parts, remove, add) in [
+      ("bun patty", "patty", "patty patty"),
+      ("bun patty patty", "patty patty", "patty"),
+      ("scoop scoop", "scoop", ""),
+    ] {
+      expect group.try_draft("dish", recipe_of(parts, swaps: [swap_of("size", remove, add)])) == 204
+    }
+  })
+}
