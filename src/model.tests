@@ -37,8 +37,9 @@ fn Change.made_to(self, parts: [Text]) -> List<Text> {
   plate + @add
 }
 
-fn Change.is_idle(self) -> Bool {
-  @remove.all(part => @add.has(part)) and @add.all(part => @remove.has(part))
+fn Change.is_pointless(self, parts: [Text]) -> Bool {
+  plate = @made_to(parts)
+  plate.is_empty() or plate.sorted() == parts.sorted()
 }
 
 fn Written.mentions(self) -> List<Text> { @parts + @swaps.values().flat_map(swap => swap.add) }
@@ -241,15 +242,15 @@ fn Model.draft(edit self, group: Group, edit rng: Rng, name: Str) {
   swaps = written.swaps.map((id, swap) => swap_of(id, swap.remove.join(" "), swap.add.join(" ")))
   recipe = recipe_of(written.parts.join(" "), written.is_fried, swaps)
   status = group.try_draft(id_of(name), recipe)
-  has_idle_swap = written.swaps.any((_, swap) => swap.is_idle())
-  expect status == if has_idle_swap { 400 } else if @leads_to(written, name) { 409 } else { 204 }
+  has_bad_swap = written.swaps.any((_, swap) => swap.is_pointless(written.parts))
+  expect status == if has_bad_swap { 400 } else if @leads_to(written, name) { 409 } else { 204 }
   if status == 204 { @recipes[name] = written }
 }
 
 // It may only add, only remove, or put back what it removes, but it leaves something to serve.
 fn pick_change(edit rng: Rng, parts: [Text], choices: [Text]) -> Change {
   remove = parts.filter(_ => rng.below(2) == 0)
-  least = if remove.is_empty() or parts.all(part => remove.has(part)) { 1 } else { 0 }
+  least = if remove.is_empty() or remove.size == parts.size { 1 } else { 0 }
   Change { remove, add: List.filled_by(least + rng.below(2), _ => pick(edit rng, choices)) }
 }
 

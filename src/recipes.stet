@@ -32,14 +32,20 @@ pub fn Recipe.taken_out_by(self, swap: Swap) -> List<Part> {
   swap.remove.filter(part => helpings(swap.remove, part) >= helpings(@parts, part))
 }
 
+// How many helpings of a part are on the plate once a swap is made.
+spec fn Recipe.serves(self, swap: Swap, part: Part) -> Int {
+  left = @parts.count(listed => listed == part) - swap.remove.count(listed => listed == part)
+  max(left, 0) + swap.add.count(listed => listed == part)
+}
+
 // What's wrong with one of this recipe's swaps, if anything.
 pub fn Recipe.fault_in(self, swap: Swap) -> Literal? {
   claim (result is none)
-    == ((any part: Part { swap.remove.has(part) != swap.add.has(part) })
+    == ((any part: Part {
+      @serves(swap, part) != @parts.count(listed => listed == part)
+    })
       and (every part in swap.remove { @parts.has(part) })
-      and any part: Part {
-        swap.add.has(part) or (@parts.has(part) and not swap.remove.has(part))
-      })
+      and any part: Part { @serves(swap, part) > 0 })
 
   if Set.of(swap.remove) == Set.of(swap.add) { return "has to change something" }
   if not swap.remove.all(part => @parts.has(part)) { return "removes something that isn't a part" }
