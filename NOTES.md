@@ -34,7 +34,7 @@ SPEC.md leaves these open. Each has the answer that the program gives today.
 - Each mention of a part is one helping. If a recipe lists cheese twice, a swap that removes it once
   still has cheese.
 - A swap has to change something, remove only the recipe's own parts, and leave something to serve.
-  Adding more of a part is a change, but putting back just what was removed isn't.
+  More or less of a part is a change, but putting back just what was removed isn't.
 - A fryer holds traces of every recipe that it lists and of what their swaps add, on the menu or not.
   A recipe that it lists counts as fried there even if `is_fried` is false.
 - A dish or a swap with a fried part that no fryer at the branch lists can't be published (409), and

@@ -47,9 +47,15 @@ pub fn Recipe.fault_in(self, swap: Swap) -> Literal? {
       and (every part in swap.remove { @parts.has(part) })
       and any part: Part { @serves(swap, part) > 0 })
 
-  if Set.of(swap.remove) == Set.of(swap.add) { return "has to change something" }
-  if not swap.remove.all(part => @parts.has(part)) { return "removes something that isn't a part" }
-  if swap.add.is_empty() and @parts.all(part => swap.remove.has(part)) {
+  Swap { remove, add, .. } = swap
+  if not remove.all(part => @parts.has(part)) { return "removes something that isn't a part" }
+
+  is_idle = (remove + add).all(
+    part => helpings(add, part) == min(helpings(remove, part), helpings(@parts, part))
+  )
+  if is_idle { return "has to change something" }
+
+  if add.is_empty() and @parts.all(part => helpings(remove, part) >= helpings(@parts, part)) {
     return "leaves nothing to serve"
   }
 
