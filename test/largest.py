@@ -9,13 +9,13 @@ import os
 import subprocess
 import threading
 import time
-from concurrent.futures import ThreadPoolExecutor
+from concurrent.futures import FIRST_COMPLETED, ThreadPoolExecutor, wait
 
 BRANCHES = int(os.environ.get("BRANCHES", 3))
 PRODUCTS, INGREDIENTS, RECIPES = 20_000, 10_000, 2_000
 SUBSTITUTIONS, FRYERS, FRIED, DISHES = 500, 10, 100, 300
 PARTS, SWAPS, SWAPPED = 50, 10, 10
-IMPORTED = 200
+IMPORTED, CROWD = 200, 48
 
 local = threading.local()
 token = ""
@@ -34,7 +34,7 @@ def start():
     return server
 
 
-def call(method, path, body=None, status=None):
+def call(method, path, body=None, status=None, may_be_busy=False):
     if not getattr(local, "connection", None):
         local.connection = http.client.HTTPConnection("127.0.0.1", int(os.environ["PORT"]), 60)
     headers = {"content-type": "application/json"}
@@ -43,6 +43,8 @@ def call(method, path, body=None, status=None):
     local.connection.request(method, path, body and json.dumps(body).encode(), headers)
     reply = local.connection.getresponse()
     text = reply.read()
+    if may_be_busy and reply.status == 503:
+        return None
     assert reply.status == status if status else reply.status < 300, (path, reply.status, text[:200])
     return json.loads(text) if text else None
 
@@ -93,6 +95,9 @@ def product(*allergens):
     return {"name": "p" * 200, "supplier": "s" * 200, "allergens": {"contains": allergens}}
 
 
+MENU = {"dishes": [{"recipe": recipe_id(RECIPES - 1 - d * 6)} for d in range(DISHES)]}
+
+
 def fill():
     global token
     admin = call("POST", "/login", {"name": "admin", "password": "a long password"})
@@ -117,8 +122,7 @@ def fill():
         })
         for b in branches for f in range(FRYERS)
     ])
-    menu = {"dishes": [{"recipe": recipe_id(RECIPES - 1 - d * 6)} for d in range(DISHES)]}
-    put_all("menus", [(f"/branches/{b}/publication", menu) for b in branches], clients=1)
+    put_all("menus", [(f"/branches/{b}/publication", MENU) for b in branches], clients=1)
 
 
 def check_import(recheck_seconds):
@@ -131,6 +135,29 @@ def check_import(recheck_seconds):
 
 def dish_count(branch):
     return len(call("GET", f"/branches/{branch}/menu")["dishes"])
+
+
+def amid(crowd, what, *request):
+    """Sends the request while the whole crowd waits, and returns how many of them finish first."""
+    with ThreadPoolExecutor(len(crowd)) as pool:
+        sent = [pool.submit(call, *other, may_be_busy=True) for other in crowd]
+        wait(sent, return_when=FIRST_COMPLETED)
+        earlier = sum(other.done() for other in sent)
+        timed(what, *request)
+        ahead = sum(other.done() for other in sent) - earlier
+    for other in sent:
+        other.result()
+    return ahead
+
+
+def check_recall_amid(what, crowd):
+    """A recall that waited for all of the crowd would get 503, and leave its dishes up."""
+    path = f"/branches/b0/substitutions/{long_id('i', 1)}"
+    ahead = amid(crowd, f"a substitution amid {what}", "PUT", path, {"product": "eggs"})
+    assert ahead < CROWD / 4, f"the recall waited for {ahead} {what}"
+    assert dish_count("b0") == 0
+    call("PUT", path, {"product": f"p{INGREDIENTS}"})
+    call("PUT", "/branches/b0/publication", MENU)
 
 
 server = start()
@@ -148,6 +175,9 @@ try:
     timed("deleting a product", "DELETE", f"/products/p{PRODUCTS - 1}")
 
     call("PUT", "/products/eggs", product("eggs"))
+    check_recall_amid("recipes' edits", [
+        ("PUT", f"/recipes/{recipe_id(r)}", recipe(r) | {"name": "New"}) for r in range(CROWD)
+    ])
     timed("a substitution", "PUT", f"/branches/b0/substitutions/{long_id('i', 1)}", {"product": "eggs"})
     assert (dish_count("b0"), dish_count("b1")) == (0, DISHES)
     timed("a supplier's change that pulls every dish", "PUT", "/products/p0", product("peanuts"))
