@@ -23,6 +23,7 @@ token = ""
 
 def start():
     settings = {"ADMIN_NAME": "admin", "ADMIN_PASSWORD": "a long password", "DATA": "data"}
+    settings["STET_MEMORY"] = "1G"  # README.md says that this is enough.
     server = subprocess.Popen(
         [os.environ["PROGRAM"]],
         env=os.environ | settings,
@@ -178,9 +179,15 @@ try:
     check_recall_amid("recipes' edits", [
         ("PUT", f"/recipes/{recipe_id(r)}", recipe(r) | {"name": "New"}) for r in range(CROWD)
     ])
+    check_recall_amid("publications", [("PUT", "/branches/b1/publication", MENU)] * CROWD)
+    check_recall_amid("fryers' edits", [
+        ("PUT", "/branches/b1/fryers/f0", {"oil": long_id("i", 2), "recipes": [recipe_id(r)]})
+        for r in range(CROWD)
+    ])
     timed("a substitution", "PUT", f"/branches/b0/substitutions/{long_id('i', 1)}", {"product": "eggs"})
     assert (dish_count("b0"), dish_count("b1")) == (0, DISHES)
-    timed("a supplier's change that pulls every dish", "PUT", "/products/p0", product("peanuts"))
+    questions = [("GET", f"{top}/label"), ("GET", f"{top}/trace")] * CROWD
+    amid(questions, "a supplier's change that pulls every dish", "PUT", "/products/p0", product("peanuts"))
     source = call("GET", f"{top}/trace?allergen=peanuts")["sources"][0]
     assert len(source["path"]) == RECIPES
 
