@@ -11,6 +11,7 @@ nested recipes and shared fryers, and pulls a dish as soon as a change makes its
 
 It listens on `HOST` and `PORT` (127.0.0.1:8080), and saves in the folder `DATA` (data). Set `HOSTS`
 to the names that it answers to when it's deployed. The two admin settings create the first account.
+With every quota full, it needs 1 GB of memory.
 
 In another shell, with curl and Python, the admin takes on every duty and puts chips on a menu:
 

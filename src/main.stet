@@ -4,6 +4,7 @@
 // - A label that hides an allergen: the claims in kitchens.stet, which are about truth.stet.
 // - A label that stays up once it's false: pulls.stet, which is part of every start and every
 //   change. `State.rules` proves that none is left, and harms.stet what that means for a diner.
+// - A recall that's crowded out by other work: routes/turns.stet.
 // - A pulled dish that comes back by itself: `State.rules`.
 // - A diner who is shown a pulled dish, or one that fails their filter: the claims in diners.stet.
 // - A recipe that contains itself: `State.rules`, and the claims in recipes.stet.
@@ -18,6 +19,7 @@ import server/http
 import server/members
 import server/rules
 import server/saved_state
+import server/slots
 import ./pulls
 import ./routes/accounts
 import ./routes/branches
@@ -75,9 +77,10 @@ pub fn main() {
 
   // Check the settings first, since opening the data may upgrade it, and that can't be undone.
   http_config.validate(host)
-  with saved_state.Store = database.open(saved_state.Options { max_change_bytes }) {
-    recheck_saved_menus()
+  with saved_state.Store = database.open(saved_state.Options { max_change_bytes }),
+      slots.Slots = slots.SlotTable.new() {
     members.add_admin_from_env("ADMIN_NAME", "ADMIN_PASSWORD", database, role: admin_role)
+    recheck_saved_menus()
     cores.each(config.core_count(port), _ => {
       http.serve(
         host,

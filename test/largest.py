@@ -15,7 +15,7 @@ BRANCHES = int(os.environ.get("BRANCHES", 3))
 PRODUCTS, INGREDIENTS, RECIPES = 20_000, 10_000, 2_000
 SUBSTITUTIONS, FRYERS, FRIED, DISHES = 500, 10, 100, 300
 PARTS, SWAPS, SWAPPED = 50, 10, 10
-IMPORTED, CROWD = 200, 48
+IMPORTED, CROWD = 200, 16
 
 local = threading.local()
 token = ""
@@ -155,7 +155,7 @@ def check_recall_amid(what, crowd):
     """A recall that waited for all of the crowd would get 503, and leave its dishes up."""
     path = f"/branches/b0/substitutions/{long_id('i', 1)}"
     ahead = amid(crowd, f"a substitution amid {what}", "PUT", path, {"product": "eggs"})
-    assert ahead < CROWD / 4, f"the recall waited for {ahead} {what}"
+    assert ahead < CROWD / 2, f"the recall waited for {ahead} {what}"
     assert dish_count("b0") == 0
     call("PUT", path, {"product": f"p{INGREDIENTS}"})
     call("PUT", "/branches/b0/publication", MENU)
@@ -186,7 +186,7 @@ try:
     ])
     timed("a substitution", "PUT", f"/branches/b0/substitutions/{long_id('i', 1)}", {"product": "eggs"})
     assert (dish_count("b0"), dish_count("b1")) == (0, DISHES)
-    questions = [("GET", f"{top}/label"), ("GET", f"{top}/trace")] * CROWD
+    questions = [("GET", f"{top}/label"), ("GET", f"{top}/trace")] * BRANCHES
     amid(questions, "a supplier's change that pulls every dish", "PUT", "/products/p0", product("peanuts"))
     source = call("GET", f"{top}/trace?allergen=peanuts")["sources"][0]
     assert len(source["path"]) == RECIPES

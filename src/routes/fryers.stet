@@ -7,6 +7,7 @@ import /src/access
 import /src/branches { FriedRecipes, Fryer }
 import /src/names { Id }
 import /src/state { database }
+import ./turns
 
 pub fn add_routes(edit router: http.Router<Text>) {
   router.read("GET /branches/:branch/fryers", list)
@@ -36,7 +37,7 @@ fn save(
   fryer: Id,
   body: NewFryer,
 ) -> Response {
-  database.write(request, caller, (state, tx) => {
+  turns.to_change(() => database.write(request, caller, (state, tx) => {
     access.permit_at(state, tx.user_id, :manage(branch), branch)
     for id in body.recipes {
       _ = error.check_field(id, state.recipes.get(id), "isn't a recipe")
@@ -44,14 +45,14 @@ fn save(
 
     state.fryers.put((branch, fryer), Fryer { oil: body.oil, recipes: body.recipes })
     http.empty(204)
-  })
+  }))
 }
 
 fn delete(caller: SignedIn<Text>, request: Request, branch: Id, fryer: Id) -> Response {
-  database.write(request, caller, (state, tx) => {
+  turns.to_change(() => database.write(request, caller, (state, tx) => {
     access.permit_at(state, tx.user_id, :manage(branch), branch)
     _ = error.found(state.fryers.get((branch, fryer)))
     state.fryers.remove((branch, fryer))
     http.empty(204)
-  })
+  }))
 }

@@ -12,6 +12,7 @@ import /src/names { Id }
 import /src/state { database, State }
 import /src/tracing { Source, Trace }
 import ./queries { refuse_other_parameters }
+import ./turns
 
 pub fn add_routes(edit router: http.Router<Text>) {
   router.read("GET /branches/:branch/recipes/:recipe/label", show_label)
@@ -28,11 +29,11 @@ fn show_label(
   served: Served,
 ) -> LabelView {
   refuse_other_parameters(request, ["swap"])
-  database.read(request, state => {
+  turns.to_label(() => database.read(request, state => {
     access.permit_at(state, caller.id, :look, branch)
     book = Cookbook(state)
     error.found(Kitchen(book, branch).label_of(recipe, served.swap)).view()
-  })
+  }))
 }
 
 const sources_per_page = 50
@@ -55,7 +56,7 @@ fn show_trace(
   question: Question,
 ) -> TraceView {
   refuse_other_parameters(request, ["swap", "allergen", "from"])
-  database.read(request, state => {
+  turns.to_label(() => database.read(request, state => {
     access.permit_at(state, caller.id, :look, branch)
     book = Cookbook(state)
     kitchen = Kitchen(book, branch)
@@ -72,7 +73,7 @@ fn show_trace(
         .map(source => describe(source, found, state, branch)),
       next: if rest.size > sources_per_page { question.from + sources_per_page } else { none },
     }
-  })
+  }))
 }
 
 fn describe(source: Source, found: Trace, state: State, branch: Str) -> SourceView {

@@ -12,6 +12,7 @@ import /src/menus { Dish, Menu, Offer }
 import /src/names { Id }
 import /src/state { database, State }
 import /src/truth
+import ./turns
 
 pub fn add_routes(edit router: http.Router<Text>) {
   router.read("GET /branches/:branch/publication", show)
@@ -27,7 +28,7 @@ type Choices = List<Choice> where it.size <= 300, "can have 300 dishes"
 data NewMenu is Json { dishes: Choices }
 
 fn publish(caller: SignedIn<Text>, request: Request, branch: Id, body: NewMenu) -> Response {
-  database.write(request, caller, (state, tx) => {
+  turns.to_change(() => database.write(request, caller, (state, tx) => {
     access.permit_at(state, tx.user_id, :manage(branch), branch)
     recipes = Set.of(body.dishes.map(choice => choice.recipe))
     error.check(recipes.size == body.dishes.size, "A recipe is listed twice.")
@@ -38,7 +39,7 @@ fn publish(caller: SignedIn<Text>, request: Request, branch: Id, body: NewMenu) 
     edition = (state.menus.read(branch, menu => menu.edition) else 0) + 1
     state.menus.put(branch, Menu { edition, published_at: tx.now, dishes })
     http.empty(204)
-  })
+  }))
 }
 
 spec fn Choice.offers(self, swap: Text, state: State) -> Bool {

@@ -8,6 +8,7 @@ import /src/names { Id }
 import /src/recipes { Recipe }
 import /src/state { database }
 import ./pages { Paging }
+import ./turns
 
 pub fn add_routes(edit router: http.Router<Text>) {
   router.read("GET /recipes", list)
@@ -39,7 +40,7 @@ fn show(caller: SignedIn<Text>, request: Request, recipe: Id) -> Recipe {
 
 // `State.rules` refuses a recipe that would contain itself.
 fn save(caller: SignedIn<Text>, request: Request, recipe: Id, body: Recipe) -> Response {
-  database.write(request, caller, (state, tx) => {
+  turns.to_change(() => database.write(request, caller, (state, tx) => {
     access.permit(state, tx.user_id, :cook)
     for id, swap in body.swaps {
       if body.fault_in(swap) is some(fault) {
@@ -53,15 +54,15 @@ fn save(caller: SignedIn<Text>, request: Request, recipe: Id, body: Recipe) -> R
     }
 
     http.empty(204)
-  })
+  }))
 }
 
 // `State.rules` refuses this while the recipe is in use.
 fn delete(caller: SignedIn<Text>, request: Request, recipe: Id) -> Response {
-  database.write(request, caller, (state, tx) => {
+  turns.to_change(() => database.write(request, caller, (state, tx) => {
     access.permit(state, tx.user_id, :cook)
     _ = error.found(state.recipes.get(recipe))
     state.recipes.remove(recipe)
     http.empty(204)
-  })
+  }))
 }
