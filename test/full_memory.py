@@ -72,7 +72,8 @@ def free_of_peanuts():
     return [dish["id"] for dish in call("GET", "/branches/soho/menu?free_of=peanuts")[1]["dishes"]]
 
 
-settings = {"ADMIN_NAME": "admin", "ADMIN_PASSWORD": "a long password", "STET_MEMORY": "20M"}
+# Less leaves no room to hash a password, and the quota of products can't fill much more.
+settings = {"ADMIN_NAME": "admin", "ADMIN_PASSWORD": "a long password", "STET_MEMORY": "21M"}
 server = subprocess.Popen(
     [os.environ["PROGRAM"]],
     env=os.environ | settings,
