@@ -13,6 +13,7 @@ import ./truth
 pub fn pull_false_labels(before: State, edit after: State, now: Moment) -> Bool {
   claim identical(after, State { ..old after, menus: after.menus })
   claim after.menus.has_same_origin((old after).menus)
+  claim only_loses_offers(old after, after)
   claim if is_one_change(before, old after) and truth.menus_are_true(before) {
     truth.menus_are_true(after)
   }
@@ -30,19 +31,23 @@ pub fn pull_false_labels(before: State, edit after: State, now: Moment) -> Bool 
 pub fn pull_every_false_label(edit state: State, now: Moment) -> Bool {
   claim identical(state, State { ..old state, menus: state.menus })
   claim state.menus.has_same_origin((old state).menus)
+  claim only_loses_offers(old state, state)
   claim truth.menus_are_true(state)
   claim every branch: Text {
     is_kept_or_rechecked(state.menus.row(branch), old state, branch)
   }
 
-  claim every branch: Text {
-    if state.menus.row(branch) is some(menu) {
-      (old state).menus.row(branch) is some(earlier) and menu.is_same_but_for_pulls(earlier)
-    }
-  }
-
   branches = state.menus.all().keys()
   pull_at(branches, edit state, now)
+}
+
+// This is what `State.rules` asks of a menu that isn't a new edition.
+spec fn only_loses_offers(before: State, after: State) -> Bool {
+  every branch: Text {
+    if after.menus.row(branch) is some(menu) {
+      before.menus.row(branch) is some(earlier) and menu.is_same_but_for_pulls(earlier)
+    }
+  }
 }
 
 spec fn is_true_elsewhere(state: State, branches: [Text]) -> Bool {
