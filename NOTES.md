@@ -5,10 +5,22 @@ SPEC.md leaves these open. Each has the answer that the program gives today.
 
 - **Which allergens?** The 14 that UK and EU menus have to declare.
 - **Is a label false when it overstates?** No. A change that only removes an allergen leaves the dish
-  on the menu with its published label, since the old stock may still be in the kitchen.
+  on the menu with its published label, since the old stock may still be in the kitchen. But
+  republishing drops that warning at once, even if it's only done to bring back another dish. The
+  same goes for a fryer whose oil hasn't been changed.
+- **Should such a label be traceable?** It isn't. A trace explains today's label, so it shows no
+  source for a warning that only the published one has. Keeping a trace with each edition would.
 - **Does a recipe have a draft beside its live version?** No. A recipe is a draft until a menu has
   it, and an edit counts at once, so it can pull dishes. To try out a change, save it under a new id.
 - **What if a change makes only a swap's label false?** That swap is pulled, and the dish stays.
+- **What if a live swap is rewritten and its label stays true?** It stays, under its published name.
+  If a chef adds butter to a burger and turns "No cheese" into "No dairy", diners still see "No
+  cheese" as free of milk, so the kitchen has to cook by the swap's id. It could be pulled instead.
+- **Should a substitution for an ingredient that nothing names be refused?** It's saved, so buyers
+  can work ahead of chefs. But a peanut substitute for a misspelled "buns" gets 204 and pulls nothing.
+- **Should a recall get past a limit?** It doesn't. A branch's 501st substitution gets 409. If memory
+  is nearly full, a new product gets 507, and so may a change whose recheck doesn't fit, or it gets
+  503. The dishes stay up until it's saved, or a manager publishes without them.
 - **Can a diner combine swaps?** Each swap is labelled alone. One swap may change several parts.
 - **One restaurant group, or many?** One for each server.
 
@@ -28,11 +40,9 @@ SPEC.md leaves these open. Each has the answer that the program gives today.
 - Warnings rise from free to unknown, to may contain, to contains. Any rise in any allergen pulls a
   dish, whether it came from a substitution, a supplier's list, a recipe or a fryer.
 - A pulled dish takes its swaps with it. A swap that the chef drops from a recipe is pulled.
-- A live menu keeps the names and labels that it was published with. A trace explains today's label.
+- A live menu keeps the names and labels that it was published with.
 - Only a dish's own swaps are offered, and not those of the recipes inside it.
 - A recipe also counts as containing whatever its swaps add, so a loop through a swap is refused.
-- Each mention of a part is one helping. If a recipe lists cheese twice, a swap that removes it once
-  still has cheese.
 - A swap has to change something, remove only the recipe's own parts, and leave something to serve.
   More or less of a part is a change, but putting back just what was removed isn't.
 - A fryer holds traces of every recipe that it lists and of what their swaps add, on the menu or not.

@@ -11,7 +11,8 @@ nested recipes and shared fryers, and pulls a dish as soon as a change makes its
 
 It listens on `HOST` and `PORT` (127.0.0.1:8080), and saves in the folder `DATA` (data). Set `HOSTS`
 to the names that it answers to when it's deployed. The two admin settings create the first account.
-With every quota full, it needs 1 GB of memory.
+If that account is lost or closed, restart with a new name in them. Give the server 1 GB of memory,
+which is enough with every quota full.
 
 In another shell, with curl and Python, the admin takes on every duty and puts chips on a menu:
 
@@ -44,6 +45,7 @@ The allergens are celery, crustaceans, eggs, fish, gluten, lupin, milk, molluscs
 sesame, soya, sulphites and tree_nuts.
 
 - A recipe names *ingredients*. A branch buys the group's usual *product* for each, or a substitute.
+- Each mention of a part is one helping, so a swap has to remove them all to take it off the label.
 - An ingredient with no product, or whose product has no allergen list, is unknown.
 - A fried recipe contains its fryer's oil, and may contain whatever else goes in that fryer.
 
@@ -79,8 +81,8 @@ substitutions and fryers. A label is *true* if the food can be made at that bran
 warns at least as strongly as everything that reaches it, at any depth of recipes and fryers.
 
 **Proved of the saved data, for every route:**
-- Every live dish and swap has a true label. The recheck that sees to this pulls nothing whose label
-  is true, and changes nothing else.
+- Every live dish and swap has a true label. The recheck that sees to this, at the start and in each
+  change, pulls nothing whose label is true, and changes nothing else.
 - No recipe contains itself, even by a swap. A guard refuses such a change as it's made, and what's
   proved is that its test fails exactly if there would be a loop.
 - Each kind of data is changed only by those whose duty it is, and nothing pulled returns without a
@@ -98,10 +100,11 @@ warns at least as strongly as everything that reaches it, at any depth of recipe
   src/harms.stet says this in its own terms, as a check on truth.stet.
 
 **Where the proofs stop:**
-- True labels and the absence of loops are proved to hold in a new store, and to be kept by every
-  change. Nothing checks them of the rows that the server finds when it starts.
-- They take the store's library at its word, and cover only changes that run to the end. One that
-  panics or runs out of time or memory is refused, and saves nothing.
+- They're about what has been recorded. A change that's refused, as for a quota or for want of time
+  or memory, saves nothing and pulls nothing. So if a recall doesn't get 204, its dishes may still
+  be on the menu.
+- That the recheck runs at the start is only tested, and nothing looks for loops then.
+- They take the store's library at its word.
 - They end at the values that handlers receive and return. Signing in, reading a request (including
   a diner's filter), passing its values on, and writing the reply are only tested.
 
@@ -111,5 +114,5 @@ other rows name exist, and aren't deleted.
 **Only tested:** traces, and the `actual` label that a pull records. Those, the diner's menu and the
 staff's are compared with a separate model, over random edits, deletions and restarts. Also tested
 are who may read what, the limits on sizes, pulls under crashes and races, and the built server with
-its quotas full. There, a change that pulls every dish at 100 branches took 1.3 s, and the server's
-memory peaked at about 600 MB.
+its quotas full. There, a change that pulls every dish at 100 branches took about 1 s and 600 MB, or
+about 2 s and up to 800 MB amid a crowd of edits, publications or requests for labels.
