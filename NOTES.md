@@ -19,8 +19,8 @@ SPEC.md leaves these open. Each has the answer that the program gives today.
 - **Should a substitution for an ingredient that nothing names be refused?** It's saved, so buyers
   can work ahead of chefs. But a peanut substitute for a misspelled "buns" gets 204 and pulls nothing.
 - **Should a recall get past a limit?** It doesn't. A branch's 501st substitution gets 409. If memory
-  is nearly full, a new product gets 507, and so may a change whose recheck doesn't fit, or it gets
-  503. The dishes stay up until it's saved, or a manager publishes without them.
+  is nearly full, a new product is refused, and so is a change whose recheck doesn't fit (507 or
+  503). The dishes stay up until it's saved, or a manager publishes without them.
 - **Can a diner combine swaps?** Each swap is labelled alone. One swap may change several parts.
 - **One restaurant group, or many?** One for each server.
 

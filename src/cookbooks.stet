@@ -182,7 +182,6 @@ fn Numbering.add_swaps(
 
   var swaps = Map<Text, SwapNodes>()
   for swap_id, swap in recipe.swaps {
-    invariant are_usual_inputs(usual, @nodes, id, recipe)
     invariant every done, nodes in swaps { nodes.is_of(@nodes, id, recipe, done) }
     invariant every done, _ in recipe.swaps { _rest.has(done) or swaps.has(done) }
 

@@ -102,6 +102,7 @@ pub proof fn free_means_free(
       }
   }
 
+  // A dish is safe for the same reason as a swap: its live label is true.
   prove every dish in menu.dishes {
     if dish.usual.pull is none and dish.usual.label.risk(allergen) is :free {
       is_safe_to_eat(dish.usual.id, none, state, branch, allergen, depth)

@@ -92,7 +92,6 @@ fn replace_menus(edit menus: store.Table<Text, Menu>, take new: Map<Text, Menu>)
   spec all = new
   spec was = menus
   while new.size > 0 {
-    invariant menus.has_same_origin(was)
     invariant every branch: Text {
       if new.has(branch) {
         identical(new.get(branch), all.get(branch))

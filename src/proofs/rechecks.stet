@@ -144,7 +144,6 @@ proof fn same_lack(a: State, b: State, branch: Str, node: Node, steps: Int) {
           and truth.lacks_fryer_within(a, branch, from, steps - 1)
       }
     } by {
-      same_input(a, b, branch, from, node)
       same_lack(a, b, branch, from, steps - 1)
     }
   }
