@@ -1,5 +1,5 @@
-import server/scenarios
-import /src/scenes { open_group, with_server }
+import server/scenarios { anonymous, kill, start }
+import /src/scenes { Group, must_put, open_group, recipe_of, sign_up, swap_of, with_server }
 
 with scenarios
 
@@ -46,5 +46,77 @@ test "a product can be deleted only once nobody buys it" {
     for status in [204, 404] {
       expect group.buyer.delete("/products/oil").status() == status
     }
+  })
+}
+
+// README.md's example: Soho serves chips, and groundnut oil has just been recorded.
+fn open_with_chips() -> Group {
+  group = open_group()
+  for (ingredient, product) in [("potato", "piper"), ("oil", "rapeseed")] {
+    group.record(product, `{"contains":[]}`)
+    must_put(group.buyer, "/ingredients/{ingredient}", "\{\"product\":\"{product}\"}")
+  }
+
+  group.draft("chips", recipe_of("potato", is_fried: true))
+  group.fry("soho", "main", ["chips"])
+  group.publish("soho", ["chips"])
+  group.record("groundnut", `{"contains":["peanuts"]}`)
+  group
+}
+
+const groundnut = `{"product":"groundnut"}`
+
+fn expect_unknown(group: Group, ingredient: Str) {
+  reply = group.buyer.put("/branches/soho/substitutions/{ingredient}", groundnut)
+  expect reply.status() == 400 and reply.text_at("field") == "ingredient"
+}
+
+fn substituted(group: Group) -> Text {
+  group.buyer.get("/branches/soho/substitutions").json_at("ingredients")
+}
+
+test "a substitution for a misspelled ingredient is refused" {
+  with_server(() => {
+    group = open_with_chips()
+    expect_unknown(group, "oill")
+    expect substituted(group) == "[]"
+    expect anonymous().get("/branches/soho/menu").text_at("dishes.0.id") == "chips"
+
+    expect sign_up("ann").put("/branches/soho/substitutions/oill", groundnut).status() == 403
+    expect group.buyer.put("/branches/nowhere/substitutions/oill", groundnut).status() == 404
+
+    group.substitute("soho", "oil", "groundnut")
+    expect anonymous().get("/branches/soho/menu").int_at("dishes.size") == 0
+  })
+}
+
+test "a usual product makes an ingredient known, and its substitution outlasts that" {
+  with_server(() => {
+    group = open_with_chips()
+    expect_unknown(group, "satay")
+    must_put(group.buyer, "/ingredients/satay", `{"product":"piper"}`)
+    group.substitute("soho", "satay", "groundnut")
+
+    saved = `[{"ingredient":"satay","product":"groundnut"}]`
+    expect group.buyer.delete("/ingredients/satay").status() == 204
+    expect substituted(group) == saved
+    kill()
+    start([])
+    expect substituted(group) == saved
+
+    expect_unknown(group, "satay")
+    expect group.buyer.delete("/branches/soho/substitutions/satay").status() == 204
+  })
+}
+
+test "a draft, its swap or another branch's idle fryer makes an ingredient known" {
+  with_server(() => {
+    group = open_with_chips()
+    group.draft("brine", recipe_of("salt", swaps: [swap_of("herby", "", "dill")]))
+    group.fry("leeds", "spare", [], oil: "lard")
+    for ingredient in ["salt", "dill", "lard"] { group.substitute("soho", ingredient, "groundnut") }
+
+    // The ids of other things don't count.
+    for other in ["brine", "herby", "spare", "piper"] { expect_unknown(group, other) }
   })
 }
