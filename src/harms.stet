@@ -6,6 +6,7 @@ import ./cookbooks { Node }
 import ./diners
 import ./labels { Allergen, Label }
 import ./menus { Menu }
+import ./rechecks { label_stays_true }
 import ./recipes { Part }
 import ./state { State }
 import ./truth
@@ -119,5 +120,35 @@ pub proof fn free_means_free(
     }
   } by {
     true_label_is_safe(swap.label, dish.usual.id, swap.id, state, branch, allergen, depth)
+  }
+}
+
+// Refusing a substitution for an unknown ingredient never holds up a recall. Had it been saved,
+// just the same labels would be true, of any dish or swap, at any branch.
+pub proof fn unknown_ingredient_changes_no_label(
+  state: State,
+  saved: State,
+  ingredient: Text,
+  label: Label,
+  branch: Str,
+  id: Str,
+  swap_id: Str?,
+) {
+  require not state.knows(ingredient)
+  require identical(saved, State { ..state, substitutions: saved.substitutions })
+  require every at: Text, other: Text {
+    other == ingredient
+      or saved.substitutions.row((at, other)) == state.substitutions.row((at, other))
+  }
+
+  claim truth.is_true(label, saved, branch, id, swap_id)
+    == truth.is_true(label, state, branch, id, swap_id)
+
+  if truth.is_true(label, state, branch, id, swap_id) {
+    label_stays_true(label, state, saved, branch, id, swap_id)
+  }
+
+  if truth.is_true(label, saved, branch, id, swap_id) {
+    label_stays_true(label, saved, state, branch, id, swap_id)
   }
 }

@@ -22,8 +22,8 @@ fn set_up_branch(name: Str) -> Customer {
   group.stock("oil", `{"contains":[]}`)
   for unused in ["{name}-old", "{name}-spare"] { group.record(unused, `null`) }
   expect buyer.delete("/products/{name}-old").status() == 204
-  group.substitute(name, "salt", "oil")
   group.draft("batter", recipe_of("flour salt"))
+  group.substitute(name, "salt", "oil")
   group.draft("fritter", recipe_of("@batter corn", is_fried: true, swaps: [
     swap_of("bare", "@batter", "salt"),
   ]))

@@ -202,6 +202,12 @@ fn Model.delete_product(edit self, group: Group, product: Str) {
   if status == 204 { _ = @products.swap_remove(product) }
 }
 
+fn Model.has_heard_of(self, ingredient: Str) -> Bool {
+  @bought.has(("", ingredient))
+    or @recipes.any((_, recipe) => recipe.mentions().has(ingredient))
+    or @vats.any((_, vat) => vat.oil == ingredient)
+}
+
 fn Model.buy(edit self, group: Group, edit rng: Rng, branch: Str, ingredient: Str) {
   path = if branch == "" {
     "/ingredients/{ingredient}"
@@ -216,9 +222,15 @@ fn Model.buy(edit self, group: Group, edit rng: Rng, branch: Str, ingredient: St
   }
 
   product = pick(edit rng, ingredients)
-  status = group.buyer.put(path, json.object().put("product", product).finish()).status()
-  expect status == if @products.has(product) { 204 } else { 400 }
-  if status == 204 { @bought[(branch, ingredient)] = product }
+  reply = group.buyer.put(path, json.object().put("product", product).finish())
+  if branch != "" and not @has_heard_of(ingredient) {
+    expect reply.status() == 400 and reply.text_at("field") == "ingredient"
+  } else if not @products.has(product) {
+    expect reply.status() == 400 and reply.text_at("field") == "product"
+  } else {
+    expect reply.status() == 204
+    @bought[(branch, ingredient)] = product
+  }
 }
 
 // Half of the time only the swaps change, so that a dish often outlasts one of them.
@@ -466,6 +478,25 @@ fn Model.check_trace(self, group: Group, branch: Str, order: Order, allergen: In
   var expected = @sources(branch, order)
   if allergen is some(i) { expected.retain((_, levels) => levels[i] > 0) }
   expect found == expected
+}
+
+// With so few ingredients, the next test seldom has one that nothing names. This starts with none.
+test "a substitution is saved just when the model knows its ingredient" with scenarios {
+  var rng = random.new(u64(each(0..10))), model = Model {}
+  with_server(() => {
+    group = open_group()
+    for name in ingredients { model.record(group, edit rng, name) }
+    for _ in 0..20 {
+      match rng.below(4) {
+        0 => model.buy(group, edit rng, "", pick(edit rng, ingredients))
+        1 => model.draft(group, edit rng, recipes[0])
+        2 => model.fry(group, edit rng, pick(edit rng, branches))
+        else => model.delete_recipe(group, recipes[0])
+      }
+
+      for name in ingredients { model.buy(group, edit rng, pick(edit rng, branches), name) }
+    }
+  })
 }
 
 test "the server agrees with a plain model" with scenarios {

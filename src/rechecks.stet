@@ -45,7 +45,7 @@ pub fn affected_branches(before: State, after: State) -> List<Text> {
   if changed_keys(before.recipes, recipes).any(id => after.cooks(id)) { return published }
 
   rebought = rebought_ingredients(before, after)
-  are_used = uses_any(after, rebought)
+  are_used = after.uses_any(rebought)
   affected = published.filter(branch => {
     (are_used and gains_warning(before, after, branch, rebought))
       or not fryers.all_changes(before.fryers, ((changed, _), _, _) => changed != branch)
@@ -143,20 +143,4 @@ fn bought_label(state: State, branch: Str, ingredient: Str) -> Label {
 
   substitute = state.substitutions.get((branch, ingredient))
   product_label(state, substitute else state.usual_products.get(ingredient))
-}
-
-// Whether any of these ingredients is in a recipe or a swap, or is a fryer's oil.
-fn uses_any(state: State, ingredients: Set<Text>) -> Bool {
-  claim result or every id in ingredients { not is_used(state, id) }
-
-  if ingredients.is_empty() { return false }
-  for row in state.recipes.all() {
-    if row.value().has_any(ingredients) { return true }
-  }
-
-  for row in state.fryers.all() {
-    if ingredients.has(row.value().oil) { return true }
-  }
-
-  false
 }

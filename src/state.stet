@@ -41,6 +41,16 @@ pub State is saved_state.Stored {
     keep_duties(before, after, edit tx)
     guard_references(before, after, edit tx)
 
+    // Only new and edited rows are looked at, so a substitution outlasts whatever named it.
+    kept_substitutions = tx.keeps_rule(
+      "only a known ingredient is substituted",
+      after.substitutions.all_changes(
+        before.substitutions,
+        ((_, ingredient), _, now) => now is none or after.knows(ingredient),
+      ),
+    )
+    proved require kept_substitutions
+
     is_loop_free = adds_no_loop(before.recipes, after.recipes)
     tx.guard_rule(
       "no recipe contains itself",
@@ -162,6 +172,39 @@ fn guard_references(before: State, after: State, edit tx: Tx) {
 fn State.buys(self, product: Str) -> Bool {
   @usual_products.all().any(row => row.value() == product)
     or @substitutions.all().any(row => row.value() == product)
+}
+
+// The ingredient is in a recipe or a swap, or is a fryer's oil.
+pub spec fn State.is_used(self, ingredient: Str) -> Bool {
+  (any id: Text {
+    @recipes.row(id) is some(recipe) and recipe.has_ingredient(ingredient)
+  })
+    or any branch: Text, id: Text {
+      @fryers.row((branch, id)) is some(fryer) and fryer.oil == ingredient
+    }
+}
+
+pub fn State.uses_any(self, ingredients: Set<Text>) -> Bool {
+  claim result == any id in ingredients { @is_used(id) }
+
+  if ingredients.is_empty() { return false }
+  for row in @recipes.all() {
+    if row.value().has_any(ingredients) { return true }
+  }
+
+  for row in @fryers.all() {
+    prove @fryers.row((row.key().0, row.key().1)) == row.value()
+    if ingredients.has(row.value().oil) { return true }
+  }
+
+  false
+}
+
+// Any other id may be a misspelling of one of these.
+pub fn State.knows(self, ingredient: Str) -> Bool {
+  claim result == (@usual_products.row(ingredient) is not none or @is_used(ingredient))
+
+  @usual_products.has(ingredient) or @uses_any(Set.of([Text(ingredient)]))
 }
 
 // Another recipe, a fryer or a menu has this recipe.

@@ -61,7 +61,7 @@ test "only a buyer changes what is bought" {
   user = each("buyer", "chef", "manager", "admin")
   expect is_allowed(user, state => state.products.put("sea-salt", salt)) == (user == "buyer")
   expect is_allowed(user, state => state.usual_products.put("salt", "salt")) == (user == "buyer")
-  expect is_allowed(user, state => state.substitutions.put(("soho", "salt"), "salt"))
+  expect is_allowed(user, state => state.substitutions.put(("soho", "leaves"), "salt"))
     == (user == "buyer")
 }
 
@@ -73,7 +73,13 @@ test "there can be 20,000 products" {
 
 test "only a recorded product is bought" {
   expect not is_allowed("buyer", state => state.usual_products.put("salt", "msg"))
-  expect not is_allowed("buyer", state => state.substitutions.put(("soho", "salt"), "msg"))
+  expect not is_allowed("buyer", state => state.substitutions.put(("soho", "leaves"), "msg"))
+}
+
+test "only a known ingredient is substituted" {
+  id = each("leaves", "stock", "leafs", "salad", "salt")
+  expect is_allowed("buyer", state => state.substitutions.put(("soho", id), "salt"))
+    == (id is "leaves" | "stock")
 }
 
 test "there can be 10,000 ingredients, and 500 substitutions at a branch" {
@@ -83,7 +89,10 @@ test "there can be 10,000 ingredients, and 500 substitutions at a branch" {
   })
 
   expect (extra == 0) == is_allowed("buyer", state => {
-    for i in 0..500 + extra { state.substitutions.put(("soho", "{i}"), "salt") }
+    for i in 0..500 + extra {
+      state.usual_products.put("{i}", "salt")
+      state.substitutions.put(("soho", "{i}"), "salt")
+    }
   })
 }
 

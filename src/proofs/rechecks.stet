@@ -1,15 +1,6 @@
 // Why a branch needs no recheck if nothing that's in use has changed for the worse.
 part of rechecks
 
-spec fn is_used(state: State, ingredient: Str) -> Bool {
-  (any id: Text {
-    state.recipes.row(id) is some(recipe) and recipe.has_ingredient(ingredient)
-  })
-    or any branch: Text, id: Text {
-      state.fryers.row((branch, id)) is some(fryer) and fryer.oil == ingredient
-    }
-}
-
 spec fn is_bought_no_worse(a: State, b: State, branch: Str, ingredient: Str) -> Bool {
   every allergen: Allergen {
     bought_risk(b, branch, ingredient, allergen).level
@@ -19,7 +10,7 @@ spec fn is_bought_no_worse(a: State, b: State, branch: Str, ingredient: Str) -> 
 
 pub spec fn cooks_no_worse(a: State, b: State, branch: Str) -> Bool {
   every id: Text {
-    (is_bought_no_worse(a, b, branch, id) or not is_used(b, id))
+    (is_bought_no_worse(a, b, branch, id) or not b.is_used(id))
       and (a.recipes.row(id) == b.recipes.row(id) or not b.is_cooked(id))
       and a.fryers.row((branch, id)) == b.fryers.row((branch, id))
   }
@@ -52,7 +43,7 @@ pub proof fn menu_stays_true(menu: Menu, a: State, b: State, branch: Str) {
   }
 }
 
-proof fn label_stays_true(label: Label, a: State, b: State, branch: Str, id: Str, swap: Str?) {
+pub proof fn label_stays_true(label: Label, a: State, b: State, branch: Str, id: Str, swap: Str?) {
   require cooks_no_worse(a, b, branch), truth.is_true(label, a, branch, id, swap)
   require a.recipes.row(id) == b.recipes.row(id)
   claim truth.is_true(label, b, branch, id, swap)

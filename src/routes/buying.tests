@@ -25,7 +25,7 @@ test "a substitution belongs to one branch, until it's ended" {
 test "only a recorded product can be bought, and only for a branch that exists" {
   with_server(() => {
     group = open_group()
-    group.record("oil", `null`)
+    group.stock("oil", `null`)
     expect group.buyer.put("/ingredients/oil", `{"product":"lard"}`).status() == 400
     expect group.buyer.put("/branches/soho/substitutions/oil", `{"product":"lard"}`).status() == 400
     expect group.buyer.put("/branches/york/substitutions/oil", `{"product":"oil"}`).status() == 404
@@ -38,6 +38,7 @@ test "a product can be deleted only once nobody buys it" {
     group.stock("oil", `null`)
     expect group.buyer.delete("/products/oil").status() == 409
 
+    group.draft("dripping", recipe_of("fat"))
     group.substitute("leeds", "fat", "oil")
     expect group.buyer.delete("/ingredients/oil").status() == 204
     expect group.buyer.delete("/products/oil").status() == 409
