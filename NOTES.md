@@ -16,8 +16,6 @@ SPEC.md leaves these open. Each has the answer that the program gives today.
 - **What if a live swap is rewritten and its label stays true?** It stays, under its published name.
   If a chef adds butter to a burger and turns "No cheese" into "No dairy", diners still see "No
   cheese" as free of milk, so the kitchen has to cook by the swap's id. It could be pulled instead.
-- **Should a substitution for an ingredient that nothing names be refused?** It's saved, so buyers
-  can work ahead of chefs. But a peanut substitute for a misspelled "buns" gets 204 and pulls nothing.
 - **Should a recall get past a limit?** It doesn't. A branch's 501st substitution gets 409. If memory
   is nearly full, a new product is refused, and so is a change whose recheck doesn't fit (507 or
   503). The dishes stay up until it's saved, or a manager publishes without them.
@@ -35,6 +33,8 @@ SPEC.md leaves these open. Each has the answer that the program gives today.
 6. Only chefs change recipes, only buyers change what is bought, and only a branch's managers change
    its fryers and publish its menu. Diners see only live menus.
 7. A change that was acknowledged is never lost, and nor are the pulls that it caused.
+8. A substitution for an ingredient that nothing names is refused, and one that could change any
+   label is never refused for that reason.
 
 ## Other rules
 - Warnings rise from free to unknown, to may contain, to contains. Any rise in any allergen pulls a
@@ -52,6 +52,8 @@ SPEC.md leaves these open. Each has the answer that the program gives today.
 - A branch's menu is 404 until it's first published. Publishing no dishes empties it.
 - A request for a menu, a label or a trace gets 400 if it has an unknown allergen or parameter, so a
   typo can't turn a filter off or drop a swap.
+- A substitution is checked for who is asking, its branch, its ingredient and then its product. Once
+  saved it stays, and can be listed and deleted, even if nothing names its ingredient any more.
 - A product or a recipe can't be deleted while anything names it (409). A branch can't be deleted.
 - Anyone can sign up, and can then do no more than a diner. The admin too needs duties to work on
   menus. Chefs and buyers work for the whole group, and all staff can read every branch.

@@ -45,6 +45,11 @@ The allergens are celery, crustaceans, eggs, fish, gluten, lupin, milk, molluscs
 sesame, soya, sulphites and tree_nuts.
 
 - A recipe names *ingredients*. A branch buys the group's usual *product* for each, or a substitute.
+- A substitution's ingredient has to be *known*: it has a usual product, or is a part of a recipe, or
+  is added by a swap, or is a fryer's oil at any branch. Otherwise it gets 400, with `field` set to
+  `ingredient`. To work ahead of the chefs, record the usual product first.
+- A misspelled id in `PUT /products/:id` or `PUT /ingredients/:id` can't be told from a new one. So
+  it's saved, and pulls nothing. After a recall, check that its dishes have left the menu.
 - Each mention of a part is one helping, so a swap has to remove them all to take it off the label.
 - An ingredient with no product, or whose product has no allergen list, is unknown.
 - A fried recipe contains its fryer's oil, and may contain whatever else goes in that fryer.
@@ -87,6 +92,9 @@ warns at least as strongly as everything that reaches it, at any depth of recipe
   proved is that its test fails exactly if there would be a loop.
 - Each kind of data is changed only by those whose duty it is, and nothing pulled returns without a
   new edition of the menu. These are also checked on every change.
+- A substitution is only added or changed if its ingredient is known, which is checked on every
+  change too. The route's test of that passes every known ingredient, and substituting any other
+  couldn't have made a label false.
 
 **Proved of labels and menus:**
 - A label that's derived for a dish or a swap hides no warning and invents none. Labelling a dish

@@ -74,6 +74,17 @@ fn list_substitutions(
   })
 }
 
+fn check_known(state: State, ingredient: Str) {
+  claim succeeds == state.knows(ingredient)
+
+  if not state.knows(ingredient) {
+    fail error.with_field(
+      error.bad_request("has no usual product, and isn't in any recipe, swap or fryer"),
+      "ingredient",
+    )
+  }
+}
+
 fn substitute(
   caller: SignedIn<Text>,
   request: Request,
@@ -83,6 +94,7 @@ fn substitute(
 ) -> Response {
   database.write(request, caller, (state, tx) => {
     access.permit_at(state, tx.user_id, :buy, branch)
+    check_known(state, ingredient)
     state.substitutions.put((branch, ingredient), body.checked(state))
     http.empty(204)
   })
