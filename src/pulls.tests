@@ -1,5 +1,8 @@
 import json
-import server/scenarios
+import server/scenarios { anonymous, kill, start }
+import ./diners { MenuView }
+import ./names { Name }
+import ./recipes { Swap }
 import ./scenes { Group, must_put, open_group, recipe_of, summary, swap_of, with_server }
 
 with scenarios
@@ -140,5 +143,97 @@ test "a dish that loses its fryer is pulled, even if its label was unknown alrea
     group.publish("soho", ["chips"])
     group.fry("soho", "main", [])
     expect pulled(group, "soho") == ["chips"]
+  })
+}
+
+// A burger with the swaps "no-bun" and "no-cheese". The other arguments describe the second.
+fn draft_burger(group: Group, parts: Str, name: Str, remove: Str, add: Str = "") {
+  (id, swap) = swap_of("no-cheese", remove, add)
+  swaps = [(id, Swap { ..swap, name: Name(name) }), swap_of("no-bun", "bun", "")]
+  group.draft("burger", recipe_of(parts, swaps: swaps))
+}
+
+const plain = "bun patty cheese"
+const buttered = "bun patty cheese butter"
+
+fn open_with_burgers() -> Group {
+  group = open_group()
+  group.stock("bun", `{"contains":["gluten"]}`)
+  group.stock("patty", `{"contains":[]}`)
+  for dairy in ["cheese", "butter"] { group.stock(dairy, `{"contains":["milk"]}`) }
+  draft_burger(group, plain, "No cheese", "cheese")
+  for branch in ["soho", "leeds"] { group.publish(branch, ["burger"]) }
+  group
+}
+
+fn menu_at(branch: Str, query: Str = "") -> MenuView {
+  json.decode<MenuView>(anonymous().get("/branches/{branch}/menu?{query}").body)
+}
+
+fn expect_no_cheese_pulled(group: Group, branch: Str) {
+  expect pulled(group, branch) == ["burger/no-cheese"]
+  expect menu_at(branch).dishes.map(dish => dish.swaps.map(swap => swap.id)) == [["no-bun"]]
+  without_milk = menu_at(branch, "free_of=milk")
+  expect without_milk.dishes.is_empty() and without_milk.only_with_swap.is_empty()
+}
+
+fn expect_soho_removes_milk_as(name: Str) {
+  dishes = menu_at("soho", "free_of=milk").only_with_swap
+  expect dishes.flat_map(dish => dish.swaps.map(swap => (swap.name, swap.removes)))
+    == [(Text(name), [Allergen.milk])]
+}
+
+test "a rewritten swap is pulled at each branch until it republishes, though its label is true" {
+  with_server(() => {
+    group = open_with_burgers()
+    draft_burger(group, buttered, "No dairy", "cheese butter")
+    for branch in ["soho", "leeds"] {
+      expect_no_cheese_pulled(group, branch)
+      publication = group.manager.get("/branches/{branch}/publication")
+      expect summary(publication.json_at("dishes.0.swaps.0.pulled.actual")) == "gluten"
+    }
+
+    draft_burger(group, plain, "No cheese", "cheese")
+    for branch in ["soho", "leeds"] { expect_no_cheese_pulled(group, branch) }
+    kill()
+    start([])
+    for branch in ["soho", "leeds"] { expect_no_cheese_pulled(group, branch) }
+
+    draft_burger(group, buttered, "No dairy", "cheese butter")
+    group.publish("soho", ["burger"])
+    expect_soho_removes_milk_as("No dairy")
+    expect_no_cheese_pulled(group, "leeds")
+  })
+}
+
+test "a swap outlasts a new name or order, but not another helping" {
+  with_server(() => {
+    group = open_with_burgers()
+    draft_burger(group, buttered, "No dairy", "cheese butter")
+    group.publish("soho", ["burger"])
+    draft_burger(group, buttered, "Dairy-free", "butter cheese")
+    expect_soho_removes_milk_as("No dairy")
+
+    draft_burger(group, buttered, "Dairy-free", "butter cheese", add: "patty")
+    expect_no_cheese_pulled(group, "soho")
+
+    group.publish("soho", ["burger"])
+    expect_soho_removes_milk_as("Dairy-free")
+    draft_burger(group, buttered, "Dairy-free", "butter cheese", add: "patty patty")
+    expect_no_cheese_pulled(group, "soho")
+  })
+}
+
+test "an edit inside a recipe that a swap adds is judged by the swap's label" {
+  with_server(() => {
+    group = open_with_burgers()
+    group.draft("extra", recipe_of("patty"))
+    draft_burger(group, plain, "No cheese", "cheese", add: "@extra")
+    group.publish("soho", ["burger"])
+    group.draft("extra", recipe_of("patty patty"))
+    expect_soho_removes_milk_as("No cheese")
+
+    group.draft("extra", recipe_of("patty butter"))
+    expect_no_cheese_pulled(group, "soho")
   })
 }
