@@ -50,6 +50,7 @@ type Model {
   recipes: Map<Text, Written> = Map(),
   vats: Map<(Text, Text), Vat> = Map(),  // by branch and id
   menus: Map<Text, List<Served>> = Map(),
+  as_published: Map<Text, Map<Text, Written>> = Map(),  // the recipes, by branch
 }
 
 // The ingredients and recipes in these parts, at any depth.
@@ -143,6 +144,12 @@ fn Model.can_serve(self, branch: Str, order: Order) -> Bool {
     and not @contents(order).any(food => @lacks_fryer(branch, food))
 }
 
+fn Model.is_as_published(self, branch: Str, order: Order) -> Bool {
+  was = @as_published[branch][order.recipe].swaps.get(order.swap) else return true
+  now = @recipes[order.recipe].swaps[order.swap]
+  now.remove.sorted() == was.remove.sorted() and now.add.sorted() == was.add.sorted()
+}
+
 fn Model.pull(edit self) {
   for branch in @menus.keys() {
     var menu = @menus[branch]
@@ -154,7 +161,8 @@ fn Model.pull(edit self) {
       }
 
       now = @levels(branch, served.order)
-      if any i in 0..now.size { now[i] > served.levels[i] } {
+      is_false = any i in 0..now.size { now[i] > served.levels[i] }
+      if is_false or not @is_as_published(branch, served.order) {
         served.is_live = false
         served.actual = now
       }
@@ -244,9 +252,10 @@ fn Model.draft(edit self, group: Group, edit rng: Rng, name: Str) {
   }
 
   for id in swap_ids {
-    match rng.below(4) {
+    match rng.below(5) {
       0 => _ = written.swaps.swap_remove(id)
       1 => {}
+      2 => if edit written.swaps.get(id) is some(swap) { swap.touch_up(edit rng) }
       else => written.swaps[id] = pick_change(edit rng, written.parts, choices)
     }
   }
@@ -264,6 +273,18 @@ fn pick_change(edit rng: Rng, parts: [Text], choices: [Text]) -> Change {
   remove = parts.filter(_ => rng.below(2) == 0)
   least = if remove.is_empty() or remove.size == parts.size { 1 } else { 0 }
   Change { remove, add: List.filled_by(least + rng.below(2), _ => pick(edit rng, choices)) }
+}
+
+// These seldom change a label: another order, another helping, or putting back part of a removal.
+fn Change.touch_up(edit self, edit rng: Rng) {
+  @remove.reverse()
+  @add.reverse()
+  match rng.below(5) {
+    0 => @remove = @remove + @remove.first_items(1)
+    1 => @add = @add + @add.first_items(1)
+    2 => @add = @add + @remove.first_items(1)
+    else => {}
+  }
 }
 
 fn Model.delete_recipe(edit self, group: Group, name: Str) {
@@ -306,6 +327,7 @@ fn Model.publish(edit self, group: Group, edit rng: Rng, branch: Str) {
   expect status == if orders.all(order => @can_serve(branch, order)) { 204 } else { 409 }
   if status == 204 {
     @menus[branch] = orders.map(order => Served { order, levels: @levels(branch, order) })
+    @as_published[branch] = @recipes
   }
 }
 

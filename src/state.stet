@@ -7,7 +7,7 @@ import ./menus { Menu }
 import ./products { Product }
 import ./pulls
 import ./recipes { Recipes, adds_no_loop, has_no_loops }
-import ./truth { menus_are_true }
+import ./truth { live_swaps_are_unchanged, menus_are_true }
 
 pub const admin_role = 1
 
@@ -62,6 +62,7 @@ pub State is saved_state.Stored {
 
     if not tx.skips_proof {
       proved require if menus_are_true(before) { menus_are_true(after) }
+      proved require live_swaps_are_unchanged(before, after)
 
       // That guard refuses just the changes that would leave a loop anywhere.
       proved require if has_no_loops(before.recipes) { is_loop_free == has_no_loops(after.recipes) }

@@ -6,7 +6,7 @@ import ./branches { Fryer }
 import ./cookbooks { Node }
 import ./labels { Allergen, Label, Risk }
 import ./menus { Dish, Menu }
-import ./recipes { Part, Recipe, Swap }
+import ./recipes { Part, Recipe, Recipes, Swap }
 import ./state { State }
 
 // An ingredient that nothing is bought for is unknown.
@@ -235,5 +235,35 @@ pub spec fn is_menu_true(menu: Menu, state: State, branch: Str) -> Bool {
 pub spec fn menus_are_true(state: State) -> Bool {
   every branch: Text {
     if state.menus.row(branch) is some(menu) { is_menu_true(menu, state, branch) }
+  }
+}
+
+// The swap is in both, but removes or adds more or fewer helpings of some part.
+pub spec fn is_rewritten(before: Recipes, after: Recipes, id: Str, swap_id: Str) -> Bool {
+  before.row(id) is some(earlier)
+    and earlier.swaps.get(swap_id) is some(was)
+    and after.row(id) is some(recipe)
+    and recipe.swaps.get(swap_id) is some(now)
+    and any part: Part {
+      was.remove.count(other => other == part) != now.remove.count(other => other == part)
+        or was.add.count(other => other == part) != now.add.count(other => other == part)
+    }
+}
+
+pub spec fn offers_no_rewrite(menu: Menu, before: Recipes, after: Recipes) -> Bool {
+  every dish in menu.dishes {
+    every swap in dish.swaps {
+      swap.pull is not none or not is_rewritten(before, after, dish.usual.id, swap.id)
+    }
+  }
+}
+
+// No swap that's still live anywhere has been rewritten by this change. One that's dropped has no
+// true label, and a pull lasts, so a live swap does just what it did when it was published.
+pub spec fn live_swaps_are_unchanged(before: State, after: State) -> Bool {
+  every branch: Text {
+    if after.menus.row(branch) is some(menu) {
+      offers_no_rewrite(menu, before.recipes, after.recipes)
+    }
   }
 }
