@@ -13,9 +13,6 @@ SPEC.md leaves these open. Each has the answer that the program gives today.
 - **Does a recipe have a draft beside its live version?** No. A recipe is a draft until a menu has
   it, and an edit counts at once, so it can pull dishes. To try out a change, save it under a new id.
 - **What if a change makes only a swap's label false?** That swap is pulled, and the dish stays.
-- **What if a live swap is rewritten and its label stays true?** It stays, under its published name.
-  If a chef adds butter to a burger and turns "No cheese" into "No dairy", diners still see "No
-  cheese" as free of milk, so the kitchen has to cook by the swap's id. It could be pulled instead.
 - **Should a recall get past a limit?** It doesn't. A branch's 501st substitution gets 409. If memory
   is nearly full, a new product is refused, and so is a change whose recheck doesn't fit (507 or
   503). The dishes stay up until it's saved, or a manager publishes without them.
@@ -35,11 +32,16 @@ SPEC.md leaves these open. Each has the answer that the program gives today.
 7. A change that was acknowledged is never lost, and nor are the pulls that it caused.
 8. A substitution for an ingredient that nothing names is refused, and one that could change any
    label is never refused for that reason.
+9. A live swap removes and adds just what it did when it was published. Nothing else whose label is
+   true is pulled.
 
 ## Other rules
 - Warnings rise from free to unknown, to may contain, to contains. Any rise in any allergen pulls a
   dish, whether it came from a substitution, a supplier's list, a recipe or a fryer.
 - A pulled dish takes its swaps with it. A swap that the chef drops from a recipe is pulled.
+- A swap is rewritten if its `remove` or its `add` has more or fewer helpings of any part, even if
+  the plate ends up the same. A new name or order, or an edit inside a recipe that it adds, isn't a
+  rewrite. Swaps that were rewritten under an older release aren't looked for.
 - A live menu keeps the names and labels that it was published with.
 - Only a dish's own swaps are offered, and not those of the recipes inside it.
 - A recipe also counts as containing whatever its swaps add, so a loop through a swap is refused.

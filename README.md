@@ -51,6 +51,8 @@ sesame, soya, sulphites and tree_nuts.
 - A misspelled id in `PUT /products/:id` or `PUT /ingredients/:id` can't be told from a new one. So
   it's saved, and pulls nothing. After a recall, check that its dishes have left the menu.
 - Each mention of a part is one helping, so a swap has to remove them all to take it off the label.
+- Changing what a swap removes or adds pulls it at every branch, even if its label is still true,
+  since its published name may now mislead. It returns when a branch republishes.
 - An ingredient with no product, or whose product has no allergen list, is unknown.
 - A fried recipe contains its fryer's oil, and may contain whatever else goes in that fryer.
 
@@ -87,7 +89,9 @@ warns at least as strongly as everything that reaches it, at any depth of recipe
 
 **Proved of the saved data, for every route:**
 - Every live dish and swap has a true label. The recheck that sees to this, at the start and in each
-  change, pulls nothing whose label is true, and changes nothing else.
+  change, pulls nothing whose label is true, apart from a swap that the change rewrites, and changes
+  nothing else.
+- A change to what a swap removes or adds leaves that swap live at no branch.
 - No recipe contains itself, even by a swap. A guard refuses such a change as it's made, and what's
   proved is that its test fails exactly if there would be a loop.
 - Each kind of data is changed only by those whose duty it is, and nothing pulled returns without a
@@ -111,7 +115,8 @@ warns at least as strongly as everything that reaches it, at any depth of recipe
 - They're about what has been recorded. A change that's refused, as for a quota or for want of time
   or memory, saves nothing and pulls nothing. So if a recall doesn't get 204, its dishes may still
   be on the menu.
-- That the recheck runs at the start is only tested, and nothing looks for loops then.
+- That the recheck runs at the start is only tested. Nothing looks for loops then, or for swaps that
+  were rewritten under an older release.
 - They take the store's library at its word.
 - They end at the values that handlers receive and return. Signing in, reading a request (including
   a diner's filter), passing its values on, and writing the reply are only tested.

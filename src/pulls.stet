@@ -1,44 +1,55 @@
-// Takes dishes and swaps off a menu when their labels have become false.
+// Takes dishes and swaps off a menu when their labels have become false, and swaps that have been
+// rewritten.
 import server/store
 import ./cookbooks { Cookbook, Node }
 import ./kitchens { Kitchen }
 import ./labels { Allergen, Label, Risk }
 import ./menus { Dish, Menu, Offer, Pull }
 import ./rechecks { affected_branches, is_one_change, menu_stays_true }
+import ./rewrites { Rewritten, rewritten_swaps }
 import ./state { State }
 import ./truth
 
 // This is part of every change, whichever route made it, so no diner can look in between. Returns
 // whether it pulled anything.
-pub fn pull_false_labels(before: State, edit after: State, now: Moment) -> Bool {
+pub fn pull_misleading_offers(before: State, edit after: State, now: Moment) -> Bool {
   claim identical(after, State { ..old after, menus: after.menus })
   claim after.menus.has_same_origin((old after).menus)
   claim only_loses_offers(old after, after)
+  claim if only_loses_offers(before, old after) { only_loses_offers(before, after) }
   claim if is_one_change(before, old after) and truth.menus_are_true(before) {
     truth.menus_are_true(after)
   }
 
-  // Nothing else happens to any menu, so no true label is pulled, at this branch or another.
+  claim if is_one_change(before, old after) { truth.live_swaps_are_unchanged(before, after) }
+
+  // Nothing else happens to any menu, so the only true labels that are pulled are rewritten swaps'.
   claim every branch: Text {
-    is_kept_or_rechecked(after.menus.row(branch), old after, branch)
+    is_kept_or_rechecked(
+      after.menus.row(branch),
+      old after,
+      branch,
+      rewritten_swaps(before.recipes, after.recipes),
+    )
   }
 
   branches = affected_branches(before, after)
-  pull_at(branches, edit after, now)
+  rewritten = rewritten_swaps(before.recipes, after.recipes)
+  pull_at(branches, edit after, rewritten, now)
 }
 
-// The same for rows that are found at the start, whose labels another release may have derived.
+// Rechecks the rows that are found at the start, whose labels another release may have derived.
 pub fn pull_every_false_label(edit state: State, now: Moment) -> Bool {
   claim identical(state, State { ..old state, menus: state.menus })
   claim state.menus.has_same_origin((old state).menus)
   claim only_loses_offers(old state, state)
   claim truth.menus_are_true(state)
   claim every branch: Text {
-    is_kept_or_rechecked(state.menus.row(branch), old state, branch)
+    is_kept_or_rechecked(state.menus.row(branch), old state, branch, Rewritten())
   }
 
   branches = state.menus.all().keys()
-  pull_at(branches, edit state, now)
+  pull_at(branches, edit state, Rewritten(), now)
 }
 
 // This is what `State.rules` asks of a menu that isn't a new edition.
@@ -58,16 +69,28 @@ spec fn is_true_elsewhere(state: State, branches: [Text]) -> Bool {
   }
 }
 
-fn pull_at(branches: [Text], edit state: State, now: Moment) -> Bool {
+spec fn offers_none_of(menu: Menu, rewritten: Rewritten) -> Bool {
+  every dish in menu.dishes {
+    every swap in dish.swaps {
+      swap.pull is not none or not rewritten.has((dish.usual.id, swap.id))
+    }
+  }
+}
+
+fn pull_at(branches: [Text], edit state: State, rewritten: Rewritten, now: Moment) -> Bool {
   claim identical(state, State { ..old state, menus: state.menus })
   claim state.menus.has_same_origin((old state).menus)
   claim if is_true_elsewhere(old state, branches) { truth.menus_are_true(state) }
   claim every branch: Text {
-    is_kept_or_rechecked(state.menus.row(branch), old state, branch)
+    is_kept_or_rechecked(state.menus.row(branch), old state, branch, rewritten)
+  }
+
+  claim every branch in branches {
+    if state.menus.row(branch) is some(menu) { offers_none_of(menu, rewritten) }
   }
 
   spec unchecked = state
-  pulled = rechecked_menus(state, branches, now)
+  pulled = rechecked_menus(state, branches, rewritten, now)
   has_pulled = not pulled.is_empty()
   replace_menus(edit state.menus, pulled)
   prove every branch: Text {
@@ -105,19 +128,36 @@ fn replace_menus(edit menus: store.Table<Text, Menu>, take new: Map<Text, Menu>)
   }
 }
 
-spec fn is_kept_or_rechecked(saved: Menu?, state: State, branch: Str) -> Bool {
+spec fn is_kept_or_rechecked(
+  saved: Menu?,
+  state: State,
+  branch: Str,
+  rewritten: Rewritten,
+) -> Bool {
   saved == state.menus.row(branch)
     or (saved is some(checked)
       and state.menus.row(branch) is some(menu)
-      and is_menu_rechecked(checked, menu, state, branch))
+      and is_menu_rechecked(checked, menu, state, branch, rewritten))
 }
 
 // Returns each menu that has something to pull, once that's pulled.
-fn rechecked_menus(state: State, branches: [Text], now: Moment) -> Map<Text, Menu> {
+fn rechecked_menus(
+  state: State,
+  branches: [Text],
+  rewritten: Rewritten,
+  now: Moment,
+) -> Map<Text, Menu> {
   claim every branch, checked in result {
     state.menus.row(branch) is some(menu)
-      and is_menu_rechecked(checked, menu, state, branch)
+      and is_menu_rechecked(checked, menu, state, branch, rewritten)
       and truth.is_menu_true(checked, state, branch)
+      and offers_none_of(checked, rewritten)
+  }
+
+  claim every branch in branches {
+    if state.menus.row(branch) is some(menu) {
+      result.has(branch) or offers_none_of(menu, rewritten)
+    }
   }
 
   claim if is_true_elsewhere(state, branches) {
@@ -135,26 +175,33 @@ fn rechecked_menus(state: State, branches: [Text], now: Moment) -> Map<Text, Men
   for done, branch in branches {
     invariant every other in branches[..done] {
       if state.menus.row(other) is some(menu) {
-        pulled.has(other) or truth.is_menu_true(menu, state, other)
+        pulled.has(other)
+          or (truth.is_menu_true(menu, state, other) and offers_none_of(menu, rewritten))
       }
     }
 
     menu = state.menus.get(branch) else panic("the branch was listed for its menu")
-    checked = recheck_menu(menu, Kitchen(book, branch), now)
+    checked = recheck_menu(menu, Kitchen(book, branch), rewritten, now)
     if checked != menu { pulled[branch] = checked }
   }
 
   pulled
 }
 
-// The offer is live exactly if it was before and its label is still true. Nothing else has changed.
-spec fn is_rechecked(checked: Offer, offer: Offer, is_true: Bool) -> Bool {
-  (checked.pull is none) == (offer.pull is none and is_true)
+// The offer is live exactly if it was before and it may stay. Nothing else has changed.
+spec fn is_rechecked(checked: Offer, offer: Offer, may_stay: Bool) -> Bool {
+  (checked.pull is none) == (offer.pull is none and may_stay)
     and (offer.pull is none or checked.pull == offer.pull)
     and checked == Offer { ..offer, pull: checked.pull }
 }
 
-spec fn is_dish_rechecked(checked: Dish, dish: Dish, state: State, branch: Str) -> Bool {
+spec fn is_dish_rechecked(
+  checked: Dish,
+  dish: Dish,
+  state: State,
+  branch: Str,
+  rewritten: Rewritten,
+) -> Bool {
   is_rechecked(
     checked.usual,
     dish.usual,
@@ -165,39 +212,62 @@ spec fn is_dish_rechecked(checked: Dish, dish: Dish, state: State, branch: Str) 
       is_rechecked(
         checked.swaps[i],
         swap,
-        truth.is_true(swap.label, state, branch, dish.usual.id, swap.id),
+        truth.is_true(swap.label, state, branch, dish.usual.id, swap.id)
+          and not rewritten.has((dish.usual.id, swap.id)),
       )
     }
 }
 
-spec fn is_menu_rechecked(checked: Menu, menu: Menu, state: State, branch: Str) -> Bool {
+spec fn is_menu_rechecked(
+  checked: Menu,
+  menu: Menu,
+  state: State,
+  branch: Str,
+  rewritten: Rewritten,
+) -> Bool {
   checked.edition == menu.edition
     and checked.published_at == menu.published_at
     and checked.dishes.size == menu.dishes.size
-    and every i, dish in menu.dishes { is_dish_rechecked(checked.dishes[i], dish, state, branch) }
+    and every i, dish in menu.dishes {
+      is_dish_rechecked(checked.dishes[i], dish, state, branch, rewritten)
+    }
 }
 
-fn recheck_menu(menu: Menu, kitchen: Kitchen, now: Moment) -> Menu {
-  claim is_menu_rechecked(result, menu, kitchen.book.state, kitchen.branch)
+fn recheck_menu(menu: Menu, kitchen: Kitchen, rewritten: Rewritten, now: Moment) -> Menu {
+  claim is_menu_rechecked(result, menu, kitchen.book.state, kitchen.branch, rewritten)
   claim truth.is_menu_true(result, kitchen.book.state, kitchen.branch)
+  claim offers_none_of(result, rewritten)
 
-  Menu { ..menu, dishes: menu.dishes.map(dish => recheck_dish(dish, kitchen, now)) }
+  Menu { ..menu, dishes: menu.dishes.map(dish => recheck_dish(dish, kitchen, rewritten, now)) }
 }
 
-fn recheck_dish(dish: Dish, kitchen: Kitchen, now: Moment) -> Dish {
-  claim is_dish_rechecked(result, dish, kitchen.book.state, kitchen.branch)
+fn recheck_dish(dish: Dish, kitchen: Kitchen, rewritten: Rewritten, now: Moment) -> Dish {
+  claim is_dish_rechecked(result, dish, kitchen.book.state, kitchen.branch, rewritten)
   claim truth.is_dish_true(result, kitchen.book.state, kitchen.branch)
 
   recipe = dish.usual.id
   Dish {
-    usual: recheck(dish.usual, kitchen, recipe, none, now),
-    swaps: dish.swaps.map(swap => recheck(swap, kitchen, recipe, swap.id, now)),
+    usual: recheck(dish.usual, kitchen, recipe, none, is_rewritten: false, now),
+    swaps: dish.swaps.map(swap => {
+      recheck(swap, kitchen, recipe, swap.id, rewritten.has((recipe, swap.id)), now)
+    }),
   }
 }
 
-fn recheck(offer: Offer, kitchen: Kitchen, recipe: Str, swap: Str?, now: Moment) -> Offer {
+fn recheck(
+  offer: Offer,
+  kitchen: Kitchen,
+  recipe: Str,
+  swap: Str?,
+  is_rewritten: Bool,
+  now: Moment,
+) -> Offer {
   spec state = kitchen.book.state
-  claim is_rechecked(result, offer, truth.is_true(offer.label, state, kitchen.branch, recipe, swap))
+  claim is_rechecked(
+    result,
+    offer,
+    truth.is_true(offer.label, state, kitchen.branch, recipe, swap) and not is_rewritten,
+  )
 
   // The harm: a diner is told that it's free of something that it has, or might have.
   claim every allergen: Allergen {
@@ -208,7 +278,7 @@ fn recheck(offer: Offer, kitchen: Kitchen, recipe: Str, swap: Str?, now: Moment)
 
   actual = kitchen.label_to_serve(recipe, swap)
   is_false = not (actual is some(real) and offer.label.covers(real))
-  if offer.is_live() and is_false {
+  if offer.is_live() and (is_false or is_rewritten) {
     Offer { ..offer, pull: Pull { at: now, actual } }
   } else {
     offer

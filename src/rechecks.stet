@@ -1,5 +1,5 @@
-// Finds the branches where a change may have made a label false. Other changes wait while a menu is
-// rechecked, so most rows of an import mustn't cause that.
+// Finds the branches where a change may have made a label false, or rewritten a swap. Other changes
+// wait while a menu is rechecked, so most rows of an import mustn't cause that.
 part proofs/rechecks
 
 import ./changes { changed_keys }
@@ -24,6 +24,14 @@ pub fn affected_branches(before: State, after: State) -> List<Text> {
     every branch: Text {
       if after.menus.row(branch) is some(menu) {
         result.has(branch) or truth.is_menu_true(menu, after, branch)
+      }
+    }
+  }
+
+  claim if is_one_change(before, after) {
+    every branch: Text {
+      if after.menus.row(branch) is some(menu) {
+        result.has(branch) or truth.offers_no_rewrite(menu, before.recipes, after.recipes)
       }
     }
   }

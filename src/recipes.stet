@@ -25,7 +25,7 @@ pub data Recipe is Json {
 
 pub type Recipes = store.Table<Text, Recipe>
 
-fn helpings(parts: [Part], part: Part) -> Int { parts.count(listed => listed == part) }
+pub fn helpings(parts: [Part], part: Part) -> Int { parts.count(listed => listed == part) }
 
 // The parts that a swap removes every helping of.
 pub fn Recipe.taken_out_by(self, swap: Swap) -> List<Part> {

@@ -34,7 +34,7 @@ pub State is saved_state.Stored {
 
   fn add_to_change(before: State, edit after: State, edit tx: Tx) {
     // Refusing this change for want of room would leave false labels up.
-    if pulls.pull_false_labels(before, edit after, tx.now) { tx.allow_when_full() }
+    if pulls.pull_misleading_offers(before, edit after, tx.now) { tx.allow_when_full() }
   }
 
   fn rules(before: State, after: State, edit tx: Tx) {

@@ -238,16 +238,19 @@ pub spec fn menus_are_true(state: State) -> Bool {
   }
 }
 
+pub spec fn are_same_helpings(a: [Part], b: [Part]) -> Bool {
+  every part: Part {
+    a.count(other => other == part) == b.count(other => other == part)
+  }
+}
+
 // The swap is in both, but removes or adds more or fewer helpings of some part.
 pub spec fn is_rewritten(before: Recipes, after: Recipes, id: Str, swap_id: Str) -> Bool {
   before.row(id) is some(earlier)
     and earlier.swaps.get(swap_id) is some(was)
     and after.row(id) is some(recipe)
     and recipe.swaps.get(swap_id) is some(now)
-    and any part: Part {
-      was.remove.count(other => other == part) != now.remove.count(other => other == part)
-        or was.add.count(other => other == part) != now.add.count(other => other == part)
-    }
+    and not (are_same_helpings(was.remove, now.remove) and are_same_helpings(was.add, now.add))
 }
 
 pub spec fn offers_no_rewrite(menu: Menu, before: Recipes, after: Recipes) -> Bool {

@@ -126,6 +126,17 @@ def fill():
     put_all("menus", [(f"/branches/{b}/publication", MENU) for b in branches], clients=1)
 
 
+def check_rewrite():
+    """Each swap of the deepest dish adds a helping less, which leaves their labels true."""
+    rewritten = recipe(RECIPES - 1)
+    for swap in rewritten["swaps"].values():
+        swap["add"].pop()
+    timed("rewriting a dish's swaps", "PUT", f"/recipes/{recipe_id(RECIPES - 1)}", rewritten)
+    for b in range(BRANCHES):
+        offered = [len(dish["swaps"]) for dish in call("GET", f"/branches/b{b}/menu")["dishes"]]
+        assert offered == [0] + [SWAPS] * (DISHES - 1)
+
+
 def check_import(recheck_seconds):
     """A catalogue that changes no dish mustn't keep a recall waiting for a recheck of each row."""
     unbought = range(INGREDIENTS + SUBSTITUTIONS, INGREDIENTS + SUBSTITUTIONS + IMPORTED)
@@ -172,6 +183,7 @@ try:
     began = time.monotonic()
     timed("a recipe's edit", "PUT", f"/recipes/{recipe_id(RECIPES - 1)}", recipe(RECIPES - 1) | {"name": "New"})
     check_import(recheck_seconds=time.monotonic() - began)
+    check_rewrite()
     timed("a loop", "PUT", f"/recipes/{recipe_id(0)}", recipe(RECIPES - 1), 409)
     timed("deleting a product", "DELETE", f"/products/p{PRODUCTS - 1}")
 
