@@ -21,11 +21,11 @@ local = threading.local()
 token = ""
 
 
-def start():
+def start(*wrapper):
     settings = {"ADMIN_NAME": "admin", "ADMIN_PASSWORD": "a long password", "DATA": "data"}
     settings["STET_MEMORY"] = "1G"  # README.md says that this is enough.
     server = subprocess.Popen(
-        [os.environ["PROGRAM"]],
+        [*wrapper, os.environ["PROGRAM"]],
         env=os.environ | settings,
         stdout=subprocess.PIPE,
         stderr=open("server.log", "a"),
@@ -99,7 +99,16 @@ def product(*allergens):
 MENU = {"dishes": [{"recipe": recipe_id(RECIPES - 1 - d * 6)} for d in range(DISHES)]}
 
 
-def fill():
+def buy_products(branches):
+    put_all("products", [(f"/products/p{p}", product(*["milk"][: p % 2])) for p in range(PRODUCTS)])
+    put_all("ingredients", [(f"/ingredients/{long_id('i', i)}", {"product": f"p{i}"}) for i in range(INGREDIENTS)])
+    put_all("substitutions", [
+        (f"/branches/{b}/substitutions/{long_id('i', 1 + i)}", {"product": f"p{INGREDIENTS + i}"})
+        for b in branches for i in range(SUBSTITUTIONS)
+    ])
+
+
+def fill(buys_products=True):
     global token
     admin = call("POST", "/login", {"name": "admin", "password": "a long password"})
     token = admin["token"]
@@ -107,13 +116,9 @@ def fill():
     put_all("branches", [(f"/branches/{b}", {"name": b}) for b in branches])
     call("PUT", f"/staff/{admin['id']}", {"is_chef": True, "is_buyer": True, "manages": branches})
 
-    put_all("products", [(f"/products/p{p}", product(*["milk"][: p % 2])) for p in range(PRODUCTS)])
-    put_all("ingredients", [(f"/ingredients/{long_id('i', i)}", {"product": f"p{i}"}) for i in range(INGREDIENTS)])
+    if buys_products:
+        buy_products(branches)
     put_all("recipes", [(f"/recipes/{recipe_id(r)}", recipe(r)) for r in range(RECIPES)], clients=1)
-    put_all("substitutions", [
-        (f"/branches/{b}/substitutions/{long_id('i', 1 + i)}", {"product": f"p{INGREDIENTS + i}"})
-        for b in branches for i in range(SUBSTITUTIONS)
-    ])
 
     # Neighbouring fryers share a recipe, so traces have to cross all ten.
     put_all("fryers", [
@@ -172,42 +177,43 @@ def check_recall_amid(what, crowd):
     call("PUT", "/branches/b0/publication", MENU)
 
 
-server = start()
-try:
-    fill()
-    top = f"/branches/b0/recipes/{recipe_id(RECIPES - 1)}"
-    assert len(timed("menu", "GET", "/branches/b0/menu?free_of=eggs")["dishes"]) == DISHES
-    assert timed("label", "GET", f"{top}/label")["contains"] == ["milk"]
-    timed("publication", "GET", "/branches/b0/publication")
-    timed("trace", "GET", f"{top}/trace?from=4900")
-    began = time.monotonic()
-    timed("a recipe's edit", "PUT", f"/recipes/{recipe_id(RECIPES - 1)}", recipe(RECIPES - 1) | {"name": "New"})
-    check_import(recheck_seconds=time.monotonic() - began)
-    check_rewrite()
-    timed("a loop", "PUT", f"/recipes/{recipe_id(0)}", recipe(RECIPES - 1), 409)
-    timed("deleting a product", "DELETE", f"/products/p{PRODUCTS - 1}")
-
-    call("PUT", "/products/eggs", product("eggs"))
-    check_recall_amid("recipes' edits", [
-        ("PUT", f"/recipes/{recipe_id(r)}", recipe(r) | {"name": "New"}) for r in range(CROWD)
-    ])
-    check_recall_amid("publications", [("PUT", "/branches/b1/publication", MENU)] * CROWD)
-    check_recall_amid("fryers' edits", [
-        ("PUT", "/branches/b1/fryers/f0", {"oil": long_id("i", 2), "recipes": [recipe_id(r)]})
-        for r in range(CROWD)
-    ])
-    timed("a substitution", "PUT", f"/branches/b0/substitutions/{long_id('i', 1)}", {"product": "eggs"})
-    assert (dish_count("b0"), dish_count("b1")) == (0, DISHES)
-    questions = [("GET", f"{top}/label"), ("GET", f"{top}/trace")] * BRANCHES
-    amid(questions, "a supplier's change that pulls every dish", "PUT", "/products/p0", product("peanuts"))
-    source = call("GET", f"{top}/trace?allergen=peanuts")["sources"][0]
-    assert len(source["path"]) == RECIPES
-
-    server.kill()
-    server.wait()
+if __name__ == "__main__":
     server = start()
-    assert all(dish_count(f"b{b}") == 0 for b in range(BRANCHES)), "a pull was lost"
-    server.terminate()
-    assert server.wait(30) == 0
-finally:
-    server.kill()
+    try:
+        fill()
+        top = f"/branches/b0/recipes/{recipe_id(RECIPES - 1)}"
+        assert len(timed("menu", "GET", "/branches/b0/menu?free_of=eggs")["dishes"]) == DISHES
+        assert timed("label", "GET", f"{top}/label")["contains"] == ["milk"]
+        timed("publication", "GET", "/branches/b0/publication")
+        timed("trace", "GET", f"{top}/trace?from=4900")
+        began = time.monotonic()
+        timed("a recipe's edit", "PUT", f"/recipes/{recipe_id(RECIPES - 1)}", recipe(RECIPES - 1) | {"name": "New"})
+        check_import(recheck_seconds=time.monotonic() - began)
+        check_rewrite()
+        timed("a loop", "PUT", f"/recipes/{recipe_id(0)}", recipe(RECIPES - 1), 409)
+        timed("deleting a product", "DELETE", f"/products/p{PRODUCTS - 1}")
+
+        call("PUT", "/products/eggs", product("eggs"))
+        check_recall_amid("recipes' edits", [
+            ("PUT", f"/recipes/{recipe_id(r)}", recipe(r) | {"name": "New"}) for r in range(CROWD)
+        ])
+        check_recall_amid("publications", [("PUT", "/branches/b1/publication", MENU)] * CROWD)
+        check_recall_amid("fryers' edits", [
+            ("PUT", "/branches/b1/fryers/f0", {"oil": long_id("i", 2), "recipes": [recipe_id(r)]})
+            for r in range(CROWD)
+        ])
+        timed("a substitution", "PUT", f"/branches/b0/substitutions/{long_id('i', 1)}", {"product": "eggs"})
+        assert (dish_count("b0"), dish_count("b1")) == (0, DISHES)
+        questions = [("GET", f"{top}/label"), ("GET", f"{top}/trace")] * BRANCHES
+        amid(questions, "a supplier's change that pulls every dish", "PUT", "/products/p0", product("peanuts"))
+        source = call("GET", f"{top}/trace?allergen=peanuts")["sources"][0]
+        assert len(source["path"]) == RECIPES
+
+        server.kill()
+        server.wait()
+        server = start()
+        assert all(dish_count(f"b{b}") == 0 for b in range(BRANCHES)), "a pull was lost"
+        server.terminate()
+        assert server.wait(30) == 0
+    finally:
+        server.kill()
