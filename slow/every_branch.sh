@@ -1,10 +1,14 @@
 #!/bin/sh
-# Runs test/largest.py with all 100 branches, in a folder of its own. It takes over a minute.
+# Runs test/largest.py and test/slower_machine.py with all 100 branches, each in a folder of its own.
+# It takes several minutes.
 # Usage: slow/every_branch.sh PROGRAM
 set -e
 program=$(realpath "$1")
-script=$(realpath "$(dirname "$0")/../test/largest.py")
+scripts=$(realpath "$(dirname "$0")/../test")
 folder=$(mktemp -d)
 trap 'rm -r "$folder"' EXIT
-cd "$folder"
-BRANCHES=100 PROGRAM=$program PORT=${PORT:-18080} "$script"
+for script in largest slower_machine; do
+  mkdir "$folder/$script"
+  cd "$folder/$script"
+  BRANCHES=100 PROGRAM=$program PORT=${PORT:-18080} "$scripts/$script.py"
+done

@@ -16,6 +16,7 @@ PRODUCTS, INGREDIENTS, RECIPES = 20_000, 10_000, 2_000
 SUBSTITUTIONS, FRYERS, FRIED, DISHES = 500, 10, 100, 300
 PARTS, SWAPS, SWAPPED = 50, 10, 10
 IMPORTED, CROWD = 200, 16
+LONGEST_WAIT = 25  # seconds, for a turn
 
 local = threading.local()
 token = ""
@@ -41,10 +42,14 @@ def call(method, path, body=None, status=None, may_be_busy=False):
     headers = {"content-type": "application/json"}
     if token:
         headers["authorization"] = f"Bearer {token}"
+    began = time.monotonic()
     local.connection.request(method, path, body and json.dumps(body).encode(), headers)
     reply = local.connection.getresponse()
     text = reply.read()
     if may_be_busy and reply.status == 503:
+        if method == "GET":
+            waited = time.monotonic() - began
+            assert json.loads(text)["error"] == "busy" and waited >= LONGEST_WAIT, (path, text, waited)
         return None
     assert reply.status == status if status else reply.status < 300, (path, reply.status, text[:200])
     return json.loads(text) if text else None

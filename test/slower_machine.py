@@ -1,16 +1,15 @@
 #!/usr/bin/env python3
-"""Asks the built server its costliest questions under valgrind, which makes it some 6 times slower.
+"""Sends the built server its costliest requests under valgrind, which makes it some 6 times slower.
 
 A request's limit is on CPU time, so pausing the server or sharing its cores wouldn't do.
 """
 import os
 import shutil
 import sys
-from concurrent.futures import ThreadPoolExecutor
 
 sys.dont_write_bytecode = True
-os.environ["BRANCHES"] = "1"
-from largest import RECIPES, call, fill, recipe_id, start, timed
+os.environ.setdefault("BRANCHES", "1")
+from largest import BRANCHES, RECIPES, amid, call, dish_count, fill, long_id, product, recipe_id, start, timed
 
 if not shutil.which("valgrind"):
     with open(os.environ["SKIP_FILE"], "w") as reason:
@@ -20,16 +19,30 @@ if not shutil.which("valgrind"):
 DEEPEST = f"/branches/b0/recipes/{recipe_id(RECIPES - 1)}"
 COSTLY = [f"{DEEPEST}/label", f"{DEEPEST}/trace"]
 
+# The other reads that grow with the recipes or the menu.
+LARGE = [
+    "/branches/b0/menu",
+    "/branches/b0/publication",
+    "/branches/b0/fryers",
+    "/recipes?limit=200",
+    f"/recipes/{recipe_id(RECIPES - 1)}",
+]
+
 server = start()
 try:
     fill(buys_products=False)  # An unknown ingredient is a source to trace too.
+    call("PUT", "/products/nuts", product("peanuts"))
     server.terminate()
     server.wait()
     server = start("valgrind", "--quiet", "--tool=none")
 
     for path in COSTLY:
         timed(path, "GET", path, None, 200)
-    with ThreadPoolExecutor(12) as pool:
-        list(pool.map(lambda path: call("GET", path, may_be_busy=True), COSTLY * 6))
+
+    # Nothing is bought for that ingredient, so the server has to find it in the last recipe.
+    recall = ("PUT", f"/branches/b0/substitutions/{long_id('i', 0)}", {"product": "nuts"})
+    amid([("GET", path) for path in COSTLY * max(BRANCHES, 6) + LARGE * 2], "a recall", *recall)
+    assert dish_count("b0") == 0
+    timed("a publication that's all pulled", "GET", "/branches/b0/publication", None, 200)
 finally:
     server.kill()
