@@ -60,7 +60,8 @@ SPEC.md leaves these open. Each has the answer that the program gives today.
 - Anyone can sign up, and can then do no more than a diner. The admin too needs duties to work on
   menus. Chefs and buyers work for the whole group, and all staff can read every branch.
 - Changes to recipes, fryers and menus take turns, as do labels and traces, so that a buyer's change
-  doesn't wait for them all. One that has waited 25 s for its turn gets 503.
+  doesn't wait for them all. One that has waited 25 s for its turn gets 503. Within the quotas, a
+  label or a trace that gets its turn is answered, even on a machine that's a few times slower.
 - If two people save the same thing, the later one wins.
 - Quotas (409): 100 branches, 20,000 products, 10,000 usual products, 2,000 recipes, and at each
   branch 500 substitutions and 10 fryers.

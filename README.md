@@ -11,8 +11,8 @@ nested recipes and shared fryers, and pulls a dish as soon as a change makes its
 
 It listens on `HOST` and `PORT` (127.0.0.1:8080), and saves in the folder `DATA` (data). Set `HOSTS`
 to the names that it answers to when it's deployed. The two admin settings create the first account.
-If that account is lost or closed, restart with a new name in them. Give the server 1 GB of memory,
-which is enough with every quota full.
+If that account is lost or closed, restart with a new name in them. Give the server at least 1 GB of
+memory. With every quota full, that leaves little to spare for a recall amid a crowd of labels.
 
 In another shell, with curl and Python, the admin takes on every duty and puts chips on a menu:
 
@@ -128,4 +128,6 @@ other rows name exist, and aren't deleted.
 staff's are compared with a separate model, over random edits, deletions and restarts. Also tested
 are who may read what, the limits on sizes, pulls under crashes and races, and the built server with
 its quotas full. There, a change that pulls every dish at 100 branches took about 1 s and 600 MB, or
-about 2 s and up to 800 MB amid a crowd of edits, publications or requests for labels.
+about 3 s and up to 800 MB amid a crowd of edits, publications or requests for labels. The deepest
+label or trace took about 0.25 s. Those and the other large reads are also tested in a crowd under
+valgrind, which stands for a machine that's some 6 times slower.

@@ -14,9 +14,15 @@ import /src/tracing { Source, Trace }
 import ./queries { refuse_other_parameters }
 import ./turns
 
+// With the quotas full, each of these takes about 0.25 s, and may first wait 25 s for its turn.
+// These have room for that on a much slower machine (test/slower_machine.py).
+const room_to_label = http.Options { cpu: 20s, time_limit: 60s }
+
 pub fn add_routes(edit router: http.Router<Text>) {
-  router.read("GET /branches/:branch/recipes/:recipe/label", show_label)
-  router.read("GET /branches/:branch/recipes/:recipe/trace", show_trace)
+  router.with(room_to_label, group => {
+    group.read("GET /branches/:branch/recipes/:recipe/label", show_label)
+    group.read("GET /branches/:branch/recipes/:recipe/trace", show_trace)
+  })
 }
 
 data Served is http.Query { swap: Id? }

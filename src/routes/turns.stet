@@ -2,7 +2,7 @@
 import error
 import server/slots
 
-// This leaves time for the work itself, within a request's 30 s.
+// This leaves time for the work itself, within a request's time limit.
 const longest_wait = 25s
 
 // The store takes changes in the order that they came, and one to a recipe, a fryer or a menu may
