@@ -1,23 +1,7 @@
 # Notes
 
 ## Open questions
-SPEC.md leaves these open. Each has the answer that the program gives today.
-
-- **Which allergens?** The 14 that UK and EU menus have to declare.
-- **Is a label false when it overstates?** No. A change that only removes an allergen leaves the dish
-  on the menu with its published label, since the old stock may still be in the kitchen. But
-  republishing drops that warning at once, even if it's only done to bring back another dish. The
-  same goes for a fryer whose oil hasn't been changed.
-- **Should such a label be traceable?** It isn't. A trace explains today's label, so it shows no
-  source for a warning that only the published one has. Keeping a trace with each edition would.
-- **Does a recipe have a draft beside its live version?** No. A recipe is a draft until a menu has
-  it, and an edit counts at once, so it can pull dishes. To try out a change, save it under a new id.
-- **What if a change makes only a swap's label false?** That swap is pulled, and the dish stays.
-- **Should a recall get past a limit?** It doesn't. A branch's 501st substitution gets 409. If memory
-  is nearly full, a new product is refused, and so is a change whose recheck doesn't fit (507 or
-  503). The dishes stay up until it's saved, or a manager publishes without them.
-- **Can a diner combine swaps?** Each swap is labelled alone. One swap may change several parts.
-- **One restaurant group, or many?** One for each server.
+None.
 
 ## Rules that must always hold
 1. If the menu says that a dish or a swap is free of an allergen, then nothing in it has that
@@ -36,6 +20,18 @@ SPEC.md leaves these open. Each has the answer that the program gives today.
    true is pulled.
 
 ## Other rules
+- A server is for one restaurant group. Its allergens are the 14 that UK and EU menus have to declare.
+- A label that overstates isn't false. A change that only removes an allergen leaves the dish on the
+  menu with its published label, since the old stock or oil may still be in the kitchen.
+  Republishing drops that warning at once.
+- A trace explains today's label, so it shows no source for a warning that only the published one has.
+- A recipe is a draft until a menu has it, and an edit counts at once, so it can pull dishes. To try
+  out a change, save it under a new id.
+- If a change makes only a swap's label false, that swap is pulled, and the dish stays.
+- Each swap is labelled alone, so a diner can't combine them. One swap may change several parts.
+- A recall doesn't get past a limit. A branch's 501st substitution gets 409. If memory is nearly
+  full, a new product is refused, and so is a change whose recheck doesn't fit (507 or 503). The
+  dishes stay up until it's saved, or a manager publishes without them.
 - Warnings rise from free to unknown, to may contain, to contains. Any rise in any allergen pulls a
   dish, whether it came from a substitution, a supplier's list, a recipe or a fryer.
 - A pulled dish takes its swaps with it. A swap that the chef drops from a recipe is pulled.

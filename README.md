@@ -56,6 +56,9 @@ sesame, soya, sulphites and tree_nuts.
 - An ingredient with no product, or whose product has no allergen list, is unknown.
 - A fried recipe contains its fryer's oil, and may contain whatever else goes in that fryer.
 
+**Managers: wait until the old stock and oil are gone before you republish.** Republishing drops any
+warning that the records no longer call for, from every dish, even if it's only done to bring one back.
+
 ## Routes
 Bodies are JSON. You choose ids, of up to 64 lower-case letters, digits and hyphens. A PUT creates or
 replaces, and answers 204. "Staff" is anyone with a duty.
