@@ -29,6 +29,8 @@ fn set_up_branch(name: Str) -> Customer {
   ]))
   swaps = [swap_of("thick", "salt", "@batter"), swap_of("thin", "@batter", "oil")]
   group.draft("spare", recipe_of("salt @batter", swaps: swaps))
+  group.draft("scrapped", recipe_of("salt"))
+  expect chef.delete("/recipes/scrapped").status() == 204
   group.fry(name, "main", ["fritter"])
   group.publish(name, ["fritter", "batter"])
   for view in ["label", "trace"] {
