@@ -8,22 +8,28 @@ None.
    allergen at that branch, however deep the recipes go, and nor does anything that shares its oil.
 2. If anything in a dish has unknown allergens, I'm never told that it's free of one.
 3. When a change adds an allergen to a dish, the dish leaves that branch's menu at once, and stays
-   off until a manager publishes the menu again. Other dishes and other branches stay as they are.
+   off until a manager publishes it again, alone or with the whole menu. Other dishes and other
+   branches stay as they are.
 4. When I filter the menu, I'm only offered what is free of everything that I named.
 5. No recipe contains itself.
 6. Only chefs change recipes, only buyers change what is bought, and only a branch's managers change
-   its fryers and publish its menu. Diners see only live menus.
+   its fryers and publish or amend its menu. Diners see only live menus.
 7. A change that was acknowledged is never lost, and nor are the pulls that it caused.
 8. A substitution for an ingredient that nothing names is refused, and one that could change any
    label is never refused for that reason.
 9. A live swap removes and adds just what it did when it was published. Nothing else whose label is
    true is pulled.
+10. An amendment puts live only labels that its manager sent and that are exactly right at that
+    moment. If it's refused, it changes nothing.
+11. An amendment leaves every dish that it doesn't name just as it was, pulled or live.
+12. Every pull on a menu is in the list of pulls, and sending back an entry's proposal succeeds if
+    nothing has changed since.
 
 ## Other rules
 - A server is for one restaurant group. Its allergens are the 14 that UK and EU menus have to declare.
 - A label that overstates isn't false. A change that only removes an allergen leaves the dish on the
   menu with its published label, since the old stock or oil may still be in the kitchen.
-  Republishing drops that warning at once.
+  Publishing that dish again, or the whole menu, drops that warning at once.
 - A trace explains today's label, so it shows no source for a warning that only the published one has.
 - A recipe is a draft until a menu has it, and an edit counts at once, so it can pull dishes. To try
   out a change, save it under a new id.
@@ -38,7 +44,16 @@ None.
 - A swap is rewritten if its `remove` or its `add` has more or fewer helpings of any part, even if
   the plate ends up the same. A new name or order, or an edit inside a recipe that it adds, isn't a
   rewrite. Swaps that were rewritten under an older release aren't looked for.
-- A live menu keeps the names and labels that it was published with.
+- A dish keeps the names and labels that it was last published with.
+- A pull's cause is the row that was saved or deleted by the change that pulled it, and later changes
+  don't replace it. Pulls from older releases, and those made at the start, have none.
+- An amendment is one new edition, with a new `published_at`, even if it leaves the dishes the same.
+- An amendment that's well-typed JSON is checked for staff (403), its branch (404), that branch's
+  manager (403), a publication (404), each 400, `no_fryer` and then `label_changed`. Within either
+  409, `field` is the first such dish or swap that was sent.
+- A dish that stays in the list of pulls is on just one page of it, whatever is amended meanwhile. A
+  `from` that isn't one of that list's gets the first page. A branch that has never published has no
+  pulls, and an empty `?branch=` keeps every branch.
 - Only a dish's own swaps are offered, and not those of the recipes inside it.
 - A recipe also counts as containing whatever its swaps add, so a loop through a swap is refused.
 - A swap has to change something, remove only the recipe's own parts, and leave something to serve.
@@ -48,18 +63,18 @@ None.
 - A dish or a swap with a fried part that no fryer at the branch lists can't be published (409), and
   is pulled if it's live. Its label is unknown.
 - A branch's menu is 404 until it's first published. Publishing no dishes empties it.
-- A request for a menu, a label or a trace gets 400 if it has an unknown allergen or parameter, so a
-  typo can't turn a filter off or drop a swap.
+- A request for a menu, a label, a trace or the list of pulls gets 400 if it has an unknown allergen
+  or parameter, so a typo can't turn a filter off or drop a swap.
 - A substitution is checked for who is asking, its branch, its ingredient and then its product. Once
   saved it stays, and can be listed and deleted, even if nothing names its ingredient any more.
 - A product or a recipe can't be deleted while anything names it (409). A branch can't be deleted.
 - Anyone can sign up, and can then do no more than a diner. The admin too needs duties to work on
   menus. Chefs and buyers work for the whole group, and all staff can read every branch.
-- Changes to recipes, fryers and menus take turns, as do labels and traces, so that a buyer's change
-  doesn't wait for them all. One that has waited 25 s for its turn gets 503. Within the quotas, a
-  label or a trace that gets its turn is answered, even on a machine that's a few times slower.
+- Changes to recipes, fryers and menus take turns, as do labels, traces and lists of pulls, so that a
+  buyer's change doesn't wait for them all. One that has waited 25 s for its turn gets 503. Within
+  the quotas, a read that gets its turn is answered, even on a machine that's a few times slower.
 - If two people save the same thing, the later one wins.
 - Quotas (409): 100 branches, 20,000 products, 10,000 usual products, 2,000 recipes, and at each
   branch 500 substitutions and 10 fryers.
 - Sizes (400): a name has 200 bytes, a recipe 50 parts and 10 swaps, a fryer 100 recipes and a menu
-  300 dishes. A swap removes up to 10 parts and adds up to 10.
+  300 dishes. A swap removes up to 10 parts and adds up to 10. An amendment names 1 to 50 dishes.
