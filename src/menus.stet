@@ -1,18 +1,21 @@
 // A branch's published menu. Its names and labels are as they were when it was published.
+import ./causes { Cause }
 import ./labels { Label }
 import ./names { Id, Name }
 
 // Why an offer left the menu. `actual` is the label that it had by then, or none if it couldn't be
-// made, for want of a fryer or because the chef had dropped the swap.
-pub data Pull { at: Moment, actual: Label? }
+// made, for want of a fryer or because the chef had dropped the swap. `cause` is a position in its
+// dish's `causes`, or none if it was pulled at the start or by a release that didn't record one.
+pub data Pull { at: Moment, actual: Label?, cause: u8? = none }
 
 // A dish as it's written, or with one swap. `id` is the recipe's or the swap's.
 pub data Offer { id: Id, name: Name, label: Label, pull: Pull? = none }
 
 pub fn Offer.is_live(self) -> Bool { @pull is none }
 
-// A dish's swaps leave the menu with it.
-pub data Dish { usual: Offer, swaps: List<Offer> }
+// A dish's swaps leave the menu with it. `causes` has one for each change that pulled any of them.
+// A copy in each pull would cost the largest recall some 70 MB, which it may not have to spare.
+pub data Dish { usual: Offer, swaps: List<Offer>, causes: List<Cause> = [] }
 
 // `edition` counts the times that the branch's menu has been published.
 pub data Menu { edition: Int, published_at: Moment, dishes: List<Dish> }
@@ -27,6 +30,7 @@ pub fn Menu.is_same_but_for_pulls(self, earlier: Menu) -> Bool {
 
 fn Dish.is_same_but_for_pulls(self, earlier: Dish) -> Bool {
   @usual.is_same_but_for_pull(earlier.usual)
+    and @causes.first_items(earlier.causes.size) == earlier.causes
     and @swaps.size == earlier.swaps.size
     and every i in 0..@swaps.size { @swaps[i].is_same_but_for_pull(earlier.swaps[i]) }
 }

@@ -24,8 +24,15 @@ data Vat { oil: Text, foods: List<Text> }
 // A recipe with one of its swaps, or as it's written if `swap` is "".
 data Order { recipe: Text, swap: Text = "" }
 
-// `actual` is the label that it had when it was pulled, if it could still be made.
-data Served { order: Order, levels: Levels, is_live: Bool = true, actual: Levels? = none }
+// `actual` is the label that it had when it was pulled, if it could still be made. `cause` is the
+// kind and the id of what pulled it.
+data Served {
+  order: Order,
+  levels: Levels,
+  is_live: Bool = true,
+  actual: Levels? = none,
+  cause: (Text, Text)? = none,
+}
 
 // Takes parts off the plate one at a time, as a cook would.
 fn Change.made_to(self, parts: [Text]) -> List<Text> {
@@ -51,6 +58,7 @@ type Model {
   vats: Map<(Text, Text), Vat> = Map(),  // by branch and id
   menus: Map<Text, List<Served>> = Map(),
   as_published: Map<Text, Map<Text, Written>> = Map(),  // the recipes, by branch
+  last_edit: (Text, Text)? = none,
 }
 
 // The ingredients and recipes in these parts, at any depth.
@@ -157,6 +165,7 @@ fn Model.pull(edit self) {
       if not served.is_live { continue }
       if not @can_serve(branch, served.order) {
         served.is_live = false
+        served.cause = @last_edit
         continue
       }
 
@@ -165,6 +174,7 @@ fn Model.pull(edit self) {
       if is_false or not @is_as_published(branch, served.order) {
         served.is_live = false
         served.actual = now
+        served.cause = @last_edit
       }
     }
 
@@ -179,6 +189,7 @@ fn some_of(edit rng: Rng, names: [Text]) -> List<Text> { names.filter(_ => rng.b
 fn id_of(recipe: Str) -> Text { recipe.trim_prefix("@") }
 
 fn Model.record(edit self, group: Group, edit rng: Rng, product: Str) {
+  @last_edit = ("product", product)
   if rng.below(10) == 0 {
     @products[product] = all_at(1)
     return group.record(product, `null`)
@@ -217,6 +228,7 @@ fn Model.has_heard_of(self, ingredient: Str) -> Bool {
 }
 
 fn Model.buy(edit self, group: Group, edit rng: Rng, branch: Str, ingredient: Str) {
+  @last_edit = (if branch == "" { "ingredient" } else { "substitution" }, ingredient)
   path = if branch == "" {
     "/ingredients/{ingredient}"
   } else {
@@ -243,6 +255,7 @@ fn Model.buy(edit self, group: Group, edit rng: Rng, branch: Str, ingredient: St
 
 // Half of the time only the swaps change, so that a dish often outlasts one of them.
 fn Model.draft(edit self, group: Group, edit rng: Rng, name: Str) {
+  @last_edit = ("recipe", id_of(name))
   choices = ingredients + @recipes.keys()
   var written = if @recipes.get(name) is some(known) and rng.below(2) == 0 {
     known
@@ -298,6 +311,7 @@ fn Model.delete_recipe(edit self, group: Group, name: Str) {
 
 fn Model.fry(edit self, group: Group, edit rng: Rng, branch: Str) {
   id = pick(edit rng, ["left", "right"])
+  @last_edit = ("fryer", id)
   if @vats.has((branch, id)) and rng.below(3) == 0 {
     expect group.manager.delete("/branches/{branch}/fryers/{id}").status() == 204
     _ = @vats.swap_remove((branch, id))
@@ -357,11 +371,13 @@ fn Model.check_publication(self, group: Group, branch: Str) {
 
 fn served_in(offer: json.Node, order: Order) -> Served {
   pulled = offer.at("pulled")
+  cause = pulled.at("cause")
   Served {
     order,
     levels: levels_in(offer.at("label")),
     is_live: pulled.at("at").opt_text() is none,
     actual: if pulled.json().contains("actual") { levels_in(pulled.at("actual")) } else { none },
+    cause: cause.at("kind").opt_text().map(kind => (kind, cause.at("id").text())),
   }
 }
 

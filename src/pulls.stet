@@ -1,6 +1,7 @@
 // Takes dishes and swaps off a menu when their labels have become false, and swaps that have been
 // rewritten.
 import server/store
+import ./causes { Cause, cause_of }
 import ./cookbooks { Cookbook, Node }
 import ./kitchens { Kitchen }
 import ./labels { Allergen, Label, Risk }
@@ -35,7 +36,7 @@ pub fn pull_misleading_offers(before: State, edit after: State, now: Moment) -> 
 
   branches = affected_branches(before, after)
   rewritten = rewritten_swaps(before.recipes, after.recipes)
-  pull_at(branches, edit after, rewritten, now)
+  pull_at(branches, edit after, rewritten, Occasion { at: now, cause: cause_of(before, after) })
 }
 
 // Rechecks the rows that are found at the start, whose labels another release may have derived.
@@ -49,8 +50,11 @@ pub fn pull_every_false_label(edit state: State, now: Moment) -> Bool {
   }
 
   branches = state.menus.all().keys()
-  pull_at(branches, edit state, Rewritten(), now)
+  pull_at(branches, edit state, Rewritten(), Occasion { at: now, cause: none })
 }
+
+// What all the pulls of one recheck have in common.
+data Occasion { at: Moment, cause: Cause? }
 
 // This is what `State.rules` asks of a menu that isn't a new edition.
 spec fn only_loses_offers(before: State, after: State) -> Bool {
@@ -77,7 +81,7 @@ spec fn offers_none_of(menu: Menu, rewritten: Rewritten) -> Bool {
   }
 }
 
-fn pull_at(branches: [Text], edit state: State, rewritten: Rewritten, now: Moment) -> Bool {
+fn pull_at(branches: [Text], edit state: State, rewritten: Rewritten, occasion: Occasion) -> Bool {
   claim identical(state, State { ..old state, menus: state.menus })
   claim state.menus.has_same_origin((old state).menus)
   claim if is_true_elsewhere(old state, branches) { truth.menus_are_true(state) }
@@ -90,7 +94,7 @@ fn pull_at(branches: [Text], edit state: State, rewritten: Rewritten, now: Momen
   }
 
   spec unchecked = state
-  pulled = rechecked_menus(state, branches, rewritten, now)
+  pulled = rechecked_menus(state, branches, rewritten, occasion)
   has_pulled = not pulled.is_empty()
   replace_menus(edit state.menus, pulled)
   prove every branch: Text {
@@ -145,7 +149,7 @@ fn rechecked_menus(
   state: State,
   branches: [Text],
   rewritten: Rewritten,
-  now: Moment,
+  occasion: Occasion,
 ) -> Map<Text, Menu> {
   claim every branch, checked in result {
     state.menus.row(branch) is some(menu)
@@ -181,7 +185,7 @@ fn rechecked_menus(
     }
 
     menu = state.menus.get(branch) else panic("the branch was listed for its menu")
-    checked = recheck_menu(menu, Kitchen(book, branch), rewritten, now)
+    checked = recheck_menu(menu, Kitchen(book, branch), rewritten, occasion)
     if checked != menu { pulled[branch] = checked }
   }
 
@@ -207,6 +211,7 @@ spec fn is_dish_rechecked(
     dish.usual,
     truth.is_true(dish.usual.label, state, branch, dish.usual.id, none),
   )
+    and checked.causes.first_items(dish.causes.size) == dish.causes
     and checked.swaps.size == dish.swaps.size
     and every i, swap in dish.swaps {
       is_rechecked(
@@ -233,25 +238,35 @@ spec fn is_menu_rechecked(
     }
 }
 
-fn recheck_menu(menu: Menu, kitchen: Kitchen, rewritten: Rewritten, now: Moment) -> Menu {
+fn recheck_menu(menu: Menu, kitchen: Kitchen, rewritten: Rewritten, occasion: Occasion) -> Menu {
   claim is_menu_rechecked(result, menu, kitchen.book.state, kitchen.branch, rewritten)
   claim truth.is_menu_true(result, kitchen.book.state, kitchen.branch)
   claim offers_none_of(result, rewritten)
 
-  Menu { ..menu, dishes: menu.dishes.map(dish => recheck_dish(dish, kitchen, rewritten, now)) }
+  Menu { ..menu, dishes: menu.dishes.map(dish => recheck_dish(dish, kitchen, rewritten, occasion)) }
 }
 
-fn recheck_dish(dish: Dish, kitchen: Kitchen, rewritten: Rewritten, now: Moment) -> Dish {
+fn recheck_dish(dish: Dish, kitchen: Kitchen, rewritten: Rewritten, occasion: Occasion) -> Dish {
   claim is_dish_rechecked(result, dish, kitchen.book.state, kitchen.branch, rewritten)
   claim truth.is_dish_true(result, kitchen.book.state, kitchen.branch)
 
   recipe = dish.usual.id
-  Dish {
-    usual: recheck(dish.usual, kitchen, recipe, none, is_rewritten: false, now),
-    swaps: dish.swaps.map(swap => {
-      recheck(swap, kitchen, recipe, swap.id, rewritten.has((recipe, swap.id)), now)
-    }),
+  pull = Pull {
+    at: occasion.at,
+    actual: none,
+    cause: occasion.cause.map(_ => u8(dish.causes.size)),
   }
+
+  var checked = Dish {
+    usual: recheck(dish.usual, kitchen, recipe, none, is_rewritten: false, pull),
+    swaps: dish.swaps.map(swap => {
+      recheck(swap, kitchen, recipe, swap.id, rewritten.has((recipe, swap.id)), pull)
+    }),
+    causes: dish.causes,
+  }
+
+  if occasion.cause is some(cause) and checked != dish { checked.causes.push(cause) }
+  checked
 }
 
 fn recheck(
@@ -260,7 +275,7 @@ fn recheck(
   recipe: Str,
   swap: Str?,
   is_rewritten: Bool,
-  now: Moment,
+  pull: Pull,
 ) -> Offer {
   spec state = kitchen.book.state
   claim is_rechecked(
@@ -279,7 +294,7 @@ fn recheck(
   actual = kitchen.label_to_serve(recipe, swap)
   is_false = not (actual is some(real) and offer.label.covers(real))
   if offer.is_live() and (is_false or is_rewritten) {
-    Offer { ..offer, pull: Pull { at: now, actual } }
+    Offer { ..offer, pull: Pull { ..pull, actual } }
   } else {
     offer
   }

@@ -94,6 +94,41 @@ test "any other change that makes a label false pulls the dish too" {
   })
 }
 
+// As "product egg".
+fn cause_at(group: Group, offer: Str) -> Text {
+  menu = group.manager.get("/branches/soho/publication")
+  ["kind", "id"].map(field => menu.text_at("{offer}.pulled.cause.{field}")).join(" ")
+}
+
+test "a pull names what was saved or deleted, and later changes don't replace that" {
+  with_server(() => {
+    group = open_with_menus()
+    cause =
+      each("product potato", "ingredient oil", "substitution oil", "recipe chips", "fryer main")
+    is_deleted = each(false, true)
+    match (cause.cut(' ').0, is_deleted) {
+      ("product", _) => group.record("potato", `null`)
+      ("ingredient", false) => must_put(group.buyer, "/ingredients/oil", `{"product":"sesame"}`)
+      ("ingredient", true) => expect group.buyer.delete("/ingredients/oil").status() == 204
+      ("substitution", false) => group.substitute("soho", "oil", "sesame")
+      ("substitution", true) => {
+        for branch in ["soho", "leeds"] { group.substitute(branch, "oil", "garlic") }
+        group.record("oil", `null`)
+        expect group.buyer.delete("/branches/soho/substitutions/oil").status() == 204
+      }
+      ("recipe", _) => group.draft("chips", recipe_of("potato flour", is_fried: true))
+      (_, false) => group.fry("soho", "main", ["chips", "fish"])
+      (_, true) => expect group.manager.delete("/branches/soho/fryers/main").status() == 204
+    }
+
+    expect cause_at(group, "dishes.2") == cause
+    group.substitute("soho", "potato", "cod")
+    kill()
+    start([])
+    expect cause_at(group, "dishes.2") == cause
+  })
+}
+
 test "a dish stays if it loses an allergen, or gains one that it's already labelled with" {
   with_server(() => {
     group = open_with_menus()

@@ -1,5 +1,6 @@
 // These break each rule in `State.rules` on purpose. The routes never do, so nothing else would
 // notice if a rule were weakened.
+import ./causes { Cause }
 import ./labels
 import ./menus { Dish, Offer, Pull }
 import ./scenes { recipe_of, swap_of }
@@ -149,12 +150,13 @@ test "only a branch's manager publishes its menu" {
     == (user == "manager" and branch == "soho")
 }
 
-const pull = Pull { at: Moment.epoch(), actual: none }
+const pull = Pull { at: Moment.epoch(), actual: none, cause: 0 }
 const salad = Offer { id: "salad", name: "Salad", label: labels.Label.unknown() }
 const pulled_soup = Offer { ..salad, id: "soup", pull }
 
-fn menu_with(usual: Offer, swap: Offer) -> Menu {
-  Menu { edition: 1, published_at: Moment.epoch(), dishes: [Dish { usual, swaps: [swap] }] }
+fn menu_with(usual: Offer, swap: Offer, cause: Str = "stock") -> Menu {
+  dish = Dish { usual, swaps: [swap], causes: [Cause { kind: :product, id: cause }] }
+  Menu { edition: 1, published_at: Moment.epoch(), dishes: [dish] }
 }
 
 test "within an edition, an offer can be pulled, but not restored or relabelled" {
@@ -170,4 +172,10 @@ test "within an edition, an offer can be pulled, but not restored or relabelled"
   relabelled = menu_with(Offer { ..salad, label: labels.Label.empty() }, pulled_soup)
   expect not is_allowed(user, state => state.menus.put("soho", relabelled))
   expect not is_allowed(user, state => state.menus.remove("soho"))
+}
+
+test "within an edition, a pull's cause isn't replaced" {
+  cause = each("stock", "salt")
+  expect is_allowed("buyer", state => state.menus.put("soho", menu_with(salad, pulled_soup, cause)))
+    == (cause == "stock")
 }

@@ -5,6 +5,7 @@ import json { Json }
 import server/http { Request, Response, SignedIn }
 import server/verbs { Verbs }
 import /src/access
+import /src/causes { Cause }
 import /src/cookbooks { Cookbook }
 import /src/kitchens { Kitchen }
 import /src/labels { LabelView }
@@ -108,7 +109,7 @@ fn no_fryer(offer: Str) -> error.Error {
   error.with_field(error.conflict("needs a fryer at this branch", code: "no_fryer"), offer)
 }
 
-data PullView is Json { at: Moment, actual: LabelView? }
+data PullView is Json { at: Moment, actual: LabelView?, cause: Cause? }
 data OfferView is Json { id: Text, name: Text, label: LabelView, pulled: PullView? }
 data DishView is Json { usual: format.Flat<OfferView>, swaps: List<OfferView> }
 data Publication is Json { edition: Int, published_at: Moment, dishes: List<DishView> }
@@ -118,16 +119,20 @@ fn show(caller: SignedIn<Text>, request: Request, branch: Id) -> Publication {
     access.permit_at(state, caller.id, :look, branch)
     menu = error.found(state.menus.get(branch))
     dishes = menu.dishes.map(dish => DishView {
-      usual: format.Flat(view(dish.usual)),
-      swaps: dish.swaps.map(view),
+      usual: format.Flat(view(dish.usual, dish.causes)),
+      swaps: dish.swaps.map(swap => view(swap, dish.causes)),
     })
 
     Publication { edition: menu.edition, published_at: menu.published_at, dishes }
   })
 }
 
-fn view(offer: Offer) -> OfferView {
-  pulled =
-    offer.pull.map(pull => PullView { at: pull.at, actual: pull.actual.map(label => label.view()) })
+fn view(offer: Offer, causes: [Cause]) -> OfferView {
+  pulled = offer.pull.map(pull => PullView {
+    at: pull.at,
+    actual: pull.actual.map(label => label.view()),
+    cause: pull.cause.map(at => causes[at]),
+  })
+
   OfferView { id: offer.id, name: offer.name, label: offer.label.view(), pulled }
 }

@@ -1,0 +1,37 @@
+// Says which change pulled a dish or a swap.
+import json { Json }
+import ./changes { changed_keys }
+import ./state { State }
+
+pub type Kind = product | ingredient | substitution | recipe | fryer
+
+// A row that was saved or deleted. A substitution's `id` is its ingredient.
+pub data Cause is Json { kind: Kind, id: Text }
+
+// Each route edits one row at most in these tables, so there's never a choice to make.
+pub fn cause_of(before: State, after: State) -> Cause? {
+  // A new table won't compile until it's listed here.
+  State {
+    products,
+    usual_products,
+    substitutions,
+    recipes,
+    fryers,
+    menus: _,
+    staff: _,
+    branches: _,
+  } = after
+
+  for id in changed_keys(before.products, products) { return Cause { kind: :product, id } }
+  for id in changed_keys(before.usual_products, usual_products) {
+    return Cause { kind: :ingredient, id }
+  }
+
+  for (_, id) in changed_keys(before.substitutions, substitutions) {
+    return Cause { kind: :substitution, id }
+  }
+
+  for id in changed_keys(before.recipes, recipes) { return Cause { kind: :recipe, id } }
+  for (_, id) in changed_keys(before.fryers, fryers) { return Cause { kind: :fryer, id } }
+  none
+}
