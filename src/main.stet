@@ -32,6 +32,7 @@ import ./routes/labelling
 import ./routes/products
 import ./routes/publishing
 import ./routes/recipes
+import ./routes/reviewing
 import ./routes/staff
 import ./state { admin_role, database }
 
@@ -45,6 +46,7 @@ fn add_routes(edit router: http.Router<Text>) {
   branches.add_routes(edit router)
   staff.add_routes(edit router)
   labelling.add_routes(edit router)
+  reviewing.add_routes(edit router)
   dining.add_routes(edit router)
   router.with(room_to_pull, group => {
     products.add_routes(edit group)

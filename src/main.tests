@@ -37,6 +37,8 @@ fn set_up_branch(name: Str) -> Customer {
     expect chef.get("/branches/{name}/recipes/fritter/{view}?swap=bare").status() == 200
   }
 
+  group.record("flour", `null`)  // This pulls both dishes.
+
   dismissed = hire(admin, "{name}-former", `{"is_chef":true,"is_buyer":true}`)
   staff = admin.get("/staff")
   must_put(admin, "/staff/{staff.text_at("staff.{staff.int_at("staff.size") - 1}.id")}", `{}`)
@@ -171,21 +173,22 @@ fn misspellings(name: Str) -> List<Text> {
 
 test "no question about allergens is answered with part of it ignored" {
   (route, query) = each(
-    ("menu", "free_of=milk&free_of=eggs"),
-    ("recipes/burger/label", "swap=no-sauce"),
-    ("recipes/burger/trace", "swap=no-sauce&allergen=milk&from=0"),
+    ("branches/soho/menu", "free_of=milk&free_of=eggs"),
+    ("branches/soho/recipes/burger/label", "swap=no-sauce"),
+    ("branches/soho/recipes/burger/trace", "swap=no-sauce&allergen=milk&from=0"),
+    ("pulls", "branch=soho&limit=1&from=soho.0"),
   )
   with_server(() => {
     group = open_group()
     group.add_burger()
     group.publish("soho", ["burger"])
-    expect group.chef.get("/branches/soho/{route}?{query}").status() == 200
+    expect group.chef.get("/{route}?{query}").status() == 200
 
     for pair in query.split('&') {
       name = pair.cut('=').0
       for spelling in misspellings(name) {
         slipped = query.replace(pair, pair.replace("{name}=", "{spelling}="))
-        expect group.chef.get("/branches/soho/{route}?{slipped}").status() == 400
+        expect group.chef.get("/{route}?{slipped}").status() == 400
       }
     }
   })

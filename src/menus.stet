@@ -17,6 +17,10 @@ pub fn Offer.is_live(self) -> Bool { @pull is none }
 // A copy in each pull would cost the largest recall some 70 MB, which it may not have to spare.
 pub data Dish { usual: Offer, swaps: List<Offer>, causes: List<Cause> = [] }
 
+pub fn Dish.has_pull(self) -> Bool {
+  not @usual.is_live() or @swaps.any(swap => not swap.is_live())
+}
+
 // `edition` counts the times that the branch's menu has been published.
 pub data Menu { edition: Int, published_at: Moment, dishes: List<Dish> }
 

@@ -1,6 +1,6 @@
 // Helpers for tests that run the real server on a simulated network, disk and clock.
 import json
-import server/scenarios { TestClient, anonymous, as_user }
+import server/scenarios { Reply, TestClient, anonymous, as_user }
 import ./labels { LabelView }
 import ./main
 import ./names { Id }
@@ -137,4 +137,38 @@ data Choice is json.Json { recipe: Text }
 
 pub fn menu_of(recipes: [Text]) -> Text {
   json.object().put("dishes", recipes.map(recipe => Choice { recipe })).finish()
+}
+
+// Both branches have published a burger with two swaps, chips and a salad.
+pub fn open_burger_bars() -> Group {
+  group = open_group()
+  for plain in ["patty", "potato", "oil", "leaves"] { group.stock(plain, `{"contains":[]}`) }
+  group.stock("bun", `{"contains":["gluten"]}`)
+  group.stock("cheese", `{"contains":["milk"]}`)
+  group.stock("mayo", `{"contains":["eggs"]}`)
+  group.stock("dressing", `{"contains":["sesame"]}`)
+  group.record("groundnut", `{"contains":["peanuts"]}`)
+  group.draft("sauce", recipe_of("mayo"))
+  swaps = [swap_of("no-cheese", "cheese", ""), swap_of("no-sauce", "@sauce", "")]
+  group.draft("burger", recipe_of("bun patty cheese @sauce", swaps: swaps))
+  group.draft("chips", recipe_of("potato", is_fried: true))
+  group.draft("salad", recipe_of("leaves dressing"))
+  for branch in ["soho", "leeds"] {
+    group.fry(branch, "main", ["chips"])
+    group.publish(branch, ["burger", "chips", "salad"])
+  }
+
+  group
+}
+
+// The entries in a page of pulls, as "soho/burger".
+pub fn listed_pulls(page: Reply) -> List<Text> {
+  List.filled_by(page.int_at("pulls.size"), i => {
+    "{page.text_at("pulls.{i}.branch")}/{page.text_at("pulls.{i}.dish.id")}"
+  })
+}
+
+// A list of allergens, as "mustard soya".
+pub fn names_at(reply: Reply, path: Str) -> Text {
+  json.decode<List<Text>>(reply.json_at(path)).join(" ")
 }

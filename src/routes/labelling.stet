@@ -16,7 +16,7 @@ import ./turns
 
 // With the quotas full, each of these takes about 0.25 s, and may first wait 25 s for its turn.
 // These have room for that on a much slower machine (test/slower_machine.py).
-const room_to_label = http.Options { cpu: 20s, time_limit: 60s }
+pub const room_to_label = http.Options { cpu: 20s, time_limit: 60s }
 
 pub fn add_routes(edit router: http.Router<Text>) {
   router.with(room_to_label, group => {

@@ -111,20 +111,23 @@ fn no_fryer(offer: Str) -> error.Error {
 
 data PullView is Json { at: Moment, actual: LabelView?, cause: Cause? }
 data OfferView is Json { id: Text, name: Text, label: LabelView, pulled: PullView? }
-data DishView is Json { usual: format.Flat<OfferView>, swaps: List<OfferView> }
+pub data DishView is Json { usual: format.Flat<OfferView>, swaps: List<OfferView> }
 data Publication is Json { edition: Int, published_at: Moment, dishes: List<DishView> }
 
 fn show(caller: SignedIn<Text>, request: Request, branch: Id) -> Publication {
   database.read(request, state => {
     access.permit_at(state, caller.id, :look, branch)
     menu = error.found(state.menus.get(branch))
-    dishes = menu.dishes.map(dish => DishView {
-      usual: format.Flat(view(dish.usual, dish.causes)),
-      swaps: dish.swaps.map(swap => view(swap, dish.causes)),
-    })
-
+    dishes = menu.dishes.map(dish_view)
     Publication { edition: menu.edition, published_at: menu.published_at, dishes }
   })
+}
+
+pub fn dish_view(dish: Dish) -> DishView {
+  DishView {
+    usual: format.Flat(view(dish.usual, dish.causes)),
+    swaps: dish.swaps.map(swap => view(swap, dish.causes)),
+  }
 }
 
 fn view(offer: Offer, causes: [Cause]) -> OfferView {

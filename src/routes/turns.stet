@@ -9,7 +9,7 @@ const longest_wait = 25s
 // recheck every dish. So these join its queue one at a time.
 pub fn to_change<R, E>(change: fn() -> R fails E) -> R { in_turn("changes", 1, change) }
 
-// Each label or trace has a whole cookbook in memory while it's worked out.
+// Each label, trace or list of pulls has a whole cookbook in memory while it's worked out.
 pub fn to_label<R, E>(read_label: fn() -> R fails E) -> R { in_turn("labels", 2, read_label) }
 
 fn in_turn<R, E>(queue: Str, at_once: Int, work: fn() -> R fails E) -> R {

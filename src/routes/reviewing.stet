@@ -1,0 +1,101 @@
+// Staff see what has been pulled at every branch, why, and what could go back in its place.
+import error
+import json { Json }
+import server/http { Request, SignedIn }
+import server/verbs { Verbs }
+import /src/access
+import /src/cookbooks { Cookbook }
+import /src/kitchens { Kitchen }
+import /src/labels { Allergen }
+import /src/menus { Dish }
+import /src/proposals { Proposal, review }
+import /src/state { database, State }
+import ./labelling { room_to_label }
+import ./pages { Paging }
+import ./publishing { DishView, dish_view }
+import ./queries { refuse_other_parameters }
+import ./turns
+
+pub fn add_routes(edit router: http.Router<Text>) {
+  router.with(room_to_label, group => group.read("GET /pulls", list))
+}
+
+data Filter is http.Query { branch: Text? }
+
+// The last three are left out if the dish can't be made.
+data Entry is Json {
+  branch: Text,
+  dish: DishView,
+  proposal: Proposal?,
+  adds: List<Allergen>?,
+  drops: List<Allergen>?,
+}
+
+data Pulls is Json { pulls: List<Entry>, next: Text? }
+
+fn list(caller: SignedIn<Text>, request: Request, filter: Filter, paging: Paging) -> Pulls {
+  refuse_other_parameters(request, ["branch", "from", "limit"])
+  turns.to_label(() => database.read(request, state => {
+    access.permit(state, caller.id, :look)
+    var branches = state.menus.all().keys()
+    if filter.branch is some(branch) {
+      if not state.branches.has(branch) { fail error.not_found() }
+      branches.retain(id => id == branch)
+    }
+
+    spots = pulled_dishes(state, branches, read_cursor(paging.from, branches))
+    Pulls {
+      pulls: entries_for(spots.first_items(paging.limit), state),
+      next: spots.get(paging.limit).map(spot => "{spot.branch}.{spot.at}"),
+    }
+  }))
+}
+
+// A dish's position on a branch's menu.
+data Spot { branch: Text, at: Size }
+
+// As in the store's own lists, anything that isn't a cursor of this one gets the first page.
+fn read_cursor(from: Str, branches: [Text]) -> Spot? {
+  (branch, at) = from.cut('.')
+  if not branches.has(branch) { return none }
+  Spot { branch, at: try Size.of(try (try at).to_int()) }
+}
+
+fn pulled_dishes(state: State, branches: [Text], from: Spot?) -> List<Spot> {
+  var spots = List<Spot>()
+  for branch in branches {
+    _ = state.menus.read(branch, menu => {
+      for at, dish in menu.dishes {
+        is_behind = from is some(start) and (branch, at) < (start.branch, start.at)
+        if dish.has_pull() and not is_behind { spots.push(Spot { branch, at }) }
+      }
+    })
+  }
+
+  spots
+}
+
+fn entries_for(spots: [Spot], state: State) -> List<Entry> {
+  var entries = List<Entry>()
+  if spots.is_empty() { return entries }
+
+  book = Cookbook(state)
+  for group in spots.chunks_by(spot => spot.branch) {
+    kitchen = Kitchen(book, group[0].branch)
+    menu = state.menus.get(kitchen.branch) else panic("its dishes were listed")
+    for spot in group { entries.push(entry_for(menu.dishes[spot.at], kitchen)) }
+  }
+
+  entries
+}
+
+fn entry_for(dish: Dish, kitchen: Kitchen) -> Entry {
+  found = review(dish, kitchen)
+  Entry {
+    branch: kitchen.branch,
+    dish: dish_view(dish),
+    proposal: found?.proposal,
+    adds: found?.adds,
+    drops: found?.drops,
+  }
+}

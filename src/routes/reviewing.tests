@@ -1,0 +1,115 @@
+import server/scenarios { anonymous, kill, start }
+import /src/scenes {
+  hire, listed_pulls, must_put, names_at, open_burger_bars, recipe_of, sign_up, summary, swap_of,
+  with_server,
+}
+
+with scenarios
+
+test "the list has each pulled dish, with its cause and what could replace it" {
+  with_server(() => {
+    group = open_burger_bars()
+    group.record("dressing", `{"contains":[]}`)
+    expect group.chef.get("/pulls").body == `{"pulls":[]}`
+
+    group.record("mayo", `{"contains":["eggs","mustard"]}`)
+    list = group.chef.get("/pulls")
+    expect listed_pulls(list) == ["leeds/burger", "soho/burger"]
+    for i, branch in ["leeds", "soho"] {
+      (dish, proposal) = ("pulls.{i}.dish", "pulls.{i}.proposal")
+      publication = group.chef.get("/branches/{branch}/publication")
+      expect list.json_at(dish) == publication.json_at("dishes.0")
+      for offer in [dish, "{dish}.swaps.0"] {
+        expect list.json_at("{offer}.pulled.cause") == `{"kind":"product","id":"mayo"}`
+      }
+
+      expect not list.json_at("{dish}.swaps.1").contains("pulled")
+      expect summary(list.json_at("{proposal}.label")) == "eggs gluten milk mustard"
+      expect summary(list.json_at("{proposal}.swaps.0.label")) == "eggs gluten mustard"
+      expect summary(list.json_at("{proposal}.swaps.1.label")) == "gluten milk"
+      expect names_at(list, "pulls.{i}.adds") == "mustard"
+        and names_at(list, "pulls.{i}.drops") == ""
+    }
+
+    kill()
+    start([])
+    expect group.chef.get("/pulls").body == list.body
+  })
+}
+
+test "a warning that only the pull had is dropped, and a proposal follows later changes" {
+  with_server(() => {
+    group = open_burger_bars()
+    group.record("mayo", `{"contains":["eggs","mustard"]}`)
+    group.substitute("soho", "oil", "groundnut")
+    expect group.buyer.delete("/branches/soho/substitutions/oil").status() == 204
+    list = group.chef.get("/pulls")
+    expect listed_pulls(list) == ["leeds/burger", "soho/burger", "soho/chips"]
+    expect list.json_at("pulls.2.dish.pulled.cause") == `{"kind":"substitution","id":"oil"}`
+    expect summary(list.json_at("pulls.2.proposal.label")) == ""
+    expect list.json_at("pulls.2.proposal.swaps") == "[]"
+    expect names_at(list, "pulls.2.adds") == "" and names_at(list, "pulls.2.drops") == "peanuts"
+
+    group.record("mayo", `{"contains":["eggs","mustard"],"may_contain":["soya"]}`)
+    later = group.chef.get("/pulls")
+    for i in 0..2 {
+      expect later.json_at("pulls.{i}.dish") == list.json_at("pulls.{i}.dish")
+      expect names_at(later, "pulls.{i}.adds") == "mustard soya"
+    }
+  })
+}
+
+test "a proposal leaves out what can't be made, and a swap that wasn't published" {
+  with_server(() => {
+    group = open_burger_bars()
+    group.draft("rings", recipe_of("onion", is_fried: true))
+    swaps = [swap_of("no-bun", "bun", ""), swap_of("no-sauce", "@sauce", "@rings")]
+    group.draft("burger", recipe_of("bun patty cheese @sauce", swaps: swaps))
+    expect group.manager.delete("/branches/leeds/fryers/main").status() == 204
+
+    list = group.chef.get("/pulls?branch=leeds")
+    expect listed_pulls(list) == ["leeds/burger", "leeds/chips"]
+    expect list.json_at("pulls.0.proposal.swaps") == "[]"
+    expect list.json_at("pulls.1")
+      == `{"branch":"leeds","dish":` + list.json_at("pulls.1.dish") + "}"
+  })
+}
+
+test "the list comes in pages, and a cursor from elsewhere gets the first" {
+  limit = each(1, 2, 4)
+  with_server(() => {
+    group = open_burger_bars()
+    for product in ["bun", "leaves"] { group.record(product, `null`) }
+    all: List<Text> = ["leeds/burger", "leeds/salad", "soho/burger", "soho/salad"]
+    var from = ""
+    for at in 0..4 by limit {
+      page = group.chef.get("/pulls?limit={limit}&from={from}")
+      expect listed_pulls(page) == all[at..at + limit]
+      expect page.contains(`"next"`) == (at + limit < 4)
+      if at + limit < 4 { from = page.text_at("next") }
+    }
+
+    expect listed_pulls(group.chef.get("/pulls?branch=leeds&from={from}")) == all[..2]
+    for odd in ["soho", "soho.", "soho.x", "soho.-1", "york.0", "%C3%A9"] {
+      expect listed_pulls(group.chef.get("/pulls?from={odd}")) == all
+    }
+  })
+}
+
+test "the list is for staff, and takes only its own parameters" {
+  with_server(() => {
+    group = open_burger_bars()
+    must_put(group.admin, "/branches/york", `{"name":"York"}`)
+    expect hire(group.admin, "other", `{"manages":["leeds"]}`).get("/pulls").status() == 200
+    expect anonymous().get("/pulls").status() == 401
+    expect sign_up("ann").get("/pulls").status() == 403
+    expect group.chef.get("/pulls?branch=york").body == `{"pulls":[]}`
+    for missing in ["nowhere", "Soho", "x".repeat(10_000)] {
+      expect group.chef.get("/pulls?branch={missing}").status() == 404
+    }
+
+    for query in ["brunch=soho", "limit=0", "limit=201"] {
+      expect group.chef.get("/pulls?{query}").status() == 400
+    }
+  })
+}
