@@ -139,6 +139,24 @@ pub spec fn LabelView.shows(self, label: Label) -> Bool {
   }
 }
 
+// This is only in doubt for a label that a client has sent.
+pub fn LabelView.lists_each_once(self) -> Bool {
+  listed = @contains + @may_contain + @unknown + @free_of
+  Allergen.all.all(allergen => listed.count(it => it == allergen) == 1)
+}
+
+pub fn LabelView.matches(self, label: Label) -> Bool {
+  claim result == @shows(label)
+
+  Allergen.all.all(allergen => {
+    risk = label.risk(allergen)
+    @contains.has(allergen) == (risk is :contains)
+      and @may_contain.has(allergen) == (risk is :may_contain)
+      and @unknown.has(allergen) == (risk is :unknown)
+      and @free_of.has(allergen) == (risk is :free)
+  })
+}
+
 pub fn Label.view(self) -> LabelView {
   claim result.shows(self)
 

@@ -24,6 +24,7 @@ import server/saved_state
 import server/slots
 import ./pulls
 import ./routes/accounts
+import ./routes/amending
 import ./routes/branches
 import ./routes/buying
 import ./routes/dining
@@ -54,6 +55,7 @@ fn add_routes(edit router: http.Router<Text>) {
     recipes.add_routes(edit group)
     fryers.add_routes(edit group)
     publishing.add_routes(edit group)
+    amending.add_routes(edit group)
   })
 
   router.health("/healthz", () => true)

@@ -5,7 +5,8 @@ import server/access_test { Customer }
 import server/request_search
 import server/scenarios { anonymous }
 import ./scenes {
-  Group, hire, log_in, menu_of, must_put, open_group, recipe_of, sign_up, swap_of, with_server,
+  Group, hire, log_in, menu_of, must_put, open_group, proposal_of, recipe_of, sign_up, swap_of,
+  with_server,
 }
 
 with scenarios
@@ -37,14 +38,16 @@ fn set_up_branch(name: Str) -> Customer {
     expect chef.get("/branches/{name}/recipes/fritter/{view}?swap=bare").status() == 200
   }
 
-  group.record("flour", `null`)  // This pulls both dishes.
+  group.amend(name, [proposal_of("fritter", "gluten ~soya ?", [("bare", "~gluten ~soya ?")])])
+  group.record("flour", `{"contains":["gluten","lupin"]}`)  // This pulls both dishes.
 
   dismissed = hire(admin, "{name}-former", `{"is_chef":true,"is_buyer":true}`)
   staff = admin.get("/staff")
   must_put(admin, "/staff/{staff.text_at("staff.{staff.int_at("staff.size") - 1}.id")}", `{}`)
 
   staff_routes = "/* except /me /logout /login /join /healthz /branches /branches/:branch/menu"
-  writes_except = "PUT DELETE /* except /me"
+  writes_except = "POST PUT DELETE /* except /me /logout /login /join"
+  menu_routes = "/branches/:branch/publication /branches/:branch/amendments"
   Customer {
     people: [admin, chef, buyer, manager],
     refused: [
@@ -52,7 +55,7 @@ fn set_up_branch(name: Str) -> Customer {
       (dismissed, staff_routes),
       (chef, "{writes_except} /recipes/*"),
       (buyer, "{writes_except} /products/* /ingredients/* /branches/:branch/substitutions/*"),
-      (manager, "{writes_except} /branches/:branch/fryers/* /branches/:branch/publication"),
+      (manager, "{writes_except} /branches/:branch/fryers/* {menu_routes}"),
     ],
   }
 }

@@ -21,8 +21,20 @@ pub fn Dish.has_pull(self) -> Bool {
   not @usual.is_live() or @swaps.any(swap => not swap.is_live())
 }
 
-// `edition` counts the times that the branch's menu has been published.
+pub const max_dishes = 300
+
+// `edition` counts the times that the branch's menu has been published or amended.
 pub data Menu { edition: Int, published_at: Moment, dishes: List<Dish> }
+
+pub fn Menu.has(self, recipe: Str) -> Bool { @dishes.any(dish => dish.usual.id == recipe) }
+
+// The next edition. Each dish in `published` takes the place of its recipe's, or else goes last.
+pub fn Menu.amended(self, published: [Dish], removed: [Id], now: Moment) -> Menu {
+  kept = @dishes.filter(dish => not removed.has(dish.usual.id))
+  renewed = kept.map(dish => published.first_where(new => new.usual.id == dish.usual.id) else dish)
+  added = published.filter(dish => not @has(dish.usual.id))
+  Menu { edition: @edition + 1, published_at: now, dishes: renewed + added }
+}
 
 // Whether this is `earlier`, apart from any offers that have been pulled since.
 pub fn Menu.is_same_but_for_pulls(self, earlier: Menu) -> Bool {

@@ -1,9 +1,10 @@
 // Helpers for tests that run the real server on a simulated network, disk and clock.
 import json
 import server/scenarios { Reply, TestClient, anonymous, as_user }
-import ./labels { LabelView }
+import ./labels { Allergen, LabelView }
 import ./main
 import ./names { Id }
+import ./proposals { Proposal, ProposedSwap }
 import ./recipes { Part, Recipe, Swap }
 
 pub fn with_server(scene: fn()) {
@@ -171,4 +172,34 @@ pub fn listed_pulls(page: Reply) -> List<Text> {
 // A list of allergens, as "mustard soya".
 pub fn names_at(reply: Reply, path: Str) -> Text {
   json.decode<List<Text>>(reply.json_at(path)).join(" ")
+}
+
+// The reverse of `summary`. Each list is in the order of the words.
+fn label_of(words: Str) -> LabelView {
+  contains = words.words().filter_map(word => Allergen.from_name(word))
+  may_contain = words.words().filter_map(word => Allergen.from_name(try word.strip_prefix("~")))
+  rest = Allergen.all.filter(allergen => not (contains + may_contain).has(allergen))
+  if words.has('?') {
+    LabelView { contains, may_contain, unknown: rest, free_of: [] }
+  } else {
+    LabelView { contains, may_contain, unknown: [], free_of: rest }
+  }
+}
+
+// Each swap is an id and a label.
+pub fn proposal_of(recipe: Str, label: Str, swaps: [(Str, Str)] = []) -> Proposal {
+  Proposal {
+    recipe: Id(recipe),
+    label: label_of(label),
+    swaps: swaps.map(((id, words)) => ProposedSwap { id: Id(id), label: label_of(words) }),
+  }
+}
+
+pub fn amendment_of(publish: [Proposal], remove: [Text] = []) -> Text {
+  json.object().put("publish", publish).put("remove", remove).finish()
+}
+
+pub fn Group.amend(self, branch: Str, publish: [Proposal], remove: [Text] = []) {
+  expect @manager.post("/branches/{branch}/amendments", amendment_of(publish, remove)).status()
+    == 204
 }

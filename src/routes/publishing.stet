@@ -9,7 +9,7 @@ import /src/causes { Cause }
 import /src/cookbooks { Cookbook }
 import /src/kitchens { Kitchen }
 import /src/labels { LabelView }
-import /src/menus { Dish, Menu, Offer }
+import /src/menus { Dish, Menu, Offer, max_dishes }
 import /src/names { Id }
 import /src/state { database, State }
 import /src/truth
@@ -23,9 +23,9 @@ pub fn add_routes(edit router: http.Router<Text>) {
 }
 
 // Without `swaps`, the dish is offered with all of its recipe's.
-data Choice is Json { recipe: Id, swaps: List<Id>? }
+pub data Choice is Json { recipe: Id, swaps: List<Id>? }
 
-type Choices = List<Choice> where it.size <= 300, "can have 300 dishes"
+type Choices = List<Choice> where it.size <= max_dishes, "can have 300 dishes"
 data NewMenu is Json { dishes: Choices }
 
 fn publish(caller: SignedIn<Text>, request: Request, branch: Id, body: NewMenu) -> Response {
@@ -43,7 +43,7 @@ fn publish(caller: SignedIn<Text>, request: Request, branch: Id, body: NewMenu) 
   }))
 }
 
-spec fn Choice.offers(self, swap: Text, state: State) -> Bool {
+pub spec fn Choice.offers(self, swap: Text, state: State) -> Bool {
   if @swaps is some(chosen) {
     any id in chosen { id == swap }
   } else {
@@ -52,12 +52,12 @@ spec fn Choice.offers(self, swap: Text, state: State) -> Bool {
 }
 
 // The offer is live, and its label neither hides a warning nor invents one.
-spec fn is_fresh(offer: Offer, kitchen: Kitchen, recipe: Str, swap: Str?) -> Bool {
+pub spec fn is_fresh(offer: Offer, kitchen: Kitchen, recipe: Str, swap: Str?) -> Bool {
   offer.pull is none
     and truth.is_exact(offer.label, kitchen.book.state, kitchen.branch, recipe, swap)
 }
 
-fn labelled(choice: Choice, kitchen: Kitchen) -> Dish {
+pub fn labelled(choice: Choice, kitchen: Kitchen) -> Dish {
   spec stored = kitchen.book.state
   claim succeeds
     == (truth.can_be_made(stored, kitchen.branch, choice.recipe, none) and every swap: Text {
