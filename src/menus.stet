@@ -24,7 +24,13 @@ pub fn Dish.has_pull(self) -> Bool {
 pub const max_dishes = 300
 
 // `edition` counts the times that the branch's menu has been published or amended.
-pub data Menu { edition: Int, published_at: Moment, dishes: List<Dish> }
+pub data Menu { edition: Int, published_at: Moment, dishes: List<Dish>, places: List<Int> = [] }
+
+// A number for the dish at this position, which rises down the menu. A dish keeps it when others
+// are removed, so a list can resume from there. Dishes past the end of `places` count on from it.
+pub fn Menu.place_of(self, at: Size) -> Int {
+  @places.get(at) else ((@places.last() else -1) + 1 + at - @places.size)
+}
 
 pub fn Menu.has(self, recipe: Str) -> Bool { @dishes.any(dish => dish.usual.id == recipe) }
 
@@ -33,13 +39,19 @@ pub fn Menu.amended(self, published: [Dish], removed: [Id], now: Moment) -> Menu
   kept = @dishes.filter(dish => not removed.has(dish.usual.id))
   renewed = kept.map(dish => published.first_where(new => new.usual.id == dish.usual.id) else dish)
   added = published.filter(dish => not @has(dish.usual.id))
-  Menu { edition: @edition + 1, published_at: now, dishes: renewed + added }
+  var places = List<Int>()
+  for at, dish in @dishes {
+    if not removed.has(dish.usual.id) { places.push(@place_of(at)) }
+  }
+
+  Menu { edition: @edition + 1, published_at: now, dishes: renewed + added, places }
 }
 
 // Whether this is `earlier`, apart from any offers that have been pulled since.
 pub fn Menu.is_same_but_for_pulls(self, earlier: Menu) -> Bool {
   @edition == earlier.edition
     and @published_at == earlier.published_at
+    and @places == earlier.places
     and @dishes.size == earlier.dishes.size
     and every i in 0..@dishes.size { @dishes[i].is_same_but_for_pulls(earlier.dishes[i]) }
 }

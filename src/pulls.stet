@@ -232,6 +232,7 @@ spec fn is_menu_rechecked(
 ) -> Bool {
   checked.edition == menu.edition
     and checked.published_at == menu.published_at
+    and checked.places == menu.places
     and checked.dishes.size == menu.dishes.size
     and every i, dish in menu.dishes {
       is_dish_rechecked(checked.dishes[i], dish, state, branch, rewritten)

@@ -46,28 +46,32 @@ fn list(caller: SignedIn<Text>, request: Request, filter: Filter, paging: Paging
     spots = pulled_dishes(state, branches, read_cursor(paging.from, branches))
     Pulls {
       pulls: entries_for(spots.first_items(paging.limit), state),
-      next: spots.get(paging.limit).map(spot => "{spot.branch}.{spot.at}"),
+      next: spots.get(paging.limit).map(spot => "{spot.branch}.{spot.place}"),
     }
   }))
 }
 
-// A dish's position on a branch's menu.
-data Spot { branch: Text, at: Size }
+// A dish's position on a branch's menu, and its `Menu.place_of`.
+data Spot { branch: Text, at: Size, place: Int }
+
+// The branch and the place that a page begins at.
+type Cursor = (Text, Int)
 
 // As in the store's own lists, anything that isn't a cursor of this one gets the first page.
-fn read_cursor(from: Str, branches: [Text]) -> Spot? {
-  (branch, at) = from.cut('.')
+fn read_cursor(from: Str, branches: [Text]) -> Cursor? {
+  (branch, place) = from.cut('.')
   if not branches.has(branch) { return none }
-  Spot { branch, at: try Size.of(try (try at).to_int()) }
+  (branch, try Size.of(try (try place).to_int()))
 }
 
-fn pulled_dishes(state: State, branches: [Text], from: Spot?) -> List<Spot> {
+fn pulled_dishes(state: State, branches: [Text], from: Cursor?) -> List<Spot> {
   var spots = List<Spot>()
   for branch in branches {
     _ = state.menus.read(branch, menu => {
       for at, dish in menu.dishes {
-        is_behind = from is some(start) and (branch, at) < (start.branch, start.at)
-        if dish.has_pull() and not is_behind { spots.push(Spot { branch, at }) }
+        place = menu.place_of(at)
+        is_behind = from is some(start) and (branch, place) < start
+        if dish.has_pull() and not is_behind { spots.push(Spot { branch, at, place }) }
       }
     })
   }

@@ -1,7 +1,7 @@
 import server/scenarios { anonymous, kill, start }
 import /src/scenes {
-  hire, listed_pulls, must_put, names_at, open_burger_bars, recipe_of, sign_up, summary, swap_of,
-  with_server,
+  hire, listed_pulls, must_put, names_at, open_burger_bars, proposal_of, recipe_of, sign_up,
+  summary, swap_of, with_server,
 }
 
 with scenarios
@@ -93,6 +93,27 @@ test "the list comes in pages, and a cursor from elsewhere gets the first" {
     for odd in ["soho", "soho.", "soho.x", "soho.-1", "york.0", "%C3%A9"] {
       expect listed_pulls(group.chef.get("/pulls?from={odd}")) == all
     }
+  })
+}
+
+test "a dish that stays pulled is on just one page, whatever is amended between pages" {
+  ids = List.filled_by(6, i => "dish-{i}")
+  with_server(() => {
+    group = open_burger_bars()
+    for id in ids { group.draft(id, recipe_of("patty")) }
+    group.publish("soho", ids)
+    group.record("patty", `{"contains":["soya"]}`)
+    group.amend("soho", [], ["dish-0"])
+    first = group.chef.get("/pulls?branch=soho&limit=2")
+    expect listed_pulls(first) == ["soho/dish-1", "soho/dish-2"]
+
+    // What was removed comes back last, and is pulled again.
+    removed = ids[1..5].filter(_ => each(false, true))
+    for id in removed { group.amend("soho", [], [id]) }
+    for id in removed { group.amend("soho", [proposal_of(id, "soya")]) }
+    group.record("patty", `{"contains":["soya","fish"]}`)
+    rest = listed_pulls(group.chef.get("/pulls?branch=soho&from={first.text_at("next")}"))
+    expect rest == (ids[3..].filter(id => not removed.has(id)) + removed).map(id => "soho/{id}")
   })
 }
 
