@@ -3,15 +3,23 @@ import server/rules
 import server/saved_state
 import server/scenarios { anonymous }
 import server/store
+import ./branches { Branch }
 import ./labels { Label }
 import ./main
-import ./menus { Dish, Menu, Offer }
+import ./names { Id, Name }
 import ./products { Product }
 import ./recipes { Recipes }
-import ./scenes { recipe_of, swap_of }
+import ./scenes { hire, listed_pulls, log_in, recipe_of, swap_of }
+
+// A menu as it was saved before pulls had causes.
+data Pull { at: Moment, actual: Label? }
+data Offer { id: Id, name: Name, label: Label, pull: Pull? = none }
+data Dish { usual: Offer, swaps: List<Offer> }
+data Menu { edition: Int, published_at: Moment, dishes: List<Dish> }
 
 // Some of `State`'s tables, without its rules or its pulls.
 type OldState {
+  branches: store.Table<Text, Branch> = store.Table(),
   products: store.Table<Text, Product> = store.Table(),
   usual_products: store.Table<Text, Text> = store.Table(),
   recipes: Recipes = store.Table(),
@@ -41,6 +49,7 @@ fn OldState.serve_burgers(edit self) {
     Dish { usual: Offer { id: "double", name: "Double", label: milky }, swaps: [less] },
     Dish { usual: Offer { id: "single", name: "Single", label: milky }, swaps: [less] },
   ]
+  @branches.put("soho", Branch { name: "Soho" })
   @menus.put("soho", Menu { edition: 1, published_at: Moment.epoch(), dishes })
 }
 
@@ -64,7 +73,13 @@ fn save_old_rows(fault: Str) {
   with saved_state.Store = database.open() {
     database.change(rules.no_caller(), (state, _) => {
       state.serve_burgers()
-      if fault != "" { state.falsify_single(fault) }
+      match fault {
+        "" => {}
+        "pulled" => _ = state.menus.update("soho", menu => {
+          menu.dishes[1].usual.pull = Pull { at: Moment.epoch(), actual: Label.unknown() }
+        })
+        else => state.falsify_single(fault)
+      }
     })
   }
 }
@@ -87,5 +102,21 @@ test "a saved dish isn't shown, whatever makes its label false" with scenarios {
   scenarios.run(upgraded_main, settings: ["FAULT={each(faults)}"], () => {
     menu = anonymous().get("/branches/soho/menu")
     expect menu.status() == 200 and not menu.contains("single")
+  })
+}
+
+test "an older release's pull, and one made at the start, have no cause and can be undone"
+    with scenarios {
+  settings: List<Text> = ["FAULT=pulled", "ADMIN_NAME=admin", "ADMIN_PASSWORD=admin password"]
+  scenarios.run(upgraded_main, settings: settings, () => {
+    manager = hire(log_in("admin"), "manager", `{"manages":["soho"]}`)
+    list = manager.get("/pulls")
+    expect listed_pulls(list) == ["soho/double", "soho/single"] and not list.contains("cause")
+
+    proposals = [0, 1].map(i => list.json_at("pulls.{i}.proposal")).join(",")
+    expect manager.post("/branches/soho/amendments", `{"publish":[` + proposals + "]}").status()
+      == 204
+    expect anonymous().get("/branches/soho/menu").int_at("dishes.size") == 2
+    expect listed_pulls(manager.get("/pulls")).is_empty()
   })
 }
