@@ -345,6 +345,78 @@ fn Model.publish(edit self, group: Group, edit rng: Rng, branch: Str) {
   }
 }
 
+data SentSwap is json.Json { id: Text, label: Map<Text, List<Text>> }
+data SentDish is json.Json { recipe: Text, label: Map<Text, List<Text>>, swaps: List<SentSwap> }
+
+const other_allergens =
+  "celery crustaceans gluten molluscs mustard peanuts sesame sulphites tree_nuts"
+
+fn label_for(levels: Levels) -> Map<Text, List<Text>> {
+  var label = Map.of(risks, risk => (risk, List<Text>()))
+  for i, name in allergens { label[risks[levels[i]]].push(name) }
+  for name in other_allergens.words() { label[risks[levels[allergens.size - 1]]].push(name) }
+  label
+}
+
+// The dish comes first in `offers`, and then its swaps.
+fn proposal_for(offers: [Served]) -> SentDish {
+  SentDish {
+    recipe: id_of(offers[0].order.recipe),
+    label: label_for(offers[0].levels),
+    swaps: offers[1..].map(swap => SentSwap { id: swap.order.swap, label: label_for(swap.levels) }),
+  }
+}
+
+// A dish and some of its swaps. Now and then, a label is wrong about one allergen.
+fn Model.pick_offers(self, edit rng: Rng, branch: Str, recipe: Str) -> List<Served> {
+  @orders_for(recipe).filter(order => order.swap == "" or rng.below(3) > 0).map(order => {
+    var levels = @levels(branch, order)
+    if rng.below(12) == 0 { levels[rng.below(levels.size)] = rng.below(risks.size) }
+    Served { order, levels }
+  })
+}
+
+fn Model.amend(edit self, group: Group, edit rng: Rng, branch: Str) {
+  published = some_of(edit rng, @recipes.keys()).reversed()
+  removed = some_of(edit rng, some_of(edit rng, @recipes.keys()))
+  dishes = published.map(recipe => @pick_offers(edit rng, branch, recipe))
+  body = json.object()
+    .put("publish", dishes.map(offers => proposal_for(offers)))
+    .put("remove", removed.map(id_of))
+    .finish()
+  reply = group.manager.post("/branches/{branch}/amendments", body)
+
+  menu = @menus.get(branch) else {
+    expect reply.status() == 404
+    return
+  }
+
+  listed = Set.of(menu.map(served => served.order.recipe)).keys()
+  sent = dishes.flat_map(offers => offers)
+  if (published + removed).is_empty()
+      or removed.any(id => published.has(id) or not listed.has(id)) {
+    expect reply.status() == 400
+  } else if sent.any(served => not @can_serve(branch, served.order)) {
+    expect reply.status() == 409 and reply.text_at("error") == "no_fryer"
+  } else if sent.any(served => served.levels != @levels(branch, served.order)) {
+    expect reply.status() == 409 and reply.text_at("error") == "label_changed"
+  } else {
+    expect reply.status() == 204
+    @menus[branch] = Set.of(listed + published)
+      .keys()
+      .filter(id => not removed.has(id))
+      .flat_map(id => {
+        if published.has(id) { offers_of(sent, id) } else { offers_of(menu, id) }
+      })
+
+    for id in published { @as_published[branch][id] = @recipes[id] }
+  }
+}
+
+fn offers_of(menu: [Served], recipe: Str) -> List<Served> {
+  menu.filter(served => served.order.recipe == recipe)
+}
+
 fn levels_in(label: json.Node) -> Levels {
   allergens.map(
     name => risks.find_where(risk => label.at(risk).json().contains(name)) else panic("unlisted")
@@ -358,15 +430,93 @@ fn Model.check_publication(self, group: Group, branch: Str) {
   menu = @menus.get(branch) else return
   reply = json.parse(group.manager.get("/branches/{branch}/publication").body)
   var found = List<Served>()
-  for dish in reply.at("dishes").items() {
-    recipe = "@{dish.at("id").text()}"
-    found.push(served_in(dish, Order { recipe }))
-    for swap in dish.at("swaps").items() {
-      found.push(served_in(swap, Order { recipe, swap: swap.at("id").text() }))
+  for dish in reply.at("dishes").items() { found.append(offers_in(dish, "id")) }
+  expect found == menu
+}
+
+// A dish and its swaps. Its recipe is in the field `id_field`.
+fn offers_in(dish: json.Node, id_field: Str) -> List<Served> {
+  recipe = "@{dish.at(id_field).text()}"
+  var found: List<Served> = [served_in(dish, Order { recipe })]
+  for swap in dish.at("swaps").items() {
+    found.push(served_in(swap, Order { recipe, swap: swap.at("id").text() }))
+  }
+
+  found
+}
+
+// An entry in the list of pulls. The last three are empty if the dish can't be made.
+data Entry {
+  branch: Text,
+  dish: List<Served>,
+  proposal: List<Served> = [],
+  adds: List<Bool> = [],
+  drops: List<Bool> = [],
+}
+
+fn Model.entry_for(self, branch: Str, dish: [Served]) -> Entry {
+  var entry = Entry { branch, dish }
+  if not @can_serve(branch, dish[0].order) { return entry }
+
+  entry.adds = allergens.map(_ => false)
+  entry.drops = allergens.map(_ => false)
+  for served in dish.filter(served => @can_serve(branch, served.order)) {
+    levels = @levels(branch, served.order)
+    entry.proposal.push(Served { order: served.order, levels })
+    for i, level in levels {
+      if level > served.levels[i] { entry.adds[i] = true }
+      if level < max(served.levels[i], (served.actual else served.levels)[i]) {
+        entry.drops[i] = true
+      }
     }
   }
 
-  expect found == menu
+  entry
+}
+
+fn entry_in(entry: json.Node) -> Entry {
+  found = Entry { branch: entry.at("branch").text(), dish: offers_in(entry.at("dish"), "id") }
+  if entry.at("proposal").at("recipe").opt_text() is none { return found }
+  Entry {
+    ..found,
+    proposal: offers_in(entry.at("proposal"), "recipe"),
+    adds: named_in(entry.at("adds")),
+    drops: named_in(entry.at("drops")),
+  }
+}
+
+fn Model.expected_pulls(self) -> List<Entry> {
+  @menus.keys().sorted().flat_map(branch => {
+    dishes = @menus[branch].group_by(served => served.order.recipe).values()
+    dishes
+      .filter(dish => dish.any(served => not served.is_live))
+      .map(dish => @entry_for(branch, dish))
+  })
+}
+
+fn Model.check_pulls(self, group: Group) {
+  var found = List<Entry>(), from = ""
+  loop {
+    page = json.parse(group.chef.get("/pulls?limit=3&from={from}").body)
+    for entry in page.at("pulls").items() { found.push(entry_in(entry)) }
+    from = page.at("next").opt_text() else break
+  }
+
+  expect found == @expected_pulls()
+}
+
+// Sends back the first proposal in the list, byte for byte.
+fn Model.accept_proposal(edit self, group: Group) {
+  entries = @expected_pulls()
+  at = entries.find_where(entry => not entry.proposal.is_empty()) else return
+  Entry { branch, proposal, .. } = entries[at]
+  body = `{"publish":[` + group.chef.get("/pulls").json_at("pulls.{at}.proposal") + "]}"
+  expect group.manager.post("/branches/{branch}/amendments", body).status() == 204
+
+  recipe = proposal[0].order.recipe
+  dishes = @menus[branch].group_by(served => served.order.recipe)
+  @menus[branch] = dishes.keys().flat_map(id => if id == recipe { proposal } else { dishes[id] })
+  @as_published[branch][recipe] = @recipes[recipe]
 }
 
 fn served_in(offer: json.Node, order: Order) -> Served {
@@ -546,10 +696,10 @@ test "the server agrees with a plain model" with scenarios {
     for name in ingredients { model.buy(group, edit rng, "", name) }
     for name in recipes { model.draft(group, edit rng, name) }
 
-    for _ in 0..100 {
+    for _ in 0..125 {
       branch = pick(edit rng, branches)
       (ingredient, recipe) = (pick(edit rng, ingredients), pick(edit rng, recipes))
-      match rng.below(25) {
+      match rng.below(31) {
         0..=2 => model.record(group, edit rng, ingredient)
         3..=4 => model.buy(group, edit rng, "", ingredient)
         5..=7 => model.buy(group, edit rng, branch, ingredient)
@@ -558,6 +708,8 @@ test "the server agrees with a plain model" with scenarios {
         15..=19 => model.publish(group, edit rng, branch)
         20..=21 => model.delete_product(group, ingredient)
         22..=23 => model.delete_recipe(group, recipe)
+        24..=27 => model.amend(group, edit rng, branch)
+        28..=29 => model.accept_proposal(group)
         else => {
           kill()
           start([])
@@ -570,6 +722,7 @@ test "the server agrees with a plain model" with scenarios {
         model.check_menu(checked, [])
       }
 
+      model.check_pulls(group)
       model.check_menu(branch, some_of(edit rng, allergens))
       if model.recipes.has(recipe) {
         orders = model.orders_for(recipe)
