@@ -15,7 +15,7 @@ BRANCHES = int(os.environ.get("BRANCHES", 3))
 PRODUCTS, INGREDIENTS, RECIPES = 20_000, 10_000, 2_000
 SUBSTITUTIONS, FRYERS, FRIED, DISHES = 500, 10, 100, 300
 PARTS, SWAPS, SWAPPED = 50, 10, 10
-IMPORTED, CROWD = 200, 16
+IMPORTED, CROWD, AMENDED = 200, 16, 50
 LONGEST_WAIT = 25  # seconds, for a turn
 
 local = threading.local()
@@ -43,7 +43,8 @@ def call(method, path, body=None, status=None, may_be_busy=False):
     if token:
         headers["authorization"] = f"Bearer {token}"
     began = time.monotonic()
-    local.connection.request(method, path, body and json.dumps(body).encode(), headers)
+    encoded = body if isinstance(body, bytes) else body and json.dumps(body).encode()
+    local.connection.request(method, path, encoded, headers)
     reply = local.connection.getresponse()
     text = reply.read()
     if may_be_busy and reply.status == 503:
@@ -182,6 +183,30 @@ def check_recall_amid(what, crowd):
     call("PUT", "/branches/b0/publication", MENU)
 
 
+def largest_amendment(branch):
+    """Publishes the first dishes again, with the labels that they have."""
+    dishes = call("GET", f"/branches/{branch}/publication")["dishes"][:AMENDED]
+    proposals = [
+        {"recipe": dish["id"], "label": dish["label"], "swaps": [{"id": s["id"], "label": s["label"]} for s in dish["swaps"]]}
+        for dish in dishes
+    ]
+    return "POST", f"/branches/{branch}/amendments", {"publish": proposals}
+
+
+def check_way_back():
+    """Every dish is pulled."""
+    assert len(timed("the largest page of pulls", "GET", "/pulls?limit=200")["pulls"]) == 200
+    branch, entries, page = f"b{BRANCHES - 1}", [], {"next": ""}
+    while "next" in page:
+        page = call("GET", f"/pulls?branch={branch}&from={page['next']}")
+        entries += page["pulls"]
+    assert [entry["dish"]["id"] for entry in entries] == [dish["recipe"] for dish in MENU["dishes"]]
+
+    indented = json.dumps({"publish": [entry["proposal"] for entry in entries[:AMENDED]]}, indent=4)
+    timed("the largest amendment", "POST", f"/branches/{branch}/amendments", indented.encode(), 204)
+    assert dish_count(branch) == AMENDED
+
+
 if __name__ == "__main__":
     server = start()
     try:
@@ -195,6 +220,7 @@ if __name__ == "__main__":
         timed("a recipe's edit", "PUT", f"/recipes/{recipe_id(RECIPES - 1)}", recipe(RECIPES - 1) | {"name": "New"})
         check_import(recheck_seconds=time.monotonic() - began)
         check_rewrite()
+        assert len(timed("a pull at each branch", "GET", "/pulls?limit=200")["pulls"]) == BRANCHES
         timed("a loop", "PUT", f"/recipes/{recipe_id(0)}", recipe(RECIPES - 1), 409)
         timed("deleting a product", "DELETE", f"/products/p{PRODUCTS - 1}")
 
@@ -203,21 +229,25 @@ if __name__ == "__main__":
             ("PUT", f"/recipes/{recipe_id(r)}", recipe(r) | {"name": "New"}) for r in range(CROWD)
         ])
         check_recall_amid("publications", [("PUT", "/branches/b1/publication", MENU)] * CROWD)
+        check_recall_amid("amendments", [largest_amendment("b1")] * CROWD)
+        check_recall_amid("lists of pulls", [("GET", "/pulls?limit=200")] * CROWD)
         check_recall_amid("fryers' edits", [
             ("PUT", "/branches/b1/fryers/f0", {"oil": long_id("i", 2), "recipes": [recipe_id(r)]})
             for r in range(CROWD)
         ])
         timed("a substitution", "PUT", f"/branches/b0/substitutions/{long_id('i', 1)}", {"product": "eggs"})
         assert (dish_count("b0"), dish_count("b1")) == (0, DISHES)
-        questions = [("GET", f"{top}/label"), ("GET", f"{top}/trace")] * BRANCHES
+        questions = [("GET", f"{top}/label"), ("GET", f"{top}/trace"), ("GET", "/pulls?limit=200")] * BRANCHES
         amid(questions, "a supplier's change that pulls every dish", "PUT", "/products/p0", product("peanuts"))
         source = call("GET", f"{top}/trace?allergen=peanuts")["sources"][0]
         assert len(source["path"]) == RECIPES
+        timed("the first page of pulls", "GET", "/pulls", None, 200)
 
         server.kill()
         server.wait()
         server = start()
         assert all(dish_count(f"b{b}") == 0 for b in range(BRANCHES)), "a pull was lost"
+        check_way_back()
         server.terminate()
         assert server.wait(30) == 0
     finally:

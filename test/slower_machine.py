@@ -9,7 +9,7 @@ import sys
 
 sys.dont_write_bytecode = True
 os.environ.setdefault("BRANCHES", "1")
-from largest import BRANCHES, RECIPES, amid, call, dish_count, fill, long_id, product, recipe_id, start, timed
+from largest import AMENDED, BRANCHES, RECIPES, amid, call, dish_count, fill, long_id, product, recipe_id, start, timed
 
 if not shutil.which("valgrind"):
     with open(os.environ["SKIP_FILE"], "w") as reason:
@@ -44,5 +44,8 @@ try:
     amid([("GET", path) for path in COSTLY * max(BRANCHES, 6) + LARGE * 2], "a recall", *recall)
     assert dish_count("b0") == 0
     timed("a publication that's all pulled", "GET", "/branches/b0/publication", None, 200)
+    pulls = timed("the largest page of pulls", "GET", "/pulls?limit=200", None, 200)["pulls"]
+    amendment = {"publish": [entry["proposal"] for entry in pulls[:AMENDED]]}
+    timed("the largest amendment", "POST", "/branches/b0/amendments", amendment, 204)
 finally:
     server.kill()
