@@ -48,9 +48,9 @@ None.
 - A pull's cause is the row that was saved or deleted by the change that pulled it, and later changes
   don't replace it. Pulls from older releases, and those made at the start, have none.
 - An amendment is one new edition, with a new `published_at`, even if it leaves the dishes the same.
-- An amendment that's well-typed JSON is checked for staff (403), its branch (404), that branch's
-  manager (403), a publication (404), each 400, `no_fryer` and then `label_changed`. Within either
-  409, `field` is the first such dish or swap that was sent.
+- An amendment is checked for staff (403), its branch (404), that branch's manager (403), a
+  publication (404), each 400, `no_fryer` and then `label_changed`. Within either 409, `field` is the
+  first such dish or swap that was sent.
 - A dish that stays in the list of pulls is on just one page of it, whatever is amended meanwhile. A
   `from` that isn't one of that list's gets the first page. A branch that has never published has no
   pulls, and an empty `?branch=` keeps every branch.
@@ -73,6 +73,7 @@ None.
 - Changes to recipes, fryers and menus take turns, as do labels, traces and lists of pulls, so that a
   buyer's change doesn't wait for them all. One that has waited 25 s for its turn gets 503. Within
   the quotas, a read that gets its turn is answered, even on a machine that's a few times slower.
+- An amendment gets 503 at once if those that are waiting already hold 32 MB between them.
 - If two people save the same thing, the later one wins.
 - Quotas (409): 100 branches, 20,000 products, 10,000 usual products, 2,000 recipes, and at each
   branch 500 substitutions and 10 fryers.

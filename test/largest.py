@@ -51,7 +51,7 @@ def call(method, path, body=None, status=None, may_be_busy=False):
         if method == "GET":
             waited = time.monotonic() - began
             assert json.loads(text)["error"] == "busy" and waited >= LONGEST_WAIT, (path, text, waited)
-        return None
+        return json.loads(text)["error"]
     assert reply.status == status if status else reply.status < 300, (path, reply.status, text[:200])
     return json.loads(text) if text else None
 
@@ -193,6 +193,20 @@ def largest_amendment(branch):
     return "POST", f"/branches/{branch}/amendments", {"publish": proposals}
 
 
+def check_heavy_crowd():
+    """Amendments that can't all wait in memory are turned away at once, so a recall still has room."""
+    method, path, amendment = largest_amendment("b1")
+    padded = json.dumps(amendment).encode().ljust(1 << 20)
+    began = time.monotonic()
+
+    def is_turned_away(_):
+        if call(method, path, padded, may_be_busy=True) == "busy":
+            return time.monotonic() - began < LONGEST_WAIT
+
+    with ThreadPoolExecutor(64) as pool:
+        assert any(list(pool.map(is_turned_away, range(64)))), "they all waited"
+
+
 def check_way_back():
     """Every dish is pulled."""
     assert len(timed("the largest page of pulls", "GET", "/pulls?limit=200")["pulls"]) == 200
@@ -230,6 +244,7 @@ if __name__ == "__main__":
         ])
         check_recall_amid("publications", [("PUT", "/branches/b1/publication", MENU)] * CROWD)
         check_recall_amid("amendments", [largest_amendment("b1")] * CROWD)
+        check_heavy_crowd()
         check_recall_amid("lists of pulls", [("GET", "/pulls?limit=200")] * CROWD)
         check_recall_amid("fryers' edits", [
             ("PUT", "/branches/b1/fryers/f0", {"oil": long_id("i", 2), "recipes": [recipe_id(r)]})

@@ -1,7 +1,7 @@
 // Managers publish and remove a few dishes, and leave the rest of their menu as it is.
 import error
 import json { Json }
-import server/http { Request, Response, SignedIn }
+import server/http { Later, Request, Response, SignedIn }
 import server/verbs { Verbs }
 import /src/access
 import /src/cookbooks { Cookbook }
@@ -23,13 +23,20 @@ pub fn add_routes(edit router: http.Router<Text>) {
 
 data Amendment is Json { publish: List<Proposal> = [], remove: List<Id> = [] }
 
-fn amend(caller: SignedIn<Text>, request: Request, branch: Id, body: Amendment) -> Response {
-  turns.to_change(() => database.write(request, caller, (state, tx) => {
+// The body is only parsed once it's this request's turn, since that takes more memory still.
+fn amend(
+  caller: SignedIn<Text>,
+  request: Request,
+  branch: Id,
+  raw: http.Body,
+  body: Later<Amendment>,
+) -> Response {
+  turns.to_change_holding(raw.bytes.size, () => database.write(request, caller, (state, tx) => {
     // Nobody manages a missing branch, so that has to be found first to get its 404.
     access.permit_at(state, tx.user_id, :look, branch)
     access.permit(state, tx.user_id, :manage(branch))
     menu = error.found(state.menus.get(branch))
-    state.menus.put(branch, body.applied_to(menu, state, branch, tx.now))
+    state.menus.put(branch, body.read().applied_to(menu, state, branch, tx.now))
     http.empty(204)
   }))
 }
