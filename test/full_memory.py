@@ -73,7 +73,7 @@ def free_of_peanuts():
 
 
 # Less leaves no room to hash a password, and the quota of products can't fill much more.
-settings = {"ADMIN_NAME": "admin", "ADMIN_PASSWORD": "a long password", "STET_MEMORY": "21M"}
+settings = {"ADMIN_NAME": "admin", "ADMIN_PASSWORD": "a long password", "STET_MEMORY": "22M"}
 server = subprocess.Popen(
     [os.environ["PROGRAM"]],
     env=os.environ | settings,
