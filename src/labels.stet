@@ -139,8 +139,20 @@ pub spec fn LabelView.shows(self, label: Label) -> Bool {
   }
 }
 
+pub spec fn LabelView.is_complete(self) -> Bool {
+  every allergen: Allergen {
+    @contains.count(it => it == allergen)
+        + @may_contain.count(it => it == allergen)
+        + @unknown.count(it => it == allergen)
+        + @free_of.count(it => it == allergen)
+      == 1
+  }
+}
+
 // This is only in doubt for a label that a client has sent.
 pub fn LabelView.lists_each_once(self) -> Bool {
+  claim result == @is_complete()
+
   listed = @contains + @may_contain + @unknown + @free_of
   Allergen.all.all(allergen => listed.count(it => it == allergen) == 1)
 }
@@ -158,7 +170,7 @@ pub fn LabelView.matches(self, label: Label) -> Bool {
 }
 
 pub fn Label.view(self) -> LabelView {
-  claim result.shows(self)
+  claim result.shows(self) and result.is_complete()
 
   LabelView {
     contains: @allergens_at(:contains),
@@ -170,6 +182,7 @@ pub fn Label.view(self) -> LabelView {
 
 fn Label.allergens_at(self, risk: Risk) -> List<Allergen> {
   claim every allergen: Allergen { result.has(allergen) == (@risk(allergen) == risk) }
+  claim every allergen: Allergen { result.count(it => it == allergen) <= 1 }
 
   Allergen.all.filter(allergen => @risk(allergen) == risk)
 }

@@ -21,6 +21,12 @@ pub fn Dish.has_pull(self) -> Bool {
   not @usual.is_live() or @swaps.any(swap => not swap.is_live())
 }
 
+pub spec fn Dish.has_each_swap_once(self) -> Bool {
+  every i in 0..@swaps.size {
+    every j in 0..i { @swaps[i].id != @swaps[j].id }
+  }
+}
+
 pub const max_dishes = 300
 
 // `edition` counts the times that the branch's menu has been published or amended.
@@ -36,6 +42,26 @@ pub fn Menu.has(self, recipe: Str) -> Bool { @dishes.any(dish => dish.usual.id =
 
 // The next edition. Each dish in `published` takes the place of its recipe's, or else goes last.
 pub fn Menu.amended(self, published: [Dish], removed: [Id], now: Moment) -> Menu {
+  claim result.edition == @edition + 1
+  claim every dish in result.dishes {
+    published.has(dish)
+      or (@dishes.has(dish)
+        and not removed.has(dish.usual.id)
+        and not any new in published { new.usual.id == dish.usual.id })
+  }
+
+  claim every dish in @dishes {
+    result.dishes.has(dish)
+      or removed.has(dish.usual.id)
+      or any new in published { new.usual.id == dish.usual.id }
+  }
+
+  claim every i, new in published {
+    result.dishes.has(new)
+      or removed.has(new.usual.id)
+      or any j in 0..i { published[j].usual.id == new.usual.id }
+  }
+
   kept = @dishes.filter(dish => not removed.has(dish.usual.id))
   renewed = kept.map(dish => published.first_where(new => new.usual.id == dish.usual.id) else dish)
   added = published.filter(dish => not @has(dish.usual.id))

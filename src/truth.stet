@@ -4,7 +4,7 @@ part proofs/truth
 
 import ./branches { Fryer }
 import ./cookbooks { Node }
-import ./labels { Allergen, Label, Risk }
+import ./labels { Allergen, Label, LabelView, Risk }
 import ./menus { Dish, Menu }
 import ./recipes { Part, Recipe, Recipes, Swap }
 import ./state { State }
@@ -185,6 +185,13 @@ pub spec fn is_exact(label: Label, state: State, branch: Str, id: Str, swap_id: 
     risk is :free
       or (label.risk(allergen).level >= risk.level)
         == carries(state, branch, id, swap_id, allergen, risk)
+  }
+}
+
+// The offer can be made, and these four lists are its exact label.
+pub spec fn is_todays(view: LabelView, state: State, branch: Str, id: Str, swap_id: Str?) -> Bool {
+  can_be_made(state, branch, id, swap_id) and any label: Label {
+    view.shows(label) and is_exact(label, state, branch, id, swap_id)
   }
 }
 

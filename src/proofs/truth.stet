@@ -1,4 +1,4 @@
-// Two facts about `gets`, which several proofs use.
+// Facts about `gets` and exact labels, which several proofs use.
 part of truth
 
 pub proof fn gets_at(
@@ -31,5 +31,26 @@ pub proof fn passes_on(
     }
   } by {
     gets_at(state, branch, into, allergen, risk, Depth { steps: max(depth.steps, 0) + 1 })
+  }
+}
+
+// Any two exact labels give the same warnings.
+pub proof fn todays_shows_exact(
+  view: LabelView,
+  label: Label,
+  state: State,
+  branch: Str,
+  id: Str,
+  swap_id: Str?,
+) {
+  claim if is_todays(view, state, branch, id, swap_id)
+      and is_exact(label, state, branch, id, swap_id) {
+    view.shows(label)
+  }
+
+  prove every other: Label, allergen: Allergen {
+    if is_exact(label, state, branch, id, swap_id) and is_exact(other, state, branch, id, swap_id) {
+      label.risk(allergen) == other.risk(allergen)
+    }
   }
 }

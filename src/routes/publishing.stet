@@ -43,7 +43,7 @@ fn publish(caller: SignedIn<Text>, request: Request, branch: Id, body: NewMenu) 
   }))
 }
 
-pub spec fn Choice.offers(self, swap: Text, state: State) -> Bool {
+spec fn Choice.offers(self, swap: Text, state: State) -> Bool {
   if @swaps is some(chosen) {
     any id in chosen { id == swap }
   } else {

@@ -65,6 +65,19 @@ fn read_cursor(from: Str, branches: [Text]) -> Cursor? {
 }
 
 fn pulled_dishes(state: State, branches: [Text], from: Cursor?) -> List<Spot> {
+  // No pull is left out.
+  claim if from is none {
+    every branch in branches {
+      if state.menus.row(branch) is some(menu) {
+        every at, dish in menu.dishes {
+          if dish.usual.pull is not none or any swap in dish.swaps { swap.pull is not none } {
+            any spot in result { spot.branch == branch and spot.at == at }
+          }
+        }
+      }
+    }
+  }
+
   var spots = List<Spot>()
   for branch in branches {
     _ = state.menus.read(branch, menu => {
