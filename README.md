@@ -3,6 +3,7 @@
 An HTTP service for one restaurant group. Chefs draft recipes and swaps, buyers record suppliers'
 allergen lists, and managers publish each branch's menu. The service derives every label through
 nested recipes and shared fryers, and pulls a dish as soon as a change makes its label false.
+Staff see what was pulled and why, and managers bring dishes back one by one.
 
 ## Running it
 
@@ -14,13 +15,16 @@ to the names that it answers to when it's deployed. The two admin settings creat
 If that account is lost or closed, restart with a new name in them. Give the server at least 1 GB of
 memory. With every quota full, that leaves little to spare for a recall amid a crowd of labels.
 
-In another shell, with curl and Python, the admin takes on every duty and puts chips on a menu:
+In another shell, with curl and Python, the admin takes on every duty and puts chips on a menu.
+A new oil pulls them, and an amendment brings them back:
 
 ```sh
 api=127.0.0.1:8080
 login=$(curl -s $api/login --json '{"name":"admin","password":"a long password"}')
 field() { echo "$login" | python3 -c "import json, sys; print(json.load(sys.stdin)['$1'])"; }
 put() { curl -s -X PUT "$api$1" -H "Authorization: Bearer $(field token)" --json "$2"; }
+post() { curl -s "$api$1" -H "Authorization: Bearer $(field token)" --json "$2"; }
+get() { curl -s "$api$1" -H "Authorization: Bearer $(field token)"; }
 
 put /branches/soho '{"name":"Soho"}'
 put /staff/$(field id) '{"is_chef":true,"is_buyer":true,"manages":["soho"]}'
@@ -35,8 +39,14 @@ curl -s "$api/branches/soho/menu?free_of=peanuts"  # The chips are listed.
 
 put /products/groundnut '{"name":"Groundnut oil","supplier":"Acme","allergens":{"contains":["peanuts"]}}'
 put /branches/soho/substitutions/oil '{"product":"groundnut"}'
-curl -s $api/branches/soho/menu  # They're gone, until the menu is published again.
-curl -s $api/branches/soho/recipes/chips/trace -H "Authorization: Bearer $(field token)"
+curl -s $api/branches/soho/menu  # They're gone.
+get /branches/soho/recipes/chips/trace
+pulls=$(get /pulls?branch=soho)
+echo "$pulls"  # The cause is the substitution for oil, and the proposal adds peanuts.
+
+proposal=$(echo "$pulls" | python3 -c "import json, sys; print(json.dumps(json.load(sys.stdin)['pulls'][0]['proposal']))")
+post /branches/soho/amendments "{\"publish\":[$proposal]}"
+curl -s $api/branches/soho/menu  # They're back, and contain peanuts.
 ```
 
 ## Labels
@@ -52,12 +62,30 @@ sesame, soya, sulphites and tree_nuts.
   it's saved, and pulls nothing. After a recall, check that its dishes have left the menu.
 - Each mention of a part is one helping, so a swap has to remove them all to take it off the label.
 - Changing what a swap removes or adds pulls it at every branch, even if its label is still true,
-  since its published name may now mislead. It returns when a branch republishes.
+  since its published name may now mislead. It returns when a branch publishes it again.
 - An ingredient with no product, or whose product has no allergen list, is unknown.
 - A fried recipe contains its fryer's oil, and may contain whatever else goes in that fryer.
 
-**Managers: wait until the old stock and oil are gone before you republish.** Republishing drops any
-warning that the records no longer call for, from every dish, even if it's only done to bring one back.
+## Bringing a dish back
+`GET /pulls` lists each dish that's pulled or has a pulled swap, by branch and then in menu order.
+- `branch`, and `dish` as the publication shows it. A pull's `cause` is `{kind, id}`: the `product`,
+  `ingredient`, `substitution`, `recipe` or `fryer` whose saving or deletion pulled it.
+- `proposal` is `{recipe, label, swaps: [{id, label}]}`, with today's labels. It has the dish's
+  published swaps that can still be made.
+- `adds` has the allergens whose warning would be stronger than as published, on the dish or a swap.
+- `drops` has those whose warning would be weaker than as published, or than in the pull's `actual`.
+
+A dish that can't be made has only `branch` and `dish`. Give it a fryer, or remove it.
+
+An amendment publishes proposals and removes dishes, up to 50 in all, as one new edition. A dish
+that's published may be pulled, live or new. It gets today's names and just the swaps sent, and keeps
+its place, or goes last if it's new. Every other dish stays as it is. If a label isn't exactly
+today's, the answer is 409 `label_changed`, so read the list again. If a dish or a swap can't be
+made, it's 409 `no_fryer`. Both name it in `field`, as in `burger.no-sauce`.
+
+**Managers: check that the old stock and oil are gone before you accept a proposal with `drops`.**
+Republishing the whole menu drops any warning that the records no longer call for, from every dish,
+so use an amendment to bring one back.
 
 ## Routes
 Bodies are JSON. You choose ids, of up to 64 lower-case letters, digits and hyphens. A PUT creates or
@@ -77,7 +105,9 @@ replaces, and answers 204. "Staff" is anyone with a duty.
 | `PUT`, `DELETE /recipes/:id` | chef | `{name, parts, is_fried, swaps: {id: {name, remove, add}}}`. `parts`, `remove` and `add` list `{"ingredient": id}` or `{"recipe": id}`. |
 | `PUT`, `DELETE /branches/:branch/fryers/:id` | its manager | `{oil, recipes}`. The oil is an ingredient. |
 | `PUT /branches/:branch/publication` | its manager | `{dishes: [{recipe, swaps: [id]}]}`. Leave out `swaps` to offer them all. |
-| `GET /branches/:branch/publication` | staff | The whole menu. What has left it says when, in `pulled`, with its `actual` label. |
+| `GET /branches/:branch/publication` | staff | The whole menu. What has left it says when, in `pulled`, with its `actual` label and its `cause`. |
+| `GET /pulls` | staff | What has been pulled, and what could replace it. It takes `?branch=`. |
+| `POST /branches/:branch/amendments` | its manager | `{publish: [proposal], remove: [recipe]}` answers 204. Either list may be left out. |
 | `GET /branches/:branch/recipes/:id/label` | staff | The label as it would be published now. It takes `?swap=`. |
 | `GET /branches/:branch/recipes/:id/trace` | staff | Each source of that label, with its product and a path to it. It takes `?swap=` and `?allergen=`. |
 | `GET /products`, `/ingredients`, `/recipes`, `/recipes/:id`, `/branches/:branch/substitutions`, `/branches/:branch/fryers` | staff | |
@@ -114,6 +144,18 @@ warns at least as strongly as everything that reaches it, at any depth of recipe
   and in whatever shares that oil has a product whose recorded list rules that allergen out.
   src/harms.stet says this in its own terms, as a check on truth.stet.
 
+**Proved of pulls and amendments:**
+- A pull and its cause stay as they are until a new edition. Which cause it's given is only tested.
+- An amendment that's accepted puts each dish that was sent live, with labels that were sent for it
+  and that hide no warning and invent none. The dishes that it removes are gone, and every dish that
+  it doesn't name is still there, unchanged. The order of dishes, the names that they get, and that
+  no swap that was sent is left out, are only tested.
+- The search for pulled dishes misses none at the branches that it's given. Choosing those, cutting
+  the list into pages, and `adds` and `drops` are only tested.
+- A dish has a proposal exactly if it can be made, and its labels are exact. Sent back alone with
+  nothing changed, it passes all of an amendment's checks on its body. That supposes a menu of up to
+  300 dishes, with no swap listed twice, which is only tested of the routes that make menus.
+
 **Where the proofs stop:**
 - They're about what has been recorded. A change that's refused, as for a quota or for want of time
   or memory, saves nothing and pulls nothing. So if a recall doesn't get 204, its dishes may still
@@ -127,10 +169,12 @@ warns at least as strongly as everything that reaches it, at any depth of recipe
 **Checked on every change, and not proved:** the quotas, and that the products and recipes that
 other rows name exist, and aren't deleted.
 
-**Only tested:** traces, and the `actual` label that a pull records. Those, the diner's menu and the
-staff's are compared with a separate model, over random edits, deletions and restarts. Also tested
-are who may read what, the limits on sizes, pulls under crashes and races, and the built server with
-its quotas full. There, a change that pulls every dish at 100 branches took about 1 s and 600 MB, or
-about 3 s and up to 800 MB amid a crowd of edits, publications or requests for labels. The deepest
-label or trace took about 0.25 s. Those and the other large reads are also tested in a crowd under
-valgrind, which stands for a machine that's some 6 times slower.
+**Only tested:** traces, and the `actual` label that a pull records. Those, the diner's menu, the
+staff's and the list of pulls are compared with a separate model, over random edits, amendments,
+deletions and restarts. Also tested are who may read what, the limits on sizes, pulls and amendments
+under crashes and races, and the built server with its quotas full. There, a change that pulls every
+dish at 100 branches took about 2 s and 630 MB, or about 3 s and up to 800 MB amid a crowd of edits,
+publications, amendments or requests for labels or pulls. The deepest label or trace took about
+0.25 s, a page of pulls 0.25 s to 1.2 s, and the largest amendment 0.8 s. Labels, traces and the
+other large reads are also tested in a crowd under valgrind, which stands for a machine that's some
+6 times slower. A page of pulls and an amendment are each tested there alone.

@@ -8,6 +8,7 @@
 // - A recall that's saved for a misspelled ingredient: `State.rules`.
 // - A recall that's crowded out by other work: routes/turns.stet.
 // - A pulled dish that comes back by itself: `State.rules`.
+// - An amendment that puts an unseen label live, or touches another dish: routes/amending.stet.
 // - A diner who is shown a pulled dish, or one that fails their filter: the claims in diners.stet.
 // - A recipe that contains itself: `State.rules`, and the claims in recipes.stet.
 // - A change by someone whose job it isn't: `State.rules`, whichever route tries.
