@@ -13,7 +13,8 @@ None.
 4. When I filter the menu, I'm only offered what is free of everything that I named.
 5. No recipe contains itself.
 6. Only chefs change recipes, only buyers change what is bought, and only a branch's managers change
-   its fryers and publish or amend its menu. Diners see only live menus.
+   its fryers and publish or amend its menu. Diners see only live menus. A substitution that ends at
+   the time that a buyer set counts as that buyer's change.
 7. A change that was acknowledged is never lost, and nor are the pulls that it caused.
 8. A substitution for an ingredient that nothing names is refused, and one that could change any
    label is never refused for that reason.
@@ -23,7 +24,9 @@ None.
     moment. If it's refused, it changes nothing.
 11. An amendment leaves every dish that it doesn't name just as it was, pulled or live.
 12. Every pull on a menu is in the list of pulls, and sending back an entry's proposal succeeds if
-    nothing has changed since.
+    nothing has changed since, and no substitution has ended.
+13. A substitution counts up to its `until` and never after it, whatever restarts come between.
+14. A substitution never ends by itself, except at the `until` that it was last saved with.
 
 ## Other rules
 - A server is for one restaurant group. Its allergens are the 14 that UK and EU menus have to declare.
@@ -65,8 +68,20 @@ None.
 - A branch's menu is 404 until it's first published. Publishing no dishes empties it.
 - A request for a menu, a label, a trace or the list of pulls gets 400 if it has an unknown allergen
   or parameter, so a typo can't turn a filter off or drop a swap.
-- A substitution is checked for who is asking, its branch, its ingredient and then its product. Once
-  saved it stays, and can be listed and deleted, even if nothing names its ingredient any more.
+- A substitution is checked for who is asking, its branch, its ingredient, its product and then its
+  `until`. Until it ends it stays, and can be listed and deleted, even if nothing names its
+  ingredient any more.
+- An `until` is an RFC 3339 time in UTC, so any offset but `Z` or zero gets 400. It's kept to the
+  millisecond, rounded down. A null is the same as leaving it out.
+- An ending is a change like any other, so rule 3 holds. If the usual product has a warning that a
+  published label lacks, or there's no usual product, that dish or swap is pulled at the `until`,
+  with the substitution as its cause. Substituting again afterward doesn't bring it back.
+- If several substitutions end before the server can save the first, as when it's stopped, a pull's
+  `at` and `cause` are those of the first that made its label false, and ties go by ingredient. Its
+  `actual` is the label with all of them over.
+- A read that an ending affects waits for it to be saved, until 10 s after the `until`. If it can't
+  be saved, as on a full disk, reads are answered as if it had been.
+- An `until` goes by the server's clock. Setting that back doesn't undo an ending that was saved.
 - A product or a recipe can't be deleted while anything names it (409). A branch can't be deleted.
 - Anyone can sign up, and can then do no more than a diner. The admin too needs duties to work on
   menus. Chefs and buyers work for the whole group, and all staff can read every branch.
