@@ -27,7 +27,8 @@ spec fn is_safe(part: Part, state: State, branch: Str, allergen: Allergen, depth
 
 // The branch buys a product for it, and that supplier's list rules the allergen out.
 spec fn is_known_free(ingredient: Str, state: State, branch: Str, allergen: Allergen) -> Bool {
-  bought = state.substitutions.row((branch, ingredient)) else state.usual_products.row(ingredient)
+  bought =
+    state.substitutions.row((branch, ingredient))?.product else state.usual_products.row(ingredient)
   bought is some(id)
     and state.products.row(id) is some(product)
     and product.label.risk(allergen) is :free

@@ -99,7 +99,7 @@ fn as_bought(book: Cookbook, branch: Str) -> List<Label> {
     }
 
     if book.find(:ingredient(row.key().1)) is some(node) {
-      own[node] = product_label(book.state, row.value())
+      own[node] = product_label(book.state, row.value().product)
     }
   }
 

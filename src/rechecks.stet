@@ -111,7 +111,7 @@ fn bought_as(state: State, products: Set<Text>) -> Set<Text> {
   }
 
   claim every branch: Text, id: Text {
-    if state.substitutions.row((branch, id)) is some(product) and products.has(product) {
+    if state.substitutions.row((branch, id)) is some(saved) and products.has(saved.product) {
       result.has(id)
     }
   }
@@ -124,12 +124,12 @@ fn bought_as(state: State, products: Set<Text>) -> Set<Text> {
 
   for row in state.substitutions.all() {
     invariant every branch: Text, id: Text {
-      if state.substitutions.row((branch, id)) is some(product) and products.has(product) {
+      if state.substitutions.row((branch, id)) is some(saved) and products.has(saved.product) {
         found.has(id) or _rest.rows_left().has((branch, id))
       }
     }
 
-    if products.has(row.value()) { found.add(row.key().1) }
+    if products.has(row.value().product) { found.add(row.key().1) }
   }
 
   found
@@ -149,6 +149,6 @@ fn bought_label(state: State, branch: Str, ingredient: Str) -> Label {
     result.risk(allergen) == bought_risk(state, branch, ingredient, allergen)
   }
 
-  substitute = state.substitutions.get((branch, ingredient))
+  substitute = state.substitutions.get((branch, ingredient))?.product
   product_label(state, substitute else state.usual_products.get(ingredient))
 }

@@ -2,6 +2,7 @@ import ./branches { Fryer }
 import ./menus { Dish, Offer }
 import ./products { Product }
 import ./scenes { recipe_of, swap_of }
+import ./substitutions { Substitution }
 
 // A supplier's list, or none if it's unknown.
 type Listed = (List<Allergen>, List<Allergen>)?
@@ -44,7 +45,9 @@ test "buying only rechecks a branch where an ingredient in use gains a warning" 
   way = each("new list", "new usual product", "substitution", "substitute's new list", "unbought")
   var before = serving(usual)
   before.products.put("other", if way == "substitute's new list" { usual } else { other })
-  if way == "substitute's new list" { before.substitutions.put(("soho", id), "other") }
+  if way == "substitute's new list" {
+    before.substitutions.put(("soho", id), Substitution { product: "other" })
+  }
 
   var after = copy before, reached: List<Text> = ["leeds", "soho"]
   match way {
@@ -52,7 +55,7 @@ test "buying only rechecks a branch where an ingredient in use gains a warning" 
     "new usual product" => after.usual_products.put(id, "other")
     "substitution" | "substitute's new list" => {
       after.products.put("other", other)
-      after.substitutions.put(("soho", id), "other")
+      after.substitutions.put(("soho", id), Substitution { product: "other" })
       reached = ["soho"]
     }
     else => {

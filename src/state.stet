@@ -7,6 +7,7 @@ import ./menus { Menu }
 import ./products { Product }
 import ./pulls
 import ./recipes { Recipes, adds_no_loop, has_no_loops }
+import ./substitutions { Substitutions }
 import ./truth { live_swaps_are_unchanged, menus_are_true }
 
 pub const admin_role = 1
@@ -15,8 +16,8 @@ pub type State {
   pub staff: store.Table<Text, Duties> = store.Table(),  // by member
   pub branches: store.Table<Text, Branch> = store.Table(),
   pub products: store.Table<Text, Product> = store.Table(),
-  pub usual_products: store.Table<Text, Text> = store.Table(),         // by ingredient
-  pub substitutions: store.Table<(Text, Text), Text> = store.Table(),  // by branch and ingredient
+  pub usual_products: store.Table<Text, Text> = store.Table(),  // by ingredient
+  pub substitutions: Substitutions = store.Table(),
   pub recipes: Recipes = store.Table(),
   pub fryers: store.Table<(Text, Text), Fryer> = store.Table(),  // by branch and id
   pub menus: store.Table<Text, Menu> = store.Table(),            // by branch
@@ -136,7 +137,11 @@ fn guard_references(before: State, after: State, edit tx: Tx) {
   tx.guard_rule(
     "only a recorded product is bought",
     usual_products.all_new_values(before.usual_products, id => id, id => products.has(id))
-      and substitutions.all_new_values(before.substitutions, id => id, id => products.has(id)),
+      and substitutions.all_new_values(
+        before.substitutions,
+        it => it.product,
+        id => products.has(id),
+      ),
   )
 
   tx.guard_rule(
@@ -172,7 +177,7 @@ fn guard_references(before: State, after: State, edit tx: Tx) {
 
 fn State.buys(self, product: Str) -> Bool {
   @usual_products.all().any(row => row.value() == product)
-    or @substitutions.all().any(row => row.value() == product)
+    or @substitutions.all().any(row => row.value().product == product)
 }
 
 // The ingredient is in a recipe or a swap, or is a fryer's oil.

@@ -4,6 +4,7 @@ import ./causes { Cause }
 import ./labels
 import ./menus { Dish, Offer, Pull }
 import ./scenes { recipe_of, swap_of }
+import ./substitutions { Substitution }
 
 fn group() -> State {
   var state = State {}
@@ -62,8 +63,9 @@ test "only a buyer changes what is bought" {
   user = each("buyer", "chef", "manager", "admin")
   expect is_allowed(user, state => state.products.put("sea-salt", salt)) == (user == "buyer")
   expect is_allowed(user, state => state.usual_products.put("salt", "salt")) == (user == "buyer")
-  expect is_allowed(user, state => state.substitutions.put(("soho", "leaves"), "salt"))
-    == (user == "buyer")
+  expect is_allowed(user, state => state.substitutions.put(("soho", "leaves"), Substitution {
+    product: "salt",
+  })) == (user == "buyer")
 }
 
 test "there can be 20,000 products" {
@@ -74,13 +76,16 @@ test "there can be 20,000 products" {
 
 test "only a recorded product is bought" {
   expect not is_allowed("buyer", state => state.usual_products.put("salt", "msg"))
-  expect not is_allowed("buyer", state => state.substitutions.put(("soho", "leaves"), "msg"))
+  expect not is_allowed("buyer", state => state.substitutions.put(("soho", "leaves"), Substitution {
+    product: "msg",
+  }))
 }
 
 test "only a known ingredient is substituted" {
   id = each("leaves", "stock", "leafs", "salad", "salt")
-  expect is_allowed("buyer", state => state.substitutions.put(("soho", id), "salt"))
-    == (id is "leaves" | "stock")
+  expect is_allowed("buyer", state => state.substitutions.put(("soho", id), Substitution {
+    product: "salt",
+  })) == (id is "leaves" | "stock")
 }
 
 test "there can be 10,000 ingredients, and 500 substitutions at a branch" {
@@ -92,7 +97,7 @@ test "there can be 10,000 ingredients, and 500 substitutions at a branch" {
   expect (extra == 0) == is_allowed("buyer", state => {
     for i in 0..500 + extra {
       state.usual_products.put("{i}", "salt")
-      state.substitutions.put(("soho", "{i}"), "salt")
+      state.substitutions.put(("soho", "{i}"), Substitution { product: "salt" })
     }
   })
 }

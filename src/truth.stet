@@ -68,7 +68,7 @@ pub spec fn needs_fryer(state: State, branch: Str, id: Str) -> Bool {
 pub spec fn own_risk(state: State, branch: Str, node: Node, allergen: Allergen) -> Risk {
   match node {
     :ingredient(id) => {
-      bought = state.substitutions.row((branch, id)) else state.usual_products.row(id)
+      bought = state.substitutions.row((branch, id))?.product else state.usual_products.row(id)
       product_risk(state, bought, allergen)
     }
     :recipe(id) => unknown_if(state.recipes.row(id) is none)

@@ -9,7 +9,7 @@ import ./main
 import ./names { Id, Name }
 import ./products { Product }
 import ./recipes { Recipes }
-import ./scenes { hire, listed_pulls, log_in, recipe_of, swap_of }
+import ./scenes { hire, listed_pulls, log_in, recipe_of, summary, swap_of }
 
 // A menu as it was saved before pulls had causes.
 data Pull { at: Moment, actual: Label? }
@@ -22,6 +22,7 @@ type OldState {
   branches: store.Table<Text, Branch> = store.Table(),
   products: store.Table<Text, Product> = store.Table(),
   usual_products: store.Table<Text, Text> = store.Table(),
+  substitutions: store.Table<(Text, Text), Text> = store.Table(),
   recipes: Recipes = store.Table(),
   menus: store.Table<Text, Menu> = store.Table(),
 }
@@ -78,6 +79,11 @@ fn save_old_rows(fault: Str) {
         "pulled" => _ = state.menus.update("soho", menu => {
           menu.dishes[1].usual.pull = Pull { at: Moment.epoch(), actual: Label.unknown() }
         })
+        "substituted" => {
+          label = Label.declared([:peanuts], [])
+          state.products.put("nut-bun", Product { name: "A product", supplier: "Acme", label })
+          state.substitutions.put(("soho", "bun"), "nut-bun")
+        }
         else => state.falsify_single(fault)
       }
     })
@@ -118,5 +124,15 @@ test "an older release's pull, and one made at the start, have no cause and can 
       == 204
     expect anonymous().get("/branches/soho/menu").int_at("dishes.size") == 2
     expect listed_pulls(manager.get("/pulls")).is_empty()
+  })
+}
+
+test "an older release's substitution has no end" with scenarios {
+  settings: List<Text> = ["FAULT=substituted", "ADMIN_NAME=admin", "ADMIN_PASSWORD=admin password"]
+  scenarios.run(upgraded_main, settings: settings, () => {
+    buyer = hire(log_in("admin"), "buyer", `{"is_buyer":true}`)
+    expect buyer.get("/branches/soho/substitutions").json_at("ingredients")
+      == `[{"ingredient":"bun","product":"nut-bun"}]`
+    expect summary(buyer.get("/branches/soho/recipes/single/label").body) == "milk peanuts"
   })
 }

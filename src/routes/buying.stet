@@ -6,6 +6,7 @@ import server/verbs { Verbs }
 import /src/access
 import /src/names { Id }
 import /src/state { database, State }
+import /src/substitutions { Substitution }
 import ./pages { Paging }
 
 pub fn add_routes(edit router: http.Router<Text>) {
@@ -65,9 +66,9 @@ fn list_substitutions(
   database.read(request, state => {
     access.permit_at(state, caller.id, :look, branch)
     rows = state.substitutions.all().under(branch)
-    page = rows.page(paging.from, paging.limit, ((_, ingredient), product) => Purchase {
+    page = rows.page(paging.from, paging.limit, ((_, ingredient), substitution) => Purchase {
       ingredient,
-      product,
+      product: substitution.product,
     })
 
     Purchases { ingredients: page.items, next: page.next }
@@ -95,7 +96,7 @@ fn substitute(
   database.write(request, caller, (state, tx) => {
     access.permit_at(state, tx.user_id, :buy, branch)
     check_known(state, ingredient)
-    state.substitutions.put((branch, ingredient), body.checked(state))
+    state.substitutions.put((branch, ingredient), Substitution { product: body.checked(state) })
     http.empty(204)
   })
 }

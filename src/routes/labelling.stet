@@ -91,7 +91,7 @@ fn describe(source: Source, found: Trace, state: State, branch: Str) -> SourceVi
     :recipe(_) | :swap(_, _) | :fryer(_) => panic("these have no allergens of their own")
   }
 
-  substitute = state.substitutions.get((branch, ingredient))
+  substitute = state.substitutions.get((branch, ingredient))?.product
   id = (substitute else state.usual_products.get(ingredient))
     else return SourceView { path, cause: :no_product, product: none, label }
 
