@@ -2,9 +2,9 @@
 import server/store
 
 // The key of each row that was added, edited or removed.
-pub fn changed_keys<K: store.SavedKey + Key, V: Copy + Owned + Equal>(
-  before: store.Table<K, V>,
-  after: store.Table<K, V>,
+pub fn changed_keys<K: store.SavedKey + Key, V: Copy + Owned + Equal, By: store.Indexes<K, V>>(
+  before: store.Table<K, V, store.InMemory, By>,
+  after: store.Table<K, V, store.InMemory, By>,
 ) -> Set<K> {
   claim if after.has_same_origin(before) {
     every key: K { result.has(key) or after.row(key) == before.row(key) }

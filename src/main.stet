@@ -28,6 +28,7 @@ import ./routes/accounts
 import ./routes/amending
 import ./routes/branches
 import ./routes/buying
+import ./routes/current
 import ./routes/dining
 import ./routes/fryers
 import ./routes/labelling
@@ -59,6 +60,7 @@ fn add_routes(edit router: http.Router<Text>) {
     amending.add_routes(edit group)
   })
 
+  current.add_job(edit router)
   router.health("/healthz", () => true)
 }
 

@@ -60,9 +60,10 @@ pub fn Group.stock(self, ingredient: Str, allergens: Str) {
   must_put(@buyer, "/ingredients/{ingredient}", json.object().put("product", ingredient).finish())
 }
 
-pub fn Group.substitute(self, branch: Str, ingredient: Str, product: Str) {
-  body = json.object().put("product", product).finish()
-  must_put(@buyer, "/branches/{branch}/substitutions/{ingredient}", body)
+pub fn Group.substitute(self, branch: Str, ingredient: Str, product: Str, until: Moment? = none) {
+  var body = json.object().put("product", product)
+  if until is some(end) { body = body.put("until", end) }
+  must_put(@buyer, "/branches/{branch}/substitutions/{ingredient}", body.finish())
 }
 
 // Reads parts such as "flour @batter", where an @ marks a recipe.

@@ -94,10 +94,12 @@ inline fn keep_duties(before: State, after: State, edit tx: Tx) {
 
   is_buyer = access.may(before, tx.user_id, :buy)
   kept_buying = tx.keeps_rule(
-    "only a buyer changes what is bought",
+    "only a buyer changes what is bought, though a substitution ends once it's over",
     products.all_changes(before.products, (_, _, _) => is_buyer)
       and usual_products.all_changes(before.usual_products, (_, _, _) => is_buyer)
-      and substitutions.all_changes(before.substitutions, (_, _, _) => is_buyer),
+      and substitutions.all_changes(before.substitutions, (_, was, now) => {
+        is_buyer or (now is none and was is some(ended) and ended.is_over(tx.now))
+      }),
   )
   proved require kept_buying
 

@@ -68,6 +68,23 @@ test "only a buyer changes what is bought" {
   })) == (user == "buyer")
 }
 
+test "without a buyer, a substitution can only be removed, and only once it's over" {
+  now = Moment.from_seconds(60)
+  until = each(some(now - 1ms), some(now), some(now + 1ms), none)
+  var before = group()
+  before.substitutions.put(("soho", "leaves"), Substitution { product: "salt", until })
+  var after = copy before, tx = saved_state.fake_tx(each("", "chef"), now, 0)
+  is_removed = each(true, false)
+  if is_removed {
+    after.substitutions.remove(("soho", "leaves"))
+  } else {
+    after.substitutions.put(("soho", "leaves"), Substitution { product: "salt", until: now + 1h })
+  }
+
+  saved_state.run_rules(before, after, edit tx)
+  expect (tx.broken_rule is none) == (is_removed and (until == now - 1ms or until == now))
+}
+
 test "there can be 20,000 products" {
   count = each(20_000, 20_001)
   expect is_allowed("buyer", state => for i in 1..count { state.products.put("{i}", salt) })

@@ -9,5 +9,15 @@ pub Substitution is store.Row {
   fn upgrade(take product: Text) -> Substitution { Substitution { product } }
 }
 
+pub fn Substitution.is_over(self, now: Moment) -> Bool { @until is some(end) and end <= now }
+
+pub data Indexes { ends: store.Due }
+
+pub Indexes is store.Indexes<(Text, Text), Substitution> {
+  fn add_keys(edit self, _key: (Text, Text), substitution: Substitution) {
+    @ends.add(substitution.until)
+  }
+}
+
 // By branch and ingredient.
-pub type Substitutions = store.Table<(Text, Text), Substitution>
+pub type Substitutions = store.Table<(Text, Text), Substitution, store.InMemory, Indexes>

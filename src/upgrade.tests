@@ -1,7 +1,7 @@
 // Starts the server on rows that it didn't save itself, as it does after an upgrade.
 import server/rules
 import server/saved_state
-import server/scenarios { anonymous }
+import server/scenarios { anonymous, wait }
 import server/store
 import ./branches { Branch }
 import ./labels { Label }
@@ -127,12 +127,17 @@ test "an older release's pull, and one made at the start, have no cause and can 
   })
 }
 
-test "an older release's substitution has no end" with scenarios {
+test "an older release's substitution has no end, and can be given one" with scenarios {
   settings: List<Text> = ["FAULT=substituted", "ADMIN_NAME=admin", "ADMIN_PASSWORD=admin password"]
   scenarios.run(upgraded_main, settings: settings, () => {
     buyer = hire(log_in("admin"), "buyer", `{"is_buyer":true}`)
     expect buyer.get("/branches/soho/substitutions").json_at("ingredients")
       == `[{"ingredient":"bun","product":"nut-bun"}]`
     expect summary(buyer.get("/branches/soho/recipes/single/label").body) == "milk peanuts"
+
+    body = `{"product":"nut-bun","until":"2027-03-02T06:00:00Z"}`
+    expect buyer.put("/branches/soho/substitutions/bun", body).status() == 204
+    wait(24h)
+    expect summary(buyer.get("/branches/soho/recipes/single/label").body) == "milk"
   })
 }

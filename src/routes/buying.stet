@@ -1,6 +1,7 @@
 // Which product is bought for each ingredient: the group's usual one, or a branch's substitute.
 import error
 import json { Json }
+import time { Timestamp }
 import server/http { Request, Response, SignedIn }
 import server/verbs { Verbs }
 import /src/access
@@ -18,13 +19,15 @@ pub fn add_routes(edit router: http.Router<Text>) {
   router.write("DELETE /branches/:branch/substitutions/:ingredient", end_substitution)
 }
 
-data Purchase is Json { ingredient: Text, product: Text }
+data Purchase is Json { ingredient: Text, product: Text, until: Moment? = none }
 data Purchases is Json { ingredients: List<Purchase>, next: Text? }
 data Choice is Json { product: Id }
 
-fn Choice.checked(self, state: State) -> Id {
-  _ = error.check_field("product", state.products.get(@product), "hasn't been recorded")
-  @product
+data Substitute is Json { product: Id, until: Text? }
+
+fn recorded(product: Id, state: State) -> Id {
+  _ = error.check_field("product", state.products.get(product), "hasn't been recorded")
+  product
 }
 
 fn list_usual(caller: SignedIn<Text>, request: Request, paging: Paging) -> Purchases {
@@ -43,7 +46,7 @@ fn list_usual(caller: SignedIn<Text>, request: Request, paging: Paging) -> Purch
 fn set_usual(caller: SignedIn<Text>, request: Request, ingredient: Id, body: Choice) -> Response {
   database.write(request, caller, (state, tx) => {
     access.permit(state, tx.user_id, :buy)
-    state.usual_products.put(ingredient, body.checked(state))
+    state.usual_products.put(ingredient, recorded(body.product, state))
     http.empty(204)
   })
 }
@@ -69,6 +72,7 @@ fn list_substitutions(
     page = rows.page(paging.from, paging.limit, ((_, ingredient), substitution) => Purchase {
       ingredient,
       product: substitution.product,
+      until: substitution.until,
     })
 
     Purchases { ingredients: page.items, next: page.next }
@@ -86,17 +90,35 @@ fn check_known(state: State, ingredient: Str) {
   }
 }
 
+// The store's own times are in whole milliseconds, so this one is too.
+fn parse_utc(text: Str) -> Moment? {
+  (stamp, offset) = Timestamp.parse_zoned(text) catch _ { return none }
+  if offset == 0 { stamp.moment().round_down(1ms) } else { none }
+}
+
+fn Substitute.checked(self, state: State, now: Moment) -> Substitution {
+  product = recorded(@product, state)
+  text = @until else return Substitution { product }
+  until =
+    error.check_field("until", parse_utc(text), "must be a UTC time, as in 2027-03-01T06:00:00Z")
+  if until <= now {
+    fail error.with_field(error.bad_request("must be in the future"), "until")
+  }
+
+  Substitution { product, until }
+}
+
 fn substitute(
   caller: SignedIn<Text>,
   request: Request,
   branch: Id,
   ingredient: Id,
-  body: Choice,
+  body: Substitute,
 ) -> Response {
   database.write(request, caller, (state, tx) => {
     access.permit_at(state, tx.user_id, :buy, branch)
     check_known(state, ingredient)
-    state.substitutions.put((branch, ingredient), Substitution { product: body.checked(state) })
+    state.substitutions.put((branch, ingredient), body.checked(state, tx.now))
     http.empty(204)
   })
 }
