@@ -1,4 +1,5 @@
 // Ends each substitution whose `until` has come.
+import ./pulls
 import ./state { State }
 
 // A substitution that's over, though its row is still there.
@@ -16,8 +17,15 @@ fn overdue(state: State, now: Moment) -> List<Ending> {
   found
 }
 
+// The usual product may have a warning that the substitute didn't, so this can pull dishes.
 pub fn end_overdue(edit state: State, now: Moment) {
-  for ending in overdue(state, now) {
+  endings = overdue(state, now)
+  if endings.is_empty() { return }
+
+  before = copy state
+  for ending in endings {
     state.substitutions.remove((ending.branch, ending.ingredient))
   }
+
+  pulls.pull_after_endings(before, edit state, endings, now)
 }

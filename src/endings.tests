@@ -1,7 +1,8 @@
 import json
 import server/scenarios { anonymous, checkpoint, kill, start, wait }
 import ./scenes {
-  Group, amendment_of, must_put, open_group, proposal_of, recipe_of, summary, with_server,
+  Group, amendment_of, listed_pulls, open_burger_bars, must_put, open_group, proposal_of, recipe_of,
+  summary, with_server,
 }
 
 with scenarios
@@ -161,5 +162,84 @@ test "a substitution that has ended doesn't count toward its branch's 500" {
     expect group.buyer.put(last, `{"product":"potato"}`).status() == 409
     wait(4s)
     must_put(group.buyer, last, `{"product":"potato"}`)
+  })
+}
+
+// The usual oil has peanuts. Soho has published chips while it buys a plain one, which ends soon.
+fn open_with_safer_oil() -> (Group, Moment) {
+  group = open_with_chips()
+  end = soon()
+  must_put(group.buyer, "/ingredients/oil", `{"product":"groundnut"}`)
+  group.substitute("soho", "oil", "oil", end)
+  for branch in ["soho", "leeds"] { group.publish(branch, ["chips"]) }
+  (group, end)
+}
+
+fn dish_count(branch: Str = "soho") -> Int {
+  anonymous().get("/branches/{branch}/menu").int_at("dishes.size")
+}
+
+// `path` leads to a dish or a swap.
+fn expect_ended(reply: scenarios.Reply, path: Str, ingredient: Str, until: Moment) {
+  expect reply.text_at("{path}.pulled.at") == "{until}"
+  expect reply.json_at("{path}.pulled.cause")
+    == json.object().put("kind", "substitution").put("id", ingredient).finish()
+}
+
+fn expect_chips_pulled(group: Group, until: Moment) {
+  expect dish_count() == 0 and dish_count("leeds") == 1
+  publication = group.chef.get("/branches/soho/publication")
+  expect publication.int_at("edition") == 1
+  expect_ended(publication, "dishes.0", "oil", until)
+  expect listed_pulls(group.chef.get("/pulls")) == ["soho/chips"]
+}
+
+test "an ending that adds a warning pulls the dish, until it's published again" {
+  with_server(() => {
+    (group, until) = open_with_safer_oil()
+    match each("peanuts", "no list", "no usual product") {
+      "no list" => {
+        group.substitute("leeds", "oil", "oil")
+        group.record("groundnut", `null`)
+      }
+      "no usual product" => {
+        group.substitute("leeds", "oil", "oil")
+        expect group.buyer.delete("/ingredients/oil").status() == 204
+      }
+      else => {}
+    }
+
+    expect dish_count() == 1
+    is_stopped = each(false, true)
+    if is_stopped { kill() }
+    wait(4s)
+    if is_stopped { start([]) }
+    expect_chips_pulled(group, until)
+
+    group.substitute("soho", "oil", "oil")
+    expect_chips_pulled(group, until)
+    group.amend("soho", [proposal_of("chips", "")])
+    expect dish_count() == 1
+  })
+}
+
+test "when several end together, each pull is put down to the first that made its label false" {
+  with_server(() => {
+    group = open_burger_bars()
+    group.record("plain", `{"contains":[]}`)
+    ends = [1s, 2s, 3s, 4s, 5s].map(time => from_now(time))
+    for i, ingredient in ["potato", "mayo", "dressing", "cheese", "bun"] {
+      group.substitute("soho", ingredient, "plain", ends[i])
+    }
+
+    group.publish("soho", ["burger", "chips", "salad"])
+    kill()
+    wait(6s)
+    start([])
+    menu = group.chef.get("/branches/soho/publication")
+    for burger in ["dishes.0", "dishes.0.swaps.0"] { expect_ended(menu, burger, "mayo", ends[1]) }
+    expect_ended(menu, "dishes.0.swaps.1", "cheese", ends[3])
+    expect_ended(menu, "dishes.2", "dressing", ends[2])
+    expect dish_count() == 1 and dish_count("leeds") == 3
   })
 }

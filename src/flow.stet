@@ -4,7 +4,7 @@ import ./labels { Allergen, Label, Risk }
 // Whatever is in `from` gets into `into`. Through a fryer's oil, only traces of it do.
 pub data Link { from: Size, into: Size, is_by_oil: Bool = false }
 
-fn Link.carries(self, label: Label) -> Label {
+pub fn Link.carries(self, label: Label) -> Label {
   if @is_by_oil { label.as_traces() } else { label }
 }
 

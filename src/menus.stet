@@ -13,7 +13,7 @@ pub data Offer { id: Id, name: Name, label: Label, pull: Pull? = none }
 
 pub fn Offer.is_live(self) -> Bool { @pull is none }
 
-// A dish's swaps leave the menu with it. `causes` has one for each change that pulled any of them.
+// A dish's swaps leave the menu with it. `causes` has each row that caused a pull of any of them.
 // A copy in each pull would cost the largest recall some 70 MB, which it may not have to spare.
 pub data Dish { usual: Offer, swaps: List<Offer>, causes: List<Cause> = [] }
 

@@ -1,8 +1,10 @@
 // Takes dishes and swaps off a menu when their labels have become false, and swaps that have been
 // rewritten.
 import server/store
+import ./blame { Blame, Occasion }
 import ./causes { Cause, cause_of }
 import ./cookbooks { Cookbook, Node }
+import ./endings { Ending }
 import ./kitchens { Kitchen }
 import ./labels { Allergen, Label, Risk }
 import ./menus { Dish, Menu, Offer, Pull }
@@ -53,8 +55,11 @@ pub fn pull_every_false_label(edit state: State, now: Moment) -> Bool {
   pull_at(branches, edit state, Rewritten(), Occasion { at: now, cause: none })
 }
 
-// What all the pulls of one recheck have in common.
-data Occasion { at: Moment, cause: Cause? }
+// `after` is `before` without those substitutions. Each pull is put down to one of them.
+pub fn pull_after_endings(before: State, edit after: State, endings: [Ending], now: Moment) {
+  branches = affected_branches(before, after)
+  _ = pull_at(branches, edit after, Rewritten(), Occasion { at: now, cause: none }, endings)
+}
 
 // This is what `State.rules` asks of a menu that isn't a new edition.
 spec fn only_loses_offers(before: State, after: State) -> Bool {
@@ -81,7 +86,13 @@ spec fn offers_none_of(menu: Menu, rewritten: Rewritten) -> Bool {
   }
 }
 
-fn pull_at(branches: [Text], edit state: State, rewritten: Rewritten, occasion: Occasion) -> Bool {
+fn pull_at(
+  branches: [Text],
+  edit state: State,
+  rewritten: Rewritten,
+  occasion: Occasion,
+  endings: [Ending] = [],
+) -> Bool {
   claim identical(state, State { ..old state, menus: state.menus })
   claim state.menus.has_same_origin((old state).menus)
   claim if is_true_elsewhere(old state, branches) { truth.menus_are_true(state) }
@@ -94,7 +105,7 @@ fn pull_at(branches: [Text], edit state: State, rewritten: Rewritten, occasion: 
   }
 
   spec unchecked = state
-  pulled = rechecked_menus(state, branches, rewritten, occasion)
+  pulled = rechecked_menus(state, branches, rewritten, occasion, endings)
   has_pulled = not pulled.is_empty()
   replace_menus(edit state.menus, pulled)
   prove every branch: Text {
@@ -150,6 +161,7 @@ fn rechecked_menus(
   branches: [Text],
   rewritten: Rewritten,
   occasion: Occasion,
+  endings: [Ending],
 ) -> Map<Text, Menu> {
   claim every branch, checked in result {
     state.menus.row(branch) is some(menu)
@@ -185,7 +197,8 @@ fn rechecked_menus(
     }
 
     menu = state.menus.get(branch) else panic("the branch was listed for its menu")
-    checked = recheck_menu(menu, Kitchen(book, branch), rewritten, occasion)
+    kitchen = Kitchen(book, branch)
+    checked = recheck_menu(menu, kitchen, rewritten, Blame(kitchen, endings, occasion))
     if checked != menu { pulled[branch] = checked }
   }
 
@@ -239,35 +252,26 @@ spec fn is_menu_rechecked(
     }
 }
 
-fn recheck_menu(menu: Menu, kitchen: Kitchen, rewritten: Rewritten, occasion: Occasion) -> Menu {
+fn recheck_menu(menu: Menu, kitchen: Kitchen, rewritten: Rewritten, blame: Blame) -> Menu {
   claim is_menu_rechecked(result, menu, kitchen.book.state, kitchen.branch, rewritten)
   claim truth.is_menu_true(result, kitchen.book.state, kitchen.branch)
   claim offers_none_of(result, rewritten)
 
-  Menu { ..menu, dishes: menu.dishes.map(dish => recheck_dish(dish, kitchen, rewritten, occasion)) }
+  Menu { ..menu, dishes: menu.dishes.map(dish => recheck_dish(dish, kitchen, rewritten, blame)) }
 }
 
-fn recheck_dish(dish: Dish, kitchen: Kitchen, rewritten: Rewritten, occasion: Occasion) -> Dish {
+fn recheck_dish(dish: Dish, kitchen: Kitchen, rewritten: Rewritten, blame: Blame) -> Dish {
   claim is_dish_rechecked(result, dish, kitchen.book.state, kitchen.branch, rewritten)
   claim truth.is_dish_true(result, kitchen.book.state, kitchen.branch)
 
   recipe = dish.usual.id
-  pull = Pull {
-    at: occasion.at,
-    actual: none,
-    cause: occasion.cause.map(_ => u8(dish.causes.size)),
-  }
+  var causes = dish.causes
+  usual = recheck(dish.usual, kitchen, recipe, none, is_rewritten: false, blame, edit causes)
+  swaps = dish.swaps.map(swap => {
+    recheck(swap, kitchen, recipe, swap.id, rewritten.has((recipe, swap.id)), blame, edit causes)
+  })
 
-  var checked = Dish {
-    usual: recheck(dish.usual, kitchen, recipe, none, is_rewritten: false, pull),
-    swaps: dish.swaps.map(swap => {
-      recheck(swap, kitchen, recipe, swap.id, rewritten.has((recipe, swap.id)), pull)
-    }),
-    causes: dish.causes,
-  }
-
-  if occasion.cause is some(cause) and checked != dish { checked.causes.push(cause) }
-  checked
+  Dish { usual, swaps, causes }
 }
 
 fn recheck(
@@ -276,7 +280,8 @@ fn recheck(
   recipe: Str,
   swap: Str?,
   is_rewritten: Bool,
-  pull: Pull,
+  blame: Blame,
+  edit causes: List<Cause>,
 ) -> Offer {
   spec state = kitchen.book.state
   claim is_rechecked(
@@ -294,9 +299,16 @@ fn recheck(
 
   actual = kitchen.label_to_serve(recipe, swap)
   is_false = not (actual is some(real) and offer.label.covers(real))
-  if offer.is_live() and (is_false or is_rewritten) {
-    Offer { ..offer, pull: Pull { ..pull, actual } }
-  } else {
-    offer
-  }
+  if not (offer.is_live() and (is_false or is_rewritten)) { return offer }
+
+  occasion = blame.occasion_for(offer.label, kitchen.inputs_of(recipe, swap) else [])
+  cause = occasion.cause.map(found => position_in(edit causes, found))
+  Offer { ..offer, pull: Pull { at: occasion.at, actual, cause } }
+}
+
+// Adds the cause if it's new.
+fn position_in(edit causes: List<Cause>, cause: Cause) -> u8 {
+  if causes.find(cause) is some(at) { return u8(at) }
+  causes.push(cause)
+  u8(causes.size - 1)
 }
