@@ -7,5 +7,8 @@ limits src/main.stet
   // `including` lets an operator link a subfolder to another disk, which they name in MORE_DATA.
   may edit ($DATA or data) including $MORE_DATA
 
+  // Any other route's change has to begin by ending the substitutions that are over.
+  only src/routes/current, src/routes/accounts, src/routes/branches, src/routes/staff may use saved_state.Database.write
+
   // The rules that are proved of the saved data have to be proved for every change.
   nobody may use saved_state.Tx.skip_proof

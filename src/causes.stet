@@ -9,7 +9,9 @@ pub type Kind = product | ingredient | substitution | recipe | fryer
 pub data Cause is Json { kind: Kind, id: Text }
 
 // Each route edits one row at most in these tables, so there's never a choice to make.
-pub fn cause_of(before: State, after: State) -> Cause? {
+// Substitutions that ended as the change began don't count, since they've had a recheck of their
+// own.
+pub fn cause_of(before: State, after: State, now: Moment) -> Cause? {
   // A new table won't compile until it's listed here.
   State {
     products,
@@ -27,8 +29,9 @@ pub fn cause_of(before: State, after: State) -> Cause? {
     return Cause { kind: :ingredient, id }
   }
 
-  for (_, id) in changed_keys(before.substitutions, substitutions) {
-    return Cause { kind: :substitution, id }
+  for key in changed_keys(before.substitutions, substitutions) {
+    has_ended = not substitutions.has(key) and before.substitutions.get(key)?.is_over(now) == true
+    if not has_ended { return Cause { kind: :substitution, id: key.1 } }
   }
 
   for id in changed_keys(before.recipes, recipes) { return Cause { kind: :recipe, id } }

@@ -1,5 +1,5 @@
 import json
-import server/scenarios { anonymous, checkpoint, kill, start, wait }
+import server/scenarios { anonymous, checkpoint, kill, move_clock, start, wait }
 import ./scenes {
   Group, amendment_of, listed_pulls, open_burger_bars, must_put, open_group, proposal_of, recipe_of,
   summary, with_server,
@@ -241,5 +241,58 @@ test "when several end together, each pull is put down to the first that made it
     expect_ended(menu, "dishes.0.swaps.1", "cheese", ends[3])
     expect_ended(menu, "dishes.2", "dressing", ends[2])
     expect dish_count() == 1 and dish_count("leeds") == 3
+  })
+}
+
+// The job only notices a moved clock a little later, so the next request gets there first.
+fn outrun_job() { move_clock(4s) }
+
+test "a change that comes before an ending is saved finds the substitution gone" {
+  with_server(() => {
+    group = open_with_chips()
+    substitute(group, soon())
+    outrun_job()
+    match each(0..3) {
+      0 => expect group.buyer.delete(oil_path).status() == 404
+      1 => expect group.buyer.delete("/products/groundnut").status() == 204
+      else => {
+        group.publish("soho", ["chips"])
+        expect summary(anonymous().get("/branches/soho/menu").json_at("dishes.0.label")) == ""
+      }
+    }
+  })
+}
+
+test "a change that comes before an ending is saved doesn't undo its pull" {
+  with_server(() => {
+    (group, until) = open_with_safer_oil()
+    outrun_job()
+    match each(0..4) {
+      0 => group.substitute("soho", "oil", "oil")
+      1 => must_put(group.buyer, "/ingredients/oil", `{"product":"oil"}`)
+      2 => group.record("groundnut", `{"contains":[]}`)
+      else => group.fry("soho", "main", ["chips"], oil: "potato")
+    }
+
+    expect_chips_pulled(group, until)
+  })
+}
+
+test "a change that comes before an ending is saved is the cause of its own pulls" {
+  with_server(() => {
+    group = open_with_chips()
+    group.stock("nuts", `{"contains":["tree_nuts"]}`)
+    substitute(group, soon())
+    group.publish("soho", ["chips"])
+    outrun_job()
+    cause = each(("recipe", "chips"), ("substitution", "potato"), ("substitution", "oil"))
+    if cause.0 == "recipe" {
+      group.draft("chips", recipe_of("potato nuts", is_fried: true))
+    } else {
+      group.substitute("soho", cause.1, "nuts")
+    }
+
+    expect group.chef.get("/branches/soho/publication").json_at("dishes.0.pulled.cause")
+      == json.object().put("kind", cause.0).put("id", cause.1).finish()
   })
 }

@@ -38,7 +38,10 @@ pub fn pull_misleading_offers(before: State, edit after: State, now: Moment) -> 
 
   branches = affected_branches(before, after)
   rewritten = rewritten_swaps(before.recipes, after.recipes)
-  pull_at(branches, edit after, rewritten, Occasion { at: now, cause: cause_of(before, after) })
+  pull_at(branches, edit after, rewritten, Occasion {
+    at: now,
+    cause: cause_of(before, after, now),
+  })
 }
 
 // Rechecks the rows that are found at the start, whose labels another release may have derived.

@@ -12,8 +12,9 @@ import /src/labels { LabelView }
 import /src/menus { Dish, Menu, max_dishes }
 import /src/names { Id }
 import /src/proposals { Proposal, review }
-import /src/state { database, State }
+import /src/state { State }
 import /src/truth
+import ./current
 import ./publishing { Choice, is_fresh, labelled }
 import ./turns
 
@@ -34,7 +35,7 @@ fn amend(
   raw: http.Body,
   body: Later<Amendment>,
 ) -> Response {
-  turns.to_change_holding(raw.bytes.size, () => database.write(request, caller, (state, tx) => {
+  turns.to_change_holding(raw.bytes.size, () => current.write(request, caller, (state, tx) => {
     // Nobody manages a missing branch, so that has to be found first to get its 404.
     access.permit_at(state, tx.user_id, :look, branch)
     access.permit(state, tx.user_id, :manage(branch))

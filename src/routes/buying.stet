@@ -8,6 +8,7 @@ import /src/access
 import /src/names { Id }
 import /src/state { database, State }
 import /src/substitutions { Substitution }
+import ./current
 import ./pages { Paging }
 
 pub fn add_routes(edit router: http.Router<Text>) {
@@ -44,7 +45,7 @@ fn list_usual(caller: SignedIn<Text>, request: Request, paging: Paging) -> Purch
 }
 
 fn set_usual(caller: SignedIn<Text>, request: Request, ingredient: Id, body: Choice) -> Response {
-  database.write(request, caller, (state, tx) => {
+  current.write(request, caller, (state, tx) => {
     access.permit(state, tx.user_id, :buy)
     state.usual_products.put(ingredient, recorded(body.product, state))
     http.empty(204)
@@ -52,7 +53,7 @@ fn set_usual(caller: SignedIn<Text>, request: Request, ingredient: Id, body: Cho
 }
 
 fn remove_usual(caller: SignedIn<Text>, request: Request, ingredient: Id) -> Response {
-  database.write(request, caller, (state, tx) => {
+  current.write(request, caller, (state, tx) => {
     access.permit(state, tx.user_id, :buy)
     _ = error.found(state.usual_products.get(ingredient))
     state.usual_products.remove(ingredient)
@@ -115,7 +116,7 @@ fn substitute(
   ingredient: Id,
   body: Substitute,
 ) -> Response {
-  database.write(request, caller, (state, tx) => {
+  current.write(request, caller, (state, tx) => {
     access.permit_at(state, tx.user_id, :buy, branch)
     check_known(state, ingredient)
     state.substitutions.put((branch, ingredient), body.checked(state, tx.now))
@@ -129,7 +130,7 @@ fn end_substitution(
   branch: Id,
   ingredient: Id,
 ) -> Response {
-  database.write(request, caller, (state, tx) => {
+  current.write(request, caller, (state, tx) => {
     access.permit_at(state, tx.user_id, :buy, branch)
     _ = error.found(state.substitutions.get((branch, ingredient)))
     state.substitutions.remove((branch, ingredient))

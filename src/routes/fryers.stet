@@ -7,6 +7,7 @@ import /src/access
 import /src/branches { FriedRecipes, Fryer }
 import /src/names { Id }
 import /src/state { database }
+import ./current
 import ./turns
 
 pub fn add_routes(edit router: http.Router<Text>) {
@@ -37,7 +38,7 @@ fn save(
   fryer: Id,
   body: NewFryer,
 ) -> Response {
-  turns.to_change(() => database.write(request, caller, (state, tx) => {
+  turns.to_change(() => current.write(request, caller, (state, tx) => {
     access.permit_at(state, tx.user_id, :manage(branch), branch)
     for id in body.recipes {
       _ = error.check_field(id, state.recipes.get(id), "isn't a recipe")
@@ -49,7 +50,7 @@ fn save(
 }
 
 fn delete(caller: SignedIn<Text>, request: Request, branch: Id, fryer: Id) -> Response {
-  turns.to_change(() => database.write(request, caller, (state, tx) => {
+  turns.to_change(() => current.write(request, caller, (state, tx) => {
     access.permit_at(state, tx.user_id, :manage(branch), branch)
     _ = error.found(state.fryers.get((branch, fryer)))
     state.fryers.remove((branch, fryer))

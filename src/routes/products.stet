@@ -8,6 +8,7 @@ import /src/labels { Allergen, Label, LabelView }
 import /src/names { Id, Name }
 import /src/products { Product }
 import /src/state { database }
+import ./current
 import ./pages { Paging }
 
 pub fn add_routes(edit router: http.Router<Text>) {
@@ -53,7 +54,7 @@ fn NewProduct.label(self) -> Label {
 }
 
 fn save(caller: SignedIn<Text>, request: Request, product: Id, body: NewProduct) -> Response {
-  database.write(request, caller, (state, tx) => {
+  current.write(request, caller, (state, tx) => {
     access.permit(state, tx.user_id, :buy)
     state.products.put(product, Product {
       name: body.name,
@@ -67,7 +68,7 @@ fn save(caller: SignedIn<Text>, request: Request, product: Id, body: NewProduct)
 
 // `State.rules` refuses this while the product is bought.
 fn delete(caller: SignedIn<Text>, request: Request, product: Id) -> Response {
-  database.write(request, caller, (state, tx) => {
+  current.write(request, caller, (state, tx) => {
     access.permit(state, tx.user_id, :buy)
     _ = error.found(state.products.get(product))
     state.products.remove(product)

@@ -13,6 +13,7 @@ import /src/menus { Dish, Menu, Offer, max_dishes }
 import /src/names { Id }
 import /src/state { database, State }
 import /src/truth
+import ./current
 import ./turns
 
 pub fn add_routes(edit router: http.Router<Text>) {
@@ -29,7 +30,7 @@ type Choices = List<Choice> where it.size <= max_dishes, "can have 300 dishes"
 data NewMenu is Json { dishes: Choices }
 
 fn publish(caller: SignedIn<Text>, request: Request, branch: Id, body: NewMenu) -> Response {
-  turns.to_change(() => database.write(request, caller, (state, tx) => {
+  turns.to_change(() => current.write(request, caller, (state, tx) => {
     access.permit_at(state, tx.user_id, :manage(branch), branch)
     recipes = Set.of(body.dishes.map(choice => choice.recipe))
     error.check(recipes.size == body.dishes.size, "A recipe is listed twice.")

@@ -7,6 +7,7 @@ import /src/access
 import /src/names { Id }
 import /src/recipes { Recipe }
 import /src/state { database }
+import ./current
 import ./pages { Paging }
 import ./turns
 
@@ -40,7 +41,7 @@ fn show(caller: SignedIn<Text>, request: Request, recipe: Id) -> Recipe {
 
 // `State.rules` refuses a recipe that would contain itself.
 fn save(caller: SignedIn<Text>, request: Request, recipe: Id, body: Recipe) -> Response {
-  turns.to_change(() => database.write(request, caller, (state, tx) => {
+  turns.to_change(() => current.write(request, caller, (state, tx) => {
     access.permit(state, tx.user_id, :cook)
     for id, swap in body.swaps {
       if body.fault_in(swap) is some(fault) {
@@ -59,7 +60,7 @@ fn save(caller: SignedIn<Text>, request: Request, recipe: Id, body: Recipe) -> R
 
 // `State.rules` refuses this while the recipe is in use.
 fn delete(caller: SignedIn<Text>, request: Request, recipe: Id) -> Response {
-  turns.to_change(() => database.write(request, caller, (state, tx) => {
+  turns.to_change(() => current.write(request, caller, (state, tx) => {
     access.permit(state, tx.user_id, :cook)
     _ = error.found(state.recipes.get(recipe))
     state.recipes.remove(recipe)
