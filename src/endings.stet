@@ -5,21 +5,30 @@ import ./state { State }
 // A substitution that's over, though its row is still there.
 pub data Ending { at: Moment, branch: Text, ingredient: Text }
 
-// The earliest comes first.
-fn overdue(state: State, now: Moment) -> List<Ending> {
+// The earliest comes first. Here and below, a `branch` of none means all of them.
+fn overdue(state: State, branch: Str?, now: Moment) -> List<Ending> {
   var found = List<Ending>()
   for row in state.substitutions.all_by(it => it.ends.index).through(now) {
-    (branch, ingredient) = row.key()
+    if branch is some(only) and row.key().0 != only { continue }
     at = row.value().until else panic("only one with an end is in that index")
-    found.push(Ending { at, branch, ingredient })
+    found.push(Ending { at, branch: row.key().0, ingredient: row.key().1 })
   }
 
   found
 }
 
+// When the first of those came. Each diner's request asks this, so it looks at few rows.
+pub fn overdue_since(state: State, branch: Str?, now: Moment) -> Moment? {
+  due = state.substitutions.all_by(it => it.ends.index).through(now)
+  first = try due.limit(1).values().first()
+  only = branch else return first.until
+  own = state.substitutions.all().under(only).values()
+  own.filter_map(it => if it.is_over(now) { it.until } else { none }).min()
+}
+
 // The usual product may have a warning that the substitute didn't, so this can pull dishes.
-pub fn end_overdue(edit state: State, now: Moment) {
-  endings = overdue(state, now)
+pub fn end_overdue(edit state: State, branch: Str?, now: Moment) {
+  endings = overdue(state, branch, now)
   if endings.is_empty() { return }
 
   before = copy state
@@ -28,4 +37,11 @@ pub fn end_overdue(edit state: State, now: Moment) {
   }
 
   pulls.pull_after_endings(before, edit state, endings, now)
+}
+
+// What `end_overdue` would leave, for a read that can't wait for it to be saved.
+pub fn as_of(saved: State, branch: Str?, now: Moment) -> State {
+  var state = copy saved
+  end_overdue(edit state, branch, now)
+  state
 }

@@ -1,5 +1,8 @@
 import json
-import server/scenarios { anonymous, checkpoint, kill, move_clock, start, wait }
+import tasks
+import server/scenarios {
+  anonymous, checkpoint, kill, move_clock, power_loss, set_disk_fault, start, wait,
+}
 import ./scenes {
   Group, amendment_of, listed_pulls, open_burger_bars, must_put, open_group, proposal_of, recipe_of,
   summary, with_server,
@@ -294,5 +297,119 @@ test "a change that comes before an ending is saved is the cause of its own pull
 
     expect group.chef.get("/branches/soho/publication").json_at("dishes.0.pulled.cause")
       == json.object().put("kind", cause.0).put("id", cause.1).finish()
+  })
+}
+
+// Each read that an ending changes, and whether it shows that one.
+fn shows_ending(group: Group, question: Int) -> Bool {
+  match question {
+    0 => dish_count() == 0
+    1 => listed(group) == "[]"
+    2 => chips_label(group) == "peanuts"
+    3 => group.chef.get("/branches/soho/recipes/chips/trace").contains("groundnut")
+    4 => group.chef.get("/branches/soho/publication").contains("pulled")
+    5 => group.chef.get("/pulls?branch=soho").int_at("pulls.size") == 1
+    else => group.chef.get("/pulls").int_at("pulls.size") == 1
+  }
+}
+
+test "each read shows an ending from its very moment, and that's final once it's shown" {
+  question = each(0..7)
+  with_server(() => {
+    (group, until) = open_with_safer_oil()
+    early = each(1ms, 0ms)
+    move_clock(until - from_now(early))
+    expect shows_ending(group, question) == (early == 0ms)
+    expect shows_ending(group, question)  // A request takes 50 ms here.
+
+    power_loss()
+    move_clock(-1h)
+    start([])
+    expect_chips_pulled(group, until)
+  })
+}
+
+test "reads show an ending that can't be saved, and it's saved once the disk has room" {
+  with_server(() => {
+    (group, until) = open_with_safer_oil()
+    set_disk_fault(:full)
+    is_stopped = each(false, true)
+    if is_stopped { kill() }
+    wait(4s)
+    if is_stopped { start([]) }
+    for question in 0..7 { expect shows_ending(group, question) }
+    expect_chips_pulled(group, until)
+
+    set_disk_fault(:ok)
+    wait(2m)
+    kill()
+    move_clock(-1h)
+    start([])
+    expect_chips_pulled(group, until)
+  })
+}
+
+test "nobody is shown an ending while a later end that came in time is being saved" {
+  with_server(() => {
+    (group, until) = open_with_safer_oil()
+    wait(until - from_now(100ms))
+    set_disk_fault(:slow(1s))
+    _ = tasks.map_index(2, i => {
+      if i == 0 {
+        group.substitute("soho", "oil", "oil", from_now(1h))
+      } else {
+        _ = tasks.sleep(200ms)
+        expect dish_count() == 1
+      }
+
+      i
+    })
+
+    expect dish_count() == 1
+  })
+}
+
+test "a buyer, a manager and a diner who race an ending leave no false label" {
+  with_server(() => {
+    (group, until) = open_with_safer_oil()
+    wait(until - from_now(each(0ms, 1ms)))
+    _ = simulate(only: [], () => tasks.map_index(3, i => {
+      match i {
+        0 => group.substitute("soho", "potato", "oil", from_now(1h))
+        1 => group.publish("soho", ["chips"])
+        else => {
+          is_late = from_now(0s) >= until
+          safe = anonymous().get("/branches/soho/menu?free_of=peanuts").int_at("dishes.size")
+          if is_late { expect safe == 0 }
+        }
+      }
+
+      i
+    }))
+
+    wait(1s)
+    expect anonymous().get("/branches/soho/menu?free_of=peanuts").int_at("dishes.size") == 0
+    expect listed(group).contains("potato") and chips_label(group) == "peanuts"
+  })
+}
+
+// No server could tell that its clock has jumped.
+test "whatever fails, a substitution ends just when it was last saved to" {
+  with_server(() => {
+    (group, _) = open_with_safer_oil()
+    until = from_now(1h)
+    group.substitute("soho", "oil", "oil", until)
+    body = json.object().put("product", "oil").put("until", until + 1h).finish()
+    reply = simulate(except: [:clock_jump], () => group.buyer.put(oil_path, body))
+    is_extended = listed(group).contains("{until + 1h}")
+    if reply.end is :status(204) { expect is_extended }
+
+    move_clock(until - from_now(0s))
+    menu = simulate(except: [:clock_jump], () => anonymous().get("/branches/soho/menu"))
+    if menu.end is :status(200) { expect (menu.int_at("dishes.size") == 1) == is_extended }
+    expect (dish_count() == 1) == is_extended
+
+    move_clock(1h)
+    expect_chips_pulled(group, if is_extended { until + 1h } else { until })
   })
 }

@@ -89,6 +89,7 @@ pub fn main() {
   with saved_state.Store = database.open(saved_state.Options { max_change_bytes }),
       slots.Slots = slots.SlotTable.new() {
     members.add_admin_from_env("ADMIN_NAME", "ADMIN_PASSWORD", database, role: admin_role)
+    current.catch_up()
     recheck_saved_menus()
     cores.each(config.core_count(port), _ => {
       http.serve(

@@ -67,7 +67,7 @@ fn list_substitutions(
   branch: Id,
   paging: Paging,
 ) -> Purchases {
-  database.read(request, state => {
+  current.read(request, branch, state => {
     access.permit_at(state, caller.id, :look, branch)
     rows = state.substitutions.all().under(branch)
     page = rows.page(paging.from, paging.limit, ((_, ingredient), substitution) => Purchase {

@@ -1,11 +1,15 @@
 // Keeps routes from seeing a substitution that's over. A job saves each ending as it comes, but
 // that can be late, or fail.
+import error
+import tasks
 import server/http { Request, Response, SignedIn }
 import server/jobs
+import server/rules
 import server/saved_state { Tx }
 import /src/access
 import /src/endings
 import /src/state { database, State }
+import ./turns
 
 pub fn add_job(edit router: http.Router<Text>) {
   router.background(
@@ -17,9 +21,16 @@ pub fn add_job(edit router: http.Router<Text>) {
   )
 }
 
+// Menus can be read even if this fails, so that's no reason not to start.
+pub fn catch_up() {
+  database.change(rules.no_caller(), (state, tx) => save_endings(edit state, edit tx)) catch e {
+    Log.line("couldn't save the substitutions that have ended: {e}")
+  }
+}
+
 // All that are due go in one change, since a recheck for each could take minutes in all.
 fn save_endings(edit state: State, edit tx: Tx) {
-  endings.end_overdue(edit state, tx.now)
+  endings.end_overdue(edit state, none, tx.now)
   tx.allow_when_full()
 }
 
@@ -32,7 +43,41 @@ pub fn write(
 ) -> Response {
   database.write(request, caller, (state, tx) => {
     access.permit(state, tx.user_id, :look)  // so that a stranger can't set off a recheck
-    endings.end_overdue(edit state, tx.now)
+    endings.end_overdue(edit state, none, tx.now)
     change(edit state, edit tx)
   })
+}
+
+// With the quotas full, saving an ending takes a few seconds, and may wait for another change.
+const time_to_save = 10s
+
+// Reads one branch's substitutions, labels or menu, or every branch's if it's none.
+pub fn read<T: Copy + Owned>(
+  request: Request,
+  branch: Str?,
+  look: pure fn(State) -> T fails error.Error,
+) -> T {
+  now = Clock.now()
+  if once_saved(branch, now) is some(saved) { return saved_state.read(request, saved, look) }
+
+  turns.to_end(() => {
+    later = max(now, Clock.now())
+    database.read(request, state => look(endings.as_of(state, branch, later)))
+  })
+}
+
+// The state with the endings up to `now` saved, or none if that takes too long.
+//
+// Waiting spares a crowd of diners a recheck each. It also lets a change that came just in time,
+// such as a later `until`, be saved before anyone is told of an ending that it prevents.
+fn once_saved(branch: Str?, now: Moment) -> Frozen<State>? {
+  loop {
+    saved = database.state()
+    since = endings.overdue_since(saved, branch, now) else return saved
+    time_left = since + time_to_save - max(now, Clock.now())
+    if time_left <= 0s or not tasks.may_wait() { return none }
+
+    watch = database.watch(state => endings.overdue_since(state, branch, now) is none)
+    if not watch.key.wait_until(time_left, () => watch.is_due()) { return none }
+  }
 }

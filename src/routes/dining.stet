@@ -5,7 +5,7 @@ import server/verbs { Verbs }
 import /src/diners
 import /src/labels { Allergen }
 import /src/names { Id }
-import /src/state { database }
+import ./current
 import ./queries { refuse_other_parameters }
 
 pub fn add_routes(edit router: http.Router<Text>) {
@@ -17,7 +17,7 @@ data Filter is http.Query { free_of: List<Allergen> = [] }
 fn show(_: Anyone, request: Request, branch: Id, filter: Filter) -> Response {
   refuse_other_parameters(request, ["free_of"])
   avoided = Allergen.all.filter(allergen => filter.free_of.has(allergen))
-  shown = database.read(request, state => {
+  shown = current.read(request, branch, state => {
     error.found(state.menus.read(branch, menu => diners.show_menu(menu, avoided)))
   })
 

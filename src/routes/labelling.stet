@@ -9,8 +9,9 @@ import /src/cookbooks { Cookbook, Node }
 import /src/kitchens { Kitchen }
 import /src/labels { Allergen, LabelView }
 import /src/names { Id }
-import /src/state { database, State }
+import /src/state { State }
 import /src/tracing { Source, Trace }
+import ./current
 import ./queries { refuse_other_parameters }
 import ./turns
 
@@ -35,7 +36,7 @@ fn show_label(
   served: Served,
 ) -> LabelView {
   refuse_other_parameters(request, ["swap"])
-  turns.to_label(() => database.read(request, state => {
+  turns.to_label(() => current.read(request, branch, state => {
     access.permit_at(state, caller.id, :look, branch)
     book = Cookbook(state)
     error.found(Kitchen(book, branch).label_of(recipe, served.swap)).view()
@@ -62,7 +63,7 @@ fn show_trace(
   question: Question,
 ) -> TraceView {
   refuse_other_parameters(request, ["swap", "allergen", "from"])
-  turns.to_label(() => database.read(request, state => {
+  turns.to_label(() => current.read(request, branch, state => {
     access.permit_at(state, caller.id, :look, branch)
     book = Cookbook(state)
     kitchen = Kitchen(book, branch)

@@ -11,7 +11,7 @@ import /src/kitchens { Kitchen }
 import /src/labels { LabelView }
 import /src/menus { Dish, Menu, Offer, max_dishes }
 import /src/names { Id }
-import /src/state { database, State }
+import /src/state { State }
 import /src/truth
 import ./current
 import ./turns
@@ -116,7 +116,7 @@ pub data DishView is Json { usual: format.Flat<OfferView>, swaps: List<OfferView
 data Publication is Json { edition: Int, published_at: Moment, dishes: List<DishView> }
 
 fn show(caller: SignedIn<Text>, request: Request, branch: Id) -> Publication {
-  database.read(request, state => {
+  current.read(request, branch, state => {
     access.permit_at(state, caller.id, :look, branch)
     menu = error.found(state.menus.get(branch))
     dishes = menu.dishes.map(dish_view)

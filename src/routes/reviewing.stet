@@ -9,7 +9,8 @@ import /src/kitchens { Kitchen }
 import /src/labels { Allergen }
 import /src/menus { Dish }
 import /src/proposals { Proposal, review }
-import /src/state { database, State }
+import /src/state { State }
+import ./current
 import ./labelling { room_to_label }
 import ./pages { Paging }
 import ./publishing { DishView, dish_view }
@@ -35,7 +36,7 @@ data Pulls is Json { pulls: List<Entry>, next: Text? }
 
 fn list(caller: SignedIn<Text>, request: Request, filter: Filter, paging: Paging) -> Pulls {
   refuse_other_parameters(request, ["branch", "from", "limit"])
-  turns.to_label(() => database.read(request, state => {
+  turns.to_label(() => current.read(request, filter.branch, state => {
     access.permit(state, caller.id, :look)
     var branches = state.menus.all().keys()
     if filter.branch is some(branch) {

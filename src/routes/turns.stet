@@ -22,6 +22,9 @@ pub fn to_change_holding<R, E>(bytes: Size, change: fn() -> R fails E) -> R {
 // Each label, trace or list of pulls has a whole cookbook in memory while it's worked out.
 pub fn to_label<R, E>(read_label: fn() -> R fails E) -> R { in_turn("labels", 2, read_label) }
 
+// So does a read that has to work out an ending that hasn't been saved.
+pub fn to_end<R, E>(read_ended: fn() -> R fails E) -> R { in_turn("endings", 1, read_ended) }
+
 fn in_turn<R, E>(queue: Str, at_once: Int, work: fn() -> R fails E) -> R {
   slots.run_when_free(queue, () => at_once, longest_wait, work) else fail busy()
 }
