@@ -2,7 +2,7 @@
 // compares what diners and chefs see after each. The model shares no code with the server.
 import json
 import random { Rng }
-import server/scenarios { anonymous, kill, start }
+import server/scenarios { anonymous, checkpoint, kill, move_clock, start }
 import ./scenes { Group, open_group, recipe_of, swap_of, with_server }
 
 const branches: List<Text> = ["soho", "leeds"]
@@ -54,6 +54,7 @@ fn Written.mentions(self) -> List<Text> { @parts + @swaps.values().flat_map(swap
 type Model {
   products: Map<Text, Levels> = Map(),
   bought: Map<(Text, Text), Text> = Map(),  // by branch, or "" for the group, and ingredient
+  ends: Map<(Text, Text), Moment> = Map(),  // of the substitutions that have one
   recipes: Map<Text, Written> = Map(),
   vats: Map<(Text, Text), Vat> = Map(),  // by branch and id
   menus: Map<Text, List<Served>> = Map(),
@@ -227,6 +228,11 @@ fn Model.has_heard_of(self, ingredient: Str) -> Bool {
     or @vats.any((_, vat) => vat.oil == ingredient)
 }
 
+data Bought is json.Json { ingredient: Text? = none, product: Text, until: Moment? }
+
+// Substitutions end on the hour, and a run takes minutes, so only `pass_hours` ends any.
+fn this_hour() -> Moment { Moment.from_ms(checkpoint().at).round_down(1h) }
+
 fn Model.buy(edit self, group: Group, edit rng: Rng, branch: Str, ingredient: Str) {
   @last_edit = (if branch == "" { "ingredient" } else { "substitution" }, ingredient)
   path = if branch == "" {
@@ -238,11 +244,18 @@ fn Model.buy(edit self, group: Group, edit rng: Rng, branch: Str, ingredient: St
   if @bought.has((branch, ingredient)) and rng.below(3) == 0 {
     expect group.buyer.delete(path).status() == 204
     _ = @bought.swap_remove((branch, ingredient))
+    _ = @ends.swap_remove((branch, ingredient))
     return
   }
 
   product = pick(edit rng, ingredients)
-  reply = group.buyer.put(path, json.object().put("product", product).finish())
+  until = if branch != "" and rng.below(3) > 0 {
+    some(this_hour() + 1h * (1 + rng.below(3)))
+  } else {
+    none
+  }
+
+  reply = group.buyer.put(path, json.encode(Bought { product, until }))
   if branch != "" and not @has_heard_of(ingredient) {
     expect reply.status() == 400 and reply.text_at("field") == "ingredient"
   } else if not @products.has(product) {
@@ -250,7 +263,46 @@ fn Model.buy(edit self, group: Group, edit rng: Rng, branch: Str, ingredient: St
   } else {
     expect reply.status() == 204
     @bought[(branch, ingredient)] = product
+    _ = @ends.swap_remove((branch, ingredient))
+    if until is some(end) { @ends[(branch, ingredient)] = end }
   }
+}
+
+// Ends the substitutions one at a time, as if a buyer had deleted each when it was due.
+fn Model.pass_hours(edit self, hours: Int, is_stopped: Bool) {
+  if is_stopped { kill() }
+  move_clock(1h * hours)
+  if is_stopped { start([]) }
+
+  earlier = @menus
+  for key in @ends.keys()
+      .filter(key => @ends[key] <= this_hour())
+      .sorted_by(key => (@ends[key], key)) {
+    _ = @ends.swap_remove(key)
+    _ = @bought.swap_remove(key)
+    @last_edit = ("substitution", key.1)
+    @pull()
+  }
+
+  // But `actual` is the label once they're all over.
+  for branch, menu in earlier {
+    for i, was in menu {
+      if was.is_live and not @menus[branch][i].is_live {
+        @menus[branch][i].actual = @levels(branch, was.order)
+      }
+    }
+  }
+}
+
+fn Model.check_substitutions(self, group: Group, branch: Str) {
+  expected = ingredients.filter_map(ingredient => Bought {
+    ingredient,
+    product: try @bought.get((branch, ingredient)),
+    until: @ends.get((branch, ingredient)),
+  })
+
+  expect group.chef.get("/branches/{branch}/substitutions").json_at("ingredients")
+    == json.encode(expected)
 }
 
 // Half of the time only the swaps change, so that a dish often outlasts one of them.
@@ -696,10 +748,10 @@ test "the server agrees with a plain model" with scenarios {
     for name in ingredients { model.buy(group, edit rng, "", name) }
     for name in recipes { model.draft(group, edit rng, name) }
 
-    for _ in 0..125 {
+    for _ in 0..137 {
       branch = pick(edit rng, branches)
       (ingredient, recipe) = (pick(edit rng, ingredients), pick(edit rng, recipes))
-      match rng.below(31) {
+      match rng.below(34) {
         0..=2 => model.record(group, edit rng, ingredient)
         3..=4 => model.buy(group, edit rng, "", ingredient)
         5..=7 => model.buy(group, edit rng, branch, ingredient)
@@ -710,6 +762,7 @@ test "the server agrees with a plain model" with scenarios {
         22..=23 => model.delete_recipe(group, recipe)
         24..=27 => model.amend(group, edit rng, branch)
         28..=29 => model.accept_proposal(group)
+        30..=32 => model.pass_hours(1 + rng.below(2), is_stopped: rng.below(2) == 0)
         else => {
           kill()
           start([])
@@ -720,6 +773,7 @@ test "the server agrees with a plain model" with scenarios {
       for checked in branches {
         model.check_publication(group, checked)
         model.check_menu(checked, [])
+        model.check_substitutions(group, checked)
       }
 
       model.check_pulls(group)
@@ -730,6 +784,38 @@ test "the server agrees with a plain model" with scenarios {
         model.check_trace(group, branch, order, none)
         model.check_trace(group, branch, order, rng.below(allergens.size))
       }
+    }
+  })
+}
+
+// The test above seldom has two endings that reach the same live dish.
+test "the server agrees with the model when many substitutions end at once" with scenarios {
+  set_time_limit(3m)
+  var rng = random.new(u64(each(0..25))), model = Model {}
+  with_server(() => {
+    group = open_group()
+    for name in ingredients { model.record(group, edit rng, name) }
+    for name in ingredients { model.buy(group, edit rng, "", name) }
+    for name in recipes { model.draft(group, edit rng, name) }
+
+    for _ in 0..2 {
+      for branch in branches {
+        for name in ingredients {
+          model.buy(group, edit rng, branch, name)
+          model.pull()
+        }
+
+        for _ in 0..2 {
+          model.fry(group, edit rng, branch)
+          model.pull()
+        }
+
+        model.publish(group, edit rng, branch)
+      }
+
+      model.pass_hours(3, is_stopped: rng.below(2) == 0)
+      for branch in branches { model.check_publication(group, branch) }
+      model.check_pulls(group)
     }
   })
 }
