@@ -4,6 +4,8 @@ import http.client
 import json
 import os
 import subprocess
+import time
+from datetime import datetime, timezone
 
 connection = http.client.HTTPConnection("127.0.0.1", int(os.environ["PORT"]), 60)
 spare_ids = iter(range(19_900))  # within the quota of products
@@ -46,7 +48,8 @@ def open_soho():
     admin = call("POST", "/login", {"name": "admin", "password": "a long password"})[1]["token"]
     cook = call("POST", "/join", {"name": "cook", "password": "another long password"})[1]
     put("/branches/soho", {"name": "Soho"}, admin)
-    put(f"/staff/{cook['id']}", {"is_chef": True, "is_buyer": True, "manages": ["soho"]}, admin)
+    put("/branches/leeds", {"name": "Leeds"}, admin)
+    put(f"/staff/{cook['id']}", {"is_chef": True, "is_buyer": True, "manages": ["soho", "leeds"]}, admin)
 
     token = cook["token"]
     put("/products/peanut-oil", product("peanuts"), token)
@@ -72,6 +75,24 @@ def free_of_peanuts():
     return [dish["id"] for dish in call("GET", "/branches/soho/menu?free_of=peanuts")[1]["dishes"]]
 
 
+def serve_stew(token):
+    """Leeds' stew is free of peanuts until a substitution ends. Returns when that is."""
+    until = time.time() + 10
+    end = datetime.fromtimestamp(until, timezone.utc).isoformat()
+    put("/branches/leeds/substitutions/peanut-oil", {"product": "pie", "until": end}, token)
+    put("/recipes/stew", recipe("peanut-oil"), token)
+    put("/branches/leeds/publication", {"dishes": [{"recipe": "stew"}]}, token)
+    return until
+
+
+def check_ending(until):
+    """If the ending couldn't be saved, the read would first wait 10 s for it."""
+    time.sleep(max(0, until - time.time()) + 0.01)
+    began = time.monotonic()
+    assert call("GET", "/branches/leeds/menu")[1]["dishes"] == []
+    assert time.monotonic() - began < 9, "it wasn't saved"
+
+
 # Less leaves no room to hash a password, and the quota of products can't fill much more.
 settings = {"ADMIN_NAME": "admin", "ADMIN_PASSWORD": "a long password", "STET_MEMORY": "22M"}
 server = subprocess.Popen(
@@ -83,6 +104,9 @@ server = subprocess.Popen(
 try:
     assert server.stdout.readline(), "the server didn't start"
     token = open_soho()
+    until = serve_stew(token)
+    fill_memory(token)
+    check_ending(until)
     for dish, (path, body) in RECALLS.items():
         fill_memory(token)
         assert dish in free_of_peanuts()

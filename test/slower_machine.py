@@ -6,10 +6,11 @@ A request's limit is on CPU time, so pausing the server or sharing its cores wou
 import os
 import shutil
 import sys
+import time
 
 sys.dont_write_bytecode = True
 os.environ.setdefault("BRANCHES", "1")
-from largest import AMENDED, BRANCHES, RECIPES, amid, call, dish_count, fill, long_id, product, recipe_id, start, timed
+from largest import AMENDED, BRANCHES, RECIPES, amid, call, dish_count, fill, long_id, product, recipe_id, start, timed, utc
 
 if not shutil.which("valgrind"):
     with open(os.environ["SKIP_FILE"], "w") as reason:
@@ -47,5 +48,14 @@ try:
     pulls = timed("the largest page of pulls", "GET", "/pulls?limit=200", None, 200)["pulls"]
     amendment = {"publish": [entry["proposal"] for entry in pulls[:AMENDED]]}
     timed("the largest amendment", "POST", "/branches/b0/amendments", amendment, 204)
+
+    # Those dishes are back, until the nuts give way to a usual product that has fish.
+    call("PUT", "/products/fish", product("fish"))
+    call("PUT", f"/ingredients/{long_id('i', 0)}", {"product": "fish"})
+    assert dish_count("b0") == AMENDED
+    until = time.time() + 5
+    call("PUT", recall[1], {"product": "nuts", "until": utc(until)})
+    time.sleep(max(0, until - time.time()))
+    assert timed("a menu as a substitution ends", "GET", "/branches/b0/menu")["dishes"] == []
 finally:
     server.kill()
