@@ -8,7 +8,7 @@ pub data Ending { at: Moment, branch: Text, ingredient: Text }
 // The earliest comes first. Here and below, a `branch` of none means all of them.
 fn overdue(state: State, branch: Str?, now: Moment) -> List<Ending> {
   var found = List<Ending>()
-  for row in state.substitutions.all_by(it => it.ends.index).through(now) {
+  for row in state.substitutions.all_by(it => it.ends).through(now) {
     if branch is some(only) and row.key().0 != only { continue }
     at = row.value().until else panic("only one with an end is in that index")
     found.push(Ending { at, branch: row.key().0, ingredient: row.key().1 })
@@ -17,11 +17,15 @@ fn overdue(state: State, branch: Str?, now: Moment) -> List<Ending> {
   found
 }
 
-// When the first of those came. Each diner's request asks this, so it looks at few rows.
+pub fn next_end(state: State) -> Moment? {
+  state.substitutions.all_by(it => it.ends).limit(1).values().first()?.until
+}
+
+// When the first that's overdue ended. Each diner's request asks this, so it looks at few rows.
 pub fn overdue_since(state: State, branch: Str?, now: Moment) -> Moment? {
-  due = state.substitutions.all_by(it => it.ends.index).through(now)
-  first = try due.limit(1).values().first()
-  only = branch else return first.until
+  first = try next_end(state)
+  if first > now { return none }
+  only = branch else return first
   own = state.substitutions.all().under(only).values()
   own.filter_map(it => if it.is_over(now) { it.until } else { none }).min()
 }

@@ -413,3 +413,18 @@ test "whatever fails, a substitution ends just when it was last saved to" {
     expect_chips_pulled(group, if is_extended { until + 1h } else { until })
   })
 }
+
+test "an ending is saved though nobody asks, even if it comes before one that's already waiting" {
+  with_server(() => {
+    group = open_with_chips()
+    later = from_now(2h)
+    substitute(group, later, "leeds")
+    substitute(group, from_now(1h))
+    if each(true, false) { wait(1h) } else { move_clock(1h) }
+    wait(2s)
+    kill()
+    move_clock(-1h)
+    start([])
+    expect listed(group) == "[]" and listed(group, "leeds") == listing(later)
+  })
+}

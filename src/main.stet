@@ -60,7 +60,7 @@ fn add_routes(edit router: http.Router<Text>) {
     amending.add_routes(edit group)
   })
 
-  current.add_job(edit router)
+  router.background(() => current.run_job())
   router.health("/healthz", () => true)
 }
 
@@ -80,6 +80,7 @@ pub fn main() {
   port = settings.port("PORT") else 8080
   http_config = http.Config {
     max_body: 65_536,
+    max_background_slice: 60s,  // Endings too can pull every dish at every branch.
     staff_role: admin_role,
     logged_params: ["branch", "member", "product", "ingredient", "recipe", "fryer"],
   }

@@ -11,11 +11,11 @@ pub Substitution is store.Row {
 
 pub fn Substitution.is_over(self, now: Moment) -> Bool { @until is some(end) and end <= now }
 
-pub data Indexes { ends: store.Due }
+pub data Indexes { ends: store.Index<Moment> }
 
 pub Indexes is store.Indexes<(Text, Text), Substitution> {
   fn add_keys(edit self, _key: (Text, Text), substitution: Substitution) {
-    @ends.add(substitution.until)
+    if substitution.until is some(end) { @ends.add(end) }
   }
 }
 

@@ -3,35 +3,44 @@
 import error
 import tasks
 import server/http { Request, Response, SignedIn }
-import server/jobs
 import server/rules
-import server/saved_state { Tx }
+import server/saved_state
 import /src/access
 import /src/endings
 import /src/state { database, State }
 import ./turns
 
-pub fn add_job(edit router: http.Router<Text>) {
-  router.background(
-    () => jobs.when_due(
-      database,
-      state => state.substitutions.times(it => it.ends),
-      (state, tx, _) => save_endings(edit state, edit tx),
-    )
-  )
+// How soon the job notices that the clock has been set forward.
+const clock_check = 1s
+
+// This isn't `jobs.when_due`, which would try the same large change again for each row that's due,
+// if it failed. Here a failure restarts the job, after a wait that grows to a minute.
+pub fn run_job() {
+  while tasks.may_wait() {
+    next = endings.next_end(database.state())
+    time_left = next.map(end => min(end - Clock.now(), clock_check)) else forever
+    if time_left <= 0s {
+      save_endings()
+    } else {
+      watch = database.watch(state => endings.next_end(state) != next)
+      _ = watch.key.wait_until(time_left, () => watch.is_due())
+    }
+  }
 }
 
 // Menus can be read even if this fails, so that's no reason not to start.
 pub fn catch_up() {
-  database.change(rules.no_caller(), (state, tx) => save_endings(edit state, edit tx)) catch e {
+  save_endings() catch e {
     Log.line("couldn't save the substitutions that have ended: {e}")
   }
 }
 
 // All that are due go in one change, since a recheck for each could take minutes in all.
-fn save_endings(edit state: State, edit tx: Tx) {
-  endings.end_overdue(edit state, none, tx.now)
-  tx.allow_when_full()
+fn save_endings() {
+  database.change(rules.no_caller(), (state, tx) => {
+    endings.end_overdue(edit state, none, tx.now)
+    tx.allow_when_full()
+  })
 }
 
 // A change by staff, which begins with any endings that are due. Its own edits then can't undo

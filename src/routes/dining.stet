@@ -9,7 +9,8 @@ import ./current
 import ./queries { refuse_other_parameters }
 
 pub fn add_routes(edit router: http.Router<Text>) {
-  router.read("GET /branches/:branch/menu", show)
+  // This has room to recheck the menu, in its turn, while an ending can't be saved.
+  router.with(http.Options { cpu: 20s }, group => group.read("GET /branches/:branch/menu", show))
 }
 
 data Filter is http.Query { free_of: List<Allergen> = [] }
