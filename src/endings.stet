@@ -1,20 +1,50 @@
 // Ends each substitution whose `until` has come.
 import ./pulls
 import ./state { State }
+import ./substitutions { Substitutions }
+import ./truth
 
 // A substitution that's over, though its row is still there.
 pub data Ending { at: Moment, branch: Text, ingredient: Text }
 
-// The earliest comes first. Here and below, a `branch` of none means all of them.
+// The row with this key has an `until` that has come. Here and below, a `branch` of none means all.
+spec fn is_overdue(rows: Substitutions, key: (Text, Text), branch: Str?, now: Moment) -> Bool {
+  (if branch is some(only) { key.0 == only })
+    and rows.row(key) is some(saved)
+    and saved.until is some(end)
+    and end <= now
+}
+
+pub spec fn has_none_overdue(state: State, branch: Str?, now: Moment) -> Bool {
+  every key: (Text, Text) { not is_overdue(state.substitutions, key, branch, now) }
+}
+
+// Each substitution that's overdue is gone, and every other is just as it was.
+spec fn has_ended(after: Substitutions, before: Substitutions, branch: Str?, now: Moment) -> Bool {
+  every key: (Text, Text) {
+    after.row(key) == if is_overdue(before, key, branch, now) { none } else { before.row(key) }
+  }
+}
+
+// The earliest comes first.
 fn overdue(state: State, branch: Str?, now: Moment) -> List<Ending> {
-  var found = List<Ending>()
-  for row in state.substitutions.all_by(it => it.ends).through(now) {
-    if branch is some(only) and row.key().0 != only { continue }
-    at = row.value().until else panic("only one with an end is in that index")
-    found.push(Ending { at, branch: row.key().0, ingredient: row.key().1 })
+  claim every key: (Text, Text) {
+    is_overdue(state.substitutions, key, branch, now)
+      == any ending in result { ending.branch == key.0 and ending.ingredient == key.1 }
   }
 
-  found
+  due = state.substitutions.all_by(it => it.ends).through(now).to_list()
+  prove every key: (Text, Text) {
+    if is_overdue(state.substitutions, key, branch, now) {
+      any row in due { row.0 == key }
+    }
+  }
+
+  due.filter(((key, _)) => branch is none or branch == key.0).map(((key, saved)) => Ending {
+    at: saved.until else panic("only one with an end is in that index"),
+    branch: key.0,
+    ingredient: key.1,
+  })
 }
 
 pub fn next_end(state: State) -> Moment? {
@@ -23,6 +53,8 @@ pub fn next_end(state: State) -> Moment? {
 
 // When the first that's overdue ended. Each diner's request asks this, so it looks at few rows.
 pub fn overdue_since(state: State, branch: Str?, now: Moment) -> Moment? {
+  claim (result is none) == has_none_overdue(state, branch, now)
+
   first = try next_end(state)
   if first > now { return none }
   only = branch else return first
@@ -32,19 +64,45 @@ pub fn overdue_since(state: State, branch: Str?, now: Moment) -> Moment? {
 
 // The usual product may have a warning that the substitute didn't, so this can pull dishes.
 pub fn end_overdue(edit state: State, branch: Str?, now: Moment) {
+  claim identical(state, State {
+    ..old state,
+    substitutions: state.substitutions,
+    menus: state.menus,
+  })
+
+  claim state.substitutions.has_same_origin((old state).substitutions)
+  claim state.menus.has_same_origin((old state).menus)
+  claim has_ended(state.substitutions, (old state).substitutions, branch, now)
+  claim pulls.only_loses_offers(old state, state) and pulls.keeps_every_menu(old state, state)
+  claim if truth.menus_are_true(old state) { truth.menus_are_true(state) }
+
   endings = overdue(state, branch, now)
   if endings.is_empty() { return }
 
   before = copy state
-  for ending in endings {
-    state.substitutions.remove((ending.branch, ending.ingredient))
+  remove_each(edit state.substitutions, endings)
+  pulls.pull_after_endings(before, edit state, endings, now)
+}
+
+fn remove_each(edit rows: Substitutions, endings: [Ending]) {
+  claim rows.has_same_origin(old rows)
+  claim every key: (Text, Text) {
+    rows.row(key)
+      == if any ending in endings { ending.branch == key.0 and ending.ingredient == key.1 } {
+        none
+      } else {
+        (old rows).row(key)
+      }
   }
 
-  pulls.pull_after_endings(before, edit state, endings, now)
+  for ending in endings { rows.remove((ending.branch, ending.ingredient)) }
 }
 
 // What `end_overdue` would leave, for a read that can't wait for it to be saved.
 pub fn as_of(saved: State, branch: Str?, now: Moment) -> State {
+  claim has_ended(result.substitutions, saved.substitutions, branch, now)
+  claim if truth.menus_are_true(saved) { truth.menus_are_true(result) }
+
   var state = copy saved
   end_overdue(edit state, branch, now)
   state

@@ -20,6 +20,17 @@ pub fn pull_misleading_offers(before: State, edit after: State, now: Moment) -> 
   claim after.menus.has_same_origin((old after).menus)
   claim only_loses_offers(old after, after)
   claim if only_loses_offers(before, old after) { only_loses_offers(before, after) }
+
+  // That's so branch by branch, since a change may publish at one after an ending at another.
+  claim every branch: Text {
+    if before.menus.row(branch) is some(earlier)
+        and (old after).menus.row(branch) is some(edited)
+        and edited.is_same_but_for_pulls(earlier)
+        and after.menus.row(branch) is some(menu) {
+      menu.is_same_but_for_pulls(earlier)
+    }
+  }
+
   claim if is_one_change(before, old after) and truth.menus_are_true(before) {
     truth.menus_are_true(after)
   }
@@ -60,16 +71,33 @@ pub fn pull_every_false_label(edit state: State, now: Moment) -> Bool {
 
 // `after` is `before` without those substitutions. Each pull is put down to one of them.
 pub fn pull_after_endings(before: State, edit after: State, endings: [Ending], now: Moment) {
+  claim identical(after, State { ..old after, menus: after.menus })
+  claim after.menus.has_same_origin((old after).menus)
+  claim only_loses_offers(old after, after) and keeps_every_menu(old after, after)
+  claim if is_one_change(before, old after) and truth.menus_are_true(before) {
+    truth.menus_are_true(after)
+  }
+
+  claim every branch: Text {
+    is_kept_or_rechecked(after.menus.row(branch), old after, branch, Rewritten())
+  }
+
   branches = affected_branches(before, after)
   _ = pull_at(branches, edit after, Rewritten(), Occasion { at: now, cause: none }, endings)
 }
 
 // This is what `State.rules` asks of a menu that isn't a new edition.
-spec fn only_loses_offers(before: State, after: State) -> Bool {
+pub spec fn only_loses_offers(before: State, after: State) -> Bool {
   every branch: Text {
     if after.menus.row(branch) is some(menu) {
       before.menus.row(branch) is some(earlier) and menu.is_same_but_for_pulls(earlier)
     }
+  }
+}
+
+pub spec fn keeps_every_menu(before: State, after: State) -> Bool {
+  every branch: Text {
+    if before.menus.row(branch) is not none { after.menus.row(branch) is not none }
   }
 }
 
@@ -271,6 +299,8 @@ fn recheck_dish(dish: Dish, kitchen: Kitchen, rewritten: Rewritten, blame: Blame
   var causes = dish.causes
   usual = recheck(dish.usual, kitchen, recipe, none, is_rewritten: false, blame, edit causes)
   swaps = dish.swaps.map(swap => {
+    invariant causes.first_items(dish.causes.size) == dish.causes
+
     recheck(swap, kitchen, recipe, swap.id, rewritten.has((recipe, swap.id)), blame, edit causes)
   })
 
@@ -292,6 +322,8 @@ fn recheck(
     offer,
     truth.is_true(offer.label, state, kitchen.branch, recipe, swap) and not is_rewritten,
   )
+
+  claim causes.first_items((old causes).size) == old causes
 
   // The harm: a diner is told that it's free of something that it has, or might have.
   claim every allergen: Allergen {

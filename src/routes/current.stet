@@ -80,6 +80,8 @@ pub fn read<T: Copy + Owned>(
 // Waiting spares a crowd of diners a recheck each. It also lets a change that came just in time,
 // such as a later `until`, be saved before anyone is told of an ending that it prevents.
 fn once_saved(branch: Str?, now: Moment) -> Frozen<State>? {
+  claim if succeeds and result is some(saved) { endings.has_none_overdue(saved, branch, now) }
+
   loop {
     saved = database.state()
     since = endings.overdue_since(saved, branch, now) else return saved
