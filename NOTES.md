@@ -48,7 +48,7 @@ None.
   the plate ends up the same. A new name or order, or an edit inside a recipe that it adds, isn't a
   rewrite. Swaps that were rewritten under an older release aren't looked for.
 - A dish keeps the names and labels that it was last published with.
-- A pull's cause is the row that was saved or deleted by the change that pulled it, and later changes
+- A pull's cause is the row that was saved, deleted or ended as it was pulled, and later changes
   don't replace it. Pulls from older releases, and those made at the start, have none.
 - An amendment is one new edition, with a new `published_at`, even if it leaves the dishes the same.
 - An amendment is checked for staff (403), its branch (404), that branch's manager (403), a

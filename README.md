@@ -58,6 +58,10 @@ sesame, soya, sulphites and tree_nuts.
 - A substitution's ingredient has to be *known*: it has a usual product, or is a part of a recipe, or
   is added by a swap, or is a fryer's oil at any branch. Otherwise it gets 400, with `field` set to
   `ingredient`. To work ahead of the chefs, record the usual product first.
+- A substitution may have an `until`, such as `2027-03-01T06:00:00Z`. From that moment it's gone, even
+  if the server was stopped, and the branch buys whichever product is usual by then. That pulls any
+  dish whose label it makes false, as deleting it would. Saving it again replaces its end, or takes
+  the end away if `until` is left out.
 - A misspelled id in `PUT /products/:id` or `PUT /ingredients/:id` can't be told from a new one. So
   it's saved, and pulls nothing. After a recall, check that its dishes have left the menu.
 - Each mention of a part is one helping, so a swap has to remove them all to take it off the label.
@@ -69,7 +73,7 @@ sesame, soya, sulphites and tree_nuts.
 ## Bringing a dish back
 `GET /pulls` lists each dish that's pulled or has a pulled swap, by branch and then in menu order.
 - `branch`, and `dish` as the publication shows it. A pull's `cause` is `{kind, id}`: the `product`,
-  `ingredient`, `substitution`, `recipe` or `fryer` whose saving or deletion pulled it.
+  `ingredient`, `substitution`, `recipe` or `fryer` whose saving, deletion or ending pulled it.
 - `proposal` is `{recipe, label, swaps: [{id, label}]}`, with today's labels. It has the dish's
   published swaps that can still be made.
 - `adds` has the allergens whose warning would be stronger than as published, on the dish or a swap.
@@ -101,7 +105,7 @@ replaces, and answers 204. "Staff" is anyone with a duty.
 | `GET /staff`, `PUT /staff/:id` | admin | `{is_chef, is_buyer, manages: [branch]}`. `{}` takes every duty away. |
 | `PUT`, `DELETE /products/:id` | buyer | `{name, supplier, allergens: {contains, may_contain}}`. Leave out `allergens` if they're unknown. |
 | `PUT`, `DELETE /ingredients/:id` | buyer | `{product}` is the usual one. |
-| `PUT`, `DELETE /branches/:branch/substitutions/:ingredient` | buyer | `{product}` |
+| `PUT`, `DELETE /branches/:branch/substitutions/:ingredient` | buyer | `{product, until}`. `until` is optional, and is a UTC time in the future. The branch's list shows it. |
 | `PUT`, `DELETE /recipes/:id` | chef | `{name, parts, is_fried, swaps: {id: {name, remove, add}}}`. `parts`, `remove` and `add` list `{"ingredient": id}` or `{"recipe": id}`. |
 | `PUT`, `DELETE /branches/:branch/fryers/:id` | its manager | `{oil, recipes}`. The oil is an ingredient. |
 | `PUT /branches/:branch/publication` | its manager | `{dishes: [{recipe, swaps: [id]}]}`. Leave out `swaps` to offer them all. |
@@ -128,7 +132,8 @@ warns at least as strongly as everything that reaches it, at any depth of recipe
 - No recipe contains itself, even by a swap. A guard refuses such a change as it's made, and what's
   proved is that its test fails exactly if there would be a loop.
 - Each kind of data is changed only by those whose duty it is, and nothing pulled returns without a
-  new edition of the menu. These are also checked on every change.
+  new edition of the menu. The one exception is that a substitution may be removed once its saved
+  `until` has come. These are also checked on every change.
 - A substitution is only added or changed if its ingredient is known, which is checked on every
   change too. The route's test of that passes every known ingredient, and substituting any other
   couldn't have made a label false.
@@ -156,6 +161,14 @@ warns at least as strongly as everything that reaches it, at any depth of recipe
   nothing changed, it passes all of an amendment's checks on its body. That supposes a menu of up to
   300 dishes, with no swap listed twice, which is only tested of the routes that make menus.
 
+**Proved of endings:**
+- Ending what's overdue removes every substitution whose `until` has come, and leaves every other as
+  it was. It makes no new edition, and leaves every live dish and swap with a true label.
+- The same goes for the substitutions and labels that a read is given while an ending can't be saved.
+  If it's given the saved data instead, nothing there was overdue at its branch when it began.
+- That each route and the job do this, for the right branch and time, is only tested. So are reading
+  `until`, and a pull's `at` and `cause`.
+
 **Where the proofs stop:**
 - They're about what has been recorded. A change that's refused, as for a quota or for want of time
   or memory, saves nothing and pulls nothing. So if a recall doesn't get 204, its dishes may still
@@ -171,10 +184,12 @@ other rows name exist, and aren't deleted.
 
 **Only tested:** traces, and the `actual` label that a pull records. Those, the diner's menu, the
 staff's and the list of pulls are compared with a separate model, over random edits, amendments,
-deletions and restarts. Also tested are who may read what, the limits on sizes, pulls and amendments
-under crashes and races, and the built server with its quotas full. There, a change that pulls every
-dish at 100 branches took about 2 s and 630 MB, or about 3 s and up to 800 MB amid a crowd of edits,
-publications, amendments or requests for labels or pulls. The deepest label or trace took about
-0.25 s, a page of pulls 0.25 s to 1.2 s, and the largest amendment 0.8 s. Labels, traces and the
-other large reads are also tested in a crowd under valgrind, which stands for a machine that's some
-6 times slower. A page of pulls and an amendment are each tested there alone.
+deletions, endings and restarts. Also tested are who may read what, the limits on sizes, pulls,
+amendments and endings under crashes and races, endings on a full disk, and the built server with
+its quotas full. There, a change that pulls every dish at 100 branches took about 2 s and 630 MB, or
+about 3 s and up to 800 MB amid a crowd of edits, publications, amendments or requests for labels or
+pulls. The deepest label or trace took about 0.25 s, a page of pulls 0.25 s to 1.2 s, and the
+largest amendment 0.8 s. Ending all 50,000 substitutions at once, which pulled every dish, took
+about 3.5 s. Labels, traces and the other large reads are also tested in a crowd under valgrind,
+which stands for a machine that's some 6 times slower. A page of pulls and an amendment are each
+tested there alone.
