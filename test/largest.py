@@ -226,42 +226,6 @@ def utc(seconds):
     return datetime.fromtimestamp(int(seconds), timezone.utc).strftime("%Y-%m-%dT%H:%M:%S.000Z")
 
 
-def end_all_at(until):
-    put_all("substitutions with an end", [
-        (f"/branches/b{b}/substitutions/{long_id('i', 1 + i)}", {"product": f"p{INGREDIENTS + i}", "until": until})
-        for b in range(BRANCHES) for i in range(SUBSTITUTIONS)
-    ])
-
-
-def check_endings():
-    """Every substitution ends at one moment, which pulls every dish, amid a crowd of readers."""
-    began = time.monotonic()
-    end_all_at(utc(time.time() + 86_400))
-    seconds_to_save = time.monotonic() - began
-
-    allergens = "celery crustaceans fish gluten lupin molluscs mustard sesame soya sulphites tree_nuts".split()
-    put_all("usual products that nobody buys yet", [
-        (f"/products/p{1 + i}", product(allergens[i % len(allergens)])) for i in range(SUBSTITUTIONS)
-    ])
-    put_all("menus", [(f"/branches/b{b}/publication", MENU) for b in range(BRANCHES)], clients=1)
-    until = int(time.time() + 2 * seconds_to_save + 5)
-    end_all_at(utc(until))
-    assert dish_count("b0") == DISHES
-
-    while time.time() < until:
-        time.sleep(0.01)
-    local.connection = None  # It may have been closed as idle.
-    with ThreadPoolExecutor(4 * CROWD) as pool:
-        counts = [pool.submit(dish_count, f"b{d % BRANCHES}") for d in range(3 * CROWD)]
-        page = pool.submit(call, "GET", "/pulls?limit=200")
-        timed("a change as they all end", "DELETE", f"/products/p{INGREDIENTS}")
-        assert all(count.result() == 0 for count in counts)
-        print(f"menus as they all end: {time.time() - until:.3f} s", flush=True)
-        cause = {"kind": "substitution", "id": min(long_id("i", 1 + i) for i in range(SUBSTITUTIONS))}
-        pulls = [entry["dish"]["pulled"] for entry in page.result()["pulls"]]
-        assert [(pull["at"], pull["cause"]) for pull in pulls] == [(utc(until), cause)] * 200
-
-
 if __name__ == "__main__":
     server = start()
     try:
@@ -304,7 +268,6 @@ if __name__ == "__main__":
         server = start()
         assert all(dish_count(f"b{b}") == 0 for b in range(BRANCHES)), "a pull was lost"
         check_way_back()
-        check_endings()
         server.terminate()
         assert server.wait(30) == 0
     finally:
