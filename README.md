@@ -190,6 +190,6 @@ its quotas full. There, a change that pulls every dish at 100 branches took abou
 about 3 s and up to 800 MB amid a crowd of edits, publications, amendments or requests for labels or
 pulls. The deepest label or trace took about 0.25 s, a page of pulls 0.25 s to 1.2 s, and the
 largest amendment 0.8 s. Ending all 50,000 substitutions at once, which pulled every dish, took
-about 3.5 s. Labels, traces and the other large reads are also tested in a crowd under valgrind,
-which stands for a machine that's some 6 times slower. A page of pulls and an amendment are each
-tested there alone.
+about 4 s and 700 MB. Labels, traces and the other large reads are also tested in a crowd under
+valgrind, which stands for a machine that's some 6 times slower. A page of pulls and an amendment
+are each tested there alone.

@@ -5,8 +5,7 @@
 // - A label that stays up once it's false: pulls.stet, which is part of every start and every
 //   change. `State.rules` proves that none is left, and harms.stet what that means for a diner.
 // - A swap that stays up once it's rewritten: rewrites.stet finds it, for that same recheck.
-// - A substitution that counts past its `until`: routes/current.stet, and the claims in
-//   endings.stet.
+// - A substitution that counts past its `until`: routes/current.stet, and endings.stet's claims.
 // - A substitution that ends before it: `State.rules`.
 // - A recall that's saved for a misspelled ingredient: `State.rules`.
 // - A recall that's crowded out by other work: routes/turns.stet.
