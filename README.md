@@ -125,18 +125,17 @@ substitutions and fryers. A label is *true* if the food can be made at that bran
 warns at least as strongly as everything that reaches it, at any depth of recipes and fryers.
 
 **Proved of the saved data, for every route:**
-- Every live dish and swap has a true label. The recheck that sees to this, at the start and in each
-  change, pulls nothing whose label is true, apart from a swap that the change rewrites, and changes
-  nothing else.
+- Every live dish and swap has a true label.
+- Menus are rechecked at the start and in each change. A recheck only pulls what has a false label,
+  or a swap that the change rewrites, and changes nothing else.
 - A change to what a swap removes or adds leaves that swap live at no branch.
-- No recipe contains itself, even by a swap. A guard refuses such a change as it's made, and what's
-  proved is that its test fails exactly if there would be a loop.
-- Each kind of data is changed only by those whose duty it is, and nothing pulled returns without a
-  new edition of the menu. The one exception is that a substitution may be removed once its saved
-  `until` has come. These are also checked on every change.
-- A substitution is only added or changed if its ingredient is known, which is checked on every
-  change too. The route's test of that passes every known ingredient, and substituting any other
-  couldn't have made a label false.
+- No recipe contains itself, even by a swap. Every change is checked for a loop, and it's proved that
+  the check refuses just those that would make one.
+- Each kind of data is changed only by those whose duty it is. Three things need no duty: pulling a
+  dish or a swap, removing a substitution once its `until` has come, and giving up your own duties.
+- Nothing that's pulled returns until its branch's manager publishes or amends the menu.
+- A substitution is only saved for a known ingredient, and a known one is never refused as unknown.
+  Substituting any other couldn't have made a label false.
 
 **Proved of labels and menus:**
 - A label that's derived for a dish or a swap hides no warning and invents none. Labelling a dish
@@ -155,19 +154,22 @@ warns at least as strongly as everything that reaches it, at any depth of recipe
   and that hide no warning and invent none. The dishes that it removes are gone, and every dish that
   it doesn't name is still there, unchanged. The order of dishes, the names that they get, and that
   no swap that was sent is left out, are only tested.
-- The search for pulled dishes misses none at the branches that it's given. Choosing those, cutting
-  the list into pages, and `adds` and `drops` are only tested.
-- A dish has a proposal exactly if it can be made, and its labels are exact. Sent back alone with
-  nothing changed, it passes all of an amendment's checks on its body. That supposes a menu of up to
-  300 dishes, with no swap listed twice, which is only tested of the routes that make menus.
+- The list of pulls misses none at the branches that it searches. Which branches those are, and
+  cutting the list into pages, are only tested.
+- A pulled dish has a proposal exactly if it can be made, and the proposal's labels hide no warning
+  and invent none. That it keeps every swap that can be made, and `adds` and `drops`, are only tested.
+- If nothing has changed, an amendment of just that proposal passes every check on its contents.
+  That supposes a menu of up to 300 dishes with no swap listed twice, which is only tested.
 
 **Proved of endings:**
 - Ending what's overdue removes every substitution whose `until` has come, and leaves every other as
   it was. It makes no new edition, and leaves every live dish and swap with a true label.
-- The same goes for the substitutions and labels that a read is given while an ending can't be saved.
-  If it's given the saved data instead, nothing there was overdue at its branch when it began.
-- That each route and the job do this, for the right branch and time, is only tested. So are reading
-  `until`, and a pull's `at` and `cause`.
+- A read that looks for endings is given no substitution that was overdue at its branch when it
+  began, even if the ending can't be saved. The live labels that it's given are true of the records
+  that it's given. That it otherwise sees what saving the ending would have left is only tested.
+- The proofs about labels count a substitution until it's removed. That every route, and the job
+  that saves endings, removes it on time is only tested. So are reading `until`, and a pull's `at`
+  and `cause`.
 
 **Where the proofs stop:**
 - They're about what has been recorded. A change that's refused, as for a quota or for want of time
@@ -186,10 +188,13 @@ other rows name exist, and aren't deleted.
 staff's and the list of pulls are compared with a separate model, over random edits, amendments,
 deletions, endings and restarts. Also tested are who may read what, the limits on sizes, pulls,
 amendments and endings under crashes and races, endings on a full disk, and the built server with
-its quotas full. There, a change that pulls every dish at 100 branches took about 2 s and 630 MB, or
-about 3 s and up to 800 MB amid a crowd of edits, publications, amendments or requests for labels or
-pulls. The deepest label or trace took about 0.25 s, a page of pulls 0.25 s to 1.2 s, and the
-largest amendment 0.8 s. Ending all 50,000 substitutions at once, which pulled every dish, took
-about 4 s and 700 MB. Labels, traces and the other large reads are also tested in a crowd under
-valgrind, which stands for a machine that's some 6 times slower. A page of pulls and an amendment
-are each tested there alone.
+its quotas full. Labels, traces and the other large reads are tested in a crowd under valgrind, which
+stands for a machine that's some 6 times slower. A page of pulls and an amendment are each tested
+there alone.
+
+**Measured with the quotas full:**
+- A change that pulls every dish at 100 branches took about 2 s and 630 MB. Amid a crowd of edits,
+  publications, amendments or requests for labels or pulls, it took about 3 s and up to 800 MB.
+- Ending all 50,000 substitutions at once, which pulled every dish, took about 4 s and 700 MB.
+- The deepest label or trace took about 0.25 s, a page of pulls 0.25 s to 1.2 s, and the largest
+  amendment 0.8 s.
