@@ -19,7 +19,8 @@ pub fn cause_of(before: State, after: State, now: Moment) -> Cause? {
     substitutions,
     recipes,
     fryers,
-    menus: _,
+    editions: _,
+    pulls: _,
     staff: _,
     branches: _,
   } = after

@@ -154,18 +154,21 @@ fn Numbering.add_recipe(edit self, state: State, id: Str) -> Size {
 
   if @nodes.position(:recipe(id)) is some(known) { return Size(known) }
   node = @add_node(state, :recipe(id))
-  recipe = state.recipes.get(id) else return node
 
-  frying = @add_node(state, :frying(id))
-  var inputs = @add_parts(state, recipe.parts)
-  spec with_parts = @nodes
-  inputs.push(frying)
+  // `get` would hold a copy of every recipe on the way down, which can be all of them.
+  _ = state.recipes.read(id, recipe => {
+    frying = @add_node(state, :frying(id))
+    var inputs = @add_parts(state, recipe.parts)
+    spec with_parts = @nodes
+    inputs.push(frying)
 
-  swaps = @add_swaps(state, id, recipe, inputs)
-  proof names_outlast_growth(inputs, with_parts, @nodes)
-  dish = Dish { node, frying, inputs, swaps }
-  prove dish.is_of(@nodes, id, recipe)
-  @dishes[id] = dish
+    swaps = @add_swaps(state, id, recipe, inputs)
+    proof names_outlast_growth(inputs, with_parts, @nodes)
+    dish = Dish { node, frying, inputs, swaps }
+    prove dish.is_of(@nodes, id, recipe)
+    @dishes[id] = dish
+  })
+
   node
 }
 

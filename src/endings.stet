@@ -67,11 +67,11 @@ pub fn end_overdue(edit state: State, branch: Str?, now: Moment) {
   claim identical(state, State {
     ..old state,
     substitutions: state.substitutions,
-    menus: state.menus,
+    pulls: state.pulls,
   })
 
   claim state.substitutions.has_same_origin((old state).substitutions)
-  claim state.menus.has_same_origin((old state).menus)
+  claim state.pulls.has_same_origin((old state).pulls)
   claim has_ended(state.substitutions, (old state).substitutions, branch, now)
   claim pulls.only_loses_offers(old state, state) and pulls.keeps_every_menu(old state, state)
   claim if truth.menus_are_true(old state) { truth.menus_are_true(state) }

@@ -7,7 +7,7 @@ import ./cookbooks { Cookbook, Node }
 import ./endings { Ending }
 import ./kitchens { Kitchen }
 import ./labels { Allergen, Label, Risk }
-import ./menus { Dish, Menu, Offer, Pull }
+import ./menus { Dish, Menu, MenuPulls, Offer, Pull }
 import ./rechecks { affected_branches, is_one_change, menu_stays_true }
 import ./rewrites { Rewritten, rewritten_swaps }
 import ./state { State }
@@ -16,17 +16,17 @@ import ./truth
 // This is part of every change, whichever route made it, so no diner can look in between. Returns
 // whether it pulled anything.
 pub fn pull_misleading_offers(before: State, edit after: State, now: Moment) -> Bool {
-  claim identical(after, State { ..old after, menus: after.menus })
-  claim after.menus.has_same_origin((old after).menus)
+  claim identical(after, State { ..old after, pulls: after.pulls })
+  claim after.pulls.has_same_origin((old after).pulls)
   claim only_loses_offers(old after, after)
   claim if only_loses_offers(before, old after) { only_loses_offers(before, after) }
 
   // That's so branch by branch, since a change may publish at one after an ending at another.
   claim every branch: Text {
-    if before.menus.row(branch) is some(earlier)
-        and (old after).menus.row(branch) is some(edited)
+    if before.menu_of(branch) is some(earlier)
+        and (old after).menu_of(branch) is some(edited)
         and edited.is_same_but_for_pulls(earlier)
-        and after.menus.row(branch) is some(menu) {
+        and after.menu_of(branch) is some(menu) {
       menu.is_same_but_for_pulls(earlier)
     }
   }
@@ -40,7 +40,7 @@ pub fn pull_misleading_offers(before: State, edit after: State, now: Moment) -> 
   // Nothing else happens to any menu, so the only true labels that are pulled are rewritten swaps'.
   claim every branch: Text {
     is_kept_or_rechecked(
-      after.menus.row(branch),
+      after.menu_of(branch),
       old after,
       branch,
       rewritten_swaps(before.recipes, after.recipes),
@@ -57,29 +57,29 @@ pub fn pull_misleading_offers(before: State, edit after: State, now: Moment) -> 
 
 // Rechecks the rows that are found at the start, whose labels another release may have derived.
 pub fn pull_every_false_label(edit state: State, now: Moment) -> Bool {
-  claim identical(state, State { ..old state, menus: state.menus })
-  claim state.menus.has_same_origin((old state).menus)
+  claim identical(state, State { ..old state, pulls: state.pulls })
+  claim state.pulls.has_same_origin((old state).pulls)
   claim only_loses_offers(old state, state)
   claim truth.menus_are_true(state)
   claim every branch: Text {
-    is_kept_or_rechecked(state.menus.row(branch), old state, branch, Rewritten())
+    is_kept_or_rechecked(state.menu_of(branch), old state, branch, Rewritten())
   }
 
-  branches = state.menus.all().keys()
+  branches = state.editions.all().keys()
   pull_at(branches, edit state, Rewritten(), Occasion { at: now, cause: none })
 }
 
 // `after` is `before` without those substitutions. Each pull is put down to one of them.
 pub fn pull_after_endings(before: State, edit after: State, endings: [Ending], now: Moment) {
-  claim identical(after, State { ..old after, menus: after.menus })
-  claim after.menus.has_same_origin((old after).menus)
+  claim identical(after, State { ..old after, pulls: after.pulls })
+  claim after.pulls.has_same_origin((old after).pulls)
   claim only_loses_offers(old after, after) and keeps_every_menu(old after, after)
   claim if is_one_change(before, old after) and truth.menus_are_true(before) {
     truth.menus_are_true(after)
   }
 
   claim every branch: Text {
-    is_kept_or_rechecked(after.menus.row(branch), old after, branch, Rewritten())
+    is_kept_or_rechecked(after.menu_of(branch), old after, branch, Rewritten())
   }
 
   branches = affected_branches(before, after)
@@ -89,21 +89,21 @@ pub fn pull_after_endings(before: State, edit after: State, endings: [Ending], n
 // This is what `State.rules` asks of a menu that isn't a new edition.
 pub spec fn only_loses_offers(before: State, after: State) -> Bool {
   every branch: Text {
-    if after.menus.row(branch) is some(menu) {
-      before.menus.row(branch) is some(earlier) and menu.is_same_but_for_pulls(earlier)
+    if after.menu_of(branch) is some(menu) {
+      before.menu_of(branch) is some(earlier) and menu.is_same_but_for_pulls(earlier)
     }
   }
 }
 
 pub spec fn keeps_every_menu(before: State, after: State) -> Bool {
   every branch: Text {
-    if before.menus.row(branch) is not none { after.menus.row(branch) is not none }
+    if before.menu_of(branch) is not none { after.menu_of(branch) is not none }
   }
 }
 
 spec fn is_true_elsewhere(state: State, branches: [Text]) -> Bool {
   every branch: Text {
-    if state.menus.row(branch) is some(menu) {
+    if state.menu_of(branch) is some(menu) {
       branches.has(branch) or truth.is_menu_true(menu, state, branch)
     }
   }
@@ -124,27 +124,27 @@ fn pull_at(
   occasion: Occasion,
   endings: [Ending] = [],
 ) -> Bool {
-  claim identical(state, State { ..old state, menus: state.menus })
-  claim state.menus.has_same_origin((old state).menus)
+  claim identical(state, State { ..old state, pulls: state.pulls })
+  claim state.pulls.has_same_origin((old state).pulls)
   claim if is_true_elsewhere(old state, branches) { truth.menus_are_true(state) }
   claim every branch: Text {
-    is_kept_or_rechecked(state.menus.row(branch), old state, branch, rewritten)
+    is_kept_or_rechecked(state.menu_of(branch), old state, branch, rewritten)
   }
 
   claim every branch in branches {
-    if state.menus.row(branch) is some(menu) { offers_none_of(menu, rewritten) }
+    if state.menu_of(branch) is some(menu) { offers_none_of(menu, rewritten) }
   }
 
   spec unchecked = state
   pulled = rechecked_menus(state, branches, rewritten, occasion, endings)
   has_pulled = not pulled.is_empty()
-  replace_menus(edit state.menus, pulled)
+  put_each(edit state.pulls, pulled)
   prove every branch: Text {
-    if state.menus.row(branch) is some(menu) and truth.is_menu_true(menu, unchecked, branch) {
+    if state.menu_of(branch) is some(menu) and truth.is_menu_true(menu, unchecked, branch) {
       truth.is_menu_true(menu, state, branch)
     }
   } by {
-    if state.menus.row(branch) is some(saved) and truth.is_menu_true(saved, unchecked, branch) {
+    if state.menu_of(branch) is some(saved) and truth.is_menu_true(saved, unchecked, branch) {
       menu_stays_true(saved, unchecked, state, branch)
     }
   }
@@ -152,25 +152,25 @@ fn pull_at(
   has_pulled
 }
 
-fn replace_menus(edit menus: store.Table<Text, Menu>, take new: Map<Text, Menu>) {
-  claim menus.has_same_origin(old menus)
+fn put_each(edit rows: store.Table<Text, MenuPulls>, take new: Map<Text, MenuPulls>) {
+  claim rows.has_same_origin(old rows)
   claim every branch: Text {
-    identical(menus.row(branch), (old new).get(branch) else (old menus).row(branch))
+    identical(rows.row(branch), (old new).get(branch) else (old rows).row(branch))
   }
 
   spec all = new
-  spec was = menus
+  spec was = rows
   while new.size > 0 {
     invariant every branch: Text {
       if new.has(branch) {
         identical(new.get(branch), all.get(branch))
       } else {
-        identical(menus.row(branch), all.get(branch) else was.row(branch))
+        identical(rows.row(branch), all.get(branch) else was.row(branch))
       }
     }
 
     branch: Text = new.key_at(0)
-    menus.put(branch, new.swap_remove(branch) else panic("it's the map's first key"))
+    rows.put(branch, new.swap_remove(branch) else panic("it's the map's first key"))
   }
 }
 
@@ -180,57 +180,70 @@ spec fn is_kept_or_rechecked(
   branch: Str,
   rewritten: Rewritten,
 ) -> Bool {
-  saved == state.menus.row(branch)
+  saved == state.menu_of(branch)
     or (saved is some(checked)
-      and state.menus.row(branch) is some(menu)
+      and state.menu_of(branch) is some(menu)
       and is_menu_rechecked(checked, menu, state, branch, rewritten))
 }
 
-// Returns each menu that has something to pull, once that's pulled.
+// Saving them would leave the branch's menu rechecked.
+spec fn are_rechecked_pulls(
+  pulls: MenuPulls,
+  state: State,
+  branch: Str,
+  rewritten: Rewritten,
+) -> Bool {
+  state.menu_of(branch) is some(menu)
+    and state.editions.row(branch)?.with_pulls(pulls) is some(checked)
+    and is_menu_rechecked(checked, menu, state, branch, rewritten)
+    and truth.is_menu_true(checked, state, branch)
+    and offers_none_of(checked, rewritten)
+}
+
+// Returns the new pulls of each menu that has something to pull.
 fn rechecked_menus(
   state: State,
   branches: [Text],
   rewritten: Rewritten,
   occasion: Occasion,
   endings: [Ending],
-) -> Map<Text, Menu> {
-  claim every branch, checked in result {
-    state.menus.row(branch) is some(menu)
-      and is_menu_rechecked(checked, menu, state, branch, rewritten)
-      and truth.is_menu_true(checked, state, branch)
-      and offers_none_of(checked, rewritten)
-  }
+) -> Map<Text, MenuPulls> {
+  claim every branch, pulls in result { are_rechecked_pulls(pulls, state, branch, rewritten) }
 
   claim every branch in branches {
-    if state.menus.row(branch) is some(menu) {
-      result.has(branch) or offers_none_of(menu, rewritten)
-    }
+    if state.menu_of(branch) is some(menu) { result.has(branch) or offers_none_of(menu, rewritten) }
   }
 
   claim if is_true_elsewhere(state, branches) {
     every branch: Text {
-      if state.menus.row(branch) is some(menu) {
+      if state.menu_of(branch) is some(menu) {
         result.has(branch) or truth.is_menu_true(menu, state, branch)
       }
     }
   }
 
-  var pulled = Map<Text, Menu>()
+  var pulled = Map<Text, MenuPulls>()
   if branches.is_empty() { return pulled }
 
   book = Cookbook(state)
   for done, branch in branches {
+    invariant every other, pulls in pulled { are_rechecked_pulls(pulls, state, other, rewritten) }
     invariant every other in branches[..done] {
-      if state.menus.row(other) is some(menu) {
+      if state.menu_of(other) is some(menu) {
         pulled.has(other)
           or (truth.is_menu_true(menu, state, other) and offers_none_of(menu, rewritten))
       }
     }
 
-    menu = state.menus.get(branch) else panic("the branch was listed for its menu")
+    menu = state.get_menu(branch) else panic("the branch was listed for its menu")
     kitchen = Kitchen(book, branch)
     checked = recheck_menu(menu, kitchen, rewritten, Blame(kitchen, endings, occasion))
-    if checked != menu { pulled[branch] = checked }
+    prove state.editions.row(branch) is some(edition) and checked.is_alike(edition)
+    if checked != menu {
+      pulls = checked.pulls()
+      prove state.editions.row(branch)?.with_pulls(pulls) == checked
+      pulled[branch] = pulls
+    }
   }
 
   pulled

@@ -16,13 +16,14 @@ pub spec fn is_one_change(before: State, after: State) -> Bool {
     and after.recipes.has_same_origin(before.recipes)
     and after.substitutions.has_same_origin(before.substitutions)
     and after.fryers.has_same_origin(before.fryers)
-    and after.menus.has_same_origin(before.menus)
+    and after.editions.has_same_origin(before.editions)
+    and after.pulls.has_same_origin(before.pulls)
 }
 
 pub fn affected_branches(before: State, after: State) -> List<Text> {
   claim if is_one_change(before, after) and truth.menus_are_true(before) {
     every branch: Text {
-      if after.menus.row(branch) is some(menu) {
+      if after.menu_of(branch) is some(menu) {
         result.has(branch) or truth.is_menu_true(menu, after, branch)
       }
     }
@@ -30,7 +31,7 @@ pub fn affected_branches(before: State, after: State) -> List<Text> {
 
   claim if is_one_change(before, after) {
     every branch: Text {
-      if after.menus.row(branch) is some(menu) {
+      if after.menu_of(branch) is some(menu) {
         result.has(branch) or truth.offers_no_rewrite(menu, before.recipes, after.recipes)
       }
     }
@@ -40,7 +41,8 @@ pub fn affected_branches(before: State, after: State) -> List<Text> {
   State {
     recipes,
     fryers,
-    menus,
+    editions,
+    pulls,
     products: _,
     usual_products: _,
     substitutions: _,
@@ -48,7 +50,7 @@ pub fn affected_branches(before: State, after: State) -> List<Text> {
     branches: _,
   } = after
 
-  published = menus.all().keys()
+  published = editions.all().keys()
   if published.is_empty() { return published }
   if changed_keys(before.recipes, recipes).any(id => after.cooks(id)) { return published }
 
@@ -57,26 +59,27 @@ pub fn affected_branches(before: State, after: State) -> List<Text> {
   affected = published.filter(branch => {
     (are_used and gains_warning(before, after, branch, rebought))
       or not fryers.all_changes(before.fryers, ((changed, _), _, _) => changed != branch)
-      or not menus.all_changes(before.menus, (changed, _, _) => changed != branch)
+      or not editions.all_changes(before.editions, (changed, _, _) => changed != branch)
+      or not pulls.all_changes(before.pulls, (changed, _, _) => changed != branch)
   })
 
   prove every branch: Text {
     if is_one_change(before, after) and published.has(branch) and not affected.has(branch) {
-      cooks_no_worse(before, after, branch) and menus.row(branch) == before.menus.row(branch)
+      cooks_no_worse(before, after, branch) and after.menu_of(branch) == before.menu_of(branch)
     }
   }
 
   prove every branch: Text {
     if is_one_change(before, after)
         and truth.menus_are_true(before)
-        and menus.row(branch) is some(menu)
+        and after.menu_of(branch) is some(menu)
         and not affected.has(branch) {
       truth.is_menu_true(menu, after, branch)
     }
   } by {
     if truth.menus_are_true(before)
-        and before.menus.row(branch) is some(saved)
-        and menus.row(branch) == saved
+        and before.menu_of(branch) is some(saved)
+        and after.menu_of(branch) == saved
         and cooks_no_worse(before, after, branch) {
       menu_stays_true(saved, before, after, branch)
     }

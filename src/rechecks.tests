@@ -29,7 +29,7 @@ fn serving(product: Product) -> State {
   menu = Menu { edition: 1, published_at: Moment.epoch(), dishes: [Dish { usual, swaps: [] }] }
   for branch in ["leeds", "soho"] {
     state.fryers.put((branch, "main"), Fryer { oil: "lard", recipes: ["chips"] })
-    state.menus.put(branch, menu)
+    state.put_edition(branch, menu)
   }
 
   state

@@ -3,7 +3,7 @@ import server/saved_state { Tx }
 import server/store
 import ./access { Duties }
 import ./branches { Branch, Fryer }
-import ./menus { Menu }
+import ./menus { Menu, MenuPulls }
 import ./products { Product }
 import ./pulls
 import ./recipes { Recipes, adds_no_loop, has_no_loops }
@@ -20,10 +20,43 @@ pub type State {
   pub substitutions: Substitutions = store.Table(),
   pub recipes: Recipes = store.Table(),
   pub fryers: store.Table<(Text, Text), Fryer> = store.Table(),  // by branch and id
-  pub menus: store.Table<Text, Menu> = store.Table(),            // by branch
+
+  // By branch, each menu as it was last published or amended, and its pulls if they've changed
+  // since. Read a menu by `read_menu` or `get_menu`, which join the two. A change saves all of each
+  // row that it touches, so with one table the largest recall would need 300 MB more.
+  pub editions: store.Table<Text, Menu> = store.Table(),
+  pub pulls: store.Table<Text, MenuPulls> = store.Table(),
 }
 
-pub State is store.Tables
+pub State is store.Tables { editions as "menus" }
+
+pub spec fn State.menu_of(self, branch: Str) -> Menu? {
+  edition = @editions.row(branch) else return none
+  if @pulls.row(branch) is some(since) { edition.with_pulls(since) } else { edition }
+}
+
+pub inline fn State.read_menu<R: Owned>(self, branch: Str, look: pure fn(Menu) -> R) -> R? {
+  claim identical(result, @menu_of(branch).map(menu => look(menu)))
+
+  @editions.read(branch, edition => {
+    if @pulls.get(branch) is some(since) { look(edition.with_pulls(since)) } else { look(edition) }
+  })
+}
+
+pub fn State.get_menu(self, branch: Str) -> Menu? {
+  claim result == @menu_of(branch)
+
+  @editions.read(branch, edition => {
+    @pulls.read(branch, since => edition.with_pulls(since)) else edition
+  })
+}
+
+pub fn State.put_edition(edit self, branch: Str, take menu: Menu) {
+  claim @menu_of(branch) == old menu
+
+  @editions.put(branch, menu)
+  @pulls.remove(branch)
+}
 
 pub const database = saved_state.Database<State>.new()
 
@@ -77,7 +110,17 @@ pub proof fn new_state_is_sound() {
 
 inline fn keep_duties(before: State, after: State, edit tx: Tx) {
   // A new table won't compile until it's listed here.
-  State { staff, branches, products, usual_products, substitutions, recipes, fryers, menus } = after
+  State {
+    staff,
+    branches,
+    products,
+    usual_products,
+    substitutions,
+    recipes,
+    fryers,
+    editions,
+    pulls: later_pulls,
+  } = after
 
   is_admin = tx.role >= admin_role
   kept_staff = tx.keeps_rule(
@@ -121,16 +164,22 @@ inline fn keep_duties(before: State, after: State, edit tx: Tx) {
 
   kept_menus = tx.keeps_rule(
     "a menu only loses offers, until its branch's manager publishes another edition",
-    menus.all_changes(before.menus, (branch, was, now) => {
-      menu = now else return false
-      if was is some(earlier) and menu.edition == earlier.edition {
-        return menu.is_same_but_for_pulls(earlier)
-      }
-
-      access.may(before, tx.user_id, :manage(branch))
-    }),
+    editions.all_changes(before.editions, (at, _, _) => keeps_menu(before, after, at, tx.user_id))
+      and later_pulls.all_changes(
+        before.pulls,
+        (at, _, _) => keeps_menu(before, after, at, tx.user_id),
+      ),
   )
   proved require kept_menus
+}
+
+fn keeps_menu(before: State, after: State, branch: Str, user_id: Str) -> Bool {
+  menu = after.get_menu(branch) else return not before.editions.has(branch)
+  if before.get_menu(branch) is some(earlier) and menu.edition == earlier.edition {
+    return menu.is_same_but_for_pulls(earlier)
+  }
+
+  access.may(before, user_id, :manage(branch))
 }
 
 fn guard_references(before: State, after: State, edit tx: Tx) {
@@ -222,7 +271,7 @@ pub spec fn State.is_cooked(self, recipe: Str) -> Bool {
       @fryers.row((branch, id)) is some(fryer) and truth.lists(fryer, recipe)
     })
     or any branch: Text {
-      @menus.row(branch) is some(menu) and any dish in menu.dishes { dish.usual.id == recipe }
+      @editions.row(branch) is some(menu) and any dish in menu.dishes { dish.usual.id == recipe }
     }
 }
 
@@ -247,9 +296,10 @@ pub fn State.cooks(self, recipe: Str) -> Bool {
     if row.value().recipes.any(id => id == recipe) { return true }
   }
 
-  for row in @menus.all() {
+  for row in @editions.all() {
     invariant every branch: Text {
-      if @menus.row(branch) is some(menu) and any dish in menu.dishes { dish.usual.id == recipe } {
+      if @editions.row(branch) is some(menu)
+          and any dish in menu.dishes { dish.usual.id == recipe } {
         _rest.rows_left().has(branch)
       }
     }

@@ -14,7 +14,7 @@ fn group() -> State {
   for id in ["soho", "leeds"] { state.branches.put(id, Branch { name: id }) }
   state.products.put("salt", salt)
   state.recipes.put("salad", recipe_of("leaves", swaps: [swap_of("soup", "", "stock")]))
-  state.menus.put("soho", menu_with(salad, pulled_soup))
+  state.put_edition("soho", menu_with(salad, pulled_soup))
   state
 }
 
@@ -168,7 +168,7 @@ test "there can be 10 fryers at a branch" {
 test "only a branch's manager publishes its menu" {
   (user, branch) = (each("buyer", "chef", "manager", "admin"), each("soho", "leeds"))
   menu = Menu { edition: 2, published_at: Moment.epoch(), dishes: [] }
-  expect is_allowed(user, state => state.menus.put(branch, menu))
+  expect is_allowed(user, state => state.put_edition(branch, menu))
     == (user == "manager" and branch == "soho")
 }
 
@@ -185,19 +185,38 @@ test "within an edition, an offer can be pulled, but not restored or relabelled"
   user = each("buyer", "manager")
   expect is_allowed(
     user,
-    state => state.menus.put("soho", menu_with(Offer { ..salad, pull }, pulled_soup)),
+    state => state.put_edition("soho", menu_with(Offer { ..salad, pull }, pulled_soup)),
   )
 
   restored = menu_with(salad, Offer { ..pulled_soup, pull: none })
-  expect not is_allowed(user, state => state.menus.put("soho", restored))
+  expect not is_allowed(user, state => state.put_edition("soho", restored))
 
   relabelled = menu_with(Offer { ..salad, label: labels.Label.empty() }, pulled_soup)
-  expect not is_allowed(user, state => state.menus.put("soho", relabelled))
-  expect not is_allowed(user, state => state.menus.remove("soho"))
+  expect not is_allowed(user, state => state.put_edition("soho", relabelled))
+  expect not is_allowed(user, state => state.editions.remove("soho"))
 }
 
 test "within an edition, a pull's cause isn't replaced" {
   cause = each("stock", "salt")
-  expect is_allowed("buyer", state => state.menus.put("soho", menu_with(salad, pulled_soup, cause)))
-    == (cause == "stock")
+  expect is_allowed(
+    "buyer",
+    state => state.put_edition("soho", menu_with(salad, pulled_soup, cause)),
+  ) == (cause == "stock")
+}
+
+test "a pull that's saved apart from its edition can't be undone either, but by a new edition" {
+  var before = group()
+  before.pulls.put("soho", menu_with(Offer { ..salad, pull }, pulled_soup).pulls())
+  restored = menu_with(salad, pulled_soup)
+  var after = copy before, tx = saved_state.fake_tx("manager", Moment.epoch(), 0)
+  way = each("remove", "replace", "publish")
+  match way {
+    "remove" => after.pulls.remove("soho")
+    "replace" => after.pulls.put("soho", restored.pulls())
+    else => after.put_edition("soho", Menu { ..restored, edition: 2 })
+  }
+
+  expect after.get_menu("soho")?.dishes == restored.dishes
+  saved_state.run_rules(before, after, edit tx)
+  expect (tx.broken_rule is none) == (way == "publish")
 }

@@ -241,7 +241,7 @@ pub spec fn is_menu_true(menu: Menu, state: State, branch: Str) -> Bool {
 // At every branch, each dish and swap that hasn't been pulled has a true label.
 pub spec fn menus_are_true(state: State) -> Bool {
   every branch: Text {
-    if state.menus.row(branch) is some(menu) { is_menu_true(menu, state, branch) }
+    if state.menu_of(branch) is some(menu) { is_menu_true(menu, state, branch) }
   }
 }
 
@@ -272,7 +272,7 @@ pub spec fn offers_no_rewrite(menu: Menu, before: Recipes, after: Recipes) -> Bo
 // true label, and a pull lasts, so a live swap does just what it did when it was published.
 pub spec fn live_swaps_are_unchanged(before: State, after: State) -> Bool {
   every branch: Text {
-    if after.menus.row(branch) is some(menu) {
+    if after.menu_of(branch) is some(menu) {
       offers_no_rewrite(menu, before.recipes, after.recipes)
     }
   }

@@ -27,7 +27,7 @@ spec fn is_kept(a: State, b: State, branch: Str, node: Node) -> Bool {
 
 pub proof fn menu_stays_true(menu: Menu, a: State, b: State, branch: Str) {
   require cooks_no_worse(a, b, branch), truth.is_menu_true(menu, a, branch)
-  require b.menus.row(branch) == menu
+  require b.menu_of(branch) == menu
   claim truth.is_menu_true(menu, b, branch)
 
   prove every dish in menu.dishes { truth.is_dish_true(dish, b, branch) } by {

@@ -39,8 +39,8 @@ fn amend(
     // Nobody manages a missing branch, so that has to be found first to get its 404.
     access.permit_at(state, tx.user_id, :look, branch)
     access.permit(state, tx.user_id, :manage(branch))
-    menu = error.found(state.menus.get(branch))
-    state.menus.put(branch, body.read().applied_to(menu, state, branch, tx.now))
+    menu = error.found(state.get_menu(branch))
+    state.put_edition(branch, body.read().applied_to(menu, state, branch, tx.now))
     http.empty(204)
   }))
 }

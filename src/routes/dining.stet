@@ -19,7 +19,7 @@ fn show(_: Anyone, request: Request, branch: Id, filter: Filter) -> Response {
   refuse_other_parameters(request, ["free_of"])
   avoided = Allergen.all.filter(allergen => filter.free_of.has(allergen))
   shown = current.read(request, branch, state => {
-    error.found(state.menus.read(branch, menu => diners.show_menu(menu, avoided)))
+    error.found(state.read_menu(branch, menu => diners.show_menu(menu, avoided)))
   })
 
   // A cached copy would go on showing a dish after it was pulled.

@@ -38,8 +38,8 @@ fn publish(caller: SignedIn<Text>, request: Request, branch: Id, body: NewMenu) 
     book = Cookbook(state)
     kitchen = Kitchen(book, branch)
     dishes = body.dishes.map(choice => labelled(choice, kitchen))
-    edition = (state.menus.read(branch, menu => menu.edition) else 0) + 1
-    state.menus.put(branch, Menu { edition, published_at: tx.now, dishes })
+    edition = (state.editions.read(branch, menu => menu.edition) else 0) + 1
+    state.put_edition(branch, Menu { edition, published_at: tx.now, dishes })
     http.empty(204)
   }))
 }
@@ -118,7 +118,7 @@ data Publication is Json { edition: Int, published_at: Moment, dishes: List<Dish
 fn show(caller: SignedIn<Text>, request: Request, branch: Id) -> Publication {
   current.read(request, branch, state => {
     access.permit_at(state, caller.id, :look, branch)
-    menu = error.found(state.menus.get(branch))
+    menu = error.found(state.get_menu(branch))
     dishes = menu.dishes.map(dish_view)
     Publication { edition: menu.edition, published_at: menu.published_at, dishes }
   })

@@ -7,7 +7,7 @@ import /src/access
 import /src/cookbooks { Cookbook }
 import /src/kitchens { Kitchen }
 import /src/labels { Allergen }
-import /src/menus { Dish }
+import /src/menus { Dish, Menu }
 import /src/proposals { Proposal, review }
 import /src/state { State }
 import ./current
@@ -38,7 +38,7 @@ fn list(caller: SignedIn<Text>, request: Request, filter: Filter, paging: Paging
   refuse_other_parameters(request, ["branch", "from", "limit"])
   turns.to_label(() => current.read(request, filter.branch, state => {
     access.permit(state, caller.id, :look)
-    var branches = state.menus.all().keys()
+    var branches = state.editions.all().keys()
     if filter.branch is some(branch) {
       if not state.branches.has(branch) { fail error.not_found() }
       branches.retain(id => id == branch)
@@ -69,7 +69,7 @@ fn pulled_dishes(state: State, branches: [Text], from: Cursor?) -> List<Spot> {
   // No pull is left out.
   claim if from is none {
     every branch in branches {
-      if state.menus.row(branch) is some(menu) {
+      if state.menu_of(branch) is some(menu) {
         every at, dish in menu.dishes {
           if dish.usual.pull is not none or any swap in dish.swaps { swap.pull is not none } {
             any spot in result { spot.branch == branch and spot.at == at }
@@ -81,13 +81,24 @@ fn pulled_dishes(state: State, branches: [Text], from: Cursor?) -> List<Spot> {
 
   var spots = List<Spot>()
   for branch in branches {
-    _ = state.menus.read(branch, menu => {
-      for at, dish in menu.dishes {
-        place = menu.place_of(at)
-        is_behind = from is some(start) and (branch, place) < start
-        if dish.has_pull() and not is_behind { spots.push(Spot { branch, at, place }) }
-      }
-    })
+    spots.append(state.read_menu(branch, menu => pulled_from(menu, branch, from)) else [])
+  }
+
+  spots
+}
+
+fn pulled_from(menu: Menu, branch: Text, from: Cursor?) -> List<Spot> {
+  claim every at, dish in menu.dishes {
+    if from is none and dish.has_pull() {
+      any spot in result { spot.branch == branch and spot.at == at }
+    }
+  }
+
+  var spots = List<Spot>()
+  for at, dish in menu.dishes {
+    place = menu.place_of(at)
+    is_behind = from is some(start) and (branch, place) < start
+    if dish.has_pull() and not is_behind { spots.push(Spot { branch, at, place }) }
   }
 
   spots
@@ -100,7 +111,7 @@ fn entries_for(spots: [Spot], state: State) -> List<Entry> {
   book = Cookbook(state)
   for group in spots.chunks_by(spot => spot.branch) {
     kitchen = Kitchen(book, group[0].branch)
-    menu = state.menus.get(kitchen.branch) else panic("its dishes were listed")
+    menu = state.get_menu(kitchen.branch) else panic("its dishes were listed")
     for spot in group { entries.push(entry_for(menu.dishes[spot.at], kitchen)) }
   }
 
