@@ -27,6 +27,8 @@ None.
     nothing has changed since, and no substitution has ended.
 13. A substitution counts up to its `until` and never after it, whatever restarts come between.
 14. A substitution never ends by itself, except at the `until` that it was last saved with.
+15. Within the quotas and the memory that README.md asks for, other people's requests never get a
+    recall refused for want of memory.
 
 ## Other rules
 - A server is for one restaurant group. Its allergens are the 14 that UK and EU menus have to declare.
@@ -88,7 +90,10 @@ None.
 - Changes to recipes, fryers and menus take turns, as do labels, traces and lists of pulls, so that a
   buyer's change doesn't wait for them all. One that has waited 25 s for its turn gets 503. Within
   the quotas, a read that gets its turn is answered, even on a machine that's a few times slower.
-- An amendment gets 503 at once if those that are waiting already hold 32 MB between them.
+- A change to a recipe, a fryer or a menu gets 503 at once if those that are waiting already hold
+  32 MB between them. Each counts as at least 256 KB, so at most 128 wait.
+- On those routes, someone without the duty gets 403 ahead of any 400. Someone with no duty at all
+  gets it at once, even for a repeat of a request that once succeeded.
 - If two people save the same thing, the later one wins.
 - Quotas (409): 100 branches, 20,000 products, 10,000 usual products, 2,000 recipes, and at each
   branch 500 substitutions and 10 fryers.

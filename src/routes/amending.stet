@@ -27,7 +27,6 @@ pub fn add_routes(edit router: http.Router<Text>) {
 
 data Amendment is Json { publish: List<Proposal> = [], remove: List<Id> = [] }
 
-// The body is only parsed once it's this request's turn, since that takes more memory still.
 fn amend(
   caller: SignedIn<Text>,
   request: Request,
@@ -35,14 +34,18 @@ fn amend(
   raw: http.Body,
   body: Later<Amendment>,
 ) -> Response {
-  turns.to_change_holding(raw.bytes.size, () => current.write(request, caller, (state, tx) => {
-    // Nobody manages a missing branch, so that has to be found first to get its 404.
-    access.permit_at(state, tx.user_id, :look, branch)
-    access.permit(state, tx.user_id, :manage(branch))
-    menu = error.found(state.get_menu(branch))
-    state.put_edition(branch, body.read().applied_to(menu, state, branch, tx.now))
-    http.empty(204)
-  }))
+  turns.to_change_holding(
+    caller,
+    raw.bytes.size,
+    () => current.write(request, caller, (state, tx) => {
+      // Nobody manages a missing branch, so that has to be found first to get its 404.
+      access.permit_at(state, tx.user_id, :look, branch)
+      access.permit(state, tx.user_id, :manage(branch))
+      menu = error.found(state.get_menu(branch))
+      state.put_edition(branch, body.read().applied_to(menu, state, branch, tx.now))
+      http.empty(204)
+    }),
+  )
 }
 
 fn Amendment.applied_to(self, menu: Menu, state: State, branch: Str, now: Moment) -> Menu {

@@ -1,7 +1,7 @@
 // Managers say what goes in each of their branch's fryers.
 import error
 import json { Json }
-import server/http { Request, Response, SignedIn }
+import server/http { Later, Request, Response, SignedIn }
 import server/verbs { Verbs }
 import /src/access
 import /src/branches { FriedRecipes, Fryer }
@@ -36,21 +36,22 @@ fn save(
   request: Request,
   branch: Id,
   fryer: Id,
-  body: NewFryer,
+  body: Later<NewFryer>,
 ) -> Response {
-  turns.to_change(() => current.write(request, caller, (state, tx) => {
+  turns.to_change(caller, () => current.write(request, caller, (state, tx) => {
     access.permit_at(state, tx.user_id, :manage(branch), branch)
-    for id in body.recipes {
+    NewFryer { oil, recipes } = body.read()
+    for id in recipes {
       _ = error.check_field(id, state.recipes.get(id), "isn't a recipe")
     }
 
-    state.fryers.put((branch, fryer), Fryer { oil: body.oil, recipes: body.recipes })
+    state.fryers.put((branch, fryer), Fryer { oil, recipes })
     http.empty(204)
   }))
 }
 
 fn delete(caller: SignedIn<Text>, request: Request, branch: Id, fryer: Id) -> Response {
-  turns.to_change(() => current.write(request, caller, (state, tx) => {
+  turns.to_change(caller, () => current.write(request, caller, (state, tx) => {
     access.permit_at(state, tx.user_id, :manage(branch), branch)
     _ = error.found(state.fryers.get((branch, fryer)))
     state.fryers.remove((branch, fryer))

@@ -2,7 +2,7 @@
 import error
 import format
 import json { Json }
-import server/http { Request, Response, SignedIn }
+import server/http { Later, Request, Response, SignedIn }
 import server/verbs { Verbs }
 import /src/access
 import /src/causes { Cause }
@@ -29,19 +29,30 @@ pub data Choice is Json { recipe: Id, swaps: List<Id>? }
 type Choices = List<Choice> where it.size <= max_dishes, "can have 300 dishes"
 data NewMenu is Json { dishes: Choices }
 
-fn publish(caller: SignedIn<Text>, request: Request, branch: Id, body: NewMenu) -> Response {
-  turns.to_change(() => current.write(request, caller, (state, tx) => {
-    access.permit_at(state, tx.user_id, :manage(branch), branch)
-    recipes = Set.of(body.dishes.map(choice => choice.recipe))
-    error.check(recipes.size == body.dishes.size, "A recipe is listed twice.")
+fn publish(
+  caller: SignedIn<Text>,
+  request: Request,
+  branch: Id,
+  raw: http.Body,
+  body: Later<NewMenu>,
+) -> Response {
+  turns.to_change_holding(
+    caller,
+    raw.bytes.size,
+    () => current.write(request, caller, (state, tx) => {
+      access.permit_at(state, tx.user_id, :manage(branch), branch)
+      choices = body.read().dishes
+      recipes = Set.of(choices.map(choice => choice.recipe))
+      error.check(recipes.size == choices.size, "A recipe is listed twice.")
 
-    book = Cookbook(state)
-    kitchen = Kitchen(book, branch)
-    dishes = body.dishes.map(choice => labelled(choice, kitchen))
-    edition = (state.editions.read(branch, menu => menu.edition) else 0) + 1
-    state.put_edition(branch, Menu { edition, published_at: tx.now, dishes })
-    http.empty(204)
-  }))
+      book = Cookbook(state)
+      kitchen = Kitchen(book, branch)
+      dishes = choices.map(choice => labelled(choice, kitchen))
+      edition = (state.editions.read(branch, menu => menu.edition) else 0) + 1
+      state.put_edition(branch, Menu { edition, published_at: tx.now, dishes })
+      http.empty(204)
+    }),
+  )
 }
 
 spec fn Choice.offers(self, swap: Text, state: State) -> Bool {

@@ -1,7 +1,7 @@
 // Chefs draft recipes and their swaps.
 import error
 import json { Json }
-import server/http { Request, Response, SignedIn }
+import server/http { Later, Request, Response, SignedIn }
 import server/verbs { Verbs }
 import /src/access
 import /src/names { Id }
@@ -14,8 +14,6 @@ import ./turns
 pub fn add_routes(edit router: http.Router<Text>) {
   router.read("GET /recipes", list)
   router.read("GET /recipes/:recipe", show)
-
-  // allow(mass-assignment): a chef writes the whole of a recipe.
   router.write("PUT /recipes/:recipe", save)
   router.write("DELETE /recipes/:recipe", delete)
 }
@@ -40,17 +38,20 @@ fn show(caller: SignedIn<Text>, request: Request, recipe: Id) -> Recipe {
 }
 
 // `State.rules` refuses a recipe that would contain itself.
-fn save(caller: SignedIn<Text>, request: Request, recipe: Id, body: Recipe) -> Response {
-  turns.to_change(() => current.write(request, caller, (state, tx) => {
+fn save(caller: SignedIn<Text>, request: Request, recipe: Id, body: Later<Recipe>) -> Response {
+  turns.to_change(caller, () => current.write(request, caller, (state, tx) => {
     access.permit(state, tx.user_id, :cook)
-    for id, swap in body.swaps {
-      if body.fault_in(swap) is some(fault) {
+
+    // allow(mass-assignment): a chef writes the whole of a recipe.
+    written = body.read()
+    for id, swap in written.swaps {
+      if written.fault_in(swap) is some(fault) {
         fail error.with_field(error.bad_request("{fault}"), "swaps.{id}")
       }
     }
 
-    state.recipes.put(recipe, body)
-    for inner in body.inner_recipes() {
+    state.recipes.put(recipe, written)
+    for inner in written.inner_recipes() {
       _ = error.check_field(inner, state.recipes.get(inner), "isn't a recipe")
     }
 
@@ -60,7 +61,7 @@ fn save(caller: SignedIn<Text>, request: Request, recipe: Id, body: Recipe) -> R
 
 // `State.rules` refuses this while the recipe is in use.
 fn delete(caller: SignedIn<Text>, request: Request, recipe: Id) -> Response {
-  turns.to_change(() => current.write(request, caller, (state, tx) => {
+  turns.to_change(caller, () => current.write(request, caller, (state, tx) => {
     access.permit(state, tx.user_id, :cook)
     _ = error.found(state.recipes.get(recipe))
     state.recipes.remove(recipe)

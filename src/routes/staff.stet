@@ -1,7 +1,7 @@
 // An admin gives people their duties.
 import error
 import json { Json }
-import server/http { Request, Response, Staff }
+import server/http { Later, Request, Response, Staff }
 import server/verbs { Verbs }
 import /src/access { Duties }
 import /src/names { Id }
@@ -31,14 +31,21 @@ fn list(_: Staff<Text>, request: Request) -> Employees {
 data NewDuties is Json { is_chef: Bool = false, is_buyer: Bool = false, manages: List<Id> = [] }
 
 // This goes by id and not by name, since a stranger could sign up with a colleague's name.
-fn set_duties(admin: Staff<Text>, request: Request, member: Str, body: NewDuties) -> Response {
+fn set_duties(
+  admin: Staff<Text>,
+  request: Request,
+  member: Str,
+  body: Later<NewDuties>,
+) -> Response {
   database.write(request, admin, (state, tx) => {
+    // Once it's parsed, a long `manages` is too large to hold while this waits for the store.
+    NewDuties { is_chef, is_buyer, manages } = body.read()
     _ = error.found(tx.members.get(member))
-    for branch in body.manages {
+    for branch in manages {
       _ = error.check_field("manages", state.branches.get(branch), "names an unknown branch")
     }
 
-    duties = Duties { is_chef: body.is_chef, is_buyer: body.is_buyer, manages: body.manages }
+    duties = Duties { is_chef, is_buyer, manages }
     if duties.is_empty() { state.staff.remove(member) } else { state.staff.put(member, duties) }
     http.empty(204)
   })

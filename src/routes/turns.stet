@@ -1,22 +1,36 @@
 // Keeps costly requests from crowding out a buyer's recall, which would leave false labels up.
 import error
+import server/http { SignedIn }
 import server/slots
+import /src/access
+import /src/state { database }
 
 // This leaves time for the work itself, within a request's time limit.
 const longest_wait = 25s
 
-// The store takes changes in the order that they came, and one to a recipe, a fryer or a menu may
-// recheck every dish. So these join its queue one at a time.
-pub fn to_change<R, E>(change: fn() -> R fails E) -> R { in_turn("changes", 1, change) }
-
-// This is room for some 200 of the largest amendments, which is more than could get a turn in time
-// with the quotas full. Any more would take the memory that a recall needs.
+// This is room for a change from every branch. Many more would take the memory that a recall needs,
+// or its place among the requests that the server runs at once.
+const max_waiting = 128
 const max_waiting_bytes = 32 << 20
 
-// The same, for a request that holds a large body while it waits.
-pub fn to_change_holding<R, E>(bytes: Size, change: fn() -> R fails E) -> R {
-  slots.run_when_free_by_size("bodies", bytes, max_waiting_bytes, 0s, () => to_change(change))
-    else fail busy()
+// The store takes changes in the order that they came, and one to a recipe, a fryer or a menu may
+// recheck every dish. So these join its queue one at a time. A body takes many times its size once
+// it's parsed, so take it as an `http.Later`, and read it in `change`.
+pub fn to_change<R, E>(caller: SignedIn<Text>, change: fn() -> R fails E) -> R {
+  to_change_holding(caller, 0, change)
+}
+
+// The same, for a route that raises `max_body`.
+pub fn to_change_holding<R, E>(
+  caller: SignedIn<Text>,
+  bytes: Size,
+  change: fn() -> R fails E,
+) -> R {
+  access.permit(database.state(), caller.id, :look)  // so that strangers can't take up the room
+  share = max(bytes, max_waiting_bytes / max_waiting)
+  slots.run_when_free_by_size("bodies", share, max_waiting_bytes, 0s, () => {
+    in_turn("changes", 1, change)
+  }) else fail busy()
 }
 
 // Each label, trace or list of pulls has a whole cookbook in memory while it's worked out.
