@@ -94,6 +94,9 @@ None.
   32 MB between them. Each counts as at least 256 KB, so at most 128 wait.
 - On those routes, someone without the duty gets 403 ahead of any 400. Someone with no duty at all
   gets it at once, even for a repeat of a request that once succeeded.
+- The server keeps 2 connections for each MB of its memory, and past that closes idle or slow ones.
+  Once over half of them are waiting for answers, a request may get 503 at once. Bodies and replies
+  of over 64 KB share an eighth of the memory. Past that, a body waits and a read gets 503.
 - If two people save the same thing, the later one wins.
 - Quotas (409): 100 branches, 20,000 products, 10,000 usual products, 2,000 recipes, and at each
   branch 500 substitutions and 10 fryers.

@@ -16,6 +16,7 @@ PROJECT = Path(__file__).resolve().parent.parent
 os.environ |= {"BRANCHES": "100", "PROGRAM": os.path.realpath(sys.argv[1]), "PORT": os.environ.get("PORT", "18080")}
 sys.dont_write_bytecode = True
 sys.path.insert(0, str(PROJECT / "test"))
+import largest
 from crowded_recall import BLOATED_MENU, Crowd, compact, full_server, request, save_full_quotas
 from largest import RECIPES, dish_count, local, long_id, product, recipe, recipe_id, timed
 
@@ -84,7 +85,8 @@ def check_recall_amid(what, requests):
 
 with tempfile.TemporaryDirectory() as folder:
     os.chdir(folder)
-    staff, stranger = save_full_quotas()
+    # The recall is a buyer's own. A full server turns away those who have the most requests waiting.
+    staff, largest.token, stranger = save_full_quotas()
     everyone = []
     for route in routes():
         by_stranger = crowd_on(route, stranger)

@@ -8,7 +8,7 @@
 // - A substitution that counts past its `until`: routes/current.stet, and endings.stet's claims.
 // - A substitution that ends before it: `State.rules`.
 // - A recall that's saved for a misspelled ingredient: `State.rules`.
-// - A recall that's crowded out by other work: routes/turns.stet.
+// - A recall that's crowded out by other work: routes/turns.stet, and the limits in `main`.
 // - A pulled dish that comes back by itself: `State.rules`.
 // - An amendment that puts an unseen label live, or touches another dish: routes/amending.stet.
 // - A diner who is shown a pulled dish, or one that fails their filter: the claims in diners.stet.
@@ -16,6 +16,7 @@
 // - A change by someone whose job it isn't: `State.rules`, whichever route tries.
 
 import cores
+import runtime
 import settings
 import system
 import server/auth
@@ -80,8 +81,15 @@ pub fn main() {
   system.private_file_modes()  // so that this machine's other users can't read what it saves
   host = settings.host("HOST") else "127.0.0.1"
   port = settings.port("PORT") else 8080
+  memory = runtime.read(:memory_limit)
   http_config = http.Config {
     max_body: 65_536,
+
+    // The defaults let clients who are slow to send or to read take the memory that a recall needs.
+    // A connection can hold 128 KB besides a large body or reply (slow/every_route.py).
+    max_connections: memory.map(bytes => bytes / (512 << 10)),
+    max_body_memory: memory.map(bytes => bytes / 8),
+
     max_background_slice: 60s,  // Endings too can pull every dish at every branch.
     staff_role: admin_role,
     logged_params: ["branch", "member", "product", "ingredient", "recipe", "fryer"],

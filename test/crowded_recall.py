@@ -58,8 +58,8 @@ class Crowd:
         self.thread.join()
 
     async def send_all(self):
-        clients = [asyncio.create_task(self.send(*each)) for each in self.requests]
-        while not self.is_over.is_set() and not all(client.done() for client in clients):
+        self.clients = [asyncio.create_task(self.send(*each)) for each in self.requests]
+        while not self.is_over.is_set() and not all(client.done() for client in self.clients):
             await asyncio.sleep(0.1)
 
     async def send(self, sent, manner):
@@ -110,16 +110,17 @@ async def read_answer(loop, connection):
 
 
 def save_full_quotas():
-    """Returns the tokens of someone with every duty, and of someone who has only signed up."""
+    """Returns the tokens of someone with every duty, of a buyer, and of someone who has only signed up."""
     server = start()
     try:
         fill()
-        stranger = call("POST", "/join", {"name": "stranger", "password": "another long password"})
+        buyer, stranger = (call("POST", "/join", {"name": name, "password": "another long password"}) for name in ("bo", "sam"))
+        call("PUT", f"/staff/{buyer['id']}", {"is_buyer": True})
     finally:
         server.kill()
         server.wait()
     os.rename("data", "full")
-    return largest.token, stranger["token"]
+    return largest.token, buyer["token"], stranger["token"]
 
 
 @contextmanager
@@ -174,7 +175,7 @@ def check_questions(staff):
 
 
 if __name__ == "__main__":
-    staff, stranger = save_full_quotas()
+    staff, _, stranger = save_full_quotas()
     for connections in 100, 300:
         check_bloated_publications(stranger, connections, {403})
         check_bloated_publications(staff, connections, {400, 503})
