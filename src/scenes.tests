@@ -1,6 +1,6 @@
 // Helpers for tests that run the real server on a simulated network, disk and clock.
 import json
-import server/scenarios { Reply, TestClient, anonymous, as_user }
+import server/scenarios { Reply, TestClient, anonymous, as_user, start }
 import ./labels { Allergen, LabelView }
 import ./main
 import ./names { Id }
@@ -17,6 +17,17 @@ pub fn log_in(name: Str) -> TestClient { enter("/login", name) }
 
 fn enter(path: Str, name: Str) -> TestClient {
   as_user(name).with_login(anonymous().post(path, "name={name}&password={name}+password", :form))
+}
+
+pub fn can_log_in(name: Str) -> Bool {
+  status = anonymous().post("/login", "name={name}&password={name}+password", :form).status()
+  expect status is 200 | 401
+  status == 200
+}
+
+// Restarts the server with this name in its settings for the admin.
+pub fn start_as(name: Str) {
+  start(["ADMIN_NAME={name}", "ADMIN_PASSWORD={name} password"])
 }
 
 pub fn must_put(client: TestClient, path: Str, body: Str) {
@@ -158,6 +169,26 @@ pub fn open_burger_bars() -> Group {
   for branch in ["soho", "leeds"] {
     group.fry(branch, "main", ["chips"])
     group.publish(branch, ["burger", "chips", "salad"])
+  }
+
+  group
+}
+
+// The admin has every duty. Both branches have published chips, which are free of everything.
+pub fn open_chip_shops() -> Group {
+  login = anonymous().post("/login", "name=admin&password=admin+password", :form)
+  admin = as_user("admin").with_login(login)
+  for branch in ["soho", "leeds"] { must_put(admin, "/branches/{branch}", `{"name":"A branch"}`) }
+  duties = `{"is_chef":true,"is_buyer":true,"manages":["soho","leeds"]}`
+  must_put(admin, "/staff/{login.text_at("id")}", duties)
+
+  group = Group { admin, chef: admin, buyer: admin, manager: admin }
+  for plain in ["potato", "oil"] { group.stock(plain, `{"contains":[]}`) }
+  group.record("groundnut", `{"contains":["peanuts"]}`)
+  group.draft("chips", recipe_of("potato", is_fried: true))
+  for branch in ["soho", "leeds"] {
+    group.fry(branch, "main", ["chips"])
+    group.publish(branch, ["chips"])
   }
 
   group

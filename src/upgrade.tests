@@ -1,4 +1,5 @@
 // Starts the server on rows that it didn't save itself, as it does after an upgrade.
+import server/members
 import server/rules
 import server/saved_state
 import server/scenarios { anonymous, wait }
@@ -9,7 +10,8 @@ import ./main
 import ./names { Id, Name }
 import ./products { Product }
 import ./recipes { Recipes }
-import ./scenes { hire, listed_pulls, log_in, recipe_of, summary, swap_of }
+import ./scenes { can_log_in, hire, listed_pulls, log_in, recipe_of, start_as, summary, swap_of }
+import ./state as current { admin_role }
 
 // A menu as it was saved before pulls had causes.
 data Pull { at: Moment, actual: Label? }
@@ -139,5 +141,35 @@ test "an older release's substitution has no end, and can be given one" with sce
     expect buyer.put("/branches/soho/substitutions/bun", body).status() == 204
     wait(24h)
     expect summary(buyer.get("/branches/soho/recipes/single/label").body) == "milk"
+  })
+}
+
+// Older releases added an admin, and left the earlier ones.
+fn add_two_admins() {
+  with saved_state.Store = current.database.open() {
+    members.add_admin_from_env("OLD_NAME", "OLD_PASSWORD", current.database, role: admin_role)
+    members.add_admin_from_env("ADMIN_NAME", "ADMIN_PASSWORD", current.database, role: admin_role)
+  }
+}
+
+fn main_after_two_admins() -> u8 {
+  if Env.get("ADMIN_NAME") == "second" {
+    add_two_admins() catch _ { return 1 }
+  }
+
+  main.main()
+}
+
+test "admins that an older release made last until a start creates another" with scenarios {
+  settings: List<Text> = [
+    "OLD_NAME=admin",
+    "OLD_PASSWORD=admin password",
+    "ADMIN_NAME=second",
+    "ADMIN_PASSWORD=second password",
+  ]
+  scenarios.run(main_after_two_admins, settings: settings, () => {
+    expect can_log_in("admin") and can_log_in("second")
+    start_as("third")
+    expect not can_log_in("admin") and not can_log_in("second") and can_log_in("third")
   })
 }
