@@ -1,5 +1,6 @@
 // Restarts the server with other settings for its admin.
-import server/scenarios { anonymous, start }
+import random
+import server/scenarios { TestClient, anonymous, kill, power_loss, start }
 import ./scenes { can_log_in, hire, log_in, open_chip_shops, sign_up, start_as, with_server }
 
 with scenarios
@@ -31,5 +32,49 @@ test "a start that creates no admin closes none" {
         .ends_with(`"name":"admin","is_chef":true,"is_buyer":true,"manages":["soho","leeds"]}`)
       expect ann.get("/staff").status() == 403
     }
+  })
+}
+
+// "" leaves the admin's name unset, and "ann" is taken by someone who signed up.
+const names: List<Text> = ["admin", "second", "third", "fourth", "ann", ""]
+
+test "whatever the starts, only the last admin that was created can sign in or change anything" {
+  var rng = random.new(u64(each(0..8)))
+  with_server(() => {
+    ann = sign_up("ann")
+    var admins: List<(Text, TestClient)> = [("admin", open_chip_shops().admin)]
+    for _ in 0..6 {
+      match rng.below(3) {
+        0 => kill()
+        1 => power_loss()
+        else => {}
+      }
+
+      name = names[rng.below(names.size)]
+      start_as(name)
+      if name is not "ann" | "" and not admins.any(admin => admin.0 == name) {
+        admins.push((name, log_in(name)))
+      }
+
+      for i, (created, client) in admins {
+        is_last = i == admins.size - 1
+        expect can_log_in(created) == is_last
+        expect client.put("/branches/soho", `{"name":"Soho"}`).status()
+          == if is_last { 204 } else { 401 }
+      }
+
+      expect ann.get("/staff").status() == 403
+    }
+  })
+}
+
+test "whatever fails, a start either replaces the admin or changes nothing" {
+  with_server(() => {
+    admin = open_chip_shops().admin
+    simulate(() => start_as("second"))
+    start_as("")
+    is_replaced = can_log_in("second")
+    expect can_log_in("admin") == not is_replaced
+    expect admin.get("/products").status() == if is_replaced { 401 } else { 200 }
   })
 }
