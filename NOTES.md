@@ -29,6 +29,7 @@ None.
 14. A substitution never ends by itself, except at the `until` that it was last saved with.
 15. Within the quotas and the memory that README.md asks for, other people's requests never get a
     recall refused for want of memory.
+16. Once a start has created an admin, no earlier admin can sign in or change anything.
 
 ## Other rules
 - A server is for one restaurant group. Its allergens are the 14 that UK and EU menus have to declare.

@@ -12,8 +12,15 @@ Staff see what was pulled and why, and managers bring dishes back one by one.
 
 It listens on `HOST` and `PORT` (127.0.0.1:8080), and saves in the folder `DATA` (data). Set `HOSTS`
 to the names that it answers to when it's deployed. The two admin settings create the first account.
-If that account is lost or closed, restart with a new name in them. Give the server at least 1 GB of
-memory. With every quota full, that leaves little to spare for a recall amid a crowd of labels.
+Give the server at least 1 GB of memory, which leaves room for a recall with every quota full.
+
+If the admin's account is lost or closed, restart with a new name in those settings. A start that
+creates an admin closes every earlier admin's account, as `DELETE /me` would. Their tokens and
+password stop working, and their duties go. Other members, and all that the old admin recorded, stay,
+so check `GET /staff` for duties that they gave to others.
+- A start that creates no admin closes none. So a new `ADMIN_PASSWORD` alone changes nothing, and nor
+  does a name that a member has, or that was ever an admin's.
+- If you replaced an admin under an older release, do it once more, with another new name.
 
 In another shell, with curl and Python, the admin takes on every duty and puts chips on a menu.
 A new oil pulls them, and an amendment brings them back:

@@ -14,6 +14,7 @@
 // - A diner who is shown a pulled dish, or one that fails their filter: the claims in diners.stet.
 // - A recipe that contains itself: `State.rules`, and the claims in recipes.stet.
 // - A change by someone whose job it isn't: `State.rules`, whichever route tries.
+// - A replaced admin who can still sign in: routes/accounts.stet.
 
 import cores
 import runtime
@@ -99,7 +100,7 @@ pub fn main() {
   http_config.validate(host)
   with saved_state.Store = database.open(saved_state.Options { max_change_bytes }),
       slots.Slots = slots.SlotTable.new() {
-    members.add_admin_from_env("ADMIN_NAME", "ADMIN_PASSWORD", database, role: admin_role)
+    accounts.set_up_admin()
     current.catch_up()
     recheck_saved_menus()
     cores.each(config.core_count(port), _ => {

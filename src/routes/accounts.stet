@@ -2,8 +2,9 @@
 import server/account
 import server/http { Anyone, NoLimit, Request, Response, SignedIn }
 import server/members
+import server/saved_state { Draft }
 import server/verbs { Verbs }
-import /src/state { database, State }
+import /src/state { admin_role, database, State }
 
 pub fn add_routes(edit router: http.Router<Text>) {
   router.write("POST /logout", log_out)
@@ -16,6 +17,25 @@ pub fn add_routes(edit router: http.Router<Text>) {
   })
 
   members.on_removed(edit router, database, State.remove_member)
+}
+
+// Creates the admin that the settings name, if they're new. That's how a lost account is replaced,
+// so the same change closes every earlier admin's.
+pub fn set_up_admin() {
+  members.add_admin_from_env_with(
+    "ADMIN_NAME",
+    "ADMIN_PASSWORD",
+    database,
+    role: admin_role,
+    (Draft { state, tx }, admin) => {
+      for member in tx.members.list().items {
+        if member.role >= admin_role and member.id != admin.id {
+          members.remove_account(edit tx, member.id, members.allowed_by_app(), database)
+          state.staff.remove(member.id)
+        }
+      }
+    },
+  )
 }
 
 // server/members limits these two itself. Give any other route that lets anyone write a rate limit
