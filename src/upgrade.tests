@@ -10,7 +10,9 @@ import ./main
 import ./names { Id, Name }
 import ./products { Product }
 import ./recipes { Recipes }
-import ./scenes { can_log_in, hire, listed_pulls, log_in, recipe_of, start_as, summary, swap_of }
+import ./scenes {
+  can_log_in, hire, listed_pulls, log_in, names_at, recipe_of, start_as, summary, swap_of,
+}
 import ./state as current { admin_role }
 
 // A menu as it was saved before pulls had causes.
@@ -71,6 +73,12 @@ fn OldState.falsify_single(edit self, fault: Str) {
   }
 }
 
+fn OldState.substitute_nuts(edit self) {
+  label = Label.declared([:peanuts], [])
+  @products.put("nut-bun", Product { name: "A product", supplier: "Acme", label })
+  @substitutions.put(("soho", "bun"), "nut-bun")
+}
+
 fn save_old_rows(fault: Str) {
   database = saved_state.Database<OldState>.new()
   with saved_state.Store = database.open() {
@@ -81,10 +89,15 @@ fn save_old_rows(fault: Str) {
         "pulled" => _ = state.menus.update("soho", menu => {
           menu.dishes[1].usual.pull = Pull { at: Moment.epoch(), actual: Label.unknown() }
         })
-        "substituted" => {
-          label = Label.declared([:peanuts], [])
-          state.products.put("nut-bun", Product { name: "A product", supplier: "Acme", label })
-          state.substitutions.put(("soho", "bun"), "nut-bun")
+        "substituted" => state.substitute_nuts()
+        "pulled, then substituted" => {
+          actual = Label.declared([:milk, :soya], [])
+          _ = state.menus.update("soho", menu => {
+            menu.dishes[0].usual.pull = Pull { at: Moment.epoch(), actual }
+            menu.dishes[0].swaps.clear()
+          })
+
+          state.substitute_nuts()
         }
         else => state.falsify_single(fault)
       }
@@ -141,6 +154,21 @@ test "an older release's substitution has no end, and can be given one" with sce
     expect buyer.put("/branches/soho/substitutions/bun", body).status() == 204
     wait(24h)
     expect summary(buyer.get("/branches/soho/recipes/single/label").body) == "milk"
+  })
+}
+
+test "an older release's pull drops what it recorded, and what it had at the first start"
+    with scenarios {
+  settings: List<Text> = [
+    "FAULT=pulled, then substituted",
+    "ADMIN_NAME=admin",
+    "ADMIN_PASSWORD=admin password",
+  ]
+  scenarios.run(upgraded_main, settings: settings, () => {
+    buyer = hire(log_in("admin"), "buyer", `{"is_buyer":true}`)
+    expect names_at(buyer.get("/pulls"), "pulls.0.drops") == "soya"
+    expect buyer.delete("/branches/soho/substitutions/bun").status() == 204
+    expect names_at(buyer.get("/pulls"), "pulls.0.drops") == "peanuts soya"
   })
 }
 

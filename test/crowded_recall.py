@@ -167,11 +167,14 @@ def check_valid_publications(manager):
 
 def check_questions(staff):
     paths = [f"{DEEPEST}/label", f"{DEEPEST}/trace", "/pulls"] * 100
-    with full_server(), Crowd([(request(staff, "GET", path), "once") for path in paths]):
-        let_gather(2)
-        recall("labels, traces and lists of pulls")
-        call("PUT", "/products/p0", product("peanuts", "sesame"), 204)
-        call("PUT", "/products/p0", product("peanuts"), 204)
+    with full_server():
+        with Crowd([(request(staff, "GET", path), "once") for path in paths]):
+            let_gather(2)
+            recall("labels, traces and lists of pulls")
+            call("PUT", "/products/p0", product("peanuts", "sesame"), 204)
+            call("PUT", "/products/p0", product("peanuts"), 204)
+        pulls = call("GET", "/pulls")["pulls"]
+        assert [(entry["adds"], entry["drops"]) for entry in pulls] == [(["peanuts"], ["sesame"])] * 50
 
 
 if __name__ == "__main__":

@@ -1,7 +1,7 @@
-import server/scenarios { anonymous, kill, start }
+import server/scenarios { anonymous, checkpoint, kill, start, wait }
 import /src/scenes {
-  hire, listed_pulls, must_put, names_at, open_burger_bars, proposal_of, recipe_of, sign_up,
-  summary, swap_of, with_server,
+  Group, hire, listed_pulls, must_put, names_at, open_burger_bars, open_chip_shops, proposal_of,
+  recipe_of, sign_up, summary, swap_of, with_server,
 }
 
 with scenarios
@@ -56,6 +56,69 @@ test "a warning that only the pull had is dropped, and a proposal follows later 
       expect later.json_at("pulls.{i}.dish") == list.json_at("pulls.{i}.dish")
       expect names_at(later, "pulls.{i}.adds") == "mustard soya"
     }
+  })
+}
+
+// The `adds` and `drops` of the branch's first entry.
+fn differences(group: Group, branch: Str) -> (Text, Text) {
+  list = group.chef.get("/pulls?branch={branch}")
+  (names_at(list, "pulls.0.adds"), names_at(list, "pulls.0.drops"))
+}
+
+test "a warning that came and went while a dish was pulled is dropped, until it's published" {
+  with_server(() => {
+    group = open_chip_shops()
+    group.record("potato", `{"contains":["milk"]}`)
+    group.substitute("soho", "oil", "groundnut", until: Moment.from_ms(checkpoint().at) + 3s)
+    expect differences(group, "soho") == ("milk peanuts", "")
+
+    kill()
+    wait(4s)
+    start([])
+    expect differences(group, "soho") == ("milk", "peanuts")
+    expect differences(group, "leeds") == ("milk", "")
+    list = group.chef.get("/pulls?branch=soho")
+    expect list.json_at("pulls.0.dish.pulled.cause") == `{"kind":"product","id":"potato"}`
+    expect summary(list.json_at("pulls.0.dish.pulled.actual")) == "milk"
+
+    body = `{"publish":[` + list.json_at("pulls.0.proposal") + "]}"
+    expect group.manager.post("/branches/soho/amendments", body).status() == 204
+    group.record("potato", `{"contains":["milk","soya"]}`)
+    expect differences(group, "soho") == ("soya", "")
+  })
+}
+
+test "a warning that rose and then weakened on a pulled swap is both added and dropped" {
+  with_server(() => {
+    group = open_chip_shops()
+    group.stock("bun", `{"contains":["gluten"]}`)
+    group.stock("cheese", `{"contains":["milk"]}`)
+    group.stock("leaves", `{"contains":[]}`)
+    group.draft("burger", recipe_of("bun cheese", swaps: [swap_of("green", "cheese", "leaves")]))
+    group.publish("soho", ["burger"])
+    group.record("leaves", `{"contains":["celery"]}`)
+    group.record("leaves", `{"contains":["celery","mustard"]}`)
+    group.record("leaves", `{"contains":["celery"],"may_contain":["mustard"]}`)
+
+    menu = anonymous().get("/branches/soho/menu")
+    expect menu.text_at("dishes.0.id") == "burger" and menu.int_at("dishes.0.swaps.size") == 0
+    expect differences(group, "soho") == ("celery mustard", "mustard")
+  })
+}
+
+test "a time when a dish was unknown counts toward its drops, unless it couldn't be made" {
+  with_server(() => {
+    group = open_chip_shops()
+    group.record("potato", `{"contains":["milk"]}`)
+    expect group.manager.delete("/branches/soho/fryers/main").status() == 204
+    group.fry("soho", "main", ["chips"])
+    expect differences(group, "soho") == ("milk", "")
+
+    expect group.buyer.delete("/ingredients/oil").status() == 204
+    must_put(group.buyer, "/ingredients/oil", `{"product":"oil"}`)
+    others = "celery crustaceans eggs fish gluten lupin molluscs mustard peanuts sesame soya "
+      + "sulphites tree_nuts"
+    for branch in ["soho", "leeds"] { expect differences(group, branch) == ("milk", others) }
   })
 }
 
