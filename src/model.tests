@@ -60,6 +60,9 @@ type Model {
   menus: Map<Text, List<Served>> = Map(),
   as_published: Map<Text, Map<Text, Written>> = Map(),  // the recipes, by branch
   last_edit: (Text, Text)? = none,
+
+  // By branch and recipe, each label that the dish and its swaps have had since it was published.
+  history: Map<(Text, Text), Set<(Order, Levels)>> = Map(),
 }
 
 // The ingredients and recipes in these parts, at any depth.
@@ -163,14 +166,16 @@ fn Model.pull(edit self) {
   for branch in @menus.keys() {
     var menu = @menus[branch]
     for edit served in menu {
-      if not served.is_live { continue }
       if not @can_serve(branch, served.order) {
+        if served.is_live { served.cause = @last_edit }
         served.is_live = false
-        served.cause = @last_edit
         continue
       }
 
       now = @levels(branch, served.order)
+      @history[(branch, served.order.recipe)].add((served.order, now))
+      if not served.is_live { continue }
+
       is_false = any i in 0..now.size { now[i] > served.levels[i] }
       if is_false or not @is_as_published(branch, served.order) {
         served.is_live = false
@@ -375,6 +380,11 @@ fn Model.fry(edit self, group: Group, edit rng: Rng, branch: Str) {
   @vats[(branch, id)] = vat
 }
 
+fn Model.note_published(edit self, branch: Str, recipe: Str) {
+  @as_published.get_or_insert(branch, Map())[recipe] = @recipes[recipe]
+  @history[(branch, recipe)] = Set()
+}
+
 data Choice is json.Json { recipe: Text, swaps: List<Text>? }
 
 fn Model.publish(edit self, group: Group, edit rng: Rng, branch: Str) {
@@ -393,7 +403,7 @@ fn Model.publish(edit self, group: Group, edit rng: Rng, branch: Str) {
   expect status == if orders.all(order => @can_serve(branch, order)) { 204 } else { 409 }
   if status == 204 {
     @menus[branch] = orders.map(order => Served { order, levels: @levels(branch, order) })
-    @as_published[branch] = @recipes
+    for order in orders { @note_published(branch, order.recipe) }
   }
 }
 
@@ -461,7 +471,7 @@ fn Model.amend(edit self, group: Group, edit rng: Rng, branch: Str) {
         if published.has(id) { offers_of(sent, id) } else { offers_of(menu, id) }
       })
 
-    for id in published { @as_published[branch][id] = @recipes[id] }
+    for id in published { @note_published(branch, id) }
   }
 }
 
@@ -515,9 +525,11 @@ fn Model.entry_for(self, branch: Str, dish: [Served]) -> Entry {
   for served in dish.filter(served => @can_serve(branch, served.order)) {
     levels = @levels(branch, served.order)
     entry.proposal.push(Served { order: served.order, levels })
+    history = @history[(branch, served.order.recipe)]
     for i, level in levels {
       if level > served.levels[i] { entry.adds[i] = true }
-      if level < max(served.levels[i], (served.actual else served.levels)[i]) {
+      if level < served.levels[i]
+          or history.any(((order, was)) => order == served.order and level < was[i]) {
         entry.drops[i] = true
       }
     }
@@ -568,7 +580,7 @@ fn Model.accept_proposal(edit self, group: Group) {
   recipe = proposal[0].order.recipe
   dishes = @menus[branch].group_by(served => served.order.recipe)
   @menus[branch] = dishes.keys().flat_map(id => if id == recipe { proposal } else { dishes[id] })
-  @as_published[branch][recipe] = @recipes[recipe]
+  @note_published(branch, recipe)
 }
 
 fn served_in(offer: json.Node, order: Order) -> Served {
