@@ -30,6 +30,8 @@ None.
 15. Within the quotas and the memory that README.md asks for, other people's requests never get a
     recall refused for want of memory.
 16. Once a start has created an admin, no earlier admin can sign in or change anything.
+17. `drops` names every warning that a proposal has lost or weakened since its dish was published,
+    and no other.
 
 ## Other rules
 - A server is for one restaurant group. Its allergens are the 14 that UK and EU menus have to declare.
@@ -53,6 +55,8 @@ None.
 - A dish keeps the names and labels that it was last published with.
 - A pull's cause is the row that was saved, deleted or ended as it was pulled, and later changes
   don't replace it. Pulls from older releases, and those made at the start, have none.
+- For a pull from a release that didn't note later warnings, `drops` counts the published label, the
+  `actual`, and everything from the first start of one that does. That start needs room to save them.
 - An amendment is one new edition, with a new `published_at`, even if it leaves the dishes the same.
 - An amendment is checked for staff (403), its branch (404), that branch's manager (403), a
   publication (404), each 400, `no_fryer` and then `label_changed`. Within either 409, `field` is the

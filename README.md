@@ -84,7 +84,9 @@ sesame, soya, sulphites and tree_nuts.
 - `proposal` is `{recipe, label, swaps: [{id, label}]}`, with today's labels. It has the dish's
   published swaps that can still be made.
 - `adds` has the allergens whose warning would be stronger than as published, on the dish or a swap.
-- `drops` has those whose warning would be weaker than as published, or than in the pull's `actual`.
+- `drops` has those whose warning would be weaker than it has been at any time since the dish was
+  last published at that branch. The dish and each proposed swap are compared with themselves, and a
+  time when one couldn't be made doesn't count. An allergen can be in both lists.
 
 A dish that can't be made has only `branch` and `dish`. Give it a fryer, or remove it.
 
@@ -134,7 +136,8 @@ warns at least as strongly as everything that reaches it, at any depth of recipe
 **Proved of the saved data, for every route:**
 - Every live dish and swap has a true label.
 - Menus are rechecked at the start and in each change. A recheck only pulls what has a false label,
-  or a swap that the change rewrites, and changes nothing else.
+  or a swap that the change rewrites. It changes nothing else, except to note the warnings of what's
+  pulled.
 - A change to what a swap removes or adds leaves that swap live at no branch.
 - No recipe contains itself, even by a swap. Every change is checked for a loop, and it's proved that
   the check refuses just those that would make one.
@@ -156,7 +159,11 @@ warns at least as strongly as everything that reaches it, at any depth of recipe
   src/harms.stet says this in its own terms, as a check on truth.stet.
 
 **Proved of pulls and amendments:**
-- A pull and its cause stay as they are until a new edition. Which cause it's given is only tested.
+- A pull's `at`, `actual` and `cause` stay as they are until a new edition. Which cause it's given is
+  only tested.
+- After every change, each pulled dish or swap that can be made has a note of every warning that it
+  calls for. A recheck notes no other, and none is forgotten within an edition. Working out `drops`
+  from those notes is only tested.
 - An amendment that's accepted puts each dish that was sent live, with labels that were sent for it
   and that hide no warning and invent none. The dishes that it removes are gone, and every dish that
   it doesn't name is still there, unchanged. The order of dishes, the names that they get, and that
@@ -164,7 +171,7 @@ warns at least as strongly as everything that reaches it, at any depth of recipe
 - The list of pulls misses none at the branches that it searches. Which branches those are, and
   cutting the list into pages, are only tested.
 - A pulled dish has a proposal exactly if it can be made, and the proposal's labels hide no warning
-  and invent none. That it keeps every swap that can be made, and `adds` and `drops`, are only tested.
+  and invent none. That it keeps every swap that can be made, and `adds`, are only tested.
 - If nothing has changed, an amendment of just that proposal passes every check on its contents.
   That supposes a menu of up to 300 dishes with no swap listed twice, which is only tested.
 

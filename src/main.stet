@@ -10,6 +10,7 @@
 // - A recall that's saved for a misspelled ingredient: `State.rules`.
 // - A recall that's crowded out by other work: routes/turns.stet, and the limits in `main`.
 // - A pulled dish that comes back by itself: `State.rules`.
+// - A warning that comes and goes unseen while a dish is pulled: pulls.stet, and `State.rules`.
 // - An amendment that puts an unseen label live, or touches another dish: routes/amending.stet.
 // - A diner who is shown a pulled dish, or one that fails their filter: the claims in diners.stet.
 // - A recipe that contains itself: `State.rules`, and the claims in recipes.stet.

@@ -1,4 +1,6 @@
 // A branch's published menu. Its names and labels are as they were when it was published.
+part proofs/menus
+
 import ./causes { Cause }
 import ./labels { Label }
 import ./names { Id, Name }
@@ -6,7 +8,18 @@ import ./names { Id, Name }
 // Why an offer left the menu. `actual` is the label that it had by then, or none if it couldn't be
 // made, for want of a fryer or because the chef had dropped the swap. `cause` is a position in its
 // dish's `causes`, or none if it was pulled at the start or by a release that didn't record one.
-pub data Pull { at: Moment, actual: Label?, cause: u8? = none }
+//
+// `strongest` has each warning that the offer has called for since, whenever it could be made. It's
+// the only part that changes. For an older release's pull, it begins at the first start after that.
+pub data Pull { at: Moment, actual: Label?, cause: u8? = none, strongest: Label = Label.empty() }
+
+// This is the same pull, and has forgotten no warning.
+pub fn Pull.continues(self, earlier: Pull) -> Bool {
+  @at == earlier.at
+    and @actual == earlier.actual
+    and @cause == earlier.cause
+    and @strongest.covers(earlier.strongest)
+}
 
 // A dish as it's written, or with one swap. `id` is the recipe's or the swap's.
 pub data Offer { id: Id, name: Name, label: Label, pull: Pull? = none }
@@ -151,5 +164,5 @@ fn Offer.is_same_but_for_pull(self, earlier: Offer) -> Bool {
   @id == earlier.id
     and @name == earlier.name
     and @label == earlier.label
-    and (earlier.is_live() or @pull == earlier.pull)
+    and if earlier.pull is some(was) { @pull is some(now) and now.continues(was) } else { true }
 }

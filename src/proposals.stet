@@ -35,11 +35,13 @@ fn Relabelled.adds(self, allergen: Allergen) -> Bool {
   @today.risk(allergen).level > @offer.label.risk(allergen).level
 }
 
-// Whatever got the offer pulled may still be in the kitchen, though it was never published.
+// Whatever the offer has had since it was published may still be in the kitchen. Until it was
+// pulled, its published label warned of all that.
 fn Relabelled.drops(self, allergen: Allergen) -> Bool {
   level = @today.risk(allergen).level
   level < @offer.label.risk(allergen).level
     or (@offer.pull?.actual is some(actual) and level < actual.risk(allergen).level)
+    or (@offer.pull is some(pull) and level < pull.strongest.risk(allergen).level)
 }
 
 // Leaves out the swaps that are gone, or that can't be made.

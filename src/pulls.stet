@@ -1,5 +1,5 @@
 // Takes dishes and swaps off a menu when their labels have become false, and swaps that have been
-// rewritten.
+// rewritten. It also notes each warning that they gain while they're off it.
 import server/store
 import ./blame { Blame, Occasion }
 import ./causes { Cause, cause_of }
@@ -7,14 +7,14 @@ import ./cookbooks { Cookbook, Node }
 import ./endings { Ending }
 import ./kitchens { Kitchen }
 import ./labels { Allergen, Label, Risk }
-import ./menus { Dish, Menu, MenuPulls, Offer, Pull }
+import ./menus { Dish, Menu, MenuPulls, Offer, Pull, pulls_add_up }
 import ./rechecks { affected_branches, is_one_change, menu_stays_true }
 import ./rewrites { Rewritten, rewritten_swaps }
 import ./state { State }
 import ./truth
 
 // This is part of every change, whichever route made it, so no diner can look in between. Returns
-// whether it pulled anything.
+// whether it pulled or noted anything.
 pub fn pull_misleading_offers(before: State, edit after: State, now: Moment) -> Bool {
   claim identical(after, State { ..old after, pulls: after.pulls })
   claim after.pulls.has_same_origin((old after).pulls)
@@ -49,10 +49,27 @@ pub fn pull_misleading_offers(before: State, edit after: State, now: Moment) -> 
 
   branches = affected_branches(before, after)
   rewritten = rewritten_swaps(before.recipes, after.recipes)
-  pull_at(branches, edit after, rewritten, Occasion {
-    at: now,
-    cause: cause_of(before, after, now),
-  })
+  occasion = Occasion { at: now, cause: cause_of(before, after, now) }
+  spec unchecked = after
+  has_pulled = pull_at(branches, edit after, rewritten, occasion)
+  prove only_loses_offers(unchecked, after)
+  prove every branch: Text {
+    if before.menu_of(branch) is some(earlier)
+        and unchecked.menu_of(branch) is some(edited)
+        and edited.is_same_but_for_pulls(earlier)
+        and after.menu_of(branch) is some(menu) {
+      menu.is_same_but_for_pulls(earlier)
+    }
+  } by {
+    if before.menu_of(branch) is some(first)
+        and unchecked.menu_of(branch) is some(second)
+        and second.is_same_but_for_pulls(first)
+        and after.menu_of(branch) is some(third) {
+      pulls_add_up(first, second, third)
+    }
+  }
+
+  has_pulled
 }
 
 // Rechecks the rows that are found at the start, whose labels another release may have derived.
@@ -200,7 +217,7 @@ spec fn are_rechecked_pulls(
     and offers_none_of(checked, rewritten)
 }
 
-// Returns the new pulls of each menu that has something to pull.
+// Returns the new pulls of each menu that has something to pull or to note.
 fn rechecked_menus(
   state: State,
   branches: [Text],
@@ -249,10 +266,11 @@ fn rechecked_menus(
   pulled
 }
 
-// The offer is live exactly if it was before and it may stay. Nothing else has changed.
+// The offer is live exactly if it was before and it may stay. Nothing else has changed, except that
+// a pull may have noted more warnings.
 spec fn is_rechecked(checked: Offer, offer: Offer, may_stay: Bool) -> Bool {
   (checked.pull is none) == (offer.pull is none and may_stay)
-    and (offer.pull is none or checked.pull == offer.pull)
+    and (if offer.pull is some(was) { checked.pull is some(now) and now.continues(was) })
     and checked == Offer { ..offer, pull: checked.pull }
 }
 
@@ -336,6 +354,7 @@ fn recheck(
     truth.is_true(offer.label, state, kitchen.branch, recipe, swap) and not is_rewritten,
   )
 
+  claim truth.is_offer_true(result, state, kitchen.branch, recipe, swap)
   claim causes.first_items((old causes).size) == old causes
 
   // The harm: a diner is told that it's free of something that it has, or might have.
@@ -345,13 +364,32 @@ fn recheck(
     }
   }
 
+  // A pull gains just the warnings that the offer calls for today, and none if it can't be made.
+  claim if result.pull is some(pull) {
+    every allergen: Allergen, risk: Risk {
+      risk is :free
+        or (pull.strongest.risk(allergen).level >= risk.level)
+          == ((offer.pull is some(was) and was.strongest.risk(allergen).level >= risk.level)
+            or (truth.can_be_made(state, kitchen.branch, recipe, swap)
+              and truth.carries(state, kitchen.branch, recipe, swap, allergen, risk)))
+    }
+  }
+
   actual = kitchen.label_to_serve(recipe, swap)
+  if offer.pull is some(pull) {
+    strongest = pull.strongest.mixed_with(actual else return offer)
+    return Offer { ..offer, pull: Pull { ..pull, strongest } }
+  }
+
   is_false = not (actual is some(real) and offer.label.covers(real))
-  if not (offer.is_live() and (is_false or is_rewritten)) { return offer }
+  if not (is_false or is_rewritten) { return offer }
 
   occasion = blame.occasion_for(offer.label, kitchen.inputs_of(recipe, swap) else [])
   cause = occasion.cause.map(found => position_in(edit causes, found))
-  Offer { ..offer, pull: Pull { at: occasion.at, actual, cause } }
+  Offer {
+    ..offer,
+    pull: Pull { at: occasion.at, actual, cause, strongest: actual else Label.empty() },
+  }
 }
 
 // Adds the cause if it's new.

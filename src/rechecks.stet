@@ -1,11 +1,11 @@
-// Finds the branches where a change may have made a label false, or rewritten a swap. Other changes
+// Finds the branches where a change may have added a warning, or rewritten a swap. Other changes
 // wait while a menu is rechecked, so most rows of an import mustn't cause that.
 part proofs/rechecks
 
 import ./changes { changed_keys }
 import ./cookbooks { Node, product_label }
 import ./labels { Allergen, Label, Risk }
-import ./menus { Menu }
+import ./menus { Menu, Offer }
 import ./state { State }
 import ./truth
 

@@ -1,5 +1,5 @@
 import ./branches { Fryer }
-import ./menus { Dish, Offer }
+import ./menus { Dish }
 import ./products { Product }
 import ./scenes { recipe_of, swap_of }
 import ./substitutions { Substitution }

@@ -67,7 +67,7 @@ pub State is saved_state.Stored {
   keeps_members = true
 
   fn add_to_change(before: State, edit after: State, edit tx: Tx) {
-    // Refusing this change for want of room would leave false labels up.
+    // Refusing this change for want of room would leave false labels up, or lose a warning.
     if pulls.pull_misleading_offers(before, edit after, tx.now) { tx.allow_when_full() }
   }
 

@@ -220,3 +220,18 @@ test "a pull that's saved apart from its edition can't be undone either, but by 
   saved_state.run_rules(before, after, edit tx)
   expect (tx.broken_rule is none) == (way == "publish")
 }
+
+test "within an edition, a pull can note more warnings, but can't forget one" {
+  (was, now) = (each(false, true), each(false, true))
+  var before = group()
+  before.pulls.put("soho", soup_pulls(has_noted_milk: was))
+  var after = copy before, tx = saved_state.fake_tx("buyer", Moment.epoch(), 0)
+  after.pulls.put("soho", soup_pulls(has_noted_milk: now))
+  saved_state.run_rules(before, after, edit tx)
+  expect (tx.broken_rule is none) == (now or not was)
+}
+
+fn soup_pulls(has_noted_milk: Bool) -> MenuPulls {
+  strongest = if has_noted_milk { labels.Label.declared([:milk], []) } else { labels.Label.empty() }
+  menu_with(salad, Offer { ..pulled_soup, pull: Pull { ..pull, strongest } }).pulls()
+}

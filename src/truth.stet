@@ -5,7 +5,7 @@ part proofs/truth
 import ./branches { Fryer }
 import ./cookbooks { Node }
 import ./labels { Allergen, Label, LabelView, Risk }
-import ./menus { Dish, Menu }
+import ./menus { Dish, Menu, Offer }
 import ./recipes { Part, Recipe, Recipes, Swap }
 import ./state { State }
 
@@ -227,18 +227,26 @@ pub spec fn is_true(label: Label, state: State, branch: Str, id: Str, swap_id: S
   }
 }
 
+// A live offer has a true label. One that's pulled has noted each warning that it calls for.
+pub spec fn is_offer_true(offer: Offer, state: State, branch: Str, id: Str, swap_id: Str?) -> Bool {
+  pull = offer.pull else return is_true(offer.label, state, branch, id, swap_id)
+  if can_be_made(state, branch, id, swap_id) {
+    is_true(pull.strongest, state, branch, id, swap_id)
+  } else {
+    true
+  }
+}
+
 pub spec fn is_dish_true(dish: Dish, state: State, branch: Str) -> Bool {
-  (dish.usual.pull is not none or is_true(dish.usual.label, state, branch, dish.usual.id, none))
-    and every swap in dish.swaps {
-      swap.pull is not none or is_true(swap.label, state, branch, dish.usual.id, swap.id)
-    }
+  is_offer_true(dish.usual, state, branch, dish.usual.id, none)
+    and every swap in dish.swaps { is_offer_true(swap, state, branch, dish.usual.id, swap.id) }
 }
 
 pub spec fn is_menu_true(menu: Menu, state: State, branch: Str) -> Bool {
   every dish in menu.dishes { is_dish_true(dish, state, branch) }
 }
 
-// At every branch, each dish and swap that hasn't been pulled has a true label.
+// At every branch, each live dish and swap has a true label, and no pull has missed a warning.
 pub spec fn menus_are_true(state: State) -> Bool {
   every branch: Text {
     if state.menu_of(branch) is some(menu) { is_menu_true(menu, state, branch) }

@@ -31,15 +31,44 @@ pub proof fn menu_stays_true(menu: Menu, a: State, b: State, branch: Str) {
   claim truth.is_menu_true(menu, b, branch)
 
   prove every dish in menu.dishes { truth.is_dish_true(dish, b, branch) } by {
-    if dish.usual.pull is none {
-      label_stays_true(dish.usual.label, a, b, branch, dish.usual.id, none)
-    }
-
+    offer_stays_true(dish.usual, a, b, branch, dish.usual.id, none)
     prove every swap in dish.swaps {
-      if swap.pull is none { truth.is_true(swap.label, b, branch, dish.usual.id, swap.id) }
+      truth.is_offer_true(swap, b, branch, dish.usual.id, swap.id)
     } by {
-      label_stays_true(swap.label, a, b, branch, dish.usual.id, swap.id)
+      offer_stays_true(swap, a, b, branch, dish.usual.id, swap.id)
     }
+  }
+}
+
+proof fn offer_stays_true(offer: Offer, a: State, b: State, branch: Str, id: Str, swap: Str?) {
+  require cooks_no_worse(a, b, branch), truth.is_offer_true(offer, a, branch, id, swap)
+  require a.recipes.row(id) == b.recipes.row(id)
+  claim truth.is_offer_true(offer, b, branch, id, swap)
+
+  pull = offer.pull else return label_stays_true(offer.label, a, b, branch, id, swap)
+  if truth.can_be_made(b, branch, id, swap) {
+    could_be_made(a, b, branch, id, swap)
+    label_stays_true(pull.strongest, a, b, branch, id, swap)
+  }
+}
+
+proof fn could_be_made(a: State, b: State, branch: Str, id: Str, swap: Str?) {
+  require cooks_no_worse(a, b, branch), truth.can_be_made(b, branch, id, swap)
+  require a.recipes.row(id) == b.recipes.row(id)
+  claim truth.can_be_made(a, branch, id, swap)
+
+  prove every node: Node {
+    if truth.is_served_in(a, node, id, swap) {
+      truth.is_served_in(b, node, id, swap) and is_kept(a, b, branch, node)
+    }
+  }
+
+  prove every node: Node, depth: truth.Depth {
+    if is_kept(a, b, branch, node) and truth.lacks_fryer_within(a, branch, node, depth.steps) {
+      truth.lacks_fryer_within(b, branch, node, depth.steps)
+    }
+  } by {
+    lack_stays(a, b, branch, node, depth.steps)
   }
 }
 
@@ -136,6 +165,26 @@ proof fn same_lack(a: State, b: State, branch: Str, node: Node, steps: Int) {
       }
     } by {
       same_lack(a, b, branch, from, steps - 1)
+    }
+  }
+}
+
+proof fn lack_stays(a: State, b: State, branch: Str, node: Node, steps: Int) {
+  require cooks_no_worse(a, b, branch), is_kept(a, b, branch, node)
+  require truth.lacks_fryer_within(a, branch, node, steps)
+  claim truth.lacks_fryer_within(b, branch, node, steps)
+  decreases steps
+
+  if steps > 0 and node is :recipe(_) {
+    prove every from: Node {
+      if truth.goes_into(a, branch, from, node)
+          and truth.lacks_fryer_within(a, branch, from, steps - 1) {
+        truth.goes_into(b, branch, from, node)
+          and truth.lacks_fryer_within(b, branch, from, steps - 1)
+      }
+    } by {
+      same_input(a, b, branch, from, node)
+      lack_stays(a, b, branch, from, steps - 1)
     }
   }
 }
