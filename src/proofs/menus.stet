@@ -4,15 +4,4 @@ part of menus
 pub proof fn pulls_add_up(first: Menu, second: Menu, third: Menu) {
   require second.is_same_but_for_pulls(first), third.is_same_but_for_pulls(second)
   claim third.is_same_but_for_pulls(first)
-
-  prove every i in 0..third.dishes.size {
-    third.dishes[i].is_same_but_for_pulls(first.dishes[i])
-  } by {
-    dish_pulls_add_up(first.dishes[i], second.dishes[i], third.dishes[i])
-  }
-}
-
-proof fn dish_pulls_add_up(first: Dish, second: Dish, third: Dish) {
-  require second.is_same_but_for_pulls(first), third.is_same_but_for_pulls(second)
-  claim third.is_same_but_for_pulls(first)
 }

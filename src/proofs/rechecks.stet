@@ -183,7 +183,6 @@ proof fn lack_stays(a: State, b: State, branch: Str, node: Node, steps: Int) {
           and truth.lacks_fryer_within(b, branch, from, steps - 1)
       }
     } by {
-      same_input(a, b, branch, from, node)
       lack_stays(a, b, branch, from, steps - 1)
     }
   }
