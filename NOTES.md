@@ -87,7 +87,8 @@ None.
   `at` and `cause` are those of the first that made its label false, and ties go by ingredient. Its
   `actual` is the label with all of them over.
 - A read that an ending affects waits for it to be saved, until 10 s after the `until`. If it can't
-  be saved, as on a full disk, reads are answered as if it had been.
+  be saved, as on a full disk, reads are answered as if it had been, one at a time. So diners too
+  can then wait, and get 503 after 25 s.
 - An `until` goes by the server's clock. Setting that back doesn't undo an ending that was saved.
 - A product or a recipe can't be deleted while anything names it (409). A branch can't be deleted.
 - Anyone can sign up, and can then do no more than a diner. The admin too needs duties to work on

@@ -71,6 +71,8 @@ sesame, soya, sulphites and tree_nuts.
   the end away if `until` is left out.
 - A misspelled id in `PUT /products/:id` or `PUT /ingredients/:id` can't be told from a new one. So
   it's saved, and pulls nothing. After a recall, check that its dishes have left the menu.
+- A recall reaches only products that are bought now. If a branch may still hold one that it has
+  stopped buying, the buyer substitutes it there again.
 - Each mention of a part is one helping, so a swap has to remove them all to take it off the label.
 - Changing what a swap removes or adds pulls it at every branch, even if its label is still true,
   since its published name may now mislead. It returns when a branch publishes it again.
