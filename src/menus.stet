@@ -104,6 +104,7 @@ pub fn Menu.pulls(self) -> MenuPulls {
   })
 }
 
+// An offer that `pulls` doesn't reach stays as it is.
 pub fn Menu.with_pulls(self, pulls: [DishPulls]) -> Menu {
   claim result.is_alike(self)
 
@@ -119,7 +120,7 @@ fn Dish.with_pulls(self, pulls: DishPulls) -> Dish {
     usual: Offer { ..@usual, pull: pulls.usual },
     swaps: List.filled_by(@swaps.size, at => Offer {
       ..@swaps[at],
-      pull: pulls.swaps.get(at) else none,
+      pull: if pulls.swaps.get(at) is some(found) { found } else { @swaps[at].pull },
     }),
     causes: pulls.causes,
   }
