@@ -164,8 +164,8 @@ warns at least as strongly as everything that reaches it, at any depth of recipe
 - A pull's `at`, `actual` and `cause` stay as they are until a new edition. Which cause it's given is
   only tested.
 - After every change, each pulled dish or swap that can be made has a note of every warning that it
-  calls for. A recheck notes no other, and none is forgotten within an edition. Working out `drops`
-  from those notes is only tested.
+  calls for, and none is forgotten within an edition. Rechecking a dish or a swap notes no other.
+  Working out `drops` from those notes is only tested.
 - An amendment that's accepted puts each dish that was sent live, with labels that were sent for it
   and that hide no warning and invent none. The dishes that it removes are gone, and every dish that
   it doesn't name is still there, unchanged. The order of dishes, the names that they get, and that
@@ -206,11 +206,15 @@ deletions, endings and restarts. Also tested are who may read what, the limits o
 amendments and endings under crashes and races, endings on a full disk, and the built server with
 its quotas full. Labels, traces and the other large reads are tested in a crowd under valgrind, which
 stands for a machine that's some 6 times slower. A page of pulls and an amendment are each tested
-there alone.
+there alone. That a new admin closes the earlier ones' accounts is only tested, over random starts
+and crashes. So is a recall's room in memory: slow/every_route.py crowds each route with 6,000
+connections, and then all of them at once.
 
 **Measured with the quotas full:**
-- A change that pulls every dish at 100 branches took about 2 s and 630 MB. Amid a crowd of edits,
-  publications, amendments or requests for labels or pulls, it took about 3 s and up to 800 MB.
-- Ending all 50,000 substitutions at once, which pulled every dish, took about 4 s and 700 MB.
-- The deepest label or trace took about 0.25 s, a page of pulls 0.25 s to 1.2 s, and the largest
-  amendment 0.8 s.
+- A change that pulls every dish at 100 branches took about 1 s, and the server 280 MB in all. Amid
+  those crowds, it took up to 4 s, and the server up to 700 MB. In 1 GB, requests are refused for
+  memory from 768 MB. With thousands of connections on every route at once, about one in 100 of a
+  buyer's changes got 503 because the server's queue was full.
+- Ending all 50,000 substitutions at once, which pulled every dish, took about 4 s and 330 MB.
+- The deepest label or trace took about 0.2 s, a page of pulls 0.25 s to 0.9 s, and the largest
+  amendment 0.4 s.
