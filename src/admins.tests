@@ -35,6 +35,20 @@ test "a start that creates no admin closes none" {
   })
 }
 
+test "someone who signs up with a closed admin's name gets none of their powers" {
+  with_server(() => {
+    _ = open_chip_shops()
+    start_as("second")
+    joined = anonymous().post("/join", "name=admin&password=admin+password", :form)
+    expect joined.status() == 200
+
+    start_as("admin")
+    namesake = anonymous().with_login(joined)
+    for path in ["/staff", "/products"] { expect namesake.get(path).status() == 403 }
+    expect log_in("second").get("/staff").int_at("staff.size") == 0
+  })
+}
+
 // "" leaves the admin's name unset, and "ann" is taken by someone who signed up.
 const names: List<Text> = ["admin", "second", "third", "fourth", "ann", ""]
 

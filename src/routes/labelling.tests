@@ -1,5 +1,5 @@
 import server/scenarios
-import /src/scenes { Group, open_group, recipe_of, summary, swap_of, with_server }
+import /src/scenes { Group, open_chip_shops, open_group, recipe_of, summary, swap_of, with_server }
 
 with scenarios
 
@@ -125,6 +125,21 @@ test "a label is traced through sauces to the product that the branch buys" {
     expect mayo.json_at("sources.0.product.is_substitute") == "false"
     expect mayo.json_at("sources.1.product")
       == `{"id":"egg-oil","name":"A product","supplier":"Acme","is_substitute":true}`
+  })
+}
+
+test "a substitute is traced as one, even if it's the usual product" {
+  with_server(() => {
+    group = open_chip_shops()
+    group.record("potato", `{"contains":["milk"]}`)
+    group.substitute("soho", "potato", "potato")
+    for (branch, is_substitute) in [("soho", "true"), ("leeds", "false")] {
+      chips = group.chef.get("/branches/{branch}/recipes/chips/trace")
+      expect chips.int_at("sources.size") == 1
+      expect chips.text_at("sources.0.cause") == "supplier_list"
+      expect chips.text_at("sources.0.product.id") == "potato"
+      expect chips.json_at("sources.0.product.is_substitute") == is_substitute
+    }
   })
 }
 

@@ -122,6 +122,53 @@ test "a time when a dish was unknown counts toward its drops, unless it couldn't
   })
 }
 
+test "a pull's cause and its drops outlast an amendment of another dish, and a kill" {
+  with_server(() => {
+    group = open_chip_shops()
+    group.record("potato", `{"contains":["milk"]}`)
+    group.substitute("soho", "oil", "groundnut")
+    expect group.buyer.delete("/branches/soho/substitutions/oil").status() == 204
+    group.draft("mash", recipe_of("potato"))
+    group.amend("soho", [proposal_of("mash", "milk")])
+    for list in [`{"contains":["soya"]}`, `{"contains":[]}`] { group.record("oil", list) }
+
+    kill()
+    start([])
+    menu = anonymous().get("/branches/soho/menu")
+    expect menu.int_at("dishes.size") == 1 and menu.text_at("dishes.0.id") == "mash"
+    expect group.chef.get("/pulls?branch=soho").json_at("pulls.0.dish.pulled.cause")
+      == `{"kind":"product","id":"potato"}`
+    expect differences(group, "soho") == ("milk", "peanuts soya")
+    expect differences(group, "leeds") == ("milk", "soya")
+  })
+}
+
+test "a recall of a product that's no longer bought pulls nothing until it's substituted again" {
+  with_server(() => {
+    group = open_chip_shops()
+    group.record("plain", `{"contains":[]}`)
+    group.substitute("soho", "oil", "plain")
+    expect group.buyer.delete("/branches/soho/substitutions/oil").status() == 204
+    group.record("plain", `{"contains":["sesame"]}`)
+    expect group.chef.get("/pulls").body == `{"pulls":[]}`
+
+    group.substitute("soho", "oil", "plain")
+    list = group.chef.get("/pulls")
+    expect listed_pulls(list) == ["soho/chips"] and names_at(list, "pulls.0.adds") == "sesame"
+    expect list.json_at("pulls.0.dish.pulled.cause") == `{"kind":"substitution","id":"oil"}`
+  })
+}
+
+test "an empty branch keeps every branch in the list" {
+  with_server(() => {
+    group = open_chip_shops()
+    group.record("potato", `{"contains":["milk"]}`)
+    list = group.chef.get("/pulls?branch=")
+    expect listed_pulls(list) == ["leeds/chips", "soho/chips"]
+    expect list.body == group.chef.get("/pulls").body
+  })
+}
+
 test "a proposal leaves out what can't be made, and a swap that wasn't published" {
   with_server(() => {
     group = open_burger_bars()
