@@ -73,15 +73,15 @@ pub fn end_overdue(edit state: State, branch: Str?, now: Moment) {
   claim state.substitutions.has_same_origin((old state).substitutions)
   claim state.pulls.has_same_origin((old state).pulls)
   claim has_ended(state.substitutions, (old state).substitutions, branch, now)
-  claim pulls.only_loses_offers(old state, state) and pulls.keeps_every_menu(old state, state)
-  claim if truth.menus_are_true(old state) { truth.menus_are_true(state) }
+  claim pulls.only_adds_pulls(old state, state) and pulls.keeps_every_menu(old state, state)
+  claim if truth.menus_are_sound(old state) { truth.menus_are_sound(state) }
 
   endings = overdue(state, branch, now)
   if endings.is_empty() { return }
 
   before = copy state
   remove_each(edit state.substitutions, endings)
-  pulls.pull_after_endings(before, edit state, endings, now)
+  pulls.recheck_after_endings(before, edit state, endings, now)
 }
 
 fn remove_each(edit rows: Substitutions, endings: [Ending]) {
@@ -101,7 +101,7 @@ fn remove_each(edit rows: Substitutions, endings: [Ending]) {
 // What `end_overdue` would leave, for a read that can't wait for it to be saved.
 pub fn as_of(saved: State, branch: Str?, now: Moment) -> State {
   claim has_ended(result.substitutions, saved.substitutions, branch, now)
-  claim if truth.menus_are_true(saved) { truth.menus_are_true(result) }
+  claim if truth.menus_are_sound(saved) { truth.menus_are_sound(result) }
 
   var state = copy saved
   end_overdue(edit state, branch, now)

@@ -75,7 +75,7 @@ fn sign_in(request: http.SignInRequest) -> auth.SignIn<Text> {
 
 fn recheck_saved_menus() {
   database.change(rules.no_caller(), (state, tx) => {
-    if pulls.pull_every_false_label(edit state, tx.now) { tx.allow_when_full() }
+    if pulls.recheck_at_start(edit state, tx.now) { tx.allow_when_full() }
   })
 }
 

@@ -8,18 +8,18 @@ import ./endings { Ending }
 import ./kitchens { Kitchen }
 import ./labels { Allergen, Label, Risk }
 import ./menus { Dish, Menu, MenuPulls, Offer, Pull, pulls_add_up }
-import ./rechecks { affected_branches, is_one_change, menu_stays_true }
+import ./affected { affected_branches, is_one_change, menu_stays_sound }
 import ./rewrites { Rewritten, rewritten_swaps }
 import ./state { State }
 import ./truth
 
 // This is part of every change, whichever route made it, so no diner can look in between. Returns
 // whether it pulled or noted anything.
-pub fn pull_misleading_offers(before: State, edit after: State, now: Moment) -> Bool {
+pub fn recheck_after_change(before: State, edit after: State, now: Moment) -> Bool {
   claim identical(after, State { ..old after, pulls: after.pulls })
   claim after.pulls.has_same_origin((old after).pulls)
-  claim only_loses_offers(old after, after)
-  claim if only_loses_offers(before, old after) { only_loses_offers(before, after) }
+  claim only_adds_pulls(old after, after)
+  claim if only_adds_pulls(before, old after) { only_adds_pulls(before, after) }
 
   // That's so branch by branch, since a change may publish at one after an ending at another.
   claim every branch: Text {
@@ -31,8 +31,8 @@ pub fn pull_misleading_offers(before: State, edit after: State, now: Moment) -> 
     }
   }
 
-  claim if is_one_change(before, old after) and truth.menus_are_true(before) {
-    truth.menus_are_true(after)
+  claim if is_one_change(before, old after) and truth.menus_are_sound(before) {
+    truth.menus_are_sound(after)
   }
 
   claim if is_one_change(before, old after) { truth.live_swaps_are_unchanged(before, after) }
@@ -51,8 +51,8 @@ pub fn pull_misleading_offers(before: State, edit after: State, now: Moment) -> 
   rewritten = rewritten_swaps(before.recipes, after.recipes)
   occasion = Occasion { at: now, cause: cause_of(before, after, now) }
   spec unchecked = after
-  has_pulled = pull_at(branches, edit after, rewritten, occasion)
-  prove only_loses_offers(unchecked, after)
+  has_changed = recheck_branches(branches, edit after, rewritten, occasion)
+  prove only_adds_pulls(unchecked, after)
   prove every branch: Text {
     if before.menu_of(branch) is some(earlier)
         and unchecked.menu_of(branch) is some(edited)
@@ -69,30 +69,30 @@ pub fn pull_misleading_offers(before: State, edit after: State, now: Moment) -> 
     }
   }
 
-  has_pulled
+  has_changed
 }
 
 // Rechecks the rows that are found at the start, whose labels another release may have derived.
-pub fn pull_every_false_label(edit state: State, now: Moment) -> Bool {
+pub fn recheck_at_start(edit state: State, now: Moment) -> Bool {
   claim identical(state, State { ..old state, pulls: state.pulls })
   claim state.pulls.has_same_origin((old state).pulls)
-  claim only_loses_offers(old state, state)
-  claim truth.menus_are_true(state)
+  claim only_adds_pulls(old state, state)
+  claim truth.menus_are_sound(state)
   claim every branch: Text {
     is_kept_or_rechecked(state.menu_of(branch), old state, branch, Rewritten())
   }
 
   branches = state.editions.all().keys()
-  pull_at(branches, edit state, Rewritten(), Occasion { at: now, cause: none })
+  recheck_branches(branches, edit state, Rewritten(), Occasion { at: now, cause: none })
 }
 
 // `after` is `before` without those substitutions. Each pull is put down to one of them.
-pub fn pull_after_endings(before: State, edit after: State, endings: [Ending], now: Moment) {
+pub fn recheck_after_endings(before: State, edit after: State, endings: [Ending], now: Moment) {
   claim identical(after, State { ..old after, pulls: after.pulls })
   claim after.pulls.has_same_origin((old after).pulls)
-  claim only_loses_offers(old after, after) and keeps_every_menu(old after, after)
-  claim if is_one_change(before, old after) and truth.menus_are_true(before) {
-    truth.menus_are_true(after)
+  claim only_adds_pulls(old after, after) and keeps_every_menu(old after, after)
+  claim if is_one_change(before, old after) and truth.menus_are_sound(before) {
+    truth.menus_are_sound(after)
   }
 
   claim every branch: Text {
@@ -100,11 +100,17 @@ pub fn pull_after_endings(before: State, edit after: State, endings: [Ending], n
   }
 
   branches = affected_branches(before, after)
-  _ = pull_at(branches, edit after, Rewritten(), Occasion { at: now, cause: none }, endings)
+  _ = recheck_branches(
+    branches,
+    edit after,
+    Rewritten(),
+    Occasion { at: now, cause: none },
+    endings,
+  )
 }
 
 // This is what `State.rules` asks of a menu that isn't a new edition.
-pub spec fn only_loses_offers(before: State, after: State) -> Bool {
+pub spec fn only_adds_pulls(before: State, after: State) -> Bool {
   every branch: Text {
     if after.menu_of(branch) is some(menu) {
       before.menu_of(branch) is some(earlier) and menu.is_same_but_for_pulls(earlier)
@@ -118,10 +124,10 @@ pub spec fn keeps_every_menu(before: State, after: State) -> Bool {
   }
 }
 
-spec fn is_true_elsewhere(state: State, branches: [Text]) -> Bool {
+spec fn is_sound_elsewhere(state: State, branches: [Text]) -> Bool {
   every branch: Text {
     if state.menu_of(branch) is some(menu) {
-      branches.has(branch) or truth.is_menu_true(menu, state, branch)
+      branches.has(branch) or truth.is_menu_sound(menu, state, branch)
     }
   }
 }
@@ -134,7 +140,7 @@ spec fn offers_none_of(menu: Menu, rewritten: Rewritten) -> Bool {
   }
 }
 
-fn pull_at(
+fn recheck_branches(
   branches: [Text],
   edit state: State,
   rewritten: Rewritten,
@@ -143,7 +149,7 @@ fn pull_at(
 ) -> Bool {
   claim identical(state, State { ..old state, pulls: state.pulls })
   claim state.pulls.has_same_origin((old state).pulls)
-  claim if is_true_elsewhere(old state, branches) { truth.menus_are_true(state) }
+  claim if is_sound_elsewhere(old state, branches) { truth.menus_are_sound(state) }
   claim every branch: Text {
     is_kept_or_rechecked(state.menu_of(branch), old state, branch, rewritten)
   }
@@ -154,19 +160,19 @@ fn pull_at(
 
   spec unchecked = state
   pulled = rechecked_menus(state, branches, rewritten, occasion, endings)
-  has_pulled = not pulled.is_empty()
+  has_changed = not pulled.is_empty()
   put_each(edit state.pulls, pulled)
   prove every branch: Text {
-    if state.menu_of(branch) is some(menu) and truth.is_menu_true(menu, unchecked, branch) {
-      truth.is_menu_true(menu, state, branch)
+    if state.menu_of(branch) is some(menu) and truth.is_menu_sound(menu, unchecked, branch) {
+      truth.is_menu_sound(menu, state, branch)
     }
   } by {
-    if state.menu_of(branch) is some(saved) and truth.is_menu_true(saved, unchecked, branch) {
-      menu_stays_true(saved, unchecked, state, branch)
+    if state.menu_of(branch) is some(saved) and truth.is_menu_sound(saved, unchecked, branch) {
+      menu_stays_sound(saved, unchecked, state, branch)
     }
   }
 
-  has_pulled
+  has_changed
 }
 
 fn put_each(edit rows: store.Table<Text, MenuPulls>, take new: Map<Text, MenuPulls>) {
@@ -213,7 +219,7 @@ spec fn are_rechecked_pulls(
   state.menu_of(branch) is some(menu)
     and state.editions.row(branch)?.with_pulls(pulls) is some(checked)
     and is_menu_rechecked(checked, menu, state, branch, rewritten)
-    and truth.is_menu_true(checked, state, branch)
+    and truth.is_menu_sound(checked, state, branch)
     and offers_none_of(checked, rewritten)
 }
 
@@ -231,10 +237,10 @@ fn rechecked_menus(
     if state.menu_of(branch) is some(menu) { result.has(branch) or offers_none_of(menu, rewritten) }
   }
 
-  claim if is_true_elsewhere(state, branches) {
+  claim if is_sound_elsewhere(state, branches) {
     every branch: Text {
       if state.menu_of(branch) is some(menu) {
-        result.has(branch) or truth.is_menu_true(menu, state, branch)
+        result.has(branch) or truth.is_menu_sound(menu, state, branch)
       }
     }
   }
@@ -248,7 +254,7 @@ fn rechecked_menus(
     invariant every other in branches[..done] {
       if state.menu_of(other) is some(menu) {
         pulled.has(other)
-          or (truth.is_menu_true(menu, state, other) and offers_none_of(menu, rewritten))
+          or (truth.is_menu_sound(menu, state, other) and offers_none_of(menu, rewritten))
       }
     }
 
@@ -316,7 +322,7 @@ spec fn is_menu_rechecked(
 
 fn recheck_menu(menu: Menu, kitchen: Kitchen, rewritten: Rewritten, blame: Blame) -> Menu {
   claim is_menu_rechecked(result, menu, kitchen.book.state, kitchen.branch, rewritten)
-  claim truth.is_menu_true(result, kitchen.book.state, kitchen.branch)
+  claim truth.is_menu_sound(result, kitchen.book.state, kitchen.branch)
   claim offers_none_of(result, rewritten)
 
   Menu { ..menu, dishes: menu.dishes.map(dish => recheck_dish(dish, kitchen, rewritten, blame)) }
@@ -324,7 +330,7 @@ fn recheck_menu(menu: Menu, kitchen: Kitchen, rewritten: Rewritten, blame: Blame
 
 fn recheck_dish(dish: Dish, kitchen: Kitchen, rewritten: Rewritten, blame: Blame) -> Dish {
   claim is_dish_rechecked(result, dish, kitchen.book.state, kitchen.branch, rewritten)
-  claim truth.is_dish_true(result, kitchen.book.state, kitchen.branch)
+  claim truth.is_dish_sound(result, kitchen.book.state, kitchen.branch)
 
   recipe = dish.usual.id
   var causes = dish.causes
@@ -354,7 +360,7 @@ fn recheck(
     truth.is_true(offer.label, state, kitchen.branch, recipe, swap) and not is_rewritten,
   )
 
-  claim truth.is_offer_true(result, state, kitchen.branch, recipe, swap)
+  claim truth.is_offer_sound(result, state, kitchen.branch, recipe, swap)
   claim causes.first_items((old causes).size) == old causes
 
   // The harm: a diner is told that it's free of something that it has, or might have.

@@ -8,7 +8,7 @@ import ./products { Product }
 import ./pulls
 import ./recipes { Recipes, adds_no_loop, has_no_loops }
 import ./substitutions { Substitutions }
-import ./truth { live_swaps_are_unchanged, menus_are_true }
+import ./truth { live_swaps_are_unchanged, menus_are_sound }
 
 pub const admin_role = 1
 
@@ -68,7 +68,7 @@ pub State is saved_state.Stored {
 
   fn add_to_change(before: State, edit after: State, edit tx: Tx) {
     // Refusing this change for want of room would leave false labels up, or lose a warning.
-    if pulls.pull_misleading_offers(before, edit after, tx.now) { tx.allow_when_full() }
+    if pulls.recheck_after_change(before, edit after, tx.now) { tx.allow_when_full() }
   }
 
   fn rules(before: State, after: State, edit tx: Tx) {
@@ -95,7 +95,7 @@ pub State is saved_state.Stored {
     guard_quotas(before, after, edit tx)
 
     if not tx.skips_proof {
-      proved require if menus_are_true(before) { menus_are_true(after) }
+      proved require if menus_are_sound(before) { menus_are_sound(after) }
       proved require live_swaps_are_unchanged(before, after)
 
       // That guard refuses just the changes that would leave a loop anywhere.
@@ -105,7 +105,7 @@ pub State is saved_state.Stored {
 }
 
 pub proof fn new_state_is_sound() {
-  claim menus_are_true(State {}) and has_no_loops(State {}.recipes)
+  claim menus_are_sound(State {}) and has_no_loops(State {}.recipes)
 }
 
 inline fn keep_duties(before: State, after: State, edit tx: Tx) {

@@ -227,8 +227,15 @@ pub spec fn is_true(label: Label, state: State, branch: Str, id: Str, swap_id: S
   }
 }
 
-// A live offer has a true label. One that's pulled has noted each warning that it calls for.
-pub spec fn is_offer_true(offer: Offer, state: State, branch: Str, id: Str, swap_id: Str?) -> Bool {
+// An offer is sound if it's live and has a true label, or if it's pulled and has noted each warning
+// that it calls for.
+pub spec fn is_offer_sound(
+  offer: Offer,
+  state: State,
+  branch: Str,
+  id: Str,
+  swap_id: Str?,
+) -> Bool {
   pull = offer.pull else return is_true(offer.label, state, branch, id, swap_id)
   if can_be_made(state, branch, id, swap_id) {
     is_true(pull.strongest, state, branch, id, swap_id)
@@ -237,19 +244,19 @@ pub spec fn is_offer_true(offer: Offer, state: State, branch: Str, id: Str, swap
   }
 }
 
-pub spec fn is_dish_true(dish: Dish, state: State, branch: Str) -> Bool {
-  is_offer_true(dish.usual, state, branch, dish.usual.id, none)
-    and every swap in dish.swaps { is_offer_true(swap, state, branch, dish.usual.id, swap.id) }
+pub spec fn is_dish_sound(dish: Dish, state: State, branch: Str) -> Bool {
+  is_offer_sound(dish.usual, state, branch, dish.usual.id, none)
+    and every swap in dish.swaps { is_offer_sound(swap, state, branch, dish.usual.id, swap.id) }
 }
 
-pub spec fn is_menu_true(menu: Menu, state: State, branch: Str) -> Bool {
-  every dish in menu.dishes { is_dish_true(dish, state, branch) }
+pub spec fn is_menu_sound(menu: Menu, state: State, branch: Str) -> Bool {
+  every dish in menu.dishes { is_dish_sound(dish, state, branch) }
 }
 
 // At every branch, each live dish and swap has a true label, and no pull has missed a warning.
-pub spec fn menus_are_true(state: State) -> Bool {
+pub spec fn menus_are_sound(state: State) -> Bool {
   every branch: Text {
-    if state.menu_of(branch) is some(menu) { is_menu_true(menu, state, branch) }
+    if state.menu_of(branch) is some(menu) { is_menu_sound(menu, state, branch) }
   }
 }
 

@@ -1,5 +1,5 @@
 // Why a branch needs no recheck if nothing that's in use has changed for the worse.
-part of rechecks
+part of affected
 
 spec fn is_bought_no_worse(a: State, b: State, branch: Str, ingredient: Str) -> Bool {
   every allergen: Allergen {
@@ -25,25 +25,25 @@ spec fn is_kept(a: State, b: State, branch: Str, node: Node) -> Bool {
   }
 }
 
-pub proof fn menu_stays_true(menu: Menu, a: State, b: State, branch: Str) {
-  require cooks_no_worse(a, b, branch), truth.is_menu_true(menu, a, branch)
+pub proof fn menu_stays_sound(menu: Menu, a: State, b: State, branch: Str) {
+  require cooks_no_worse(a, b, branch), truth.is_menu_sound(menu, a, branch)
   require b.menu_of(branch) == menu
-  claim truth.is_menu_true(menu, b, branch)
+  claim truth.is_menu_sound(menu, b, branch)
 
-  prove every dish in menu.dishes { truth.is_dish_true(dish, b, branch) } by {
-    offer_stays_true(dish.usual, a, b, branch, dish.usual.id, none)
+  prove every dish in menu.dishes { truth.is_dish_sound(dish, b, branch) } by {
+    offer_stays_sound(dish.usual, a, b, branch, dish.usual.id, none)
     prove every swap in dish.swaps {
-      truth.is_offer_true(swap, b, branch, dish.usual.id, swap.id)
+      truth.is_offer_sound(swap, b, branch, dish.usual.id, swap.id)
     } by {
-      offer_stays_true(swap, a, b, branch, dish.usual.id, swap.id)
+      offer_stays_sound(swap, a, b, branch, dish.usual.id, swap.id)
     }
   }
 }
 
-proof fn offer_stays_true(offer: Offer, a: State, b: State, branch: Str, id: Str, swap: Str?) {
-  require cooks_no_worse(a, b, branch), truth.is_offer_true(offer, a, branch, id, swap)
+proof fn offer_stays_sound(offer: Offer, a: State, b: State, branch: Str, id: Str, swap: Str?) {
+  require cooks_no_worse(a, b, branch), truth.is_offer_sound(offer, a, branch, id, swap)
   require a.recipes.row(id) == b.recipes.row(id)
-  claim truth.is_offer_true(offer, b, branch, id, swap)
+  claim truth.is_offer_sound(offer, b, branch, id, swap)
 
   pull = offer.pull else return label_stays_true(offer.label, a, b, branch, id, swap)
   if truth.can_be_made(b, branch, id, swap) {

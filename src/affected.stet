@@ -1,6 +1,6 @@
 // Finds the branches where a change may have added a warning, or rewritten a swap. Other changes
 // wait while a menu is rechecked, so most rows of an import mustn't cause that.
-part proofs/rechecks
+part proofs/affected
 
 import ./changes { changed_keys }
 import ./cookbooks { Node, product_label }
@@ -21,10 +21,10 @@ pub spec fn is_one_change(before: State, after: State) -> Bool {
 }
 
 pub fn affected_branches(before: State, after: State) -> List<Text> {
-  claim if is_one_change(before, after) and truth.menus_are_true(before) {
+  claim if is_one_change(before, after) and truth.menus_are_sound(before) {
     every branch: Text {
       if after.menu_of(branch) is some(menu) {
-        result.has(branch) or truth.is_menu_true(menu, after, branch)
+        result.has(branch) or truth.is_menu_sound(menu, after, branch)
       }
     }
   }
@@ -71,17 +71,17 @@ pub fn affected_branches(before: State, after: State) -> List<Text> {
 
   prove every branch: Text {
     if is_one_change(before, after)
-        and truth.menus_are_true(before)
+        and truth.menus_are_sound(before)
         and after.menu_of(branch) is some(menu)
         and not affected.has(branch) {
-      truth.is_menu_true(menu, after, branch)
+      truth.is_menu_sound(menu, after, branch)
     }
   } by {
-    if truth.menus_are_true(before)
+    if truth.menus_are_sound(before)
         and before.menu_of(branch) is some(saved)
         and after.menu_of(branch) == saved
         and cooks_no_worse(before, after, branch) {
-      menu_stays_true(saved, before, after, branch)
+      menu_stays_sound(saved, before, after, branch)
     }
   }
 
