@@ -1,5 +1,5 @@
 // Ends each substitution whose `until` has come.
-import ./pulls
+import ./rechecks
 import ./state { State }
 import ./substitutions { Substitutions }
 import ./truth
@@ -73,7 +73,7 @@ pub fn end_overdue(edit state: State, branch: Str?, now: Moment) {
   claim state.substitutions.has_same_origin((old state).substitutions)
   claim state.pulls.has_same_origin((old state).pulls)
   claim has_ended(state.substitutions, (old state).substitutions, branch, now)
-  claim pulls.only_adds_pulls(old state, state) and pulls.keeps_every_menu(old state, state)
+  claim rechecks.only_adds_pulls(old state, state) and rechecks.keeps_every_menu(old state, state)
   claim if truth.menus_are_sound(old state) { truth.menus_are_sound(state) }
 
   endings = overdue(state, branch, now)
@@ -81,7 +81,7 @@ pub fn end_overdue(edit state: State, branch: Str?, now: Moment) {
 
   before = copy state
   remove_each(edit state.substitutions, endings)
-  pulls.recheck_after_endings(before, edit state, endings, now)
+  rechecks.after_endings(before, edit state, endings, now)
 }
 
 fn remove_each(edit rows: Substitutions, endings: [Ending]) {

@@ -2,7 +2,7 @@
 //
 // NOTES.md lists what must never happen. This is what stops it:
 // - A label that hides an allergen: the claims in kitchens.stet, which are about truth.stet.
-// - A label that stays up once it's false: pulls.stet, which is part of every start and every
+// - A label that stays up once it's false: rechecks.stet, which is part of every start and every
 //   change. `State.rules` proves that none is left, and harms.stet what that means for a diner.
 // - A swap that stays up once it's rewritten: rewrites.stet finds it, for that same recheck.
 // - A substitution that counts past its `until`: routes/current.stet, and endings.stet's claims.
@@ -28,7 +28,7 @@ import server/members
 import server/rules
 import server/saved_state
 import server/slots
-import ./pulls
+import ./rechecks
 import ./routes/accounts
 import ./routes/amending
 import ./routes/branches
@@ -75,7 +75,7 @@ fn sign_in(request: http.SignInRequest) -> auth.SignIn<Text> {
 
 fn recheck_saved_menus() {
   database.change(rules.no_caller(), (state, tx) => {
-    if pulls.recheck_at_start(edit state, tx.now) { tx.allow_when_full() }
+    if rechecks.at_start(edit state, tx.now) { tx.allow_when_full() }
   })
 }
 

@@ -5,7 +5,7 @@ import ./access { Duties }
 import ./branches { Branch, Fryer }
 import ./menus { Menu, MenuPulls }
 import ./products { Product }
-import ./pulls
+import ./rechecks
 import ./recipes { Recipes, adds_no_loop, has_no_loops }
 import ./substitutions { Substitutions }
 import ./truth { live_swaps_are_unchanged, menus_are_sound }
@@ -68,7 +68,7 @@ pub State is saved_state.Stored {
 
   fn add_to_change(before: State, edit after: State, edit tx: Tx) {
     // Refusing this change for want of room would leave false labels up, or lose a warning.
-    if pulls.recheck_after_change(before, edit after, tx.now) { tx.allow_when_full() }
+    if rechecks.after_change(before, edit after, tx.now) { tx.allow_when_full() }
   }
 
   fn rules(before: State, after: State, edit tx: Tx) {
