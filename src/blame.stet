@@ -4,21 +4,31 @@ import ./endings { Ending }
 import ./kitchens { Kitchen }
 import ./labels { Label }
 
+// What a recheck follows. Endings are in order of time.
+pub type Trigger = start | change(Cause?) | endings([Ending])
+
 pub data Occasion { at: Moment, cause: Cause? }
 
 // What a node gets from the usual products, once the ending at this position has come.
 data Gain { ending: Size, label: Label }
 
 pub type Blame {
-  otherwise: Occasion,
-  endings: List<Ending>,
-  gains: Map<Size, List<Gain>>,  // by node, and only where its label grew
+  otherwise: Occasion,  // for a pull that no ending explains
+  endings: List<Ending> = [],
+  gains: Map<Size, List<Gain>> = Map(),  // by node, and only where its label grew
 }
 
-// `endings` are in order of time, and `kitchen` is as they've left it.
-pub fn Blame.new(kitchen: Kitchen, endings: [Ending], otherwise: Occasion) -> Blame {
-  own = endings.filter(ending => ending.branch == kitchen.branch)
-  Blame { otherwise, gains: gains_from(own, kitchen), endings: own }
+// `kitchen` is as the trigger has left it.
+pub fn Blame.new(kitchen: Kitchen, trigger: Trigger, now: Moment) -> Blame {
+  match trigger {
+    :start => Blame { otherwise: Occasion { at: now, cause: none } }
+    :change(cause) => Blame { otherwise: Occasion { at: now, cause } }
+    :endings(all) => {
+      endings = all.filter(ending => ending.branch == kitchen.branch)
+      gains = gains_from(endings, kitchen)
+      Blame { otherwise: Occasion { at: now, cause: none }, endings, gains }
+    }
+  }
 }
 
 // A label can only grow a few dozen times, so that bounds the work, however many endings there are.

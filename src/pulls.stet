@@ -53,7 +53,7 @@ fn recheck_offer(
   edit causes: List<Cause>,
 ) -> Offer {
   spec state = kitchen.book.state
-  claim is_rechecked(
+  claim is_offer_rechecked(
     result,
     offer,
     truth.is_true(offer.label, state, kitchen.branch, recipe, swap) and not is_rewritten,

@@ -3,7 +3,7 @@ part of pulls
 
 // The offer is live exactly if it was before and it may stay. Nothing else has changed, except that
 // a pull may have noted more warnings.
-spec fn is_rechecked(checked: Offer, offer: Offer, may_stay: Bool) -> Bool {
+spec fn is_offer_rechecked(checked: Offer, offer: Offer, may_stay: Bool) -> Bool {
   (checked.pull is none) == (offer.pull is none and may_stay)
     and (if offer.pull is some(was) { checked.pull is some(now) and now.continues(was) })
     and checked == Offer { ..offer, pull: checked.pull }
@@ -16,7 +16,7 @@ spec fn is_dish_rechecked(
   branch: Str,
   rewritten: Rewritten,
 ) -> Bool {
-  is_rechecked(
+  is_offer_rechecked(
     checked.usual,
     dish.usual,
     truth.is_true(dish.usual.label, state, branch, dish.usual.id, none),
@@ -24,7 +24,7 @@ spec fn is_dish_rechecked(
     and checked.causes.first_items(dish.causes.size) == dish.causes
     and checked.swaps.size == dish.swaps.size
     and every i, swap in dish.swaps {
-      is_rechecked(
+      is_offer_rechecked(
         checked.swaps[i],
         swap,
         truth.is_true(swap.label, state, branch, dish.usual.id, swap.id)
