@@ -6,6 +6,7 @@ import ./changes { changed_keys }
 import ./cookbooks { Node, product_label }
 import ./labels { Allergen, Label, Risk }
 import ./menus { Menu, Offer }
+import ./saved_menus { menu_of }
 import ./state { State }
 import ./truth
 
@@ -17,13 +18,13 @@ pub spec fn is_one_change(before: State, after: State) -> Bool {
     and after.substitutions.has_same_origin(before.substitutions)
     and after.fryers.has_same_origin(before.fryers)
     and after.editions.has_same_origin(before.editions)
-    and after.pulls.has_same_origin(before.pulls)
+    and after.latest_pulls.has_same_origin(before.latest_pulls)
 }
 
 pub fn affected_branches(before: State, after: State) -> List<Text> {
   claim if is_one_change(before, after) and truth.menus_are_sound(before) {
     every branch: Text {
-      if after.menu_of(branch) is some(menu) {
+      if menu_of(after, branch) is some(menu) {
         result.has(branch) or truth.is_menu_sound(menu, after, branch)
       }
     }
@@ -31,7 +32,7 @@ pub fn affected_branches(before: State, after: State) -> List<Text> {
 
   claim if is_one_change(before, after) {
     every branch: Text {
-      if after.menu_of(branch) is some(menu) {
+      if menu_of(after, branch) is some(menu) {
         result.has(branch) or truth.offers_no_rewrite(menu, before.recipes, after.recipes)
       }
     }
@@ -42,7 +43,7 @@ pub fn affected_branches(before: State, after: State) -> List<Text> {
     recipes,
     fryers,
     editions,
-    pulls,
+    latest_pulls,
     products: _,
     usual_products: _,
     substitutions: _,
@@ -60,26 +61,26 @@ pub fn affected_branches(before: State, after: State) -> List<Text> {
     (are_used and gains_warning(before, after, branch, rebought))
       or not fryers.all_changes(before.fryers, ((changed, _), _, _) => changed != branch)
       or not editions.all_changes(before.editions, (changed, _, _) => changed != branch)
-      or not pulls.all_changes(before.pulls, (changed, _, _) => changed != branch)
+      or not latest_pulls.all_changes(before.latest_pulls, (changed, _, _) => changed != branch)
   })
 
   prove every branch: Text {
     if is_one_change(before, after) and published.has(branch) and not affected.has(branch) {
-      cooks_no_worse(before, after, branch) and after.menu_of(branch) == before.menu_of(branch)
+      cooks_no_worse(before, after, branch) and menu_of(after, branch) == menu_of(before, branch)
     }
   }
 
   prove every branch: Text {
     if is_one_change(before, after)
         and truth.menus_are_sound(before)
-        and after.menu_of(branch) is some(menu)
+        and menu_of(after, branch) is some(menu)
         and not affected.has(branch) {
       truth.is_menu_sound(menu, after, branch)
     }
   } by {
     if truth.menus_are_sound(before)
-        and before.menu_of(branch) is some(saved)
-        and after.menu_of(branch) == saved
+        and menu_of(before, branch) is some(saved)
+        and menu_of(after, branch) == saved
         and cooks_no_worse(before, after, branch) {
       menu_stays_sound(saved, before, after, branch)
     }

@@ -1,6 +1,7 @@
 import ./branches { Fryer }
 import ./menus { Dish }
 import ./products { Product }
+import ./saved_menus { put_edition }
 import ./scenes { recipe_of, swap_of }
 import ./substitutions { Substitution }
 
@@ -29,7 +30,7 @@ fn serving(product: Product) -> State {
   menu = Menu { edition: 1, published_at: Moment.epoch(), dishes: [Dish { usual, swaps: [] }] }
   for branch in ["leeds", "soho"] {
     state.fryers.put((branch, "main"), Fryer { oil: "lard", recipes: ["chips"] })
-    state.put_edition(branch, menu)
+    put_edition(edit state, branch, menu)
   }
 
   state

@@ -20,7 +20,7 @@ pub fn cause_of(before: State, after: State, now: Moment) -> Cause? {
     recipes,
     fryers,
     editions: _,
-    pulls: _,
+    latest_pulls: _,
     staff: _,
     branches: _,
   } = after

@@ -67,11 +67,11 @@ pub fn end_overdue(edit state: State, branch: Str?, now: Moment) {
   claim identical(state, State {
     ..old state,
     substitutions: state.substitutions,
-    pulls: state.pulls,
+    latest_pulls: state.latest_pulls,
   })
 
   claim state.substitutions.has_same_origin((old state).substitutions)
-  claim state.pulls.has_same_origin((old state).pulls)
+  claim state.latest_pulls.has_same_origin((old state).latest_pulls)
   claim has_ended(state.substitutions, (old state).substitutions, branch, now)
   claim rechecks.only_adds_pulls(old state, state) and rechecks.keeps_every_menu(old state, state)
   claim if truth.menus_are_sound(old state) { truth.menus_are_sound(state) }

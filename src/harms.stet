@@ -8,6 +8,7 @@ import ./labels { Allergen, Label }
 import ./menus { Menu }
 import ./affected { label_stays_true }
 import ./recipes { Part }
+import ./saved_menus { menu_of }
 import ./state { State }
 import ./truth
 
@@ -91,7 +92,7 @@ pub proof fn free_means_free(
   allergen: Allergen,
   depth: Int,
 ) {
-  require truth.menus_are_sound(state), state.menu_of(branch) == menu
+  require truth.menus_are_sound(state), menu_of(state, branch) == menu
   claim every dish in diners.show_menu(menu, avoided).dishes
       + diners.show_menu(menu, avoided).only_with_swap {
     (if dish.label.free_of.has(allergen) {

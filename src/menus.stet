@@ -86,82 +86,23 @@ pub fn Menu.amended(self, published: [Dish], removed: [Id], now: Moment) -> Menu
   Menu { edition: @edition + 1, published_at: now, dishes: renewed + added, places }
 }
 
-// All that a recheck can change in a dish.
-pub data DishPulls { usual: Pull?, swaps: List<Pull?>, causes: List<Cause> }
-
-// The same for each dish of a menu, in order.
-pub type MenuPulls = List<DishPulls>
-
-pub fn Menu.pulls(self) -> MenuPulls {
-  claim every edition: Menu {
-    if @is_alike(edition) { edition.with_pulls(result) == self }
-  }
-
-  @dishes.map(dish => DishPulls {
-    usual: dish.usual.pull,
-    swaps: dish.swaps.map(swap => swap.pull),
-    causes: dish.causes,
-  })
-}
-
-// An offer that `pulls` doesn't reach stays as it is.
-pub fn Menu.with_pulls(self, pulls: [DishPulls]) -> Menu {
-  claim result.is_alike(self)
-
-  dishes = List.filled_by(@dishes.size, at => {
-    if pulls.get(at) is some(found) { @dishes[at].with_pulls(found) } else { @dishes[at] }
-  })
-
-  Menu { ..self, dishes }
-}
-
-fn Dish.with_pulls(self, pulls: DishPulls) -> Dish {
-  Dish {
-    usual: Offer { ..@usual, pull: pulls.usual },
-    swaps: List.filled_by(@swaps.size, at => Offer {
-      ..@swaps[at],
-      pull: if pulls.swaps.get(at) is some(found) { found } else { @swaps[at].pull },
-    }),
-    causes: pulls.causes,
-  }
-}
-
-// They differ at most in their pulls.
-pub spec fn Menu.is_alike(self, other: Menu) -> Bool {
-  @edition == other.edition
-    and @published_at == other.published_at
-    and @places == other.places
-    and @dishes.size == other.dishes.size
-    and every i, dish in @dishes { dish.is_alike(other.dishes[i]) }
-}
-
-spec fn Dish.is_alike(self, other: Dish) -> Bool {
-  @usual.is_alike(other.usual)
-    and @swaps.size == other.swaps.size
-    and every i, swap in @swaps { swap.is_alike(other.swaps[i]) }
-}
-
-spec fn Offer.is_alike(self, other: Offer) -> Bool {
-  @id == other.id and @name == other.name and @label == other.label
-}
-
-// Whether this is `earlier`, apart from any offers that have been pulled since.
-pub fn Menu.is_same_but_for_pulls(self, earlier: Menu) -> Bool {
+// Whether this is `earlier`, with perhaps more pulls and more warnings noted. None has been undone.
+pub fn Menu.only_adds_pulls_to(self, earlier: Menu) -> Bool {
   @edition == earlier.edition
     and @published_at == earlier.published_at
     and @places == earlier.places
     and @dishes.size == earlier.dishes.size
-    and every i in 0..@dishes.size { @dishes[i].is_same_but_for_pulls(earlier.dishes[i]) }
+    and every i in 0..@dishes.size { @dishes[i].only_adds_pulls_to(earlier.dishes[i]) }
 }
 
-fn Dish.is_same_but_for_pulls(self, earlier: Dish) -> Bool {
-  @usual.is_same_but_for_pull(earlier.usual)
+fn Dish.only_adds_pulls_to(self, earlier: Dish) -> Bool {
+  @usual.only_adds_pull_to(earlier.usual)
     and @causes.first_items(earlier.causes.size) == earlier.causes
     and @swaps.size == earlier.swaps.size
-    and every i in 0..@swaps.size { @swaps[i].is_same_but_for_pull(earlier.swaps[i]) }
+    and every i in 0..@swaps.size { @swaps[i].only_adds_pull_to(earlier.swaps[i]) }
 }
 
-fn Offer.is_same_but_for_pull(self, earlier: Offer) -> Bool {
+fn Offer.only_adds_pull_to(self, earlier: Offer) -> Bool {
   @id == earlier.id
     and @name == earlier.name
     and @label == earlier.label

@@ -36,7 +36,8 @@ fn Relabelled.adds(self, allergen: Allergen) -> Bool {
 }
 
 // Whatever the offer has had since it was published may still be in the kitchen. Until it was
-// pulled, its published label warned of all that.
+// pulled, its published label warned of all that, and `strongest` has the rest. That begins as
+// `actual`, except in a pull from a release that didn't note warnings, so both have to be read.
 fn Relabelled.drops(self, allergen: Allergen) -> Bool {
   level = @today.risk(allergen).level
   level < @offer.label.risk(allergen).level

@@ -2,16 +2,18 @@
 // affected.stet says which branches need it, and pulls.stet what happens to each one's menu.
 part proofs/rechecks
 
-import server/store
 import ./affected { affected_branches, is_one_change, menu_stays_sound }
 import ./blame { Blame, Trigger }
 import ./causes { cause_of }
 import ./cookbooks { Cookbook }
 import ./endings { Ending }
 import ./kitchens { Kitchen }
-import ./menus { Menu, MenuPulls }
+import ./menus { Menu }
 import ./pulls { is_menu_rechecked, offers_none_of, recheck_menu }
 import ./rewrites { Rewritten, rewritten_swaps }
+import ./saved_menus {
+  MenuPulls, are_equal_without_pulls, get_menu, menu_of, pulls_of, put_pulls, with_pulls,
+}
 import ./state { State }
 import ./truth
 
@@ -66,34 +68,24 @@ fn recheck_branches(
   claim is_rechecked(state, old state, rewritten)
   claim if is_sound_elsewhere(old state, branches) { truth.menus_are_sound(state) }
   claim every branch in branches {
-    if state.menu_of(branch) is some(menu) { offers_none_of(menu, rewritten) }
+    if menu_of(state, branch) is some(menu) { offers_none_of(menu, rewritten) }
   }
 
   spec unchecked = state
   changed = new_pulls(state, branches, trigger, now, rewritten)
   has_changed = not changed.is_empty()
-  put_each(edit state.pulls, changed)
+  put_pulls(edit state.latest_pulls, changed)
   prove every branch: Text {
-    if state.menu_of(branch) is some(menu) and truth.is_menu_sound(menu, unchecked, branch) {
+    if menu_of(state, branch) is some(menu) and truth.is_menu_sound(menu, unchecked, branch) {
       truth.is_menu_sound(menu, state, branch)
     }
   } by {
-    if state.menu_of(branch) is some(saved) and truth.is_menu_sound(saved, unchecked, branch) {
+    if menu_of(state, branch) is some(saved) and truth.is_menu_sound(saved, unchecked, branch) {
       menu_stays_sound(saved, unchecked, state, branch)
     }
   }
 
   has_changed
-}
-
-// The rows are moved and not copied, since the largest recall has one for every branch.
-fn put_each(edit rows: store.Table<Text, MenuPulls>, take new: Map<Text, MenuPulls>) {
-  claim rows.has_same_origin(old rows)
-  claim every branch: Text {
-    identical(rows.row(branch), (old new).get(branch) else (old rows).row(branch))
-  }
-
-  for (branch, pulls) in take new.into_list() { rows.put(branch, pulls) }
 }
 
 // Returns the new pulls of each menu that has something to pull or to note.
@@ -107,12 +99,14 @@ fn new_pulls(
   claim every branch, pulls in result { are_rechecked_pulls(pulls, state, branch, rewritten) }
 
   claim every branch in branches {
-    if state.menu_of(branch) is some(menu) { result.has(branch) or offers_none_of(menu, rewritten) }
+    if menu_of(state, branch) is some(menu) {
+      result.has(branch) or offers_none_of(menu, rewritten)
+    }
   }
 
   claim if is_sound_elsewhere(state, branches) {
     every branch: Text {
-      if state.menu_of(branch) is some(menu) {
+      if menu_of(state, branch) is some(menu) {
         result.has(branch) or truth.is_menu_sound(menu, state, branch)
       }
     }
@@ -125,19 +119,19 @@ fn new_pulls(
   for done, branch in branches {
     invariant every other, pulls in changed { are_rechecked_pulls(pulls, state, other, rewritten) }
     invariant every other in branches[..done] {
-      if state.menu_of(other) is some(menu) {
+      if menu_of(state, other) is some(menu) {
         changed.has(other)
           or (truth.is_menu_sound(menu, state, other) and offers_none_of(menu, rewritten))
       }
     }
 
-    menu = state.get_menu(branch) else panic("the branch was listed for its menu")
+    menu = get_menu(state, branch) else panic("the branch was listed for its menu")
     kitchen = Kitchen(book, branch)
     checked = recheck_menu(menu, kitchen, rewritten, Blame(kitchen, trigger, now))
-    prove state.editions.row(branch) is some(edition) and checked.is_alike(edition)
+    prove state.editions.row(branch) is some(edition) and are_equal_without_pulls(checked, edition)
     if checked != menu {
-      pulls = checked.pulls()
-      prove state.editions.row(branch)?.with_pulls(pulls) == checked
+      pulls = pulls_of(checked)
+      prove state.editions.row(branch) is some(edition) and with_pulls(edition, pulls) == checked
       changed[branch] = pulls
     }
   }

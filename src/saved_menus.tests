@@ -8,7 +8,7 @@ import ./branches { Branch, Fryer }
 import ./causes { Cause }
 import ./labels { Allergen, Label }
 import ./main
-import ./menus { Dish, DishPulls, Menu, Offer, Pull }
+import ./menus { Dish, Menu, Offer, Pull }
 import ./products { Product }
 import ./recipes { Recipes }
 import ./scenes { hire, log_in, recipe_of }

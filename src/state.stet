@@ -3,10 +3,11 @@ import server/saved_state { Tx }
 import server/store
 import ./access { Duties }
 import ./branches { Branch, Fryer }
-import ./menus { Menu, MenuPulls }
+import ./menus { Menu }
 import ./products { Product }
 import ./rechecks
 import ./recipes { Recipes, adds_no_loop, has_no_loops }
+import ./saved_menus { MenuPulls, get_menu }
 import ./substitutions { Substitutions }
 import ./truth { live_swaps_are_unchanged, menus_are_sound }
 
@@ -21,41 +22,14 @@ pub type State {
   pub recipes: Recipes = store.Table(),
   pub fryers: store.Table<(Text, Text), Fryer> = store.Table(),  // by branch and id
 
-  // By branch, each menu as it was last published or amended, and its pulls if they've changed
-  // since. Read a menu by `read_menu` or `get_menu`, which join the two. A change saves all of each
-  // row that it touches, so with one table the largest recall would need 300 MB more.
+  // By branch. A menu is made from both, so read and write them through saved_menus.stet.
   pub editions: store.Table<Text, Menu> = store.Table(),
-  pub pulls: store.Table<Text, MenuPulls> = store.Table(),
+  pub latest_pulls: store.Table<Text, MenuPulls> = store.Table(),
 }
 
-pub State is store.Tables { editions as "menus" }
-
-pub spec fn State.menu_of(self, branch: Str) -> Menu? {
-  edition = @editions.row(branch) else return none
-  if @pulls.row(branch) is some(since) { edition.with_pulls(since) } else { edition }
-}
-
-pub inline fn State.read_menu<R: Owned>(self, branch: Str, look: pure fn(Menu) -> R) -> R? {
-  claim identical(result, @menu_of(branch).map(menu => look(menu)))
-
-  @editions.read(branch, edition => {
-    if @pulls.get(branch) is some(since) { look(edition.with_pulls(since)) } else { look(edition) }
-  })
-}
-
-pub fn State.get_menu(self, branch: Str) -> Menu? {
-  claim result == @menu_of(branch)
-
-  @editions.read(branch, edition => {
-    @pulls.read(branch, since => edition.with_pulls(since)) else edition
-  })
-}
-
-pub fn State.put_edition(edit self, branch: Str, take menu: Menu) {
-  claim @menu_of(branch) == old menu
-
-  @editions.put(branch, menu)
-  @pulls.remove(branch)
+pub State is store.Tables {
+  editions as "menus"
+  latest_pulls as "pulls"
 }
 
 pub const database = saved_state.Database<State>.new()
@@ -119,7 +93,7 @@ inline fn keep_duties(before: State, after: State, edit tx: Tx) {
     recipes,
     fryers,
     editions,
-    pulls: later_pulls,
+    latest_pulls,
   } = after
 
   is_admin = tx.role >= admin_role
@@ -165,8 +139,8 @@ inline fn keep_duties(before: State, after: State, edit tx: Tx) {
   kept_menus = tx.keeps_rule(
     "a menu only loses offers, until its branch's manager publishes another edition",
     editions.all_changes(before.editions, (at, _, _) => keeps_menu(before, after, at, tx.user_id))
-      and later_pulls.all_changes(
-        before.pulls,
+      and latest_pulls.all_changes(
+        before.latest_pulls,
         (at, _, _) => keeps_menu(before, after, at, tx.user_id),
       ),
   )
@@ -174,9 +148,9 @@ inline fn keep_duties(before: State, after: State, edit tx: Tx) {
 }
 
 fn keeps_menu(before: State, after: State, branch: Str, user_id: Str) -> Bool {
-  menu = after.get_menu(branch) else return not before.editions.has(branch)
-  if before.get_menu(branch) is some(earlier) and menu.edition == earlier.edition {
-    return menu.is_same_but_for_pulls(earlier)
+  menu = get_menu(after, branch) else return not before.editions.has(branch)
+  if get_menu(before, branch) is some(earlier) and menu.edition == earlier.edition {
+    return menu.only_adds_pulls_to(earlier)
   }
 
   access.may(before, user_id, :manage(branch))

@@ -3,6 +3,7 @@
 import ./causes { Cause }
 import ./labels
 import ./menus { Dish, Offer, Pull }
+import ./saved_menus { put_edition, pulls_of }
 import ./scenes { recipe_of, swap_of }
 import ./substitutions { Substitution }
 
@@ -14,7 +15,7 @@ fn group() -> State {
   for id in ["soho", "leeds"] { state.branches.put(id, Branch { name: id }) }
   state.products.put("salt", salt)
   state.recipes.put("salad", recipe_of("leaves", swaps: [swap_of("soup", "", "stock")]))
-  state.put_edition("soho", menu_with(salad, pulled_soup))
+  put_edition(edit state, "soho", menu_with(salad, pulled_soup))
   state
 }
 
@@ -168,7 +169,7 @@ test "there can be 10 fryers at a branch" {
 test "only a branch's manager publishes its menu" {
   (user, branch) = (each("buyer", "chef", "manager", "admin"), each("soho", "leeds"))
   menu = Menu { edition: 2, published_at: Moment.epoch(), dishes: [] }
-  expect is_allowed(user, state => state.put_edition(branch, menu))
+  expect is_allowed(user, state => put_edition(edit state, branch, menu))
     == (user == "manager" and branch == "soho")
 }
 
@@ -185,14 +186,14 @@ test "within an edition, an offer can be pulled, but not restored or relabelled"
   user = each("buyer", "manager")
   expect is_allowed(
     user,
-    state => state.put_edition("soho", menu_with(Offer { ..salad, pull }, pulled_soup)),
+    state => put_edition(edit state, "soho", menu_with(Offer { ..salad, pull }, pulled_soup)),
   )
 
   restored = menu_with(salad, Offer { ..pulled_soup, pull: none })
-  expect not is_allowed(user, state => state.put_edition("soho", restored))
+  expect not is_allowed(user, state => put_edition(edit state, "soho", restored))
 
   relabelled = menu_with(Offer { ..salad, label: labels.Label.empty() }, pulled_soup)
-  expect not is_allowed(user, state => state.put_edition("soho", relabelled))
+  expect not is_allowed(user, state => put_edition(edit state, "soho", relabelled))
   expect not is_allowed(user, state => state.editions.remove("soho"))
 }
 
@@ -200,23 +201,23 @@ test "within an edition, a pull's cause isn't replaced" {
   cause = each("stock", "salt")
   expect is_allowed(
     "buyer",
-    state => state.put_edition("soho", menu_with(salad, pulled_soup, cause)),
+    state => put_edition(edit state, "soho", menu_with(salad, pulled_soup, cause)),
   ) == (cause == "stock")
 }
 
 test "a pull that's saved apart from its edition can't be undone either, but by a new edition" {
   var before = group()
-  before.pulls.put("soho", menu_with(Offer { ..salad, pull }, pulled_soup).pulls())
+  before.latest_pulls.put("soho", pulls_of(menu_with(Offer { ..salad, pull }, pulled_soup)))
   restored = menu_with(salad, pulled_soup)
   var after = copy before, tx = saved_state.fake_tx("manager", Moment.epoch(), 0)
   way = each("remove", "replace", "publish")
   match way {
-    "remove" => after.pulls.remove("soho")
-    "replace" => after.pulls.put("soho", restored.pulls())
-    else => after.put_edition("soho", Menu { ..restored, edition: 2 })
+    "remove" => after.latest_pulls.remove("soho")
+    "replace" => after.latest_pulls.put("soho", pulls_of(restored))
+    else => put_edition(edit after, "soho", Menu { ..restored, edition: 2 })
   }
 
-  expect after.get_menu("soho")?.dishes == restored.dishes
+  expect get_menu(after, "soho")?.dishes == restored.dishes
   saved_state.run_rules(before, after, edit tx)
   expect (tx.broken_rule is none) == (way == "publish")
 }
@@ -224,14 +225,14 @@ test "a pull that's saved apart from its edition can't be undone either, but by 
 test "within an edition, a pull can note more warnings, but can't forget one" {
   (was, now) = (each(false, true), each(false, true))
   var before = group()
-  before.pulls.put("soho", soup_pulls(has_noted_milk: was))
+  before.latest_pulls.put("soho", soup_pulls(has_noted_milk: was))
   var after = copy before, tx = saved_state.fake_tx("buyer", Moment.epoch(), 0)
-  after.pulls.put("soho", soup_pulls(has_noted_milk: now))
+  after.latest_pulls.put("soho", soup_pulls(has_noted_milk: now))
   saved_state.run_rules(before, after, edit tx)
   expect (tx.broken_rule is none) == (now or not was)
 }
 
 fn soup_pulls(has_noted_milk: Bool) -> MenuPulls {
   strongest = if has_noted_milk { labels.Label.declared([:milk], []) } else { labels.Label.empty() }
-  menu_with(salad, Offer { ..pulled_soup, pull: Pull { ..pull, strongest } }).pulls()
+  pulls_of(menu_with(salad, Offer { ..pulled_soup, pull: Pull { ..pull, strongest } }))
 }

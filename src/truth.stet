@@ -7,6 +7,7 @@ import ./cookbooks { Node }
 import ./labels { Allergen, Label, LabelView, Risk }
 import ./menus { Dish, Menu, Offer }
 import ./recipes { Part, Recipe, Recipes, Swap }
+import ./saved_menus { menu_of }
 import ./state { State }
 
 // An ingredient that nothing is bought for is unknown.
@@ -256,7 +257,7 @@ pub spec fn is_menu_sound(menu: Menu, state: State, branch: Str) -> Bool {
 // At every branch, each live dish and swap has a true label, and no pull has missed a warning.
 pub spec fn menus_are_sound(state: State) -> Bool {
   every branch: Text {
-    if state.menu_of(branch) is some(menu) { is_menu_sound(menu, state, branch) }
+    if menu_of(state, branch) is some(menu) { is_menu_sound(menu, state, branch) }
   }
 }
 
@@ -287,7 +288,7 @@ pub spec fn offers_no_rewrite(menu: Menu, before: Recipes, after: Recipes) -> Bo
 // true label, and a pull lasts, so a live swap does just what it did when it was published.
 pub spec fn live_swaps_are_unchanged(before: State, after: State) -> Bool {
   every branch: Text {
-    if after.menu_of(branch) is some(menu) {
+    if menu_of(after, branch) is some(menu) {
       offers_no_rewrite(menu, before.recipes, after.recipes)
     }
   }

@@ -27,7 +27,7 @@ spec fn is_kept(a: State, b: State, branch: Str, node: Node) -> Bool {
 
 pub proof fn menu_stays_sound(menu: Menu, a: State, b: State, branch: Str) {
   require cooks_no_worse(a, b, branch), truth.is_menu_sound(menu, a, branch)
-  require b.menu_of(branch) == menu
+  require menu_of(b, branch) == menu
   claim truth.is_menu_sound(menu, b, branch)
 
   prove every dish in menu.dishes { truth.is_dish_sound(dish, b, branch) } by {

@@ -1,7 +1,7 @@
-// Why two rechecks in one change leave a menu the same but for its pulls.
+// Why two rechecks in one change still only add pulls to a menu.
 part of menus
 
 pub proof fn pulls_add_up(first: Menu, second: Menu, third: Menu) {
-  require second.is_same_but_for_pulls(first), third.is_same_but_for_pulls(second)
-  claim third.is_same_but_for_pulls(first)
+  require second.only_adds_pulls_to(first), third.only_adds_pulls_to(second)
+  claim third.only_adds_pulls_to(first)
 }

@@ -4,20 +4,20 @@ part of rechecks
 // What every recheck does. It saves nothing but pulls, and each menu is either left alone or
 // rechecked, so the only true labels that are pulled are those of the `rewritten` swaps.
 pub spec fn is_rechecked(checked: State, state: State, rewritten: Rewritten) -> Bool {
-  identical(checked, State { ..state, pulls: checked.pulls })
-    and checked.pulls.has_same_origin(state.pulls)
+  identical(checked, State { ..state, latest_pulls: checked.latest_pulls })
+    and checked.latest_pulls.has_same_origin(state.latest_pulls)
     and only_adds_pulls(state, checked)
     and keeps_every_menu(state, checked)
     and every branch: Text {
-      is_kept_or_rechecked(checked.menu_of(branch), state, branch, rewritten)
+      is_kept_or_rechecked(menu_of(checked, branch), state, branch, rewritten)
     }
 }
 
 // This is what `State.rules` asks of a menu that isn't a new edition.
 pub spec fn only_adds_pulls(before: State, after: State) -> Bool {
   every branch: Text {
-    if after.menu_of(branch) is some(menu) {
-      before.menu_of(branch) is some(earlier) and menu.is_same_but_for_pulls(earlier)
+    if menu_of(after, branch) is some(menu) {
+      menu_of(before, branch) is some(earlier) and menu.only_adds_pulls_to(earlier)
     }
   }
 }
@@ -25,11 +25,11 @@ pub spec fn only_adds_pulls(before: State, after: State) -> Bool {
 // The same branch by branch, since a change may publish at one after an ending at another.
 pub spec fn still_only_adds_pulls(before: State, edited: State, checked: State) -> Bool {
   every branch: Text {
-    if before.menu_of(branch) is some(earlier)
-        and edited.menu_of(branch) is some(unchecked)
-        and unchecked.is_same_but_for_pulls(earlier)
-        and checked.menu_of(branch) is some(menu) {
-      menu.is_same_but_for_pulls(earlier)
+    if menu_of(before, branch) is some(earlier)
+        and menu_of(edited, branch) is some(unchecked)
+        and unchecked.only_adds_pulls_to(earlier)
+        and menu_of(checked, branch) is some(menu) {
+      menu.only_adds_pulls_to(earlier)
     }
   }
 }
@@ -39,17 +39,17 @@ proof fn rechecks_add_up(before: State, edited: State, checked: State) {
   claim still_only_adds_pulls(before, edited, checked)
 
   prove every branch: Text {
-    if before.menu_of(branch) is some(earlier)
-        and edited.menu_of(branch) is some(unchecked)
-        and unchecked.is_same_but_for_pulls(earlier)
-        and checked.menu_of(branch) is some(menu) {
-      menu.is_same_but_for_pulls(earlier)
+    if menu_of(before, branch) is some(earlier)
+        and menu_of(edited, branch) is some(unchecked)
+        and unchecked.only_adds_pulls_to(earlier)
+        and menu_of(checked, branch) is some(menu) {
+      menu.only_adds_pulls_to(earlier)
     }
   } by {
-    if before.menu_of(branch) is some(first)
-        and edited.menu_of(branch) is some(second)
-        and second.is_same_but_for_pulls(first)
-        and checked.menu_of(branch) is some(third) {
+    if menu_of(before, branch) is some(first)
+        and menu_of(edited, branch) is some(second)
+        and second.only_adds_pulls_to(first)
+        and menu_of(checked, branch) is some(third) {
       menus.pulls_add_up(first, second, third)
     }
   }
@@ -57,13 +57,13 @@ proof fn rechecks_add_up(before: State, edited: State, checked: State) {
 
 pub spec fn keeps_every_menu(before: State, after: State) -> Bool {
   every branch: Text {
-    if before.menu_of(branch) is not none { after.menu_of(branch) is not none }
+    if menu_of(before, branch) is not none { menu_of(after, branch) is not none }
   }
 }
 
 spec fn is_sound_elsewhere(state: State, branches: [Text]) -> Bool {
   every branch: Text {
-    if state.menu_of(branch) is some(menu) {
+    if menu_of(state, branch) is some(menu) {
       branches.has(branch) or truth.is_menu_sound(menu, state, branch)
     }
   }
@@ -75,9 +75,9 @@ spec fn is_kept_or_rechecked(
   branch: Str,
   rewritten: Rewritten,
 ) -> Bool {
-  saved == state.menu_of(branch)
+  saved == menu_of(state, branch)
     or (saved is some(checked)
-      and state.menu_of(branch) is some(menu)
+      and menu_of(state, branch) is some(menu)
       and is_menu_rechecked(checked, menu, state, branch, rewritten))
 }
 
@@ -88,8 +88,8 @@ spec fn are_rechecked_pulls(
   branch: Str,
   rewritten: Rewritten,
 ) -> Bool {
-  state.menu_of(branch) is some(menu)
-    and state.editions.row(branch)?.with_pulls(pulls) is some(checked)
+  menu_of(state, branch) is some(menu)
+    and state.editions.row(branch).map(edition => with_pulls(edition, pulls)) is some(checked)
     and is_menu_rechecked(checked, menu, state, branch, rewritten)
     and truth.is_menu_sound(checked, state, branch)
     and offers_none_of(checked, rewritten)

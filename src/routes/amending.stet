@@ -12,6 +12,7 @@ import /src/labels { LabelView }
 import /src/menus { Dish, Menu, max_dishes }
 import /src/names { Id }
 import /src/proposals { Proposal, review }
+import /src/saved_menus { get_menu, put_edition }
 import /src/state { State }
 import /src/truth
 import ./current
@@ -41,8 +42,8 @@ fn amend(
       // Nobody manages a missing branch, so that has to be found first to get its 404.
       access.permit_at(state, tx.user_id, :look, branch)
       access.permit(state, tx.user_id, :manage(branch))
-      menu = error.found(state.get_menu(branch))
-      state.put_edition(branch, body.read().applied_to(menu, state, branch, tx.now))
+      menu = error.found(get_menu(state, branch))
+      put_edition(edit state, branch, body.read().applied_to(menu, state, branch, tx.now))
       http.empty(204)
     }),
   )

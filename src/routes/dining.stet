@@ -5,6 +5,7 @@ import server/verbs { Verbs }
 import /src/diners
 import /src/labels { Allergen }
 import /src/names { Id }
+import /src/saved_menus { read_menu }
 import ./current
 import ./queries { refuse_other_parameters }
 
@@ -19,7 +20,7 @@ fn show(_: Anyone, request: Request, branch: Id, filter: Filter) -> Response {
   refuse_other_parameters(request, ["free_of"])
   avoided = Allergen.all.filter(allergen => filter.free_of.has(allergen))
   shown = current.read(request, branch, state => {
-    error.found(state.read_menu(branch, menu => diners.show_menu(menu, avoided)))
+    error.found(read_menu(state, branch, menu => diners.show_menu(menu, avoided)))
   })
 
   // A cached copy would go on showing a dish after it was pulled.

@@ -15,7 +15,7 @@ fn open_soho() -> Group {
   group
 }
 
-fn read_menu(query: Str) -> MenuView {
+fn soho_menu(query: Str) -> MenuView {
   json.decode<MenuView>(anonymous().get("/branches/soho/menu?{query}").body)
 }
 
@@ -26,7 +26,7 @@ fn listed(dishes: [DishView]) -> Text {
 test "a diner sees the whole menu, and what each swap removes or adds" {
   with_server(() => {
     _ = open_soho()
-    menu = read_menu("")
+    menu = soho_menu("")
     expect listed(menu.dishes) == "burger(no-sauce rice-bun) salad(cheesy) soup(thin)"
     expect menu.only_with_swap.is_empty()
     (no_sauce, cheesy) = (menu.dishes[0].swaps[0], menu.dishes[1].swaps[0])
@@ -40,11 +40,11 @@ test "a diner sees the whole menu, and what each swap removes or adds" {
 test "a filter keeps only dishes and swaps that are free of everything named" {
   with_server(() => {
     _ = open_soho()
-    no_eggs = read_menu("free_of=eggs")
+    no_eggs = soho_menu("free_of=eggs")
     expect listed(no_eggs.dishes) == "salad(cheesy)"
     expect listed(no_eggs.only_with_swap) == "burger(no-sauce) soup(thin)"
 
-    neither = read_menu("free_of=milk&free_of=eggs")
+    neither = soho_menu("free_of=milk&free_of=eggs")
     expect neither.free_of == [:eggs, :milk]
     expect listed(neither.dishes) == "salad()" and listed(neither.only_with_swap) == "soup(thin)"
   })
@@ -55,7 +55,7 @@ test "a trace keeps a dish out of a filter" {
     group = open_soho()
     group.record("oil", `{"contains":[],"may_contain":["peanuts"]}`)
     group.publish("soho", ["salad"])
-    expect read_menu("free_of=peanuts").dishes.is_empty()
+    expect soho_menu("free_of=peanuts").dishes.is_empty()
   })
 }
 
@@ -76,12 +76,12 @@ test "what's pulled is gone from the diner's menu, which no cache may keep" {
   with_server(() => {
     group = open_soho()
     group.substitute("soho", "rice-bun", "bun")
-    expect listed(read_menu("").dishes) == "burger(no-sauce) salad(cheesy) soup(thin)"
+    expect listed(soho_menu("").dishes) == "burger(no-sauce) salad(cheesy) soup(thin)"
 
     // The burger would still be fine without its sauce, but a dish takes its swaps with it.
     group.record("oil", `{"contains":["peanuts"]}`)
-    expect listed(read_menu("").dishes) == "soup(thin)"
-    expect listed(read_menu("free_of=peanuts").only_with_swap) == "soup(thin)"
+    expect listed(soho_menu("").dishes) == "soup(thin)"
+    expect listed(soho_menu("free_of=peanuts").only_with_swap) == "soup(thin)"
     expect anonymous().get("/branches/soho/menu").header("cache-control").contains("no-store")
   })
 }
@@ -93,6 +93,6 @@ test "a double cheeseburger still has milk once a swap makes it a single" {
     swaps = [swap_of("single", "beef cheese", ""), swap_of("no-cheese", "cheese cheese", "")]
     group.draft("double", recipe_of("bun beef cheese beef cheese", swaps: swaps))
     group.publish("soho", ["double"])
-    expect listed(read_menu("free_of=milk").only_with_swap) == "double(no-cheese)"
+    expect listed(soho_menu("free_of=milk").only_with_swap) == "double(no-cheese)"
   })
 }

@@ -11,6 +11,7 @@ import /src/kitchens { Kitchen }
 import /src/labels { LabelView }
 import /src/menus { Dish, Menu, Offer, max_dishes }
 import /src/names { Id }
+import /src/saved_menus { get_menu, put_edition }
 import /src/state { State }
 import /src/truth
 import ./current
@@ -49,7 +50,7 @@ fn publish(
       kitchen = Kitchen(book, branch)
       dishes = choices.map(choice => labelled(choice, kitchen))
       edition = (state.editions.read(branch, menu => menu.edition) else 0) + 1
-      state.put_edition(branch, Menu { edition, published_at: tx.now, dishes })
+      put_edition(edit state, branch, Menu { edition, published_at: tx.now, dishes })
       http.empty(204)
     }),
   )
@@ -129,7 +130,7 @@ data Publication is Json { edition: Int, published_at: Moment, dishes: List<Dish
 fn show(caller: SignedIn<Text>, request: Request, branch: Id) -> Publication {
   current.read(request, branch, state => {
     access.permit_at(state, caller.id, :look, branch)
-    menu = error.found(state.get_menu(branch))
+    menu = error.found(get_menu(state, branch))
     dishes = menu.dishes.map(dish_view)
     Publication { edition: menu.edition, published_at: menu.published_at, dishes }
   })

@@ -9,6 +9,7 @@ import /src/kitchens { Kitchen }
 import /src/labels { Allergen }
 import /src/menus { Dish, Menu }
 import /src/proposals { Proposal, review }
+import /src/saved_menus { get_menu, menu_of, read_menu }
 import /src/state { State }
 import ./current
 import ./labelling { room_to_label }
@@ -69,7 +70,7 @@ fn pulled_dishes(state: State, branches: [Text], from: Cursor?) -> List<Spot> {
   // No pull is left out.
   claim if from is none {
     every branch in branches {
-      if state.menu_of(branch) is some(menu) {
+      if menu_of(state, branch) is some(menu) {
         every at, dish in menu.dishes {
           if dish.usual.pull is not none or any swap in dish.swaps { swap.pull is not none } {
             any spot in result { spot.branch == branch and spot.at == at }
@@ -81,7 +82,7 @@ fn pulled_dishes(state: State, branches: [Text], from: Cursor?) -> List<Spot> {
 
   var spots = List<Spot>()
   for branch in branches {
-    spots.append(state.read_menu(branch, menu => pulled_from(menu, branch, from)) else [])
+    spots.append(read_menu(state, branch, menu => pulled_from(menu, branch, from)) else [])
   }
 
   spots
@@ -111,7 +112,7 @@ fn entries_for(spots: [Spot], state: State) -> List<Entry> {
   book = Cookbook(state)
   for group in spots.chunks_by(spot => spot.branch) {
     kitchen = Kitchen(book, group[0].branch)
-    menu = state.get_menu(kitchen.branch) else panic("its dishes were listed")
+    menu = get_menu(state, kitchen.branch) else panic("its dishes were listed")
     for spot in group { entries.push(entry_for(menu.dishes[spot.at], kitchen)) }
   }
 
