@@ -38,5 +38,9 @@ pub fn permit(state: State, user_id: Str, action: Action) {
 // The same, for a route about one branch, which has to exist.
 pub fn permit_at(state: State, user_id: Str, action: Action, branch: Str) {
   permit(state, user_id, action)
+  check_branch(state, branch)
+}
+
+pub fn check_branch(state: State, branch: Str) {
   if not state.branches.has(branch) { fail error.not_found() }
 }

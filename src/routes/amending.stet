@@ -17,7 +17,6 @@ import /src/state { State }
 import /src/truth
 import ./current
 import ./publishing { Choice, is_fresh, labelled }
-import ./turns
 
 pub fn add_routes(edit router: http.Router<Text>) {
   // The largest amendment has 550 labels, which take over 500 KB if the JSON is indented.
@@ -35,18 +34,14 @@ fn amend(
   raw: http.Body,
   body: Later<Amendment>,
 ) -> Response {
-  turns.to_change_holding(
-    caller,
-    raw.bytes.size,
-    () => current.write(request, caller, (state, tx) => {
-      // Nobody manages a missing branch, so that has to be found first to get its 404.
-      access.permit_at(state, tx.user_id, :look, branch)
-      access.permit(state, tx.user_id, :manage(branch))
-      menu = error.found(get_menu(state, branch))
-      put_edition(edit state, branch, body.read().applied_to(menu, state, branch, tx.now))
-      http.empty(204)
-    }),
-  )
+  current.write_in_turn(request, caller, body_size: raw.bytes.size, (state, tx) => {
+    // Nobody manages a missing branch, so that has to be found first to get its 404.
+    access.check_branch(state, branch)
+    access.permit(state, tx.user_id, :manage(branch))
+    menu = error.found(get_menu(state, branch))
+    put_edition(edit state, branch, body.read().applied_to(menu, state, branch, tx.now))
+    http.empty(204)
+  })
 }
 
 fn Amendment.applied_to(self, menu: Menu, state: State, branch: Str, now: Moment) -> Menu {

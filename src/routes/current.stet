@@ -44,7 +44,7 @@ fn save_endings() {
 }
 
 // A change by staff, which begins with any endings that are due. Its own edits then can't undo
-// their pulls, or get the blame for them.
+// their pulls, or get the blame for them. Someone with no duty gets 403 before `change` is called.
 pub fn write(
   request: Request,
   caller: SignedIn<Text>,
@@ -55,6 +55,18 @@ pub fn write(
     endings.end_overdue(edit state, none, tx.now)
     change(edit state, edit tx)
   })
+}
+
+// The same, for a change that may recheck many dishes, unless it's a buyer's. A body takes many
+// times its size once it's parsed, so take it as an `http.Later`, and read it in `change`. A route
+// that raises `max_body` has to pass `body_size`.
+pub fn write_in_turn(
+  request: Request,
+  caller: SignedIn<Text>,
+  body_size: Size = 0,
+  change: saved_state.Edit<State, Response>,
+) -> Response {
+  turns.to_change(caller, body_size, () => write(request, caller, change))
 }
 
 // With the quotas full, saving an ending takes a few seconds, and may wait for another change.
@@ -73,6 +85,15 @@ pub fn read<T: Copy + Owned>(
     later = max(now, Clock.now())
     database.read(request, state => look(endings.as_of(state, branch, later)))
   })
+}
+
+// The same, for a read that derives labels. Its route needs `turns.room_to_label`.
+pub fn read_in_turn<T: Copy + Owned>(
+  request: Request,
+  branch: Str?,
+  look: pure fn(State) -> T fails error.Error,
+) -> T {
+  turns.to_label(() => read(request, branch, look))
 }
 
 // The state with the endings up to `now` saved, or none if that takes too long.

@@ -8,7 +8,6 @@ import /src/branches { FriedRecipes, Fryer }
 import /src/names { Id }
 import /src/state { database }
 import ./current
-import ./turns
 
 pub fn add_routes(edit router: http.Router<Text>) {
   router.read("GET /branches/:branch/fryers", list)
@@ -38,7 +37,7 @@ fn save(
   fryer: Id,
   body: Later<NewFryer>,
 ) -> Response {
-  turns.to_change(caller, () => current.write(request, caller, (state, tx) => {
+  current.write_in_turn(request, caller, (state, tx) => {
     access.permit_at(state, tx.user_id, :manage(branch), branch)
     NewFryer { oil, recipes } = body.read()
     for id in recipes {
@@ -47,14 +46,14 @@ fn save(
 
     state.fryers.put((branch, fryer), Fryer { oil, recipes })
     http.empty(204)
-  }))
+  })
 }
 
 fn delete(caller: SignedIn<Text>, request: Request, branch: Id, fryer: Id) -> Response {
-  turns.to_change(caller, () => current.write(request, caller, (state, tx) => {
+  current.write_in_turn(request, caller, (state, tx) => {
     access.permit_at(state, tx.user_id, :manage(branch), branch)
     _ = error.found(state.fryers.get((branch, fryer)))
     state.fryers.remove((branch, fryer))
     http.empty(204)
-  }))
+  })
 }

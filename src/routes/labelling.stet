@@ -13,11 +13,7 @@ import /src/state { State }
 import /src/tracing { Source, Trace }
 import ./current
 import ./queries { refuse_other_parameters }
-import ./turns
-
-// With the quotas full, each of these takes about 0.25 s, and may first wait 25 s for its turn.
-// These have room for that on a much slower machine (test/slower_machine.py).
-pub const room_to_label = http.Options { cpu: 20s, time_limit: 60s }
+import ./turns { room_to_label }
 
 pub fn add_routes(edit router: http.Router<Text>) {
   router.with(room_to_label, group => {
@@ -36,11 +32,11 @@ fn show_label(
   served: Served,
 ) -> LabelView {
   refuse_other_parameters(request, ["swap"])
-  turns.to_label(() => current.read(request, branch, state => {
+  current.read_in_turn(request, branch, state => {
     access.permit_at(state, caller.id, :look, branch)
     book = Cookbook(state)
     error.found(Kitchen(book, branch).label_of(recipe, served.swap)).view()
-  }))
+  })
 }
 
 const sources_per_page = 50
@@ -63,7 +59,7 @@ fn show_trace(
   question: Question,
 ) -> TraceView {
   refuse_other_parameters(request, ["swap", "allergen", "from"])
-  turns.to_label(() => current.read(request, branch, state => {
+  current.read_in_turn(request, branch, state => {
     access.permit_at(state, caller.id, :look, branch)
     book = Cookbook(state)
     kitchen = Kitchen(book, branch)
@@ -80,7 +76,7 @@ fn show_trace(
         .map(source => describe(source, found, state, branch)),
       next: if rest.size > sources_per_page { question.from + sources_per_page } else { none },
     }
-  }))
+  })
 }
 
 fn describe(source: Source, found: Trace, state: State, branch: Str) -> SourceView {

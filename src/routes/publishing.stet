@@ -15,7 +15,6 @@ import /src/saved_menus { get_menu, put_edition }
 import /src/state { State }
 import /src/truth
 import ./current
-import ./turns
 
 pub fn add_routes(edit router: http.Router<Text>) {
   router.read("GET /branches/:branch/publication", show)
@@ -37,23 +36,19 @@ fn publish(
   raw: http.Body,
   body: Later<NewMenu>,
 ) -> Response {
-  turns.to_change_holding(
-    caller,
-    raw.bytes.size,
-    () => current.write(request, caller, (state, tx) => {
-      access.permit_at(state, tx.user_id, :manage(branch), branch)
-      choices = body.read().dishes
-      recipes = Set.of(choices.map(choice => choice.recipe))
-      error.check(recipes.size == choices.size, "A recipe is listed twice.")
+  current.write_in_turn(request, caller, body_size: raw.bytes.size, (state, tx) => {
+    access.permit_at(state, tx.user_id, :manage(branch), branch)
+    choices = body.read().dishes
+    recipes = Set.of(choices.map(choice => choice.recipe))
+    error.check(recipes.size == choices.size, "A recipe is listed twice.")
 
-      book = Cookbook(state)
-      kitchen = Kitchen(book, branch)
-      dishes = choices.map(choice => labelled(choice, kitchen))
-      edition = (state.editions.read(branch, menu => menu.edition) else 0) + 1
-      put_edition(edit state, branch, Menu { edition, published_at: tx.now, dishes })
-      http.empty(204)
-    }),
-  )
+    book = Cookbook(state)
+    kitchen = Kitchen(book, branch)
+    dishes = choices.map(choice => labelled(choice, kitchen))
+    edition = (state.editions.read(branch, menu => menu.edition) else 0) + 1
+    put_edition(edit state, branch, Menu { edition, published_at: tx.now, dishes })
+    http.empty(204)
+  })
 }
 
 spec fn Choice.offers(self, swap: Text, state: State) -> Bool {

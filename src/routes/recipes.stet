@@ -9,7 +9,6 @@ import /src/recipes { Recipe }
 import /src/state { database }
 import ./current
 import ./pages { Paging }
-import ./turns
 
 pub fn add_routes(edit router: http.Router<Text>) {
   router.read("GET /recipes", list)
@@ -39,7 +38,7 @@ fn show(caller: SignedIn<Text>, request: Request, recipe: Id) -> Recipe {
 
 // `State.rules` refuses a recipe that would contain itself.
 fn save(caller: SignedIn<Text>, request: Request, recipe: Id, body: Later<Recipe>) -> Response {
-  turns.to_change(caller, () => current.write(request, caller, (state, tx) => {
+  current.write_in_turn(request, caller, (state, tx) => {
     access.permit(state, tx.user_id, :cook)
 
     // allow(mass-assignment): a chef writes the whole of a recipe.
@@ -56,15 +55,15 @@ fn save(caller: SignedIn<Text>, request: Request, recipe: Id, body: Later<Recipe
     }
 
     http.empty(204)
-  }))
+  })
 }
 
 // `State.rules` refuses this while the recipe is in use.
 fn delete(caller: SignedIn<Text>, request: Request, recipe: Id) -> Response {
-  turns.to_change(caller, () => current.write(request, caller, (state, tx) => {
+  current.write_in_turn(request, caller, (state, tx) => {
     access.permit(state, tx.user_id, :cook)
     _ = error.found(state.recipes.get(recipe))
     state.recipes.remove(recipe)
     http.empty(204)
-  }))
+  })
 }

@@ -1,5 +1,4 @@
 // Staff see what has been pulled at every branch, why, and what could go back in its place.
-import error
 import json { Json }
 import server/http { Request, SignedIn }
 import server/verbs { Verbs }
@@ -12,11 +11,10 @@ import /src/proposals { Proposal, review }
 import /src/saved_menus { get_menu, menu_of, read_menu }
 import /src/state { State }
 import ./current
-import ./labelling { room_to_label }
 import ./pages { Paging }
 import ./publishing { DishView, dish_view }
 import ./queries { refuse_other_parameters }
-import ./turns
+import ./turns { room_to_label }
 
 pub fn add_routes(edit router: http.Router<Text>) {
   router.with(room_to_label, group => group.read("GET /pulls", list))
@@ -37,11 +35,11 @@ data Pulls is Json { pulls: List<Entry>, next: Text? }
 
 fn list(caller: SignedIn<Text>, request: Request, filter: Filter, paging: Paging) -> Pulls {
   refuse_other_parameters(request, ["branch", "from", "limit"])
-  turns.to_label(() => current.read(request, filter.branch, state => {
+  current.read_in_turn(request, filter.branch, state => {
     access.permit(state, caller.id, :look)
     var branches = state.editions.all().keys()
     if filter.branch is some(branch) {
-      if not state.branches.has(branch) { fail error.not_found() }
+      access.check_branch(state, branch)
       branches.retain(id => id == branch)
     }
 
@@ -50,7 +48,7 @@ fn list(caller: SignedIn<Text>, request: Request, filter: Filter, paging: Paging
       pulls: entries_for(spots.first_items(paging.limit), state),
       next: spots.get(paging.limit).map(spot => "{spot.branch}.{spot.place}"),
     }
-  }))
+  })
 }
 
 // A dish's position on a branch's menu, and its `Menu.place_of`.
