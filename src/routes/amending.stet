@@ -16,7 +16,8 @@ import /src/saved_menus { get_menu, put_edition }
 import /src/state { State }
 import /src/truth
 import ./current
-import ./publishing { Choice, is_fresh, labelled }
+import ./new_dishes { Choice, is_fresh, labelled }
+import ./refusals { bad_field }
 
 pub fn add_routes(edit router: http.Router<Text>) {
   // The largest amendment has 550 labels, which take over 500 KB if the JSON is indented.
@@ -127,10 +128,6 @@ fn has_no_repeats(ids: [Id]) -> Bool {
   }
 
   Set.of(ids).size == ids.size
-}
-
-fn bad_field(field: Str, take reason: error.Sentence) -> error.Error {
-  error.with_field(error.bad_request(reason), field)
 }
 
 // Each dish is labelled before any label is compared, so `no_fryer` comes first.

@@ -10,6 +10,7 @@ import /src/state { database, State }
 import /src/substitutions { Substitution }
 import ./current
 import ./pages { Paging }
+import ./refusals { bad_field }
 
 pub fn add_routes(edit router: http.Router<Text>) {
   router.read("GET /ingredients", list_usual)
@@ -84,10 +85,7 @@ fn check_known(state: State, ingredient: Str) {
   claim succeeds == state.knows(ingredient)
 
   if not state.knows(ingredient) {
-    fail error.with_field(
-      error.bad_request("has no usual product, and isn't in any recipe, swap or fryer"),
-      "ingredient",
-    )
+    fail bad_field("ingredient", "has no usual product, and isn't in any recipe, swap or fryer")
   }
 }
 
@@ -102,9 +100,7 @@ fn Substitute.checked(self, state: State, now: Moment) -> Substitution {
   text = @until else return Substitution { product }
   until =
     error.check_field("until", parse_utc(text), "must be a UTC time, as in 2027-03-01T06:00:00Z")
-  if until <= now {
-    fail error.with_field(error.bad_request("must be in the future"), "until")
-  }
+  if until <= now { fail bad_field("until", "must be in the future") }
 
   Substitution { product, until }
 }

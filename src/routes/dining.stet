@@ -7,7 +7,7 @@ import /src/labels { Allergen }
 import /src/names { Id }
 import /src/saved_menus { read_menu }
 import ./current
-import ./queries { refuse_other_parameters }
+import ./refusals { refuse_other_parameters }
 
 pub fn add_routes(edit router: http.Router<Text>) {
   // This has room to recheck the menu, in its turn, while an ending can't be saved.

@@ -12,7 +12,7 @@ import /src/names { Id }
 import /src/state { State }
 import /src/tracing { Source, Trace }
 import ./current
-import ./queries { refuse_other_parameters }
+import ./refusals { refuse_other_parameters }
 import ./turns { room_to_label }
 
 pub fn add_routes(edit router: http.Router<Text>) {

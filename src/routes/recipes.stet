@@ -9,6 +9,7 @@ import /src/recipes { Recipe }
 import /src/state { database }
 import ./current
 import ./pages { Paging }
+import ./refusals { bad_field }
 
 pub fn add_routes(edit router: http.Router<Text>) {
   router.read("GET /recipes", list)
@@ -44,9 +45,7 @@ fn save(caller: SignedIn<Text>, request: Request, recipe: Id, body: Later<Recipe
     // allow(mass-assignment): a chef writes the whole of a recipe.
     written = body.read()
     for id, swap in written.swaps {
-      if written.fault_in(swap) is some(fault) {
-        fail error.with_field(error.bad_request("{fault}"), "swaps.{id}")
-      }
+      if written.fault_in(swap) is some(fault) { fail bad_field("swaps.{id}", "{fault}") }
     }
 
     state.recipes.put(recipe, written)

@@ -12,8 +12,8 @@ import /src/saved_menus { get_menu, menu_of, read_menu }
 import /src/state { State }
 import ./current
 import ./pages { Paging }
-import ./publishing { DishView, dish_view }
-import ./queries { refuse_other_parameters }
+import ./refusals { refuse_other_parameters }
+import ./staff_views { PublishedDish, published_dish }
 import ./turns { room_to_label }
 
 pub fn add_routes(edit router: http.Router<Text>) {
@@ -25,7 +25,7 @@ data Filter is http.Query { branch: Text? }
 // The last three are left out if the dish can't be made.
 data Entry is Json {
   branch: Text,
-  dish: DishView,
+  dish: PublishedDish,
   proposal: Proposal?,
   adds: List<Allergen>?,
   drops: List<Allergen>?,
@@ -121,7 +121,7 @@ fn entry_for(dish: Dish, kitchen: Kitchen) -> Entry {
   found = review(dish, kitchen)
   Entry {
     branch: kitchen.branch,
-    dish: dish_view(dish),
+    dish: published_dish(dish),
     proposal: found?.proposal,
     adds: found?.adds,
     drops: found?.drops,
