@@ -9,6 +9,7 @@ import ./menus { Menu, Offer }
 import ./saved_menus { menu_of }
 import ./state { State }
 import ./truth
+import ./usage
 
 // The store only knows what differs between two states of the same change.
 pub spec fn is_one_change(before: State, after: State) -> Bool {
@@ -53,10 +54,10 @@ pub fn affected_branches(before: State, after: State) -> List<Text> {
 
   published = editions.all().keys()
   if published.is_empty() { return published }
-  if changed_keys(before.recipes, recipes).any(id => after.cooks(id)) { return published }
+  if changed_keys(before.recipes, recipes).any(id => usage.cooks(after, id)) { return published }
 
   rebought = rebought_ingredients(before, after)
-  are_used = after.uses_any(rebought)
+  are_used = usage.uses_any(after, rebought)
   affected = published.filter(branch => {
     (are_used and gains_warning(before, after, branch, rebought))
       or not fryers.all_changes(before.fryers, ((changed, _), _, _) => changed != branch)
@@ -153,6 +154,5 @@ fn bought_label(state: State, branch: Str, ingredient: Str) -> Label {
     result.risk(allergen) == bought_risk(state, branch, ingredient, allergen)
   }
 
-  substitute = state.substitutions.get((branch, ingredient))?.product
-  product_label(state, substitute else state.usual_products.get(ingredient))
+  product_label(state, usage.product_for(state, branch, ingredient))
 }

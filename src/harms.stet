@@ -11,6 +11,7 @@ import ./recipes { Part }
 import ./saved_menus { menu_of }
 import ./state { State }
 import ./truth
+import ./usage
 
 // The part is known to be free of the allergen, and so is all that's in it or shares its oil, as
 // far as `depth` recipes away.
@@ -136,7 +137,7 @@ pub proof fn unknown_ingredient_changes_no_label(
   id: Str,
   swap_id: Str?,
 ) {
-  require not state.knows(ingredient)
+  require not usage.knows(state, ingredient)
   require identical(saved, State { ..state, substitutions: saved.substitutions })
   require every at: Text, other: Text {
     other == ingredient

@@ -10,6 +10,7 @@ import ./recipes { Recipes, adds_no_loop, has_no_loops }
 import ./saved_menus { MenuPulls, get_menu }
 import ./substitutions { Substitutions }
 import ./truth { live_swaps_are_unchanged, menus_are_sound }
+import ./usage
 
 pub const admin_role = 1
 
@@ -54,7 +55,7 @@ pub State is saved_state.Stored {
       "only a known ingredient is substituted",
       after.substitutions.all_changes(
         before.substitutions,
-        ((_, ingredient), _, now) => now is none or after.knows(ingredient),
+        ((_, ingredient), _, now) => now is none or usage.knows(after, ingredient),
       ),
     )
     proved require kept_substitutions
@@ -171,7 +172,10 @@ fn guard_references(before: State, after: State, edit tx: Tx) {
 
   tx.guard_rule(
     "a product that's bought isn't deleted",
-    products.all_changes(before.products, (id, _, now) => now is not none or not after.buys(id)),
+    products.all_changes(
+      before.products,
+      (id, _, now) => now is not none or not usage.buys(after, id),
+    ),
     message: "That product is still bought for an ingredient.",
   )
 
@@ -195,93 +199,12 @@ fn guard_references(before: State, after: State, edit tx: Tx) {
 
   tx.guard_rule(
     "a recipe that's in use isn't deleted",
-    recipes.all_changes(before.recipes, (id, _, now) => now is not none or not after.cooks(id)),
+    recipes.all_changes(
+      before.recipes,
+      (id, _, now) => now is not none or not usage.cooks(after, id),
+    ),
     message: "That recipe is still in use.",
   )
-}
-
-fn State.buys(self, product: Str) -> Bool {
-  @usual_products.all().any(row => row.value() == product)
-    or @substitutions.all().any(row => row.value().product == product)
-}
-
-// The ingredient is in a recipe or a swap, or is a fryer's oil.
-pub spec fn State.is_used(self, ingredient: Str) -> Bool {
-  (any id: Text {
-    @recipes.row(id) is some(recipe) and recipe.has_ingredient(ingredient)
-  })
-    or any branch: Text, id: Text {
-      @fryers.row((branch, id)) is some(fryer) and fryer.oil == ingredient
-    }
-}
-
-pub fn State.uses_any(self, ingredients: Set<Text>) -> Bool {
-  claim result == any id in ingredients { @is_used(id) }
-
-  if ingredients.is_empty() { return false }
-  for row in @recipes.all() {
-    if row.value().has_any(ingredients) { return true }
-  }
-
-  for row in @fryers.all() {
-    prove @fryers.row((row.key().0, row.key().1)) == row.value()
-    if ingredients.has(row.value().oil) { return true }
-  }
-
-  false
-}
-
-// Any other id may be a misspelling of one of these.
-pub fn State.knows(self, ingredient: Str) -> Bool {
-  claim result == (@usual_products.row(ingredient) is not none or @is_used(ingredient))
-
-  @usual_products.has(ingredient) or @uses_any(Set.of([Text(ingredient)]))
-}
-
-// Another recipe, a fryer or a menu has this recipe.
-pub spec fn State.is_cooked(self, recipe: Str) -> Bool {
-  (any id: Text { @recipes.row(id) is some(outer) and outer.calls_for(recipe) })
-    or (any branch: Text, id: Text {
-      @fryers.row((branch, id)) is some(fryer) and truth.lists(fryer, recipe)
-    })
-    or any branch: Text {
-      @editions.row(branch) is some(menu) and any dish in menu.dishes { dish.usual.id == recipe }
-    }
-}
-
-pub fn State.cooks(self, recipe: Str) -> Bool {
-  claim result or not @is_cooked(recipe)
-
-  for row in @recipes.all() {
-    invariant every id: Text {
-      if @recipes.row(id) is some(outer) and outer.calls_for(recipe) { _rest.rows_left().has(id) }
-    }
-
-    if row.value().inner_recipes().has(recipe) { return true }
-  }
-
-  for row in @fryers.all() {
-    invariant every branch: Text, id: Text {
-      if @fryers.row((branch, id)) is some(fryer) and truth.lists(fryer, recipe) {
-        _rest.rows_left().has((branch, id))
-      }
-    }
-
-    if row.value().recipes.any(id => id == recipe) { return true }
-  }
-
-  for row in @editions.all() {
-    invariant every branch: Text {
-      if @editions.row(branch) is some(menu)
-          and any dish in menu.dishes { dish.usual.id == recipe } {
-        _rest.rows_left().has(branch)
-      }
-    }
-
-    if row.value().dishes.any(dish => dish.usual.id == recipe) { return true }
-  }
-
-  false
 }
 
 fn guard_quotas(before: State, after: State, edit tx: Tx) {

@@ -10,8 +10,8 @@ spec fn is_bought_no_worse(a: State, b: State, branch: Str, ingredient: Str) -> 
 
 pub spec fn cooks_no_worse(a: State, b: State, branch: Str) -> Bool {
   every id: Text {
-    (is_bought_no_worse(a, b, branch, id) or not b.is_used(id))
-      and (a.recipes.row(id) == b.recipes.row(id) or not b.is_cooked(id))
+    (is_bought_no_worse(a, b, branch, id) or not usage.is_used(b, id))
+      and (a.recipes.row(id) == b.recipes.row(id) or not usage.is_cooked(b, id))
       and a.fryers.row((branch, id)) == b.fryers.row((branch, id))
   }
 }

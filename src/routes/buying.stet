@@ -8,6 +8,7 @@ import /src/access
 import /src/names { Id }
 import /src/state { database, State }
 import /src/substitutions { Substitution }
+import /src/usage
 import ./current
 import ./pages { Paging }
 import ./refusals { bad_field }
@@ -82,9 +83,9 @@ fn list_substitutions(
 }
 
 fn check_known(state: State, ingredient: Str) {
-  claim succeeds == state.knows(ingredient)
+  claim succeeds == usage.knows(state, ingredient)
 
-  if not state.knows(ingredient) {
+  if not usage.knows(state, ingredient) {
     fail bad_field("ingredient", "has no usual product, and isn't in any recipe, swap or fryer")
   }
 }

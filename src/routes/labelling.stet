@@ -11,6 +11,7 @@ import /src/labels { Allergen, LabelView }
 import /src/names { Id }
 import /src/state { State }
 import /src/tracing { Source, Trace }
+import /src/usage
 import ./current
 import ./refusals { refuse_other_parameters }
 import ./turns { room_to_label }
@@ -88,8 +89,7 @@ fn describe(source: Source, found: Trace, state: State, branch: Str) -> SourceVi
     :recipe(_) | :swap(_, _) | :fryer(_) => panic("these have no allergens of their own")
   }
 
-  substitute = state.substitutions.get((branch, ingredient))?.product
-  id = (substitute else state.usual_products.get(ingredient))
+  id = usage.product_for(state, branch, ingredient)
     else return SourceView { path, cause: :no_product, product: none, label }
 
   product = state.products.get(id) else panic("only a recorded product is bought")
@@ -100,7 +100,7 @@ fn describe(source: Source, found: Trace, state: State, branch: Str) -> SourceVi
       id,
       name: product.name,
       supplier: product.supplier,
-      is_substitute: substitute is not none,
+      is_substitute: state.substitutions.has((branch, ingredient)),
     },
     label,
   }
