@@ -5,6 +5,7 @@ import ./access { Duties }
 import ./branches { Branch, Fryer }
 import ./menus { Menu }
 import ./products { Product }
+import ./quotas
 import ./rechecks
 import ./recipes { Recipes, adds_no_loop, has_no_loops }
 import ./saved_menus { MenuPulls, get_menu }
@@ -67,7 +68,7 @@ pub State is saved_state.Stored {
       message: "That recipe would contain itself.",
     )
 
-    guard_quotas(before, after, edit tx)
+    quotas.guard(before, after, edit tx)
 
     if not tx.skips_proof {
       proved require if menus_are_sound(before) { menus_are_sound(after) }
@@ -204,36 +205,5 @@ fn guard_references(before: State, after: State, edit tx: Tx) {
       (id, _, now) => now is not none or not usage.cooks(after, id),
     ),
     message: "That recipe is still in use.",
-  )
-}
-
-fn guard_quotas(before: State, after: State, edit tx: Tx) {
-  tx.guard_rule("recipes", after.recipes.size() <= 2_000, message: "The limit is 2,000 recipes.")
-  tx.guard_rule("branches", after.branches.size() <= 100, message: "The limit is 100 branches.")
-  tx.guard_rule(
-    "products",
-    after.products.size() <= 20_000,
-    message: "The limit is 20,000 products.",
-  )
-  tx.guard_rule(
-    "ingredients",
-    after.usual_products.size() <= 10_000,
-    message: "The limit is 10,000 ingredients.",
-  )
-  tx.guard_rule(
-    "substitutions",
-    after.substitutions.all_changes(
-      before.substitutions,
-      ((branch, _), _, _) => after.substitutions.count_under(branch) <= 500,
-    ),
-    message: "The limit is 500 substitutions at a branch.",
-  )
-  tx.guard_rule(
-    "fryers",
-    after.fryers.all_changes(
-      before.fryers,
-      ((branch, _), _, _) => after.fryers.count_under(branch) <= 10,
-    ),
-    message: "The limit is 10 fryers at a branch.",
   )
 }
