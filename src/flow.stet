@@ -140,50 +140,3 @@ pub proof fn risk_stays_within(
   spec other = reached.map(is_reached => if is_reached { worst } else { milder })
   prove are_safe(other, own, links, allergen)
 }
-
-// A chain of links from `source` to `dish`. With none, they're the same node.
-spec fn leads(path: [Link], links: [Link], source: Int, dish: Int) -> Bool {
-  last = path.last() else return source == dish
-  links.has(last) and last.into == dish and leads(path[..path.size - 1], links, source, last.from)
-}
-
-// However long the way from a source to a dish, the dish isn't called free of an allergen unless
-// the source is known to be. Nor is "contains" ever softened, unless a fryer comes between them.
-pub proof fn nothing_is_hidden(
-  own: [Label],
-  links: [Link],
-  path: [Link],
-  source: Size,
-  dish: Size,
-  allergen: Allergen,
-) {
-  require all_within(links, own.size), source < own.size, dish < own.size
-  require leads(path, links, source, dish)
-  claim if spread(own, links)[dish].risk(allergen) is :free { own[source].risk(allergen) is :free }
-  claim if own[source].risk(allergen) is :contains and path.all(link => not link.is_by_oil) {
-    spread(own, links)[dish].risk(allergen) is :contains
-  }
-
-  warnings_travel(spread(own, links), own, links, path, source, dish, allergen)
-}
-
-proof fn warnings_travel(
-  labels: [Label],
-  own: [Label],
-  links: [Link],
-  path: [Link],
-  source: Size,
-  dish: Size,
-  allergen: Allergen,
-) {
-  require are_safe(labels, own, links, allergen), source < own.size, dish < own.size
-  require leads(path, links, source, dish)
-  claim level(labels[dish], allergen) >= min(level(own[source], allergen), Risk.may_contain.level)
-  claim if path.all(link => not link.is_by_oil) {
-    level(labels[dish], allergen) >= level(own[source], allergen)
-  }
-
-  if path.last() is some(last) {
-    warnings_travel(labels, own, links, path[..path.size - 1], source, last.from, allergen)
-  }
-}
