@@ -14,9 +14,9 @@ import ./truth { is_among, is_in_swapped, is_in_usual, is_part, product_risk, un
 pub type Node = ingredient(Text) | recipe(Text) | frying(Text) | swap(Text, Text) | fryer(Text)
 
 // A recipe's nodes. `inputs` is all that goes straight into it.
-pub data Dish { node: Size, frying: Size, inputs: List<Size>, swaps: Map<Text, SwapNodes> }
+pub data RecipeNodes { node: Size, frying: Size, inputs: List<Size>, swaps: Map<Text, SwapNodes> }
 
-// `node` stands for what a swap adds, and `inputs` is all that's in the dish once it's made.
+// `node` stands for what a swap adds, and `inputs` is all that's on the plate once it's made.
 pub data SwapNodes { node: Size, added: List<Size>, inputs: List<Size> }
 
 // What all branches share, so that it's worked out once for a change that affects them all.
@@ -25,11 +25,11 @@ pub type Cookbook {
   pub readonly nodes: Set<Node>,   // A node's number is its position.
   pub readonly own: List<Label>,   // with the usual products, and no fryers
   pub readonly links: List<Link>,  // Inner recipes come first.
-  pub readonly dishes: Map<Text, Dish>,
+  pub readonly recipes: Map<Text, RecipeNodes>,
 }
-  claim are_stored(@dishes, @nodes, @state)
+  claim are_stored(@recipes, @nodes, @state)
   claim every id: Text {
-    if @state.recipes.row(id) is not none { @dishes.has(id) }
+    if @state.recipes.row(id) is not none { @recipes.has(id) }
   }
   claim @own.size == @nodes.size
   claim every number in 0..@nodes.size {
@@ -37,7 +37,7 @@ pub type Cookbook {
       @own[number].risk(allergen) == usual_risk(@state, @nodes.key_at(number), allergen)
     }
   }
-  claim every link: Link { @links.has(link) == is_input_link(link, @dishes) }
+  claim every link: Link { @links.has(link) == is_input_link(link, @recipes) }
 
 pub fn Cookbook.new(state: State) -> Cookbook {
   claim identical(result.state, state)
@@ -45,24 +45,24 @@ pub fn Cookbook.new(state: State) -> Cookbook {
   var numbering = Numbering {}
   ids = state.recipes.all().keys()
   for done, id in ids {
-    invariant are_stored(numbering.dishes, numbering.nodes, state)
+    invariant are_stored(numbering.recipes, numbering.nodes, state)
     invariant every other: Text { not numbering.is_unfinished(state, other) }
-    invariant every other in ids[..done] { numbering.dishes.has(other) }
+    invariant every other in ids[..done] { numbering.recipes.has(other) }
 
     _ = numbering.add_recipe(state, id)
   }
 
   for row in state.fryers.all() {
-    invariant are_stored(numbering.dishes, numbering.nodes, state)
-    invariant every other in ids { numbering.dishes.has(other) }
+    invariant are_stored(numbering.recipes, numbering.nodes, state)
+    invariant every other in ids { numbering.recipes.has(other) }
 
     _ = numbering.add_node(state, :ingredient(row.value().oil))
   }
 
-  Numbering { nodes, dishes } = take numbering
+  Numbering { nodes, recipes } = take numbering
   own = List.filled_by(nodes.size, number => usual_label(state, nodes.key_at(number)))
-  links = input_links(dishes)
-  Cookbook { state, nodes, own, links, dishes }
+  links = input_links(recipes)
+  Cookbook { state, nodes, own, links, recipes }
 }
 
 pub fn Cookbook.find(self, node: Node) -> Size? { Size(try @nodes.position(node)) }
@@ -99,19 +99,20 @@ pub fn product_label(state: State, product: Text?) -> Label {
   state.products.read(id, found => found.label) else Label.unknown()
 }
 
-pub spec fn is_input_link(link: Link, dishes: Map<Text, Dish>) -> Bool {
-  not link.is_by_oil
-    and any _, dish in dishes { link.into == dish.node and dish.inputs.has(link.from) }
+pub spec fn is_input_link(link: Link, recipes: Map<Text, RecipeNodes>) -> Bool {
+  not link.is_by_oil and any _, numbered in recipes {
+    link.into == numbered.node and numbered.inputs.has(link.from)
+  }
 }
 
-fn input_links(dishes: Map<Text, Dish>) -> List<Link> {
-  claim every link: Link { result.has(link) == is_input_link(link, dishes) }
+fn input_links(recipes: Map<Text, RecipeNodes>) -> List<Link> {
+  claim every link: Link { result.has(link) == is_input_link(link, recipes) }
 
   var links = List<Link>()
-  for _, dish in dishes {
-    invariant every link in links { is_input_link(link, dishes) }
+  for _, numbered in recipes {
+    invariant every link in links { is_input_link(link, recipes) }
 
-    add_links(edit links, dish.inputs, dish.node)
+    add_links(edit links, numbered.inputs, numbered.node)
   }
 
   links
@@ -127,13 +128,13 @@ pub fn add_links(edit links: List<Link>, inputs: [Size], into: Size) {
   for from in inputs { links.push(Link { from, into }) }
 }
 
-// A recipe is given its node before its parts are, and its dish after them.
-type Numbering { nodes: Set<Node> = Set(), dishes: Map<Text, Dish> = Map() }
+// A recipe is given its node before its parts are, and its entry in `recipes` after them.
+type Numbering { nodes: Set<Node> = Set(), recipes: Map<Text, RecipeNodes> = Map() }
 
 fn Numbering.add_node(edit self, state: State, take node: Node) -> Size {
-  proved require are_stored(@dishes, @nodes, state), node is not :fryer(_)
-  claim are_stored(@dishes, @nodes, state) and grows(old @nodes, @nodes)
-  claim identical(@dishes, old @dishes)
+  proved require are_stored(@recipes, @nodes, state), node is not :fryer(_)
+  claim are_stored(@recipes, @nodes, state) and grows(old @nodes, @nodes)
+  claim identical(@recipes, old @recipes)
   claim result < @nodes.size and @nodes.key_at(result) == old node
   claim every other: Node {
     @nodes.has(other) == ((old @nodes).has(other) or other == old node)
@@ -142,13 +143,13 @@ fn Numbering.add_node(edit self, state: State, take node: Node) -> Size {
   if @nodes.position(node) is some(known) { return Size(known) }
   spec before = @nodes
   @nodes.put(node)
-  proof dishes_outlast_growth(@dishes, before, @nodes, state)
+  proof recipes_outlast_growth(@recipes, before, @nodes, state)
   @nodes.size - 1
 }
 
 // allow(may-not-terminate): a recipe is numbered before its parts are, so it's only entered once.
 fn Numbering.add_recipe(edit self, state: State, id: Str) -> Size {
-  proved require are_stored(@dishes, @nodes, state)
+  proved require are_stored(@recipes, @nodes, state)
   claim @continues(old self, state)
   claim result < @nodes.size and @nodes.key_at(result) is :recipe(named) and named == id
 
@@ -164,9 +165,9 @@ fn Numbering.add_recipe(edit self, state: State, id: Str) -> Size {
 
     swaps = @add_swaps(state, id, recipe, inputs)
     proof names_outlast_growth(inputs, with_parts, @nodes)
-    dish = Dish { node, frying, inputs, swaps }
-    prove dish.is_of(@nodes, id, recipe)
-    @dishes[id] = dish
+    numbered = RecipeNodes { node, frying, inputs, swaps }
+    prove numbered.is_of(@nodes, id, recipe)
+    @recipes[id] = numbered
   })
 
   node
@@ -179,7 +180,7 @@ fn Numbering.add_swaps(
   recipe: Recipe,
   usual: [Size],
 ) -> Map<Text, SwapNodes> {
-  proved require are_stored(@dishes, @nodes, state), are_usual_inputs(usual, @nodes, id, recipe)
+  proved require are_stored(@recipes, @nodes, state), are_usual_inputs(usual, @nodes, id, recipe)
   claim @continues(old self, state)
   claim are_swaps_of(result, @nodes, id, recipe)
 
@@ -207,7 +208,7 @@ fn Numbering.add_swap(
   swap_id: Str,
   swap: Swap,
 ) -> SwapNodes {
-  proved require are_stored(@dishes, @nodes, state), are_usual_inputs(usual, @nodes, id, recipe)
+  proved require are_stored(@recipes, @nodes, state), are_usual_inputs(usual, @nodes, id, recipe)
   proved require swap_of(recipe, swap_id) == swap
   claim @continues(old self, state)
   claim result.is_of(@nodes, id, recipe, swap_id)
@@ -233,7 +234,7 @@ fn swapped(usual: [Size], removed: [Size], added: [Size]) -> List<Size> {
 }
 
 fn Numbering.add_parts(edit self, state: State, parts: [Part]) -> List<Size> {
-  proved require are_stored(@dishes, @nodes, state)
+  proved require are_stored(@recipes, @nodes, state)
   claim @continues(old self, state)
   claim are_parts(result, @nodes, parts)
 

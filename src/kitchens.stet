@@ -2,7 +2,7 @@
 part proofs/kitchens, proofs/derived_labels, proofs/missing_fryers
 
 import ./branches { Fryer }
-import ./cookbooks { Cookbook, Dish, Node, SwapNodes, add_links, product_label }
+import ./cookbooks { Cookbook, Node, RecipeNodes, SwapNodes, add_links, product_label }
 import ./flow { Link }
 import ./labels { Allergen, Label, Risk }
 import ./state { State }
@@ -114,14 +114,14 @@ fn clear_doubts(book: Cookbook, fryer: Fryer, edit own: [Label]) {
   }
 
   for id in fryer.recipes {
-    if book.dishes.get(id) is some(dish) { own[dish.frying] = Label.empty() }
+    if book.recipes.get(id) is some(numbered) { own[numbered.frying] = Label.empty() }
   }
 }
 
 fn fryer_label(book: Cookbook, fryer: Fryer) -> Label {
   claim is_fryer_label(result, book, fryer)
 
-  if fryer.recipes.all(id => book.dishes.has(id)) { Label.empty() } else { Label.unknown() }
+  if fryer.recipes.all(id => book.recipes.has(id)) { Label.empty() } else { Label.unknown() }
 }
 
 fn all_links(book: Cookbook, fryers: Fryers) -> List<Link> {
@@ -148,23 +148,23 @@ fn link_fryer(book: Cookbook, fryer: Fryer, node: Size, edit links: List<Link>) 
     invariant every link: Link {
       links.has(link)
         == ((old links).has(link) or any done in fryer.recipes[..at] {
-          book.dishes.get(done) is some(dish) and is_frying_link(link, dish, oil, node)
+          book.recipes.get(done) is some(numbered) and is_frying_link(link, numbered, oil, node)
         })
     }
 
-    if book.dishes.get(id) is some(dish) { link_frying(dish, oil, node, edit links) }
+    if book.recipes.get(id) is some(numbered) { link_frying(numbered, oil, node, edit links) }
   }
 }
 
-fn link_frying(dish: Dish, oil: Size, fryer: Size, edit links: List<Link>) {
+fn link_frying(numbered: RecipeNodes, oil: Size, fryer: Size, edit links: List<Link>) {
   claim every link: Link {
-    links.has(link) == ((old links).has(link) or is_frying_link(link, dish, oil, fryer))
+    links.has(link) == ((old links).has(link) or is_frying_link(link, numbered, oil, fryer))
   }
 
-  links.push(Link { from: oil, into: dish.frying })
-  links.push(Link { from: fryer, into: dish.frying, is_by_oil: true })
-  links.push(Link { from: dish.node, into: fryer })
-  for _, swap in dish.swaps {
+  links.push(Link { from: oil, into: numbered.frying })
+  links.push(Link { from: fryer, into: numbered.frying, is_by_oil: true })
+  links.push(Link { from: numbered.node, into: fryer })
+  for _, swap in numbered.swaps {
     add_links(edit links, swap.added, swap.node)
     links.push(Link { from: swap.node, into: fryer })
   }
@@ -176,12 +176,12 @@ fn lacking_fryers(book: Cookbook, own: [Label]) -> List<Bool> {
   claim is_closed(result, book, own) and is_least(result, book, own)
 
   var lacks = List.filled(book.nodes.size, false)
-  for _, dish in book.dishes {
-    invariant every id, done in book.dishes {
+  for _, numbered in book.recipes {
+    invariant every id, done in book.recipes {
       _rest.has(id) or lacks[done.frying] or not has_warning(own[done.frying])
     }
 
-    if not Label.empty().covers(own[dish.frying]) { lacks[dish.frying] = true }
+    if not Label.empty().covers(own[numbered.frying]) { lacks[numbered.frying] = true }
   }
 
   if not lacks.has(true) { return lacks }
@@ -220,9 +220,9 @@ pub fn Kitchen.inputs_of(self, recipe: Str, swap: Str?) -> [Size]? {
   claim (result is not none) == truth.is_written(@book.state, recipe, swap)
   claim if result is some(inputs) { are_inputs(inputs, @book, recipe, swap) }
 
-  dish = try @book.dishes.get(recipe)
-  swap_id = swap else return dish.inputs
-  (try dish.swaps.get(swap_id)).inputs
+  numbered = try @book.recipes.get(recipe)
+  swap_id = swap else return numbered.inputs
+  (try numbered.swaps.get(swap_id)).inputs
 }
 
 pub fn Kitchen.label_of(self, recipe: Str, swap: Str? = none) -> Label? {

@@ -45,7 +45,7 @@ pub spec fn are_swaps_of(
     and every swap_id, _ in recipe.swaps { swaps.has(swap_id) }
 }
 
-pub spec fn Dish.is_of(self, nodes: Set<Node>, id: Str, recipe: Recipe) -> Bool {
+pub spec fn RecipeNodes.is_of(self, nodes: Set<Node>, id: Str, recipe: Recipe) -> Bool {
   @node < nodes.size
     and nodes.key_at(@node) is :recipe(named)
     and named == id
@@ -56,10 +56,10 @@ pub spec fn Dish.is_of(self, nodes: Set<Node>, id: Str, recipe: Recipe) -> Bool 
     and are_swaps_of(@swaps, nodes, id, recipe)
 }
 
-// Each dish is its stored recipe, in numbers. Fryers are left to a branch.
-pub spec fn are_stored(dishes: Map<Text, Dish>, nodes: Set<Node>, state: State) -> Bool {
-  (every id, dish in dishes {
-    state.recipes.row(id) is some(recipe) and dish.is_of(nodes, id, recipe)
+// Each entry is its stored recipe, in numbers. Fryers are left to a branch.
+pub spec fn are_stored(recipes: Map<Text, RecipeNodes>, nodes: Set<Node>, state: State) -> Bool {
+  (every id, numbered in recipes {
+    state.recipes.row(id) is some(recipe) and numbered.is_of(nodes, id, recipe)
   }) and every node in nodes { node is not :fryer(_) }
 }
 
@@ -69,15 +69,15 @@ spec fn grows(before: Set<Node>, after: Set<Node>) -> Bool {
 }
 
 spec fn Numbering.is_unfinished(self, state: State, id: Text) -> Bool {
-  @nodes.has(:recipe(id)) and state.recipes.row(id) is not none and not @dishes.has(id)
+  @nodes.has(:recipe(id)) and state.recipes.row(id) is not none and not @recipes.has(id)
 }
 
-// No number or dish has been lost since `earlier`, and each recipe that was begun is finished.
+// No number or recipe has been lost since `earlier`, and each recipe that was begun is finished.
 spec fn Numbering.continues(self, earlier: Numbering, state: State) -> Bool {
-  are_stored(@dishes, @nodes, state)
+  are_stored(@recipes, @nodes, state)
     and grows(earlier.nodes, @nodes)
     and (every id: Text {
-      if earlier.dishes.has(id) { @dishes.has(id) }
+      if earlier.recipes.has(id) { @recipes.has(id) }
     })
     and every id: Text {
       if @is_unfinished(state, id) { earlier.is_unfinished(state, id) }
@@ -102,18 +102,18 @@ proof fn swaps_outlast_growth(
   claim every swap_id, swap in swaps { swap.is_of(after, id, recipe, swap_id) }
 }
 
-proof fn dishes_outlast_growth(
-  dishes: Map<Text, Dish>,
+proof fn recipes_outlast_growth(
+  recipes: Map<Text, RecipeNodes>,
   before: Set<Node>,
   after: Set<Node>,
   state: State,
 ) {
-  require grows(before, after), are_stored(dishes, before, state)
-  claim every id, dish in dishes {
-    state.recipes.row(id) is some(recipe) and dish.is_of(after, id, recipe)
+  require grows(before, after), are_stored(recipes, before, state)
+  claim every id, numbered in recipes {
+    state.recipes.row(id) is some(recipe) and numbered.is_of(after, id, recipe)
   } by {
     if state.recipes.row(id) is some(stored) {
-      swaps_outlast_growth(dish.swaps, before, after, id, stored)
+      swaps_outlast_growth(numbered.swaps, before, after, id, stored)
     }
   }
 }

@@ -77,7 +77,9 @@ spec fn are_as_bought(own: [Label], book: Cookbook, branch: Str) -> Bool {
 }
 
 spec fn is_fried_in(number: Int, book: Cookbook, fryer: Fryer) -> Bool {
-  any id in fryer.recipes { book.dishes.get(id) is some(dish) and dish.frying == number }
+  any id in fryer.recipes {
+    book.recipes.get(id) is some(numbered) and numbered.frying == number
+  }
 }
 
 spec fn is_fryer_label(label: Label, book: Cookbook, fryer: Fryer) -> Bool {
@@ -95,15 +97,15 @@ spec fn is_swap_link(link: Link, swap: SwapNodes, fryer: Int) -> Bool {
       or (link.from == swap.node and link.into == fryer))
 }
 
-spec fn is_frying_link(link: Link, dish: Dish, oil: Int, fryer: Int) -> Bool {
-  (link.into == dish.frying and link.from == if link.is_by_oil { fryer } else { oil })
-    or (not link.is_by_oil and link.from == dish.node and link.into == fryer)
-    or any _, swap in dish.swaps { is_swap_link(link, swap, fryer) }
+spec fn is_frying_link(link: Link, numbered: RecipeNodes, oil: Int, fryer: Int) -> Bool {
+  (link.into == numbered.frying and link.from == if link.is_by_oil { fryer } else { oil })
+    or (not link.is_by_oil and link.from == numbered.node and link.into == fryer)
+    or any _, swap in numbered.swaps { is_swap_link(link, swap, fryer) }
 }
 
 spec fn is_fryer_link(link: Link, book: Cookbook, fryer: Fryer, node: Int) -> Bool {
   oil_of(fryer, book) is some(oil) and any id in fryer.recipes {
-    book.dishes.get(id) is some(dish) and is_frying_link(link, dish, oil, node)
+    book.recipes.get(id) is some(numbered) and is_frying_link(link, numbered, oil, node)
   }
 }
 
@@ -173,8 +175,8 @@ proof fn links_are_real(links: [Link], book: Cookbook, branch: Str, fryers: Frye
   } by {
     prove every id in fryers.value_at(at).recipes {
       if oil_of(fryers.value_at(at), book) is some(oil)
-          and book.dishes.get(id) is some(dish)
-          and is_frying_link(link, dish, oil, book.nodes.size + at) {
+          and book.recipes.get(id) is some(numbered)
+          and is_frying_link(link, numbered, oil, book.nodes.size + at) {
         is_real(link, book, branch, fryers)
       }
     } by {
@@ -221,9 +223,9 @@ proof fn input_is_linked(
   require book.state.recipes.row(id) is some(recipe) and truth.is_in_usual(from, id, recipe)
   claim has_link(links, from, into, book, fryers)
 
-  if book.dishes.get(id) is some(dish) and book.nodes.position(from) is some(number) {
-    prove dish.node == into and dish.inputs.has(number)
-    prove links.has(Link { from: number, into: dish.node })
+  if book.recipes.get(id) is some(numbered) and book.nodes.position(from) is some(number) {
+    prove numbered.node == into and numbered.inputs.has(number)
+    prove links.has(Link { from: number, into: numbered.node })
   }
 }
 
@@ -268,11 +270,11 @@ proof fn frying_is_linked(
   claim has_link(links, from, into, book, fryers)
 
   if fryers.position(fryer_id) is some(at)
-      and book.dishes.get(id) is some(dish)
+      and book.recipes.get(id) is some(numbered)
       and oil_of(fryers.value_at(at), book) is some(oil) {
     spec fryer = book.nodes.size + at
     prove every link: Link {
-      if is_frying_link(link, dish, oil, fryer) { links.has(link) }
+      if is_frying_link(link, numbered, oil, fryer) { links.has(link) }
     } by {
       prove is_fryer_link(link, book, fryers.value_at(at), fryer)
     }
@@ -280,18 +282,18 @@ proof fn frying_is_linked(
     prove named(fryer, book, fryers) == :fryer(fryer_id)
     match named(into, book, fryers) {
       :frying(_) => {
-        prove into == dish.frying
+        prove into == numbered.frying
         prove links.has(Link { from: oil, into })
         prove links.has(Link { from: fryer, into, is_by_oil: true })
       }
       :fryer(_) => {
         prove into == fryer
-        prove links.has(Link { from: dish.node, into })
-        if from is :swap(_, swap_id) and dish.swaps.get(swap_id) is some(swap) {
+        prove links.has(Link { from: numbered.node, into })
+        if from is :swap(_, swap_id) and numbered.swaps.get(swap_id) is some(swap) {
           prove links.has(Link { from: swap.node, into })
         }
       }
-      :swap(_, swap_id) => if dish.swaps.get(swap_id) is some(swap)
+      :swap(_, swap_id) => if numbered.swaps.get(swap_id) is some(swap)
           and book.nodes.position(from) is some(number) {
         prove into == swap.node and swap.added.has(number)
         prove links.has(Link { from: number, into })

@@ -12,8 +12,10 @@ spec fn has_warning(label: Label) -> Bool {
 }
 
 spec fn marks_doubts(lacks: [Bool], book: Cookbook, own: [Label]) -> Bool {
-  lacks.size == book.nodes.size and every _, dish in book.dishes {
-    if own.get(dish.frying) is some(label) and has_warning(label) { lacks.get(dish.frying) == true }
+  lacks.size == book.nodes.size and every _, numbered in book.recipes {
+    if own.get(numbered.frying) is some(label) and has_warning(label) {
+      lacks.get(numbered.frying) == true
+    }
   }
 }
 
@@ -40,19 +42,19 @@ proof fn marks_are_exact(lacks: [Bool], own: [Label], book: Cookbook, branch: St
   require is_closed(lacks, book, own), is_least(lacks, book, own)
   claim marks_missing_fryers(lacks, book, branch)
 
-  prove every id, dish in book.dishes {
-    has_warning(own[dish.frying]) == truth.needs_fryer(book.state, branch, id)
+  prove every id, numbered in book.recipes {
+    has_warning(own[numbered.frying]) == truth.needs_fryer(book.state, branch, id)
   } by {
-    prove own[dish.frying].risk(:milk)
-      == truth.own_risk(book.state, branch, named(dish.frying, book, fryers), :milk)
+    prove own[numbered.frying].risk(:milk)
+      == truth.own_risk(book.state, branch, named(numbered.frying, book, fryers), :milk)
   }
 
   spec real = range_list(0, lacks.size)
     .map(number => truth.lacks_fryer(book.state, branch, named(number, book, fryers)))
-  prove every id, dish in book.dishes {
-    if truth.needs_fryer(book.state, branch, id) { real[dish.frying] }
+  prove every id, numbered in book.recipes {
+    if truth.needs_fryer(book.state, branch, id) { real[numbered.frying] }
   } by {
-    lacks_at(book.state, branch, book.nodes.key_at(dish.frying), truth.Depth { steps: 0 })
+    lacks_at(book.state, branch, book.nodes.key_at(numbered.frying), truth.Depth { steps: 0 })
   }
 
   prove every link in book.links {
@@ -101,8 +103,8 @@ proof fn lack_is_marked(
   steps: Int,
 ) {
   require is_closed(lacks, book, own), 0 <= number < lacks.size <= own.size
-  require every id, dish in book.dishes {
-    if truth.needs_fryer(book.state, branch, id) { has_warning(own[dish.frying]) }
+  require every id, numbered in book.recipes {
+    if truth.needs_fryer(book.state, branch, id) { has_warning(own[numbered.frying]) }
   }
 
   require truth.lacks_fryer_within(book.state, branch, book.nodes.key_at(number), steps)
@@ -110,9 +112,9 @@ proof fn lack_is_marked(
   decreases steps
 
   match book.nodes.key_at(number) {
-    :frying(id) => prove book.dishes.get(id) is some(dish) and dish.frying == number
-    :recipe(id) => if book.dishes.get(id) is some(dish) {
-      prove dish.node == number
+    :frying(id) => prove book.recipes.get(id) is some(numbered) and numbered.frying == number
+    :recipe(id) => if book.recipes.get(id) is some(numbered) {
+      prove numbered.node == number
       prove every from: Node {
         if truth.goes_into(book.state, branch, from, book.nodes.key_at(number))
             and truth.lacks_fryer_within(book.state, branch, from, steps - 1) {

@@ -19,13 +19,12 @@ pub fn add_routes(edit router: http.Router<Text>) {
   router.write("DELETE /ingredients/:ingredient", remove_usual)
   router.read("GET /branches/:branch/substitutions", list_substitutions)
   router.write("PUT /branches/:branch/substitutions/:ingredient", substitute)
-  router.write("DELETE /branches/:branch/substitutions/:ingredient", end_substitution)
+  router.write("DELETE /branches/:branch/substitutions/:ingredient", remove_substitution)
 }
 
 data Purchase is Json { ingredient: Text, product: Text, until: Moment? = none }
 data Purchases is Json { ingredients: List<Purchase>, next: Text? }
-data Choice is Json { product: Id }
-
+data UsualProduct is Json { product: Id }
 data Substitute is Json { product: Id, until: Text? }
 
 fn recorded(product: Id, state: State) -> Id {
@@ -46,7 +45,12 @@ fn list_usual(caller: SignedIn<Text>, request: Request, paging: Paging) -> Purch
   })
 }
 
-fn set_usual(caller: SignedIn<Text>, request: Request, ingredient: Id, body: Choice) -> Response {
+fn set_usual(
+  caller: SignedIn<Text>,
+  request: Request,
+  ingredient: Id,
+  body: UsualProduct,
+) -> Response {
   current.write(request, caller, (state, tx) => {
     access.permit(state, tx.user_id, :buy)
     state.usual_products.put(ingredient, recorded(body.product, state))
@@ -121,7 +125,7 @@ fn substitute(
   })
 }
 
-fn end_substitution(
+fn remove_substitution(
   caller: SignedIn<Text>,
   request: Request,
   branch: Id,

@@ -3,7 +3,7 @@ import /src/scenes { Group, must_put, open_group, recipe_of, sign_up, swap_of, w
 
 with scenarios
 
-test "a substitution belongs to one branch, until it's ended" {
+test "a substitution belongs to one branch, until it's deleted" {
   with_server(() => {
     group = open_group()
     group.stock("oil", `{"contains":[]}`)

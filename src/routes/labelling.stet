@@ -46,10 +46,10 @@ const sources_per_page = 50
 data Question is http.Query { swap: Id?, allergen: Allergen?, from: Size = 0 }
 
 // Why a source warns. Each but the first leaves its allergens unknown.
-type Cause = supplier_list | no_supplier_list | no_product | no_fryer
+type SourceKind = supplier_list | no_supplier_list | no_product | no_fryer
 
 data Bought is Json { id: Text, name: Text, supplier: Text, is_substitute: Bool }
-data SourceView is Json { path: List<Text>, cause: Cause, product: Bought?, label: LabelView }
+data SourceView is Json { path: List<Text>, cause: SourceKind, product: Bought?, label: LabelView }
 data TraceView is Json { sources: List<SourceView>, next: Int? }
 
 fn show_trace(
