@@ -1,7 +1,9 @@
 // Restarts the server with other settings for its admin.
 import random
 import server/scenarios { TestClient, anonymous, kill, power_loss, start }
-import ./scenes { can_log_in, hire, log_in, open_chip_shops, sign_up, start_as, with_server }
+import ./scenes {
+  can_log_in, hire, log_in, open_chip_shops, send_password, sign_up, start_as, with_server,
+}
 
 with scenarios
 
@@ -39,7 +41,7 @@ test "someone who signs up with a closed admin's name gets none of their powers"
   with_server(() => {
     _ = open_chip_shops()
     start_as("second")
-    joined = anonymous().post("/join", "name=admin&password=admin+password", :form)
+    joined = send_password("/join", "admin")
     expect joined.status() == 200
 
     start_as("admin")

@@ -13,10 +13,6 @@ with scenarios
 
 const soho = "/branches/soho/amendments"
 
-fn publication(group: Group, branch: Str) -> scenarios.Reply {
-  group.chef.get("/branches/{branch}/publication")
-}
-
 fn ids_at(reply: scenarios.Reply, list: Str) -> List<Text> {
   List.filled_by(reply.int_at("{list}.size"), i => reply.text_at("{list}.{i}.id"))
 }
@@ -36,18 +32,18 @@ fn refuse_stale_proposal(group: Group) {
 
   refused = group.manager.post(soho, amendment_of([stale]))
   expect refused.status() == 409 and refused.text_at("error") == "label_changed"
-  expect publication(group, "soho").int_at("edition") == 1
+  expect group.publication("soho").int_at("edition") == 1
 }
 
 fn bring_back_burger(group: Group) {
-  (chips, leeds) = (publication(group, "soho").json_at("dishes.1"), publication(group, "leeds"))
+  (chips, leeds) = (group.publication("soho").json_at("dishes.1"), group.publication("leeds"))
   group.amend("soho", [first_proposal(group, "soho")])
   menu = anonymous().get("/branches/soho/menu")
   expect menu.int_at("edition") == 2 and ids_at(menu, "dishes") == ["burger", "salad"]
   expect ids_at(menu, "dishes.0.swaps") == ["no-cheese", "no-sauce"]
   expect summary(menu.json_at("dishes.1.label")) == "sesame"
-  expect publication(group, "soho").json_at("dishes.1") == chips
-  expect publication(group, "leeds").body == leeds.body
+  expect group.publication("soho").json_at("dishes.1") == chips
+  expect group.publication("leeds").body == leeds.body
 
   expect listed_pulls(group.chef.get("/pulls")) == ["leeds/burger", "soho/chips"]
   kill()
@@ -73,7 +69,7 @@ fn drop_rewritten_swap(group: Group) {
   expect refused.text_at("field") == "burger.no-sauce"
 
   group.amend("soho", [proposal_of("burger", label, [("no-sauce", "gluten milk")])])
-  expect ids_at(publication(group, "soho"), "dishes.0.swaps") == ["no-sauce"]
+  expect ids_at(group.publication("soho"), "dishes.0.swaps") == ["no-sauce"]
   expect listed_pulls(group.chef.get("/pulls?branch=soho")) == ["soho/chips"]
 }
 
@@ -90,17 +86,17 @@ fn remove_unfried_chips(group: Group) {
   expect group.chef.get("/pulls?branch=leeds").body == list.body
 
   group.amend("leeds", [burger], ["chips"])
-  leeds = publication(group, "leeds")
+  leeds = group.publication("leeds")
   expect leeds.int_at("edition") == 2 and ids_at(leeds, "dishes") == ["burger", "salad"]
   expect listed_pulls(group.chef.get("/pulls?branch=leeds")).is_empty()
 }
 
 fn add_sauce_and_lose_leaves(group: Group) {
   group.amend("soho", [proposal_of("sauce", "eggs mustard ~soya"), proposal_of("salad", "")])
-  menu = publication(group, "soho")
+  menu = group.publication("soho")
   expect menu.int_at("edition") == 4
   expect ids_at(menu, "dishes") == ["burger", "chips", "salad", "sauce"]
-  expect summary(publication(group, "leeds").json_at("dishes.1.label")) == "sesame"
+  expect summary(group.publication("leeds").json_at("dishes.1.label")) == "sesame"
 
   expect group.buyer.delete("/ingredients/leaves").status() == 204
   list = group.chef.get("/pulls")
@@ -123,7 +119,7 @@ fn refuse_bad_amendments(group: Group) {
     expect group.manager.post(soho, body).status() == 400
   }
 
-  expect publication(group, "soho").int_at("edition") == 4
+  expect group.publication("soho").int_at("edition") == 4
 }
 
 test "dishes are pulled for each kind of cause, and come back one by one" {
@@ -152,7 +148,7 @@ test "amendments that race each other and a recall all count, and leave no false
 
     expect statuses[0] is 204 | 409
     expect statuses[1..] == [204, 204, 204]
-    menu = publication(group, "soho")
+    menu = group.publication("soho")
     expect menu.int_at("edition") == 1 + statuses[..3].count(status => status == 204)
     expect ids_at(menu, "dishes") == ["burger"]
     expect anonymous().get("/branches/soho/menu").int_at("dishes.size") == 0

@@ -4,21 +4,11 @@ import server/scenarios {
   anonymous, checkpoint, kill, move_clock, power_loss, set_disk_fault, start, wait,
 }
 import ./scenes {
-  Group, amendment_of, listed_pulls, open_burger_bars, must_put, open_group, proposal_of, recipe_of,
-  summary, with_server,
+  Group, amendment_of, listed_pulls, menu_at, must_put, open_burger_bars, open_group, proposal_of,
+  recipe_of, summary, with_server,
 }
 
 with scenarios
-
-// Each branch fries chips in plain oil, and has published nothing.
-fn open_with_chips() -> Group {
-  group = open_group()
-  for plain in ["potato", "oil"] { group.stock(plain, `{"contains":[]}`) }
-  group.record("groundnut", `{"contains":["peanuts"]}`)
-  group.draft("chips", recipe_of("potato", is_fried: true))
-  for branch in ["soho", "leeds"] { group.fry(branch, "main", ["chips"]) }
-  group
-}
 
 const oil_path = "/branches/soho/substitutions/oil"
 
@@ -45,7 +35,8 @@ fn chips_label(group: Group, branch: Str = "soho") -> Text {
 
 test "a substitution counts until its end, and then is gone" {
   with_server(() => {
-    group = open_with_chips()
+    group = open_group()
+    group.add_chips()
     until = soon()
     substitute(group, until)
     expect listed(group) == listing(until)
@@ -62,7 +53,8 @@ test "a substitution counts until its end, and then is gone" {
 
 test "an ending that only removes an allergen leaves the menu as it was published" {
   with_server(() => {
-    group = open_with_chips()
+    group = open_group()
+    group.add_chips()
     substitute(group, soon())
     group.publish("soho", ["chips"])
     wait(4s)
@@ -78,7 +70,8 @@ test "an ending that only removes an allergen leaves the menu as it was publishe
 
 test "saving a substitution again replaces its end" {
   with_server(() => {
-    group = open_with_chips()
+    group = open_group()
+    group.add_chips()
     for later in [some(from_now(1h)), none] {
       substitute(group, soon())
       substitute(group, later)
@@ -101,7 +94,8 @@ test "saving a substitution again replaces its end" {
 
 test "a substitution ends while the server is stopped, and a later one outlasts that" {
   with_server(() => {
-    group = open_with_chips()
+    group = open_group()
+    group.add_chips()
     later = from_now(1h)
     substitute(group, soon())
     substitute(group, later, "leeds")
@@ -117,7 +111,8 @@ fn until_json(until: Str) -> Text { `{"product":"groundnut","until":` + until + 
 
 test "an end has to be a UTC time in the future" {
   with_server(() => {
-    group = open_with_chips()
+    group = open_group()
+    group.add_chips()
     substitute(group, none)
     for until in [
       json.encode(from_now(-1m)),
@@ -154,7 +149,8 @@ test "an end has to be a UTC time in the future" {
 
 test "a substitution that has ended doesn't count toward its branch's 500" {
   with_server(() => {
-    group = open_with_chips()
+    group = open_group()
+    group.add_chips()
     for i in 0..500 {
       must_put(group.buyer, "/ingredients/spice-{i}", `{"product":"potato"}`)
     }
@@ -170,16 +166,13 @@ test "a substitution that has ended doesn't count toward its branch's 500" {
 
 // The usual oil has peanuts. Soho has published chips while it buys a plain one, which ends soon.
 fn open_with_safer_oil() -> (Group, Moment) {
-  group = open_with_chips()
+  group = open_group()
+  group.add_chips()
   end = soon()
   must_put(group.buyer, "/ingredients/oil", `{"product":"groundnut"}`)
   group.substitute("soho", "oil", "oil", end)
   for branch in ["soho", "leeds"] { group.publish(branch, ["chips"]) }
   (group, end)
-}
-
-fn dish_count(branch: Str = "soho") -> Int {
-  anonymous().get("/branches/{branch}/menu").int_at("dishes.size")
 }
 
 // `path` leads to a dish or a swap.
@@ -190,8 +183,8 @@ fn expect_ended(reply: scenarios.Reply, path: Str, ingredient: Str, until: Momen
 }
 
 fn expect_chips_pulled(group: Group, until: Moment) {
-  expect dish_count() == 0 and dish_count("leeds") == 1
-  publication = group.chef.get("/branches/soho/publication")
+  expect menu_at("soho").dishes.size == 0 and menu_at("leeds").dishes.size == 1
+  publication = group.publication("soho")
   expect publication.int_at("edition") == 1
   expect_ended(publication, "dishes.0", "oil", until)
   expect listed_pulls(group.chef.get("/pulls")) == ["soho/chips"]
@@ -212,7 +205,7 @@ test "an ending that adds a warning pulls the dish, until it's published again" 
       else => {}
     }
 
-    expect dish_count() == 1
+    expect menu_at("soho").dishes.size == 1
     is_stopped = each(false, true)
     if is_stopped { kill() }
     wait(4s)
@@ -222,7 +215,7 @@ test "an ending that adds a warning pulls the dish, until it's published again" 
     group.substitute("soho", "oil", "oil")
     expect_chips_pulled(group, until)
     group.amend("soho", [proposal_of("chips", "")])
-    expect dish_count() == 1
+    expect menu_at("soho").dishes.size == 1
   })
 }
 
@@ -239,11 +232,11 @@ test "when several end together, each pull is put down to the first that made it
     kill()
     wait(6s)
     start([])
-    menu = group.chef.get("/branches/soho/publication")
+    menu = group.publication("soho")
     for burger in ["dishes.0", "dishes.0.swaps.0"] { expect_ended(menu, burger, "mayo", ends[1]) }
     expect_ended(menu, "dishes.0.swaps.1", "cheese", ends[3])
     expect_ended(menu, "dishes.2", "dressing", ends[2])
-    expect dish_count() == 1 and dish_count("leeds") == 3
+    expect menu_at("soho").dishes.size == 1 and menu_at("leeds").dishes.size == 3
   })
 }
 
@@ -252,7 +245,8 @@ fn outrun_job() { move_clock(4s) }
 
 test "a change that comes before an ending is saved finds the substitution gone" {
   with_server(() => {
-    group = open_with_chips()
+    group = open_group()
+    group.add_chips()
     substitute(group, soon())
     outrun_job()
     match each(0..3) {
@@ -283,7 +277,8 @@ test "a change that comes before an ending is saved doesn't undo its pull" {
 
 test "a change that comes before an ending is saved is the cause of its own pulls" {
   with_server(() => {
-    group = open_with_chips()
+    group = open_group()
+    group.add_chips()
     group.stock("nuts", `{"contains":["tree_nuts"]}`)
     substitute(group, soon())
     group.publish("soho", ["chips"])
@@ -295,7 +290,7 @@ test "a change that comes before an ending is saved is the cause of its own pull
       group.substitute("soho", cause.1, "nuts")
     }
 
-    expect group.chef.get("/branches/soho/publication").json_at("dishes.0.pulled.cause")
+    expect group.publication("soho").json_at("dishes.0.pulled.cause")
       == json.object().put("kind", cause.0).put("id", cause.1).finish()
   })
 }
@@ -303,11 +298,11 @@ test "a change that comes before an ending is saved is the cause of its own pull
 // Each read that an ending changes, and whether it shows that one.
 fn shows_ending(group: Group, question: Int) -> Bool {
   match question {
-    0 => dish_count() == 0
+    0 => menu_at("soho").dishes.size == 0
     1 => listed(group) == "[]"
     2 => chips_label(group) == "peanuts"
     3 => group.chef.get("/branches/soho/recipes/chips/trace").contains("groundnut")
-    4 => group.chef.get("/branches/soho/publication").contains("pulled")
+    4 => group.publication("soho").contains("pulled")
     5 => group.chef.get("/pulls?branch=soho").int_at("pulls.size") == 1
     else => group.chef.get("/pulls").int_at("pulls.size") == 1
   }
@@ -359,13 +354,13 @@ test "nobody is shown an ending while a later end that came in time is being sav
         group.substitute("soho", "oil", "oil", from_now(1h))
       } else {
         _ = tasks.sleep(200ms)
-        expect dish_count() == 1
+        expect menu_at("soho").dishes.size == 1
       }
 
       i
     })
 
-    expect dish_count() == 1
+    expect menu_at("soho").dishes.size == 1
   })
 }
 
@@ -379,7 +374,7 @@ test "a buyer, a manager and a diner who race an ending leave no false label" {
         1 => group.publish("soho", ["chips"])
         else => {
           is_late = from_now(0s) >= until
-          safe = anonymous().get("/branches/soho/menu?free_of=peanuts").int_at("dishes.size")
+          safe = menu_at("soho", "free_of=peanuts").dishes.size
           if is_late { expect safe == 0 }
         }
       }
@@ -388,7 +383,7 @@ test "a buyer, a manager and a diner who race an ending leave no false label" {
     }))
 
     wait(1s)
-    expect anonymous().get("/branches/soho/menu?free_of=peanuts").int_at("dishes.size") == 0
+    expect menu_at("soho", "free_of=peanuts").dishes.size == 0
     expect listed(group).contains("potato") and chips_label(group) == "peanuts"
   })
 }
@@ -407,7 +402,7 @@ test "whatever fails, a substitution ends just when it was last saved to" {
     move_clock(until - from_now(0s))
     menu = simulate(except: [:clock_jump], () => anonymous().get("/branches/soho/menu"))
     if menu.end is :status(200) { expect (menu.int_at("dishes.size") == 1) == is_extended }
-    expect (dish_count() == 1) == is_extended
+    expect (menu_at("soho").dishes.size == 1) == is_extended
 
     move_clock(1h)
     expect_chips_pulled(group, if is_extended { until + 1h } else { until })
@@ -416,7 +411,8 @@ test "whatever fails, a substitution ends just when it was last saved to" {
 
 test "an ending is saved though nobody asks, even if it comes before one that's already waiting" {
   with_server(() => {
-    group = open_with_chips()
+    group = open_group()
+    group.add_chips()
     later = from_now(2h)
     substitute(group, later, "leeds")
     substitute(group, from_now(1h))

@@ -1,9 +1,8 @@
 import json
-import server/scenarios { anonymous, kill, start }
-import ./diners { MenuView }
+import server/scenarios { kill, start }
 import ./names { Name }
 import ./recipes { Swap }
-import ./scenes { Group, must_put, open_group, recipe_of, summary, swap_of, with_server }
+import ./scenes { Group, menu_at, must_put, open_group, recipe_of, summary, swap_of, with_server }
 
 with scenarios
 
@@ -199,10 +198,6 @@ fn open_with_burgers() -> Group {
   draft_burger(group, plain, "No cheese", "cheese")
   for branch in ["soho", "leeds"] { group.publish(branch, ["burger"]) }
   group
-}
-
-fn menu_at(branch: Str, query: Str = "") -> MenuView {
-  json.decode<MenuView>(anonymous().get("/branches/{branch}/menu?{query}").body)
 }
 
 fn expect_no_cheese_pulled(group: Group, branch: Str) {

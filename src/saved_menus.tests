@@ -11,7 +11,7 @@ import ./main
 import ./menus { Dish, Menu, Offer, Pull }
 import ./products { Product }
 import ./recipes { Recipes }
-import ./scenes { hire, log_in, recipe_of }
+import ./scenes { admin_settings, hire, log_in, recipe_of }
 import ./substitutions { Substitution, Substitutions }
 
 // `State`'s tables under the names that they're saved with, and without its rules.
@@ -125,8 +125,7 @@ const answers = [
 ]
 
 test "pulls that were saved in either table, or in both, are read as they were" with scenarios {
-  settings: List<Text> = ["ADMIN_NAME=admin", "ADMIN_PASSWORD=admin password"]
-  scenarios.run(main_on_saved_rows, settings: settings, () => {
+  scenarios.run(main_on_saved_rows, settings: admin_settings(), () => {
     chef = hire(log_in("admin"), "chef", `{"is_chef":true}`)
     for (path, answer) in answers {
       var expected = Text(answer)

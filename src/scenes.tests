@@ -1,33 +1,36 @@
 // Helpers for tests that run the real server on a simulated network, disk and clock.
 import json
 import server/scenarios { Reply, TestClient, anonymous, as_user, start }
+import ./diners { MenuView }
 import ./labels { Allergen, LabelView }
 import ./main
 import ./names { Id }
 import ./proposals { Proposal, ProposedSwap }
 import ./recipes { Part, Recipe, Swap }
 
-pub fn with_server(scene: fn()) {
-  scenarios.run(main.main, settings: ["ADMIN_NAME=admin", "ADMIN_PASSWORD=admin password"], scene)
+// The settings that make this name the admin's.
+pub fn admin_settings(name: Str = "admin") -> List<Text> {
+  ["ADMIN_NAME={name}", "ADMIN_PASSWORD={name} password"]
 }
 
-pub fn sign_up(name: Str) -> TestClient { enter("/join", name) }
-
-pub fn log_in(name: Str) -> TestClient { enter("/login", name) }
-
-fn enter(path: Str, name: Str) -> TestClient {
-  as_user(name).with_login(anonymous().post(path, "name={name}&password={name}+password", :form))
-}
-
-pub fn can_log_in(name: Str) -> Bool {
-  status = anonymous().post("/login", "name={name}&password={name}+password", :form).status()
-  expect status is 200 | 401
-  status == 200
-}
+pub fn with_server(scene: fn()) { scenarios.run(main.main, settings: admin_settings(), scene) }
 
 // Restarts the server with this name in its settings for the admin.
-pub fn start_as(name: Str) {
-  start(["ADMIN_NAME={name}", "ADMIN_PASSWORD={name} password"])
+pub fn start_as(name: Str) { start(admin_settings(name)) }
+
+// `path` is /join or /login. Everyone's password is their name, and then " password".
+pub fn send_password(path: Str, name: Str) -> Reply {
+  anonymous().post(path, "name={name}&password={name}+password", :form)
+}
+
+pub fn sign_up(name: Str) -> TestClient { as_user(name).with_login(send_password("/join", name)) }
+
+pub fn log_in(name: Str) -> TestClient { as_user(name).with_login(send_password("/login", name)) }
+
+pub fn can_log_in(name: Str) -> Bool {
+  status = send_password("/login", name).status()
+  expect status is 200 | 401
+  status == 200
 }
 
 pub fn must_put(client: TestClient, path: Str, body: Str) {
@@ -36,7 +39,7 @@ pub fn must_put(client: TestClient, path: Str, body: Str) {
 
 // Signs someone up, and gives them duties.
 pub fn hire(admin: TestClient, name: Str, duties: Str) -> TestClient {
-  joined = anonymous().post("/join", "name={name}&password={name}+password", :form)
+  joined = send_password("/join", name)
   must_put(admin, "/staff/{joined.text_at("id")}", duties)
   as_user(name).with_login(joined)
 }
@@ -152,47 +155,53 @@ pub fn menu_of(recipes: [Text]) -> Text {
   json.object().put("dishes", recipes.map(recipe => Choice { recipe })).finish()
 }
 
+// Each branch fries chips in its fryer `main`, and they're free of everything. Groundnut oil is
+// recorded, but nobody buys it.
+pub fn Group.add_chips(self) {
+  for plain in ["potato", "oil"] { @stock(plain, `{"contains":[]}`) }
+  @record("groundnut", `{"contains":["peanuts"]}`)
+  @draft("chips", recipe_of("potato", is_fried: true))
+  for branch in ["soho", "leeds"] { @fry(branch, "main", ["chips"]) }
+}
+
 // Both branches have published a burger with two swaps, chips and a salad.
 pub fn open_burger_bars() -> Group {
   group = open_group()
-  for plain in ["patty", "potato", "oil", "leaves"] { group.stock(plain, `{"contains":[]}`) }
+  group.add_chips()
+  for plain in ["patty", "leaves"] { group.stock(plain, `{"contains":[]}`) }
   group.stock("bun", `{"contains":["gluten"]}`)
   group.stock("cheese", `{"contains":["milk"]}`)
   group.stock("mayo", `{"contains":["eggs"]}`)
   group.stock("dressing", `{"contains":["sesame"]}`)
-  group.record("groundnut", `{"contains":["peanuts"]}`)
   group.draft("sauce", recipe_of("mayo"))
   swaps = [swap_of("no-cheese", "cheese", ""), swap_of("no-sauce", "@sauce", "")]
   group.draft("burger", recipe_of("bun patty cheese @sauce", swaps: swaps))
-  group.draft("chips", recipe_of("potato", is_fried: true))
   group.draft("salad", recipe_of("leaves dressing"))
-  for branch in ["soho", "leeds"] {
-    group.fry(branch, "main", ["chips"])
-    group.publish(branch, ["burger", "chips", "salad"])
-  }
-
+  for branch in ["soho", "leeds"] { group.publish(branch, ["burger", "chips", "salad"]) }
   group
 }
 
-// The admin has every duty. Both branches have published chips, which are free of everything.
+// The admin has every duty. Both branches have published chips.
 pub fn open_chip_shops() -> Group {
-  login = anonymous().post("/login", "name=admin&password=admin+password", :form)
+  login = send_password("/login", "admin")
   admin = as_user("admin").with_login(login)
   for branch in ["soho", "leeds"] { must_put(admin, "/branches/{branch}", `{"name":"A branch"}`) }
   duties = `{"is_chef":true,"is_buyer":true,"manages":["soho","leeds"]}`
   must_put(admin, "/staff/{login.text_at("id")}", duties)
 
   group = Group { admin, chef: admin, buyer: admin, manager: admin }
-  for plain in ["potato", "oil"] { group.stock(plain, `{"contains":[]}`) }
-  group.record("groundnut", `{"contains":["peanuts"]}`)
-  group.draft("chips", recipe_of("potato", is_fried: true))
-  for branch in ["soho", "leeds"] {
-    group.fry(branch, "main", ["chips"])
-    group.publish(branch, ["chips"])
-  }
-
+  group.add_chips()
+  for branch in ["soho", "leeds"] { group.publish(branch, ["chips"]) }
   group
 }
+
+// What a diner sees.
+pub fn menu_at(branch: Str, query: Str = "") -> MenuView {
+  json.decode<MenuView>(anonymous().get("/branches/{branch}/menu?{query}").body)
+}
+
+// What staff see.
+pub fn Group.publication(self, branch: Str) -> Reply { @chef.get("/branches/{branch}/publication") }
 
 // The entries in a page of pulls, as "soho/burger".
 pub fn listed_pulls(page: Reply) -> List<Text> {

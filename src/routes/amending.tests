@@ -10,20 +10,18 @@ with scenarios
 
 const soho = "/branches/soho/amendments"
 
-fn publication(group: Group) -> Text { group.chef.get("/branches/soho/publication").body }
-
 test "an amendment brings a dish back with today's names, and leaves the others alone" {
   with_server(() => {
     group = open_burger_bars()
     group.record("dressing", `{"contains":[]}`)
     for product in ["patty", "potato"] { group.record(product, `{"contains":["soya"]}`) }
     group.draft("chips", Recipe { ..recipe_of("potato", is_fried: true), name: "Soya chips" })
-    before = group.chef.get("/branches/soho/publication")
+    before = group.publication("soho")
     group.amend("soho", [proposal_of("chips", "soya")])
 
     kill()
     start([])
-    after = group.chef.get("/branches/soho/publication")
+    after = group.publication("soho")
     expect after.int_at("edition") == 2 and after.int_at("dishes.size") == 3
     for other in ["dishes.0", "dishes.2"] { expect after.json_at(other) == before.json_at(other) }
     expect anonymous().get("/branches/soho/menu").text_at("dishes.0.name") == "Soya chips"
@@ -52,14 +50,14 @@ test "a label that's weaker or stronger than today's is refused" {
   label = each("", "~sesame", "sesame ~soya", "sesame soya", "sesame ?", "mixed")
   with_server(() => {
     group = open_burger_bars()
-    before = publication(group)
+    before = group.publication("soho").body
     var salad = proposal_of("salad", if label == "mixed" { "sesame" } else { label })
     if label == "mixed" { salad.label.unknown.push(salad.label.free_of.remove(0)) }
 
     refused =
       group.manager.post(soho, amendment_of([proposal_of("sauce", "eggs"), salad], ["chips"]))
     expect refused.status() == 409 and refused.text_at("error") == "label_changed"
-    expect refused.text_at("field") == "salad" and publication(group) == before
+    expect refused.text_at("field") == "salad" and group.publication("soho").body == before
   })
 }
 
@@ -67,7 +65,7 @@ test "each 400 comes ahead of either 409, and no_fryer ahead of label_changed" {
   with_server(() => {
     group = open_burger_bars()
     expect group.manager.delete("/branches/soho/fryers/main").status() == 204
-    before = publication(group)
+    before = group.publication("soho").body
     conflicts = [proposal_of("salad", ""), proposal_of("chips", "")]
     expect group.manager.post(soho, amendment_of(conflicts)).text_at("error") == "no_fryer"
 
@@ -86,7 +84,7 @@ test "each 400 comes ahead of either 409, and no_fryer ahead of label_changed" {
     }
 
     expect group.manager.post(soho, amendment_of(conflicts + [bad], remove)).status() == 400
-    expect publication(group) == before
+    expect group.publication("soho").body == before
   })
 }
 

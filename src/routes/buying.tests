@@ -50,21 +50,6 @@ test "a product can be deleted only once nobody buys it" {
   })
 }
 
-// README.md's example: Soho serves chips, and groundnut oil has just been recorded.
-fn open_with_chips() -> Group {
-  group = open_group()
-  for (ingredient, product) in [("potato", "piper"), ("oil", "rapeseed")] {
-    group.record(product, `{"contains":[]}`)
-    must_put(group.buyer, "/ingredients/{ingredient}", "\{\"product\":\"{product}\"}")
-  }
-
-  group.draft("chips", recipe_of("potato", is_fried: true))
-  group.fry("soho", "main", ["chips"])
-  group.publish("soho", ["chips"])
-  group.record("groundnut", `{"contains":["peanuts"]}`)
-  group
-}
-
 const groundnut = `{"product":"groundnut"}`
 
 fn expect_unknown(group: Group, ingredient: Str) {
@@ -78,7 +63,9 @@ fn substituted(group: Group) -> Text {
 
 test "a substitution for a misspelled ingredient is refused" {
   with_server(() => {
-    group = open_with_chips()
+    group = open_group()
+    group.add_chips()
+    group.publish("soho", ["chips"])
     expect_unknown(group, "oill")
     expect substituted(group) == "[]"
     expect anonymous().get("/branches/soho/menu").text_at("dishes.0.id") == "chips"
@@ -93,9 +80,10 @@ test "a substitution for a misspelled ingredient is refused" {
 
 test "a usual product makes an ingredient known, and its substitution outlasts that" {
   with_server(() => {
-    group = open_with_chips()
+    group = open_group()
+    group.add_chips()
     expect_unknown(group, "satay")
-    must_put(group.buyer, "/ingredients/satay", `{"product":"piper"}`)
+    must_put(group.buyer, "/ingredients/satay", `{"product":"potato"}`)
     group.substitute("soho", "satay", "groundnut")
 
     saved = `[{"ingredient":"satay","product":"groundnut"}]`
@@ -112,12 +100,15 @@ test "a usual product makes an ingredient known, and its substitution outlasts t
 
 test "a draft, its swap or another branch's idle fryer makes an ingredient known" {
   with_server(() => {
-    group = open_with_chips()
+    group = open_group()
+    group.add_chips()
     group.draft("brine", recipe_of("salt", swaps: [swap_of("herby", "", "dill")]))
     group.fry("leeds", "spare", [], oil: "lard")
     for ingredient in ["salt", "dill", "lard"] { group.substitute("soho", ingredient, "groundnut") }
 
-    // The ids of other things don't count.
+    // The ids of other things don't count, even that of a product that's bought.
+    group.record("piper", `{"contains":[]}`)
+    must_put(group.buyer, "/ingredients/potato", `{"product":"piper"}`)
     for other in ["brine", "herby", "spare", "piper"] { expect_unknown(group, other) }
   })
 }

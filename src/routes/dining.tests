@@ -1,7 +1,6 @@
-import json
 import server/scenarios { anonymous }
-import /src/diners { DishView, MenuView }
-import /src/scenes { Group, open_group, recipe_of, swap_of, with_server }
+import /src/diners { DishView }
+import /src/scenes { Group, menu_at, open_group, recipe_of, swap_of, with_server }
 
 with scenarios
 
@@ -15,10 +14,6 @@ fn open_soho() -> Group {
   group
 }
 
-fn soho_menu(query: Str) -> MenuView {
-  json.decode<MenuView>(anonymous().get("/branches/soho/menu?{query}").body)
-}
-
 fn listed(dishes: [DishView]) -> Text {
   dishes.map(dish => "{dish.id}({dish.swaps.map(swap => swap.id).join(" ")})").join(" ")
 }
@@ -26,7 +21,7 @@ fn listed(dishes: [DishView]) -> Text {
 test "a diner sees the whole menu, and what each swap removes or adds" {
   with_server(() => {
     _ = open_soho()
-    menu = soho_menu("")
+    menu = menu_at("soho")
     expect listed(menu.dishes) == "burger(no-sauce rice-bun) salad(cheesy) soup(thin)"
     expect menu.only_with_swap.is_empty()
     (no_sauce, cheesy) = (menu.dishes[0].swaps[0], menu.dishes[1].swaps[0])
@@ -40,11 +35,11 @@ test "a diner sees the whole menu, and what each swap removes or adds" {
 test "a filter keeps only dishes and swaps that are free of everything named" {
   with_server(() => {
     _ = open_soho()
-    no_eggs = soho_menu("free_of=eggs")
+    no_eggs = menu_at("soho", "free_of=eggs")
     expect listed(no_eggs.dishes) == "salad(cheesy)"
     expect listed(no_eggs.only_with_swap) == "burger(no-sauce) soup(thin)"
 
-    neither = soho_menu("free_of=milk&free_of=eggs")
+    neither = menu_at("soho", "free_of=milk&free_of=eggs")
     expect neither.free_of == [:eggs, :milk]
     expect listed(neither.dishes) == "salad()" and listed(neither.only_with_swap) == "soup(thin)"
   })
@@ -55,7 +50,7 @@ test "a trace keeps a dish out of a filter" {
     group = open_soho()
     group.record("oil", `{"contains":[],"may_contain":["peanuts"]}`)
     group.publish("soho", ["salad"])
-    expect soho_menu("free_of=peanuts").dishes.is_empty()
+    expect menu_at("soho", "free_of=peanuts").dishes.is_empty()
   })
 }
 
@@ -76,12 +71,12 @@ test "what's pulled is gone from the diner's menu, which no cache may keep" {
   with_server(() => {
     group = open_soho()
     group.substitute("soho", "rice-bun", "bun")
-    expect listed(soho_menu("").dishes) == "burger(no-sauce) salad(cheesy) soup(thin)"
+    expect listed(menu_at("soho").dishes) == "burger(no-sauce) salad(cheesy) soup(thin)"
 
     // The burger would still be fine without its sauce, but a dish takes its swaps with it.
     group.record("oil", `{"contains":["peanuts"]}`)
-    expect listed(soho_menu("").dishes) == "soup(thin)"
-    expect listed(soho_menu("free_of=peanuts").only_with_swap) == "soup(thin)"
+    expect listed(menu_at("soho").dishes) == "soup(thin)"
+    expect listed(menu_at("soho", "free_of=peanuts").only_with_swap) == "soup(thin)"
     expect anonymous().get("/branches/soho/menu").header("cache-control").contains("no-store")
   })
 }
@@ -93,6 +88,6 @@ test "a double cheeseburger still has milk once a swap makes it a single" {
     swaps = [swap_of("single", "beef cheese", ""), swap_of("no-cheese", "cheese cheese", "")]
     group.draft("double", recipe_of("bun beef cheese beef cheese", swaps: swaps))
     group.publish("soho", ["double"])
-    expect listed(soho_menu("free_of=milk").only_with_swap) == "double(no-cheese)"
+    expect listed(menu_at("soho", "free_of=milk").only_with_swap) == "double(no-cheese)"
   })
 }

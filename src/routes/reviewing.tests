@@ -17,7 +17,7 @@ test "the list has each pulled dish, with its cause and what could replace it" {
     expect listed_pulls(list) == ["leeds/burger", "soho/burger"]
     for i, branch in ["leeds", "soho"] {
       (dish, proposal) = ("pulls.{i}.dish", "pulls.{i}.proposal")
-      publication = group.chef.get("/branches/{branch}/publication")
+      publication = group.publication(branch)
       expect list.json_at(dish) == publication.json_at("dishes.0")
       for offer in [dish, "{dish}.swaps.0"] {
         expect list.json_at("{offer}.pulled.cause") == `{"kind":"product","id":"mayo"}`
