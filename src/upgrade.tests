@@ -11,7 +11,8 @@ import ./names { Id, Name }
 import ./products { Product }
 import ./recipes { Recipes }
 import ./scenes {
-  can_log_in, hire, listed_pulls, log_in, names_at, recipe_of, start_as, summary, swap_of,
+  admin_settings, can_log_in, hire, listed_pulls, log_in, names_at, recipe_of, start_as, summary,
+  swap_of,
 }
 import ./state as current { admin_role }
 
@@ -59,18 +60,31 @@ fn OldState.serve_burgers(edit self) {
 }
 
 // Each of these makes the single burger's label false.
-const faults: List<Text> = ["product", "unbought", "ingredient", "recipe", "fryer", "label"]
+type Fault = product | unbought | ingredient | recipe | fryer | label
 
-fn OldState.falsify_single(edit self, fault: Str) {
+fn OldState.falsify_single(edit self, fault: Fault) {
   match fault {
-    "product" => _ = @products.update("bun", bun => { bun.label = Label.declared([], [:sesame]) })
-    "unbought" => @usual_products.remove("bun")
-    "ingredient" => @recipes.put("single", recipe_of("bun cheese pickle"))
-    "recipe" => @recipes.remove("single")
-    "fryer" => _ = @recipes.update("single", single => { single.is_fried = true })
-    "label" => _ = @menus.update("soho", menu => { menu.dishes[1].usual.label = Label.empty() })
-    else => panic("it's one of the faults")
+    :product => _ = @products.update("bun", bun => { bun.label = Label.declared([], [:sesame]) })
+    :unbought => @usual_products.remove("bun")
+    :ingredient => @recipes.put("single", recipe_of("bun cheese pickle"))
+    :recipe => @recipes.remove("single")
+    :fryer => _ = @recipes.update("single", single => { single.is_fried = true })
+    :label => _ = @menus.update("soho", menu => { menu.dishes[1].usual.label = Label.empty() })
   }
+}
+
+fn OldState.pull_single(edit self) {
+  _ = @menus.update("soho", menu => {
+    menu.dishes[1].usual.pull = Pull { at: Moment.epoch(), actual: Label.unknown() }
+  })
+}
+
+fn OldState.pull_double_for_soya(edit self) {
+  actual = Label.declared([:milk, :soya], [])
+  _ = @menus.update("soho", menu => {
+    menu.dishes[0].usual.pull = Pull { at: Moment.epoch(), actual }
+    menu.dishes[0].swaps.clear()
+  })
 }
 
 fn OldState.substitute_nuts(edit self) {
@@ -79,57 +93,57 @@ fn OldState.substitute_nuts(edit self) {
   @substitutions.put(("soho", "bun"), "nut-bun")
 }
 
-fn save_old_rows(fault: Str) {
+fn OldState.pull_then_substitute(edit self) {
+  @pull_double_for_soya()
+  @substitute_nuts()
+}
+
+fn save_old_rows(happened: pure fn(edit OldState)) {
   database = saved_state.Database<OldState>.new()
   with saved_state.Store = database.open() {
     database.change(rules.no_caller(), (state, _) => {
       state.serve_burgers()
-      match fault {
-        "" => {}
-        "pulled" => _ = state.menus.update("soho", menu => {
-          menu.dishes[1].usual.pull = Pull { at: Moment.epoch(), actual: Label.unknown() }
-        })
-        "substituted" => state.substitute_nuts()
-        "pulled, then substituted" => {
-          actual = Label.declared([:milk, :soya], [])
-          _ = state.menus.update("soho", menu => {
-            menu.dishes[0].usual.pull = Pull { at: Moment.epoch(), actual }
-            menu.dishes[0].swaps.clear()
-          })
-
-          state.substitute_nuts()
-        }
-        else => state.falsify_single(fault)
-      }
+      happened(edit state)
     })
   }
 }
 
-fn upgraded_main() -> u8 {
-  save_old_rows(Env.get("FAULT") else "") catch _ { return 1 }
+// Starts the server on the burgers, after whatever `happened` to them under the older release.
+fn with_old_rows(happened: pure fn(edit OldState), settings: [Str] = [], scene: fn()) {
+  scenarios.run(() => upgraded_main(happened), settings: settings, scene)
+}
+
+fn upgraded_main(happened: pure fn(edit OldState)) -> u8 {
+  save_old_rows(happened) catch _ { return 1 }
   main.main()
 }
 
 test "a false label that an older release saved is pulled before a diner sees it" with scenarios {
-  scenarios.run(upgraded_main, () => {
-    without_milk = anonymous().get("/branches/soho/menu?free_of=milk")
-    expect without_milk.int_at("only_with_swap.size") == 1
-    expect without_milk.text_at("only_with_swap.0.id") == "single"
-    expect anonymous().get("/branches/soho/menu").int_at("dishes.size") == 2
-  })
+  with_old_rows(
+    _ => {},
+    () => {
+      without_milk = anonymous().get("/branches/soho/menu?free_of=milk")
+      expect without_milk.int_at("only_with_swap.size") == 1
+      expect without_milk.text_at("only_with_swap.0.id") == "single"
+      expect anonymous().get("/branches/soho/menu").int_at("dishes.size") == 2
+    },
+  )
 }
 
 test "a saved dish isn't shown, whatever makes its label false" with scenarios {
-  scenarios.run(upgraded_main, settings: ["FAULT={each(faults)}"], () => {
-    menu = anonymous().get("/branches/soho/menu")
-    expect menu.status() == 200 and not menu.contains("single")
-  })
+  fault = each(Fault.all)
+  with_old_rows(
+    state => state.falsify_single(fault),
+    () => {
+      menu = anonymous().get("/branches/soho/menu")
+      expect menu.status() == 200 and not menu.contains("single")
+    },
+  )
 }
 
 test "an older release's pull, and one made at the start, have no cause and can be undone"
     with scenarios {
-  settings: List<Text> = ["FAULT=pulled", "ADMIN_NAME=admin", "ADMIN_PASSWORD=admin password"]
-  scenarios.run(upgraded_main, settings: settings, () => {
+  with_old_rows(OldState.pull_single, admin_settings(), () => {
     manager = hire(log_in("admin"), "manager", `{"manages":["soho"]}`)
     list = manager.get("/pulls")
     expect listed_pulls(list) == ["soho/double", "soho/single"] and not list.contains("cause")
@@ -143,8 +157,7 @@ test "an older release's pull, and one made at the start, have no cause and can 
 }
 
 test "an older release's substitution has no end, and can be given one" with scenarios {
-  settings: List<Text> = ["FAULT=substituted", "ADMIN_NAME=admin", "ADMIN_PASSWORD=admin password"]
-  scenarios.run(upgraded_main, settings: settings, () => {
+  with_old_rows(OldState.substitute_nuts, admin_settings(), () => {
     buyer = hire(log_in("admin"), "buyer", `{"is_buyer":true}`)
     expect buyer.get("/branches/soho/substitutions").json_at("ingredients")
       == `[{"ingredient":"bun","product":"nut-bun"}]`
@@ -159,12 +172,7 @@ test "an older release's substitution has no end, and can be given one" with sce
 
 test "an older release's pull drops what it recorded, and what it had at the first start"
     with scenarios {
-  settings: List<Text> = [
-    "FAULT=pulled, then substituted",
-    "ADMIN_NAME=admin",
-    "ADMIN_PASSWORD=admin password",
-  ]
-  scenarios.run(upgraded_main, settings: settings, () => {
+  with_old_rows(OldState.pull_then_substitute, admin_settings(), () => {
     buyer = hire(log_in("admin"), "buyer", `{"is_buyer":true}`)
     expect names_at(buyer.get("/pulls"), "pulls.0.drops") == "soya"
     expect buyer.delete("/branches/soho/substitutions/bun").status() == 204
@@ -189,12 +197,7 @@ fn main_after_two_admins() -> u8 {
 }
 
 test "admins that an older release made last until a start creates another" with scenarios {
-  settings: List<Text> = [
-    "OLD_NAME=admin",
-    "OLD_PASSWORD=admin password",
-    "ADMIN_NAME=second",
-    "ADMIN_PASSWORD=second password",
-  ]
+  settings = admin_settings("second") + ["OLD_NAME=admin", "OLD_PASSWORD=admin password"]
   scenarios.run(main_after_two_admins, settings: settings, () => {
     expect can_log_in("admin") and can_log_in("second")
     start_as("third")
