@@ -16,9 +16,9 @@ PROJECT = Path(__file__).resolve().parent.parent
 os.environ |= {"BRANCHES": "100", "PROGRAM": os.path.realpath(sys.argv[1]), "PORT": os.environ.get("PORT", "18080")}
 sys.dont_write_bytecode = True
 sys.path.insert(0, str(PROJECT / "test"))
-import largest
-from crowded_recall import BLOATED_MENU, Crowd, compact, full_server, request, save_full_quotas
-from largest import RECIPES, dish_count, local, long_id, product, recipe, recipe_id, timed
+from support.crowds import BLOATED_MENU, Crowd, compact, full_server, request, save_full_quotas
+from support.quotas import RECIPES, long_id, recipe, recipe_id
+from support.server import product, reconnect
 
 # Once three quarters of its 1 GB are in use, the server stops the requests that need more.
 MOST_MB = 768
@@ -59,11 +59,11 @@ def routes():
     return re.findall(r'"((?:GET|PUT|POST|PATCH|DELETE) /[^"]*)"', source)
 
 
-def crowd_on(route, token):
+def crowd_on(route, client):
     """Some keep asking, some never read the answer, and some never finish the request."""
     method, path = re.sub(r":\w+", lambda name: IDS[name[0]], route).split()
     body = b"" if method == "GET" else compact({} if method == "DELETE" else BODIES[route]).ljust(LIMITS.get(route, 1 << 16))
-    sent = request(token, method, path, body, headers=f"x-padding: {'x' * 31_000}\r\n")
+    sent = request(client, method, path, body, headers=f"x-padding: {'x' * 31_000}\r\n")
     return [(sent, "repeatedly"), (sent, "unread"), (sent[:-1], "unread")] * 1000
 
 
@@ -71,14 +71,14 @@ def peak_mb(server):
     return int(re.search(r"VmHWM:\s*(\d+)", Path(f"/proc/{server.pid}/status").read_text())[1]) >> 10
 
 
-def check_recall_amid(what, requests):
+def check_recall_amid(buyer, what, requests):
     with full_server() as server:
         with Crowd(requests) as crowd:
             time.sleep(5)
-            local.connection = None  # It may have been closed as idle.
-            timed(f"a recall amid {what}", "PUT", "/products/p0", product("peanuts"), 204)
-        local.connection = None
-        assert dish_count("b0") == 0
+            reconnect()
+            buyer.timed(f"a recall amid {what}", "PUT", "/products/p0", product("peanuts"), 204)
+        reconnect()
+        assert buyer.dish_count("b0") == 0
         print(f"  at most {peak_mb(server)} MB, with {dict(crowd.statuses)}", flush=True)
         assert peak_mb(server) < MOST_MB and not crowd.was_short_of_memory and 500 not in crowd.statuses
 
@@ -86,14 +86,14 @@ def check_recall_amid(what, requests):
 with tempfile.TemporaryDirectory() as folder:
     os.chdir(folder)
     # The recall is a buyer's own. A full server turns away those who have the most requests waiting.
-    staff, largest.token, stranger = save_full_quotas()
+    staff, buyer, stranger = save_full_quotas()
     everyone = []
     for route in routes():
         by_stranger = crowd_on(route, stranger)
         if route in LEAVING:
-            check_recall_amid(route, by_stranger * 2)
+            check_recall_amid(buyer, route, by_stranger * 2)
             continue
         by_staff = crowd_on(route, staff)
-        check_recall_amid(route, by_staff + by_stranger)
+        check_recall_amid(buyer, route, by_staff + by_stranger)
         everyone += by_staff[:150] + by_stranger[:60]
-    check_recall_amid("every route", everyone)
+    check_recall_amid(buyer, "every route", everyone)

@@ -8,38 +8,39 @@ import time
 from concurrent.futures import ThreadPoolExecutor
 
 sys.dont_write_bytecode = True
-from largest import BRANCHES, CROWD, DISHES, INGREDIENTS, SUBSTITUTIONS
-from largest import call, dish_count, fill, local, long_id, product, put_all, start, timed, utc
+from support.crowds import CROWD
+from support.quotas import BRANCHES, DISHES, INGREDIENTS, SUBSTITUTIONS, fill, long_id
+from support.server import product, reconnect, start, utc
 
 
-def end_all_at(until):
-    put_all("substitutions with an end", [
+def end_all_at(staff, until):
+    staff.put_all("substitutions with an end", [
         (f"/branches/b{b}/substitutions/{long_id('i', 1 + i)}", {"product": f"p{INGREDIENTS + i}", "until": until})
         for b in range(BRANCHES) for i in range(SUBSTITUTIONS)
     ])
 
 
-def check_endings():
+def check_endings(staff):
     began = time.monotonic()
-    end_all_at(utc(time.time() + 86_400))
+    end_all_at(staff, utc(time.time() + 86_400))
     seconds_to_save = time.monotonic() - began
 
     allergens = "celery crustaceans fish gluten lupin molluscs mustard sesame soya sulphites tree_nuts".split()
-    put_all("usual products that nobody buys yet", [
+    staff.put_all("usual products that nobody buys yet", [
         (f"/products/p{1 + i}", product(allergens[i % len(allergens)])) for i in range(SUBSTITUTIONS)
     ])
     until = int(time.time() + 2 * seconds_to_save + 5)
-    end_all_at(utc(until))
-    local.connection = None  # It may have been closed as idle.
-    assert dish_count("b0") == DISHES
+    end_all_at(staff, utc(until))
+    reconnect()
+    assert staff.dish_count("b0") == DISHES
 
     while time.time() < until:
         time.sleep(0.01)
-    local.connection = None
+    reconnect()
     with ThreadPoolExecutor(4 * CROWD) as pool:
-        counts = [pool.submit(dish_count, f"b{d % BRANCHES}") for d in range(3 * CROWD)]
-        page = pool.submit(call, "GET", "/pulls?limit=200")
-        timed("a change as they all end", "DELETE", f"/products/p{INGREDIENTS}")
+        counts = [pool.submit(staff.dish_count, f"b{d % BRANCHES}") for d in range(3 * CROWD)]
+        page = pool.submit(staff.call, "GET", "/pulls?limit=200")
+        staff.timed("a change as they all end", "DELETE", f"/products/p{INGREDIENTS}")
         assert all(count.result() == 0 for count in counts)
         print(f"menus as they all end: {time.time() - until:.3f} s", flush=True)
         cause = {"kind": "substitution", "id": min(long_id("i", 1 + i) for i in range(SUBSTITUTIONS))}
@@ -49,7 +50,6 @@ def check_endings():
 
 server = start()
 try:
-    fill()
-    check_endings()
+    check_endings(fill())
 finally:
     server.kill()
