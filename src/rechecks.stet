@@ -35,6 +35,7 @@ pub fn after_change(before: State, edit after: State, now: Moment) -> Bool {
   spec unchecked = after
   has_changed = recheck_branches(edit after, branches, trigger, now, rewritten)
   proof rechecks_add_up(before, unchecked, after)
+  proof rewrites_stay_pulled(before, unchecked, after)
   has_changed
 }
 

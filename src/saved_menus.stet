@@ -56,7 +56,17 @@ pub fn put_pulls(edit rows: store.Table<Text, MenuPulls>, take new: Map<Text, Me
     identical(rows.row(branch), (old new).get(branch) else (old rows).row(branch))
   }
 
-  for (branch, pulls) in take new.into_list() { rows.put(branch, pulls) }
+  for done, (branch, pulls) in take new.into_list() {
+    invariant every key: Text {
+      if (old new).position(key) is some(at) and at < done {
+        identical(rows.row(key), (old new).get(key))
+      } else {
+        identical(rows.row(key), (old rows).row(key))
+      }
+    }
+
+    rows.put(branch, pulls)
+  }
 }
 
 pub fn pulls_of(menu: Menu) -> MenuPulls {

@@ -94,3 +94,16 @@ spec fn are_rechecked_pulls(
     and truth.is_menu_sound(checked, state, branch)
     and offers_none_of(checked, rewritten)
 }
+
+// A menu that offered no rewritten swap still offers none after a recheck.
+proof fn rewrites_stay_pulled(before: State, edited: State, checked: State) {
+  require only_adds_pulls(edited, checked)
+  claim every branch: Text {
+    if menu_of(checked, branch) is some(menu) {
+      menu_of(edited, branch) is some(unchecked)
+        and if truth.offers_no_rewrite(unchecked, before.recipes, edited.recipes) {
+          truth.offers_no_rewrite(menu, before.recipes, edited.recipes)
+        }
+    }
+  }
+}
