@@ -1,29 +1,28 @@
 # Menus with traced allergens
 
-An HTTP service for one restaurant group. Chefs draft recipes and swaps, buyers record suppliers'
-allergen lists, and managers publish each branch's menu. The service derives every label through
-nested recipes and shared fryers, and pulls a dish as soon as a change makes its label false.
-Staff see what was pulled and why, and managers bring dishes back one by one.
+This HTTP service keeps the allergen labels on one restaurant group's menus true. Chefs draft
+recipes, buyers record suppliers' allergen lists, and managers publish each branch's menu. The
+service derives every label through nested recipes and shared fryers. Diners can filter the live
+menu by allergen, and staff can trace any label to its source.
+
+This page uses a few words in its own way.
+- A *duty* is being a chef, a buyer or a branch's manager. An admin gives people their duties.
+- A recipe names *ingredients*. For each, a branch buys the group's usual *product*, unless a buyer
+  has made a *substitution* there.
+- A *swap* is a change that a diner may ask for, such as no cheese. It has a label of its own.
+- When a change makes a published label false, the service *pulls* that dish or swap, which takes it
+  off the live menu at once. A *recall* is a buyer's change that does this.
+- An *amendment* is how a manager brings back, adds or removes a few dishes, and leaves the rest
+  alone. Each amendment or whole publication is a new *edition* of the menu.
 
 ## Running it
+Build the server and start it. The two settings create the first account, which is the admin's.
 
     stet build
     ADMIN_NAME=admin ADMIN_PASSWORD='a long password' tmp/main
 
-It listens on `HOST` and `PORT` (127.0.0.1:8080), and saves in the folder `DATA` (data). Set `HOSTS`
-to the names that it answers to when it's deployed. The two admin settings create the first account.
-Give the server at least 1 GB of memory, which leaves room for a recall with every quota full.
-
-If the admin's account is lost or closed, restart with a new name in those settings. A start that
-creates an admin closes every earlier admin's account, as `DELETE /me` would. Their tokens and
-password stop working, and their duties go. Other members, and all that the old admin recorded, stay,
-so check `GET /staff` for duties that they gave to others.
-- A start that creates no admin closes none. So a new `ADMIN_PASSWORD` alone changes nothing, and nor
-  does a name that a member has, or that was ever an admin's.
-- If you replaced an admin under an older release, do it once more, with another new name.
-
-In another shell, with curl and Python, the admin takes on every duty and puts chips on a menu.
-A new oil pulls them, and an amendment brings them back:
+Run this in another shell, with curl and Python. The admin takes on every duty and puts chips on a
+menu. Then a new oil pulls them, and an amendment brings them back.
 
 ```sh
 api=127.0.0.1:8080
@@ -56,33 +55,43 @@ post /branches/soho/amendments "{\"publish\":[$proposal]}"
 curl -s $api/branches/soho/menu  # They're back, and contain peanuts.
 ```
 
+The server listens on `HOST` and `PORT` (127.0.0.1:8080), and saves in the folder `DATA` (data). When
+you deploy it, set `HOSTS` to the names that it answers to. Give it at least 1 GB of memory, which
+leaves room for a recall with every quota full.
+
 ## Labels
-A label puts each allergen in one of four lists: `contains`, `may_contain`, `unknown` or `free_of`.
-The allergens are celery, crustaceans, eggs, fish, gluten, lupin, milk, molluscs, mustard, peanuts,
+A label puts each allergen in one of four lists. From the weakest warning to the strongest, they are
+`free_of`, `unknown`, `may_contain` and `contains`. The allergens are the 14 that UK and EU menus
+have to declare: celery, crustaceans, eggs, fish, gluten, lupin, milk, molluscs, mustard, peanuts,
 sesame, soya, sulphites and tree_nuts.
 
-- A recipe names *ingredients*. A branch buys the group's usual *product* for each, or a substitute.
-- A substitution's ingredient has to be *known*: it has a usual product, or is a part of a recipe, or
-  is added by a swap, or is a fryer's oil at any branch. Otherwise it gets 400, with `field` set to
-  `ingredient`. To work ahead of the chefs, record the usual product first.
-- A substitution may have an `until`, such as `2027-03-01T06:00:00Z`. From that moment it's gone, even
-  if the server was stopped, and the branch buys whichever product is usual by then. That pulls any
-  dish whose label it makes false, as deleting it would. Saving it again replaces its end, or takes
-  the end away if `until` is left out.
-- A misspelled id in `PUT /products/:id` or `PUT /ingredients/:id` can't be told from a new one. So
-  it's saved, and pulls nothing. After a recall, check that its dishes have left the menu.
-- A recall reaches only products that are bought now. If a branch may still hold one that it has
-  stopped buying, the buyer substitutes it there again.
+- Any rise in any allergen pulls a dish, whether it came from a substitution, a supplier's list, a
+  recipe or a fryer.
+- An ingredient with no product, or whose product has no allergen list, is unknown.
+- A fried recipe contains its fryer's oil, and may contain whatever else goes in that fryer.
 - Each mention of a part is one helping, so a swap has to remove them all to take it off the label.
 - Changing what a swap removes or adds pulls it at every branch, even if its label is still true,
   since its published name may now mislead. It returns when a branch publishes it again.
-- An ingredient with no product, or whose product has no allergen list, is unknown.
-- A fried recipe contains its fryer's oil, and may contain whatever else goes in that fryer.
+
+## Buying
+- A substitution's ingredient has to be *known*: it has a usual product, or is a part of a recipe, or
+  is added by a swap, or is a fryer's oil at any branch. Otherwise it gets 400, with `field` set to
+  `ingredient`. To work ahead of the chefs, record the usual product first.
+- A substitution may have an `until`, such as `2027-03-01T06:00:00Z`. At that moment it *ends*, even
+  if the server was stopped, and the branch buys whichever product is usual by then. That pulls any
+  dish whose label it makes false, as deleting it would. Saving it again replaces its end, or takes
+  the end away if `until` is left out.
+- A recall reaches only products that are bought now. If a branch may still hold one that it has
+  stopped buying, the buyer substitutes it there again.
+- A misspelled id in `PUT /products/:id` or `PUT /ingredients/:id` can't be told from a new one, so
+  it's saved, and pulls nothing. A change that's refused, as for a quota or for want of time or
+  memory, pulls nothing either. After a recall, check that its dishes have left the menu.
 
 ## Bringing a dish back
 `GET /pulls` lists each dish that's pulled or has a pulled swap, by branch and then in menu order.
-- `branch`, and `dish` as the publication shows it. A pull's `cause` is `{kind, id}`: the `product`,
-  `ingredient`, `substitution`, `recipe` or `fryer` whose saving, deletion or ending pulled it.
+- Each entry has its `branch`, and the `dish` as the publication shows it. A pull's `cause` is a
+  `{kind, id}` that names the `product`, `ingredient`, `substitution`, `recipe` or `fryer` whose
+  saving, deletion or ending pulled it.
 - `proposal` is `{recipe, label, swaps: [{id, label}]}`, with today's labels. It has the dish's
   published swaps that can still be made.
 - `adds` has the allergens whose warning would be stronger than as published, on the dish or a swap.
@@ -103,10 +112,10 @@ Republishing the whole menu drops any warning that the records no longer call fo
 so use an amendment to bring one back.
 
 ## Routes
-Bodies are JSON. You choose ids, of up to 64 lower-case letters, digits and hyphens. A PUT creates or
-replaces, and answers 204. "Staff" is anyone with a duty.
+Bodies are JSON. You choose the ids, which have up to 64 lower-case letters, digits and hyphens. A
+PUT creates or replaces, and answers 204. "Staff" means anyone with a duty.
 
-| Route | Who | |
+| Route | Who | What it takes or returns |
 |-|-|-|
 | `GET /branches` | anyone | |
 | `GET /branches/:branch/menu` | anyone | The live menu. Filter it with `?free_of=milk&free_of=eggs`. Dishes that suit only with a swap are apart, in `only_with_swap`. Each swap says what it `removes` and `adds`. |
@@ -130,16 +139,38 @@ replaces, and answers 204. "Staff" is anyone with a duty.
 
 If a reply has `next`, send that as `?from=` for the rest. NOTES.md has the quotas and finer rules.
 
-## How sure it is
+## Replacing a lost admin
+If the admin's account is lost or closed, restart with a new name in `ADMIN_NAME`. A start that
+creates an admin closes every earlier admin's account, as `DELETE /me` would. Their tokens and
+password stop working, and their duties go. Other members, and all that the old admin recorded, stay,
+so check `GET /staff` for duties that they gave to others.
+
+A start that creates no admin closes none. So a new `ADMIN_PASSWORD` alone changes nothing, and nor
+does a name that a member has, or that was ever an admin's.
+
+## Upgrading
+**Back up the folder `DATA` first, since an older release refuses the newer data.**
+- Every start rechecks the saved menus, and pulls what has a false label. Those pulls have no
+  `cause`, and nor do those of a release that didn't record one.
+- A start doesn't look for swaps that were rewritten under an older release, or for recipes that
+  contain themselves.
+- For a pull from a release that didn't note later warnings, `drops` counts the published label, the
+  `actual`, and everything from the first start of one that does. That start needs room to save them.
+- Older releases left the earlier admins' accounts open. If you replaced an admin under one, do it
+  once more, with another new name.
+
+## What is proved
 src/truth.stet says what a label should be, in terms of the stored recipes, swaps, products,
 substitutions and fryers. A label is *true* if the food can be made at that branch, and the label
 warns at least as strongly as everything that reaches it, at any depth of recipes and fryers.
 
-**Proved of the saved data, for every route:**
+The proofs are about what has been recorded, and they take the store's library at its word. They end
+at the values that handlers receive and return, and they count a substitution until it's removed.
+
+**Of the saved data, for every route:**
 - Every live dish and swap has a true label.
-- Menus are rechecked at the start and in each change. A recheck only pulls what has a false label,
-  or a swap that the change rewrites. It changes nothing else, except to note the warnings of what's
-  pulled.
+- A recheck of the menus only pulls what has a false label, or a swap that the change rewrites. It
+  changes nothing else, except to note the warnings of what's pulled.
 - A change to what a swap removes or adds leaves that swap live at no branch.
 - No recipe contains itself, even by a swap. Every change is checked for a loop, and it's proved that
   the check refuses just those that would make one.
@@ -149,7 +180,7 @@ warns at least as strongly as everything that reaches it, at any depth of recipe
 - A substitution is only saved for a known ingredient, and a known one is never refused as unknown.
   Substituting any other couldn't have made a label false.
 
-**Proved of labels and menus:**
+**Of labels and menus:**
 - A label that's derived for a dish or a swap hides no warning and invents none. Labelling a dish
   for a new menu fails only if it, or a swap that's offered with it, can't be made.
 - A diner is shown no pulled dish or swap. Each has its published name and all four lists of its
@@ -160,57 +191,51 @@ warns at least as strongly as everything that reaches it, at any depth of recipe
   and in whatever shares that oil has a product whose recorded list rules that allergen out.
   src/harms.stet says this in its own terms, as a check on truth.stet.
 
-**Proved of pulls and amendments:**
-- A pull's `at`, `actual` and `cause` stay as they are until a new edition. Which cause it's given is
-  only tested.
+**Of pulls and amendments:**
+- A pull's `at`, `actual` and `cause` stay as they are until a new edition.
 - After every change, each pulled dish or swap that can be made has a note of every warning that it
   calls for, and none is forgotten within an edition. Rechecking a dish or a swap notes no other.
-  Working out `drops` from those notes is only tested.
 - An amendment that's accepted puts each dish that was sent live, with labels that were sent for it
   and that hide no warning and invent none. The dishes that it removes are gone, and every dish that
-  it doesn't name is still there, unchanged. The order of dishes, the names that they get, and that
-  no swap that was sent is left out, are only tested.
-- The list of pulls misses none at the branches that it searches. Which branches those are, and
-  cutting the list into pages, are only tested.
+  it doesn't name is still there, unchanged.
+- The search for pulls misses none at the branches that it's given, if it begins at the first page.
 - A pulled dish has a proposal exactly if it can be made, and the proposal's labels hide no warning
-  and invent none. That it keeps every swap that can be made, and `adds`, are only tested.
-- If nothing has changed, an amendment of just that proposal passes every check on its contents.
-  That supposes a menu of up to 300 dishes with no swap listed twice, which is only tested.
+  and invent none.
+- If nothing has changed, an amendment of just that proposal passes every check on its contents,
+  given a menu of up to 300 dishes with no swap listed twice.
 
-**Proved of endings:**
+**Of endings:**
 - Ending what's overdue removes every substitution whose `until` has come, and leaves every other as
   it was. It makes no new edition, and leaves every live dish and swap with a true label.
 - A read that looks for endings is given no substitution that was overdue at its branch when it
   began, even if the ending can't be saved. The live labels that it's given are true of the records
-  that it's given. That it otherwise sees what saving the ending would have left is only tested.
-- The proofs about labels count a substitution until it's removed. That every route, and the job
-  that saves endings, removes it on time is only tested. So are reading `until`, and a pull's `at`
-  and `cause`.
+  that it's given.
 
-**Where the proofs stop:**
-- They're about what has been recorded. A change that's refused, as for a quota or for want of time
-  or memory, saves nothing and pulls nothing. So if a recall doesn't get 204, its dishes may still
-  be on the menu.
-- That the recheck runs at the start is only tested. Nothing looks for loops then, or for swaps that
-  were rewritten under an older release.
-- They take the store's library at its word.
-- They end at the values that handlers receive and return. Signing in, reading a request (including
-  a diner's filter), passing its values on, and writing the reply are only tested.
+## What is only tested
+The tests compare traces, the diner's menu, the staff's and the list of pulls with a separate model,
+over random edits, amendments, deletions, endings and restarts. They also put pulls, amendments and
+endings through crashes and races, and endings through a full disk. None of the following is proved.
+- **Requests.** Tests cover signing in, who may read what, and the limits on sizes. They also cover
+  reading a request (including a diner's filter and an `until`), passing its values on, and writing
+  the reply.
+- **Quotas and references.** Every change is checked against the quotas. It's also checked that the
+  products and recipes that other rows name exist, and aren't deleted.
+- **Traces and pulls.** Tests cover traces, and which `at`, `actual` and `cause` a pull is given.
+  For the list of pulls, they cover which branches it searches, how it's cut into pages, its `adds`
+  and `drops`, and that a proposal keeps every swap that can be made.
+- **Editions.** Tests cover the order and the names of an amendment's dishes, and that no swap that
+  was sent is left out. They also check that a menu has at most 300 dishes, and lists no swap twice.
+- **Endings.** Tests check that every route, and the job that saves endings, removes a substitution
+  on time. They also check that a read sees what saving an ending would have left.
+- **Starts.** Tests check that the recheck runs at the start. That a new admin closes the earlier
+  ones' accounts is tested over random starts and crashes.
+- **Time and memory.** Scripts run the built server with its quotas full. Labels, traces and the
+  other large reads are tested in a crowd under valgrind, which stands for a machine that's some 6
+  times slower. A page of pulls and an amendment are each tested there alone. To test a recall's room
+  in memory, slow/every_route.py crowds each route with 6,000 connections, and then all of them at
+  once.
 
-**Checked on every change, and not proved:** the quotas, and that the products and recipes that
-other rows name exist, and aren't deleted.
-
-**Only tested:** traces, and the `actual` label that a pull records. Those, the diner's menu, the
-staff's and the list of pulls are compared with a separate model, over random edits, amendments,
-deletions, endings and restarts. Also tested are who may read what, the limits on sizes, pulls,
-amendments and endings under crashes and races, endings on a full disk, and the built server with
-its quotas full. Labels, traces and the other large reads are tested in a crowd under valgrind, which
-stands for a machine that's some 6 times slower. A page of pulls and an amendment are each tested
-there alone. That a new admin closes the earlier ones' accounts is only tested, over random starts
-and crashes. So is a recall's room in memory: slow/every_route.py crowds each route with 6,000
-connections, and then all of them at once.
-
-**Measured with the quotas full:**
+These were measured with the quotas full.
 - A change that pulls every dish at 100 branches took about 1 s, and the server 280 MB in all. Amid
   those crowds, it took up to 4 s, and the server up to 700 MB. In 1 GB, requests are refused for
   memory from 768 MB. With thousands of connections on every route at once, about one in 100 of a
