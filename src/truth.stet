@@ -1,5 +1,5 @@
 // What a dish's label should be, said in terms of the stored rows. None of this runs, and it calls
-// none of the code that derives labels. The claims in kitchens.stet and pulls.stet are about it.
+// none of the code that derives labels. The claims in kitchens.stet and rechecks.stet are about it.
 part proofs/truth
 
 import ./branches { Fryer }
